@@ -1,0 +1,20 @@
+# Notes
+
+## Open questions about the spec
+- **What should the range mean?** It runs from the lowest adjusted value to the highest, so each end
+  is a case that can be pointed at. It isn't a confidence interval. The backtest counts how often it
+  held the real value.
+- **May a case that's left out be estimated from later ones?** No. That trial is an estimate on the
+  case's own date, so the rule about later cases covers it, and the earliest cases are declined.
+- **How close is "close", and how few is "too few"?** The caller says. By default a case's total
+  adjustment may be 25% of its value, an estimate needs 3 cases, and a rate needs 3 pairs.
+
+## Rules that must always hold
+1. The table adds up: a case's value plus its listed adjustments is exactly its adjusted value.
+2. Nothing dated after my estimate affects it, either as a comparable or through a rate.
+3. I get the cases that need the least total adjustment, and +500 with -500 counts as 1,000.
+4. With too few close cases I'm told so, and get no number. With enough, I get one.
+5. Every difference from my subject is listed, and is only priced from pairs that differ in little
+   else.
+6. My estimate is inside its range, and is never negative.
+7. A case that's left out to test the method has no part in its own estimate.
