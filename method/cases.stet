@@ -27,7 +27,7 @@ pub fn Feature.category(name: Str) -> Feature { Feature { name, kind: :category 
 pub type Fact = number(Number) | category(Text)
 
 // Something whose value is known. It has a fact for each feature, in the features' order.
-pub data Case { id: Text, date: Date, value: Value, facts: List<Fact> }
+pub data Case { id: Text, date: Date, known_value: Value, facts: List<Fact> }
 
 pub type Invalid = repeated_feature(Text) | repeated_id(Text) | case_facts(Text) | subject_facts
 
@@ -73,5 +73,13 @@ pub fn check(features: [Feature], cases: [Case]) fails Invalid {
     if ids.has(case.id) { fail :repeated_id(case.id) }
     if not fits(features, case.facts) { fail :case_facts(case.id) }
     ids.add(case.id)
+  }
+}
+
+// Whether two facts are the same, or are numbers within the feature's tolerance of each other.
+pub fn Feature.are_alike(self, a: Fact, b: Fact) -> Bool {
+  match (@kind, a, b) {
+    (:number(tolerance), :number(x), :number(y)) => (x - y).abs() <= tolerance
+    else => a == b
   }
 }

@@ -21,7 +21,7 @@ test "a feature or an id can't be given twice" {
 }
 
 test "a case needs one fact of the right kind for each feature" {
-  var case = Case { id: "a", date: day(1), value: 900, facts: [:number(10)] }
+  var case = Case { id: "a", date: day(1), known_value: 900, facts: [:number(10)] }
   expect History.new(machine_features(), [case]) fails :case_facts("a")
 
   case.facts = [:category("open"), :number(10)]

@@ -13,5 +13,5 @@ pub fn machine_features() -> List<Feature> {
 pub fn machine(hours: Number, cab: Str) -> List<Fact> { [:number(hours), :category(cab)] }
 
 pub fn sale(id: Str, on: Int, value: Value, hours: Number, cab: Str) -> Case {
-  Case { id, date: day(on), value, facts: machine(hours, cab) }
+  Case { id, date: day(on), known_value: value, facts: machine(hours, cab) }
 }

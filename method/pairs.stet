@@ -1,0 +1,90 @@
+// Finds the pairs of past cases that show one difference, and little else.
+import ./cases { Case, Fact, Feature, Number, largest }
+
+// Something that has a price. `feature` is a position in the list of features.
+pub data Difference { feature: Size, change: Change }
+
+// One more unit of a number, or a change from the first category to the second.
+pub type Change = one_more | between(Text, Text)
+
+// Puts both kinds of fact on a scale. Categories that the change isn't about have no place on it.
+pub fn Change.position(self, fact: Fact) -> Number? {
+  match (self, fact) {
+    (:one_more, :number(number)) => number
+    (:between(from, _), :category(name)) if name == from => 0
+    (:between(_, to), :category(name)) if name == to => 1
+    else => none
+  }
+}
+
+pub type Steps = Int where 1 <= it <= 2 * largest
+
+// Two cases where `to` has `steps` more of a number, or has the new category, which is one step.
+pub data Pair { from: Frozen<Case>, to: Frozen<Case>, steps: Steps }
+
+// How much more `to` is worth than `from`.
+pub fn Pair.gain(self) -> Int { @to.known_value - @from.known_value }
+
+// Takes cases one at a time, oldest first, and pairs each with the best of those still waiting for
+// a partner. No case is in two pairs, so one freak price can't pass for several pieces of evidence.
+pub type Matcher {
+  difference: Difference,
+  waiting: List<Waiting> = [],
+  pub readonly pairs: List<Pair> = [],
+}
+
+type Waiting { case: Frozen<Case>, position: Number }
+
+pub fn Matcher.new(take difference: Difference) -> Matcher { Matcher { difference } }
+
+pub fn Matcher.add(edit self, features: [Feature], case: Frozen<Case>) {
+  position = @difference.change.position(case.facts[@difference.feature]) else return
+  newcomer = Waiting { case, position }
+  at = best_partner(features, @difference.feature, @waiting, newcomer) else {
+    @waiting.push(newcomer)
+    return
+  }
+
+  partner = @waiting.remove(at)
+  (from, to) = if partner.position < position { (partner, newcomer) } else { (newcomer, partner) }
+  @pairs.push(Pair { from: from.case, to: to.case, steps: to.position - from.position })
+}
+
+// The best partner is the one that's closest in the other features. After that it's the furthest in
+// the studied one, where noise in the values matters least, and then the one that came first.
+fn best_partner(
+  features: [Feature],
+  studied: Size,
+  waiting: [Waiting],
+  newcomer: Waiting,
+) -> Size? {
+  var best: Size? = none, best_rank = (0, 0)
+  for at, other in waiting {
+    if not differ_only_in(features, studied, other.case.facts, newcomer.case.facts) { continue }
+    gap = (other.position - newcomer.position).abs()
+    rank = (mismatch(features, studied, other.case.facts, newcomer.case.facts), -gap)
+    if best is none or rank < best_rank {
+      best = at
+      best_rank = rank
+    }
+  }
+
+  best
+}
+
+fn differ_only_in(features: [Feature], studied: Size, a: [Fact], b: [Fact]) -> Bool {
+  features.size.all_below(at => features[at].are_alike(a[at], b[at]) == (at != studied))
+}
+
+// Adds up the small differences in the other numbers, each as a whole percentage of its tolerance.
+fn mismatch(features: [Feature], studied: Size, a: [Fact], b: [Fact]) -> Int {
+  var total = 0
+  for at, feature in features {
+    if at == studied or a[at] == b[at] { continue }
+    if (feature.kind, a[at], b[at]) is (:number(tolerance), :number(x), :number(y)) {
+      total += (x - y).abs().mul_div(100, tolerance, :ceiling) else panic("they aren't alike")
+    }
+  }
+
+  total
+}
