@@ -1,0 +1,57 @@
+import ../tests/samples { machine, machine_features, sale }
+import ./rates { learn }
+
+// Adjusts at -2 an hour, and +1,000 from an open cab to a closed one.
+fn adjusted(case: Case, subject: [Fact], max_percent: Percent = 25) -> Comparable {
+  past = [
+    sale("a", 1, 9000, 500, "open"),
+    sale("b", 2, 10_000, 500, "closed"),
+    sale("c", 3, 7000, 1500, "open"),
+  ].map(each => Frozen.of(each))
+
+  learned = learn(machine_features(), past, subject, 1)
+  adjust(machine_features(), learned, Frozen.of(case), subject, max_percent)
+}
+
+fn lines(comparable: Comparable) -> List<(Text, Int)> {
+  comparable.adjustments.map(line => (line.feature, Int(line.amount)))
+}
+
+test "opposite adjustments cancel in the value, but not in the total" {
+  comparable = adjusted(sale("x", 4, 8000, 1000, "open"), machine(1500, "closed"))
+  expect lines(comparable) == [("hours", -1000), ("cab", 1000)]
+  expect (comparable.adjusted_value, comparable.total_adjustment) == (8000, 2000)
+}
+
+test "a case is close up to the limit, and not one unit past it" {
+  subject = machine(1500, "closed")
+  expect adjusted(sale("x", 4, 8000, 1000, "open"), subject).total_adjustment == 2000
+  expect adjusted(sale("x", 4, 7999, 1000, "open"), subject) fails :too_far
+}
+
+test "a case that's the same as the subject needs no adjustment, even if it's worth nothing" {
+  comparable = adjusted(sale("x", 4, 0, 1000, "open"), machine(1000, "open"), 0)
+  expect lines(comparable).is_empty() and comparable.adjusted_value == 0
+}
+
+test "a difference within the tolerance is still priced, if there's a rate" {
+  expect lines(adjusted(sale("x", 4, 8000, 1000, "open"), machine(990, "open"))) == [("hours", 20)]
+}
+
+test "a difference with no rate rules a case out, unless it's within the tolerance" {
+  expect adjusted(sale("x", 4, 8000, 1000, "canopy"), machine(1000, "open")) fails :no_rate("cab")
+
+  case = Frozen.of(sale("x", 4, 8000, 1000, "open"))
+  expect adjust(machine_features(), [], case, machine(1101, "open"), 25) fails :no_rate("hours")
+
+  comparable = adjust(machine_features(), [], case, machine(1100, "open"), 25)
+  expect lines(comparable) == [("hours", 0)] and comparable.adjustments[0].rate is none
+}
+
+test "an enormous adjustment is too far, and doesn't overflow" {
+  expect adjusted(
+    sale("x", 4, largest, -largest, "open"),
+    machine(largest, "open"),
+    100,
+  ) fails :too_far
+}
