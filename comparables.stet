@@ -3,18 +3,43 @@
 
 pub module
 
+import time { Date }
+import ./method/adjusting
 import ./method/cases
+import ./method/estimating
+import ./method/pairs
+import ./method/rates
+import ./method/weighing
 
-pub type Tolerance = cases.Tolerance
-
-pub type Kind = cases.Kind
-
-pub type Case = cases.Case
-pub type Fact = cases.Fact
+// What goes in.
 pub type Feature = cases.Feature
+pub type Kind = cases.Kind
+pub type Fact = cases.Fact
+pub type Case = cases.Case
+pub type Options = estimating.Options
+
+// What comes out.
+pub type Estimate = estimating.Estimate
+pub type Comparable = adjusting.Comparable
+pub type Adjustment = adjusting.Adjustment
+pub type Rate = rates.Rate
+pub type Change = pairs.Change
+pub type Pair = pairs.Pair
+pub type SetAside = estimating.SetAside
+pub type Obstacle = adjusting.Obstacle
+
+// The failures.
+pub type Declined = estimating.Declined
 pub type Invalid = cases.Invalid
-pub type Number = cases.Number
+
+// The ranges of their numbers.
 pub type Value = cases.Value
+pub type Number = cases.Number
+pub type Tolerance = cases.Tolerance
+pub type Count = rates.Count
+pub type Percent = adjusting.Percent
+pub type Steps = pairs.Steps
+pub type Weight = weighing.Weight
 
 // The past cases, in order of date and then of id, so that the order they came in has no effect.
 pub type History { pub readonly features: List<Feature>, pub readonly cases: List<Frozen<Case>> }
@@ -24,4 +49,15 @@ pub fn History.new(features: [Feature], past: [Case]) -> History fails Invalid {
   var shared = past.map(case => Frozen.of(case))
   shared.sort_by(case => (case.date, case.id[..]))
   History { features, cases: shared }
+}
+
+// Estimates the value on a date of something with these facts. Cases dated that day are used, and
+// later ones aren't.
+pub fn History.estimate(self, subject: [Fact], on: Date, options: Options = Options {}) -> Estimate
+    fails Declined | Invalid {
+  if not cases.fits(@features, subject) { fail Invalid.subject_facts }
+
+  known = @cases.filter(case => case.date <= on)
+  learned = rates.learn(@features, known, subject, options.min_pairs)
+  estimating.estimate(@features, known, learned, subject, options)
 }

@@ -15,3 +15,17 @@ pub fn machine(hours: Number, cab: Str) -> List<Fact> { [:number(hours), :catego
 pub fn sale(id: Str, on: Int, value: Value, hours: Number, cab: Str) -> Case {
   Case { id, date: day(on), known_value: value, facts: machine(hours, cab) }
 }
+
+// These follow one rule exactly: 10,000, less 2 an hour, and 1,000 more with a closed cab.
+pub fn exact_sales() -> List<Case> {
+  [
+    sale("a", 1, 9000, 500, "open"),
+    sale("b", 2, 10_000, 500, "closed"),
+    sale("c", 3, 8000, 1000, "open"),
+    sale("d", 4, 9000, 1000, "closed"),
+    sale("e", 5, 7000, 1500, "open"),
+    sale("f", 6, 8000, 1500, "closed"),
+    sale("g", 7, 6000, 2000, "open"),
+    sale("h", 8, 7000, 2000, "closed"),
+  ]
+}

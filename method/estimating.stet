@@ -1,0 +1,84 @@
+// Chooses the closest cases and makes the estimate, or declines to.
+import ./adjusting { Comparable, Obstacle, Percent, adjust }
+import ./cases { Case, Fact, Feature }
+import ./rates { Count, Rate }
+import ./weighing { Weight }
+
+pub data Options {
+  // With fewer close cases than this, there's no estimate.
+  min_cases: Count = 3,
+  // No more than this many of the closest are used.
+  max_cases: Count = 5,
+  // A case is close if its total adjustment is at most this much of its own value.
+  max_adjustment_percent: Percent = 25,
+  // With fewer pairs than this, a difference has no rate.
+  min_pairs: Count = 3,
+} where min_cases <= max_cases
+
+pub type Estimate {
+  // The weighted mean of the comparables' adjusted values.
+  pub readonly value: Int,
+  // The lowest and the highest of those values.
+  pub readonly low: Int,
+  pub readonly high: Int,
+  // The cases that were used, closest first, and the weight of each.
+  pub readonly comparables: List<Comparable>,
+  pub readonly weights: List<Weight>,
+  // The other close cases, closest first.
+  pub readonly runners_up: List<Comparable>,
+  pub readonly set_aside: List<SetAside>,
+}
+
+pub data SetAside { case: Frozen<Case>, obstacle: Obstacle }
+
+// There were too few close cases. `set_aside` says what was wrong with each of the others.
+pub data Declined { close: Size, needed: Count, set_aside: List<SetAside> }
+
+Declined is Shown {
+  fn text(self) -> Text {
+    too_far = @set_aside.count(each => each.obstacle is :too_far)
+    no_rate = @set_aside.size - too_far
+    "too few close cases: {@close} of the {@needed} needed"
+      + " ({too_far} too far, {no_rate} with a difference that has no rate)"
+  }
+}
+
+// Estimates from all of these cases, at these rates.
+pub fn estimate(
+  features: [Feature],
+  past: [Frozen<Case>],
+  rates: [Frozen<Rate>],
+  subject: [Fact],
+  options: Options,
+) -> Estimate fails Declined {
+  var close = List<Comparable>(), set_aside = List<SetAside>()
+  for case in past {
+    comparable = adjust(
+      features, rates, case, subject, options.max_adjustment_percent,
+    ) catch obstacle {
+      set_aside.push(SetAside { case, obstacle })
+      continue
+    }
+
+    close.push(comparable)
+  }
+
+  if close.size < options.min_cases {
+    fail Declined { close: close.size, needed: options.min_cases, set_aside }
+  }
+
+  // The sort is stable, so of two that tie, the newer comes first, and then the lower id.
+  close.sort_by(each => (each.total_adjustment, -each.case.date.day_number()))
+  runners_up = close.split_off(min(options.max_cases, close.size))
+  weights = weighing.weights(close)
+  values = close.map(each => Int(each.adjusted_value))
+  Estimate {
+    value: weighing.weighted_mean(close, weights),
+    low: values.min() else never,
+    high: values.max() else never,
+    comparables: close,
+    weights,
+    runners_up,
+    set_aside,
+  }
+}

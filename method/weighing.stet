@@ -1,0 +1,36 @@
+// Combines the chosen cases into one value.
+import ./adjusting { Comparable }
+import ./cases { Value }
+
+// A case that needs no adjustment has the full weight.
+pub const full_weight = 100
+pub type Weight = Int where 1 <= it <= full_weight
+
+// A case's weight halves when its total adjustment is a twentieth of the cases' mean value. Plain
+// 1 / adjustment would let a single exact match silence all the others.
+pub fn weights(chosen: [Comparable]) -> List<Weight> {
+  require not chosen.is_empty()
+
+  mean_value = chosen.sum(each => i128(each.case.known_value)) / chosen.size
+  half_point = max(1, Int(mean_value / 20))
+  chosen.map(each => weight(each.total_adjustment, half_point))
+}
+
+fn weight(total_adjustment: Value, half_point: Value) -> Weight {
+  require half_point >= 1
+
+  full_weight.mul_div(half_point, half_point + total_adjustment, :ceiling) else never
+}
+
+// The weighted mean of the adjusted values, to the nearest whole unit, with halves going up.
+pub fn weighted_mean(chosen: [Comparable], weights: [Weight]) -> Int {
+  require not chosen.is_empty(), weights.size == chosen.size
+
+  var weighted_sum: i128 = 0, total_weight: i128 = 0
+  for at, each in chosen {
+    weighted_sum += i128(each.adjusted_value) * weights[at]
+    total_weight += weights[at]
+  }
+
+  Int((2 * weighted_sum + total_weight) / (2 * total_weight))
+}

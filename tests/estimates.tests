@@ -1,0 +1,90 @@
+import comparables { Case, Declined, Estimate, History, Options }
+import ./samples { day, exact_sales, machine, machine_features, sale }
+
+fn estimate(past: [Case], on: Int = 30, options: Options = Options {}) -> Estimate {
+  History.new(machine_features(), past).estimate(machine(1200, "closed"), day(on), options)
+}
+
+fn ids(found: Estimate) -> List<Text> { found.comparables.map(each => each.case.id) }
+
+test "cases that follow one rule give that rule's value" {
+  found = estimate(exact_sales())
+  expect (found.low, found.value, found.high) == (8600, 8600, 8600)
+  expect ids(found) == ["d", "f", "c", "b", "h"]
+  expect found.comparables.map(each => Int(each.total_adjustment)) == [400, 600, 1400, 1400, 1600]
+  expect found.runners_up.map(each => each.case.id) == ["e"]
+  expect found.set_aside.map(each => (each.case.id, each.obstacle))
+    == [("a", :too_far), ("g", :too_far)]
+}
+
+test "a case whose adjustments cancel isn't taken for a close one" {
+  // This needs +1,000 and -1,000.
+  found = estimate(exact_sales() + [sale("cancels", 9, 8600, 700, "open")])
+  expect not ids(found).has("cancels")
+  expect found.runners_up.map(each => each.case.id) == ["e", "cancels"]
+}
+
+test "closer cases weigh more" {
+  found = estimate(exact_sales() + [sale("twin", 9, 9100, 1200, "closed")], options: Options {
+    max_cases: 3,
+  })
+
+  // The mean value is 8,700, so a weight halves at 435.
+  expect ids(found) == ["twin", "d", "f"]
+  expect found.weights == [100, 53, 43]
+
+  // (100 * 9,100 + 96 * 8,600) / 196 is 8,855.1.
+  expect (found.low, found.value, found.high) == (8600, 8855, 9100)
+}
+
+test "of cases that tie, the newer is taken, and then the lower id" {
+  twins = [("old", 1), ("z", 2), ("y", 2), ("new", 3)].map(
+    ((id, on)) => sale(id, on, 900, 1200, "closed")
+  )
+  expect ids(estimate(twins, options: Options { max_cases: 3 })) == ["new", "y", "z"]
+}
+
+test "a case dated that day is used, and one dated the next day isn't" {
+  past = exact_sales() + [sale("twin", 9, 9100, 1200, "closed")]
+  expect ids(estimate(past, on: 9)).has("twin")
+  expect estimate(past, on: 8) == estimate(exact_sales(), on: 8)
+}
+
+test "a later case doesn't supply the pair that a rate lacks" {
+  expect estimate(exact_sales(), on: 7).value == 8600
+  expect estimate(exact_sales(), on: 6) fails Declined { close: 0, .. }
+}
+
+test "it declines with one close case too few, and says why" {
+  expect ids(estimate(exact_sales(), options: Options { min_cases: 6, max_cases: 7 })).size == 6
+
+  var said = ""
+  _ = estimate(exact_sales(), options: Options { min_cases: 7, max_cases: 7 }) catch e {
+    said = "{e}"
+  }
+
+  expect said
+    == "too few close cases: 6 of the 7 needed (2 too far, 0 with a difference that has no rate)"
+}
+
+test "it declines with no cases, and for a subject that's far from all of them" {
+  expect estimate([]) fails Declined { close: 0, needed: 3, .. }
+
+  history = History.new(machine_features(), exact_sales())
+  expect history.estimate(machine(9000, "open"), day(30)) fails Declined { close: 0, .. }
+  expect history.estimate(machine(1000, "canopy"), day(30)) fails Declined { close: 0, .. }
+}
+
+test "the subject's facts have to fit the features" {
+  history = History.new(machine_features(), exact_sales())
+  expect history.estimate([:number(1200)], day(30)) fails :subject_facts
+  expect history.estimate([:category("open"), :number(1200)], day(30)) fails :subject_facts
+}
+
+test "the smallest and the largest values can be estimated" {
+  value = each(0, 1_000_000_000_000_000_000)
+  expect estimate(
+    List.filled_by(20, at => sale("{at}", 1, value, 1200, "closed")),
+    options: Options { max_cases: 20 },
+  ).value == value
+}
