@@ -2,6 +2,7 @@
 import ./adjusting { Comparable, Obstacle, Percent, adjust }
 import ./cases { Case, Fact, Feature }
 import ./rates { Count, Rate }
+import ./report
 import ./weighing { Weight }
 
 pub data Options {
@@ -27,6 +28,14 @@ pub type Estimate {
   // The other close cases, closest first.
   pub readonly runners_up: List<Comparable>,
   pub readonly set_aside: List<SetAside>,
+}
+
+// The estimate, its range and the table of every adjustment.
+Estimate is Shown {
+  fn text(self) -> Text {
+    "Estimate: {@value.with_commas()} (range {@low.with_commas()} to {@high.with_commas()})\n\n"
+      + report.adjustment_table(@comparables, @weights).trim_end()
+  }
 }
 
 pub data SetAside { case: Frozen<Case>, obstacle: Obstacle }
