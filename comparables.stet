@@ -5,6 +5,7 @@ pub module
 
 import time { Date }
 import ./method/adjusting
+import ./method/backtesting
 import ./method/cases
 import ./method/estimating
 import ./method/pairs
@@ -27,6 +28,12 @@ pub type Change = pairs.Change
 pub type Pair = pairs.Pair
 pub type SetAside = estimating.SetAside
 pub type Obstacle = adjusting.Obstacle
+
+// What a backtest gives.
+pub type Backtest = backtesting.Backtest
+pub type Trial = backtesting.Trial
+pub type Outcome = backtesting.Outcome
+pub type Figures = backtesting.Figures
 
 // The failures.
 pub type Declined = estimating.Declined
@@ -57,7 +64,17 @@ pub fn History.estimate(self, subject: [Fact], on: Date, options: Options = Opti
     fails Declined | Invalid {
   if not cases.fits(@features, subject) { fail Invalid.subject_facts }
 
-  known = @cases.filter(case => case.date <= on)
+  known = @known_on(on)
   learned = rates.learn(@features, known, subject, options.min_pairs)
   estimating.estimate(@features, known, learned, subject, options)
+}
+
+// Estimates each case that's known on a date from the others, as of the case's own date, to show
+// how far the method can be trusted.
+pub fn History.backtest(self, on: Date, options: Options = Options {}) -> Backtest {
+  backtesting.run(@features, @known_on(on), options)
+}
+
+fn History.known_on(self, date: Date) -> List<Frozen<Case>> {
+  @cases.filter(case => case.date <= date)
 }

@@ -1,0 +1,78 @@
+// Tests the method by leaving out each past case in turn.
+import ./adjusting { Percent }
+import ./cases { Case, Feature }
+import ./estimating { Options }
+import ./rates
+
+// One case, and what the others said that it was worth on its date.
+pub data Trial { case: Frozen<Case>, outcome: Outcome }
+pub type Outcome = estimated(Figures) | declined
+pub data Figures { value: Int, low: Int, high: Int }
+
+// The estimate less the known value, so it's positive if the estimate was too high. It's none if
+// the method declined.
+pub fn Trial.miss(self) -> Int? {
+  :estimated(figures) = @outcome else return none
+  figures.value - @case.known_value
+}
+
+pub fn Trial.is_in_range(self) -> Bool {
+  @outcome is :estimated(figures) and figures.low <= @case.known_value <= figures.high
+}
+
+// A trial for each case, oldest first.
+pub type Backtest { pub readonly trials: List<Trial> }
+
+// The cases have to be oldest first.
+pub fn run(features: [Feature], past: [Frozen<Case>], options: Options) -> Backtest {
+  Backtest {
+    trials: past.map(case => Trial { case, outcome: leave_out(features, past, case, options) }),
+  }
+}
+
+fn leave_out(
+  features: [Feature],
+  past: [Frozen<Case>],
+  case: Frozen<Case>,
+  options: Options,
+) -> Outcome {
+  // The rates are learned again too, or the case's own value would reach its estimate through them.
+  others = past.filter(other => other.date <= case.date and other.id != case.id)
+  learned = rates.learn(features, others, case.facts, options.min_pairs)
+  found = estimating.estimate(features, others, learned, case.facts, options) catch _ {
+    return :declined
+  }
+
+  :estimated(Figures { value: found.value, low: found.low, high: found.high })
+}
+
+// How many cases got an estimate.
+pub fn Backtest.estimated(self) -> Int { @trials.count(trial => trial.outcome is :estimated(_)) }
+
+// How many of those had a known value inside the estimate's range.
+pub fn Backtest.in_range(self) -> Int { @trials.count(trial => trial.is_in_range()) }
+
+// The smallest miss, high or low, that at least this percentage of the estimates stayed within. So
+// 50 gives the median, and 100 the worst. It's none if no case got an estimate.
+pub fn Backtest.miss_within(self, percent: Percent) -> Int? {
+  require percent >= 1
+
+  misses = @trials.filter_map(trial => trial.miss().map(miss => miss.abs())).sorted()
+  if misses.is_empty() { return none }
+  misses[(misses.size * percent).ceil_div(100) - 1]
+}
+
+Backtest is Shown {
+  fn text(self) -> Text {
+    counts = "Left out {@trials.size.with_noun("case")} in turn: {@estimated()} estimated, "
+      + "{@trials.size - @estimated()} declined."
+    (some(median), some(most), some(worst)) =
+      (@miss_within(50), @miss_within(90), @miss_within(100)) else return counts
+
+    """
+      {counts}
+      The range held the known value for {@in_range()} of the {@estimated()}.
+      Half were within {median.with_commas()}, 90% within {most.with_commas()}, and all within {worst.with_commas()}.
+      """
+  }
+}
