@@ -1,8 +1,8 @@
 // Tests the method by leaving out each past case in turn.
 import ./adjusting { Percent }
-import ./cases { Case, Feature }
+import ./cases { Case, Fact, Feature }
 import ./estimating { Options }
-import ./rates
+import ./rates { Rate }
 
 // One case, and what the others said that it was worth on its date.
 pub data Trial { case: Frozen<Case>, outcome: Outcome }
@@ -25,21 +25,26 @@ pub type Backtest { pub readonly trials: List<Trial> }
 
 // The cases have to be oldest first.
 pub fn run(features: [Feature], past: [Frozen<Case>], options: Options) -> Backtest {
-  Backtest {
-    trials: past.map(case => Trial { case, outcome: leave_out(features, past, case, options) }),
+  var trials = List<Trial>(), learner = rates.Learner.new()
+  for at, case in past {
+    others = past[..at] + past[at + 1..].filter(other => other.date <= case.date)
+
+    // The rates leave the case out too, or its own value would reach its estimate through them.
+    learned = learner.learn(features, others, at, case.facts, options.min_pairs)
+    trials.push(Trial { case, outcome: outcome(features, others, learned, case.facts, options) })
   }
+
+  Backtest { trials }
 }
 
-fn leave_out(
+fn outcome(
   features: [Feature],
-  past: [Frozen<Case>],
-  case: Frozen<Case>,
+  others: [Frozen<Case>],
+  learned: [Frozen<Rate>],
+  subject: [Fact],
   options: Options,
 ) -> Outcome {
-  // The rates are learned again too, or the case's own value would reach its estimate through them.
-  others = past.filter(other => other.date <= case.date and other.id != case.id)
-  learned = rates.learn(features, others, case.facts, options.min_pairs)
-  found = estimating.estimate(features, others, learned, case.facts, options) catch _ {
+  found = estimating.estimate(features, others, learned, subject, options) catch _ {
     return :declined
   }
 

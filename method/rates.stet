@@ -23,10 +23,37 @@ pub fn learn(
   subject: [Fact],
   min_pairs: Count,
 ) -> List<Frozen<Rate>> {
+  var learner = Learner.new()
+  learner.learn(features, past, 0, subject, min_pairs)
+}
+
+// Learns rates for one subject after another, without pairing the same early cases each time.
+pub type Learner { progress: Map<Difference, Progress> }
+
+// A matcher that has been given the first `seen` cases.
+type Progress { matcher: Matcher, seen: Size = 0 }
+
+pub fn Learner.new() -> Learner { Learner { progress: Map() } }
+
+// Returns what `learn` would. The first `settled` cases are remembered, so they have to be the
+// first cases, and be settled, in each later call too.
+pub fn Learner.learn(
+  edit self,
+  features: [Feature],
+  past: [Frozen<Case>],
+  settled: Size,
+  subject: [Fact],
+  min_pairs: Count,
+) -> List<Frozen<Rate>> {
   var rates = List<Frozen<Rate>>()
   for difference in differences(past, subject) {
-    var matcher = Matcher.new(difference)
-    for case in past { matcher.add(features, case) }
+    edit progress =
+      @progress.get_or_insert(difference, Progress { matcher: Matcher.new(difference) })
+    for case in past[progress.seen..settled] { progress.matcher.add(features, case) }
+    progress.seen = settled
+
+    var matcher = copy progress.matcher
+    for case in past[settled..] { matcher.add(features, case) }
     if matcher.pairs.size >= min_pairs {
       name = features[difference.feature].name
       rates.push(Frozen.of(median_rate(name, difference.change, matcher.pairs)))
