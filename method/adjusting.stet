@@ -37,8 +37,27 @@ pub fn adjust(
   subject: [Fact],
   max_percent: Percent,
 ) -> Comparable fails Obstacle {
+  claim succeeds == is_close(features, rates, case, subject, max_percent)
+  claim if succeeds {
+    identical(result.case, case)
+      and result.total_adjustment == total_needed(features, rates, case.facts, subject)
+  }
+
+  // No difference goes unlisted.
+  claim if succeeds {
+    every at in 0..features.size {
+      lists(result.adjustments, features[at], case.facts[at], subject[at])
+    }
+  }
+
   var adjustments = List<Adjustment>(), net: i128 = 0, total: i128 = 0
   for at, feature in features {
+    invariant total == range_list(0, at)
+      .sum(done => (worth_at(features, rates, case.facts, subject, done) else 0).abs())
+    invariant every done in 0..at {
+      lists(adjustments, features[done], case.facts[done], subject[done])
+    }
+
     if case.facts[at] == subject[at] { continue }
     line = adjustment(feature, rates, case.facts[at], subject[at])
     net += line.amount
@@ -57,6 +76,9 @@ pub fn adjust(
 
 fn adjustment(feature: Feature, rates: [Frozen<Rate>], from: Fact, to: Fact) -> Adjustment
     fails Obstacle {
+  claim succeeds == (worth(feature, rates, from, to) is some(amount) and amount.abs() <= largest)
+  claim if succeeds { worth(feature, rates, from, to) == result.amount }
+
   for rate in rates {
     if rate.feature != feature.name { continue }
     price = rate.price(from, to) else continue
@@ -69,4 +91,63 @@ fn adjustment(feature: Feature, rates: [Frozen<Rate>], from: Fact, to: Fact) -> 
   // To leave a real difference unpriced would make the case look closer than it is.
   if not feature.are_alike(from, to) { fail :no_rate(feature.name) }
   Adjustment { feature: feature.name, from, to, amount: 0, rate: none }
+}
+
+// The claims here and in estimating.stet are written in terms of these definitions.
+
+// Whether each of a case's differences has a price, and their total is within the limit.
+pub spec fn is_close(
+  features: [Feature],
+  rates: [Frozen<Rate>],
+  case: Frozen<Case>,
+  subject: [Fact],
+  max_percent: Int,
+) -> Bool {
+  (every at in 0..features.size {
+    worth_at(features, rates, case.facts, subject, at) is not none
+  }) and 100 * total_needed(features, rates, case.facts, subject) <= max_percent * case.known_value
+}
+
+pub spec fn total_needed(
+  features: [Feature],
+  rates: [Frozen<Rate>],
+  facts: [Fact],
+  subject: [Fact],
+) -> Int {
+  claim every at in 0..features.size {
+    (worth_at(features, rates, facts, subject, at) else 0).abs() <= result
+  }
+
+  range_list(0, features.size)
+    .sum(at => (worth_at(features, rates, facts, subject, at) else 0).abs())
+}
+
+spec fn worth_at(
+  features: [Feature],
+  rates: [Frozen<Rate>],
+  facts: [Fact],
+  subject: [Fact],
+  at: Int,
+) -> Int? {
+  from = try facts.get(at)
+  to = try subject.get(at)
+  if from == to { 0 } else { worth(try features.get(at), rates, from, to) }
+}
+
+spec fn worth(feature: Feature, rates: [Frozen<Rate>], from: Fact, to: Fact) -> Int? {
+  found =
+    rates.first_where(rate => rate.feature == feature.name and rate.price(from, to) is not none)
+  if found is some(rate) {
+    rate.price(from, to)
+  } else if feature.are_alike(from, to) {
+    0
+  } else {
+    none
+  }
+}
+
+spec fn lists(lines: [Adjustment], feature: Feature, from: Fact, to: Fact) -> Bool {
+  from == to or any line in lines {
+    line.feature == feature.name and line.from == from and line.to == to
+  }
 }
