@@ -1,5 +1,5 @@
 // Chooses the closest cases and makes the estimate, or declines to.
-import ./adjusting { Comparable, Obstacle, Percent, adjust }
+import ./adjusting { Comparable, Obstacle, Percent, adjust, is_close, total_needed }
 import ./cases { Case, Fact, Feature }
 import ./rates { Count, Rate }
 import ./report
@@ -29,6 +29,10 @@ pub type Estimate {
   pub readonly runners_up: List<Comparable>,
   pub readonly set_aside: List<SetAside>,
 }
+  claim 0 <= @low <= @value <= @high
+  claim every each in @comparables { @low <= each.adjusted_value <= @high }
+  claim any each in @comparables { each.adjusted_value == @low }
+  claim any each in @comparables { each.adjusted_value == @high }
 
 // The estimate, its range and the table of every adjustment.
 Estimate is Shown {
@@ -60,18 +64,33 @@ pub fn estimate(
   subject: [Fact],
   options: Options,
 ) -> Estimate fails Declined {
-  var close = List<Comparable>(), set_aside = List<SetAside>()
-  for case in past {
-    comparable = adjust(
-      features, rates, case, subject, options.max_adjustment_percent,
-    ) catch obstacle {
-      set_aside.push(SetAside { case, obstacle })
-      continue
-    }
+  spec percent = options.max_adjustment_percent
+  spec close_count = past.count(case => is_close(features, rates, case, subject, percent))
 
-    close.push(comparable)
+  claim fails == (close_count < options.min_cases)
+  claim if succeeds {
+    result.comparables.size == min(close_count, options.max_cases)
   }
 
+  // Only close cases are used, and only from those that were given.
+  claim if succeeds {
+    every used in result.comparables {
+      past.has(used.case) and is_close(features, rates, used.case, subject, percent)
+    }
+  }
+
+  // No close case is passed over for one that needs more adjustment.
+  claim if succeeds {
+    every case in past {
+      not is_close(features, rates, case, subject, percent)
+        or (any used in result.comparables { used.case == case })
+        or every used in result.comparables {
+          used.total_adjustment <= total_needed(features, rates, case.facts, subject)
+        }
+    }
+  }
+
+  var (close, set_aside) = screen(features, past, rates, subject, options.max_adjustment_percent)
   if close.size < options.min_cases {
     fail Declined { close: close.size, needed: options.min_cases, set_aside }
   }
@@ -90,4 +109,31 @@ pub fn estimate(
     runners_up,
     set_aside,
   }
+}
+
+// Splits the cases into those that are close, with their adjustments, and the rest.
+fn screen(
+  features: [Feature],
+  past: [Frozen<Case>],
+  rates: [Frozen<Rate>],
+  subject: [Fact],
+  percent: Percent,
+) -> (List<Comparable>, List<SetAside>) {
+  claim result.0.map(each => each.case)
+    == past.filter(case => is_close(features, rates, case, subject, percent))
+  claim every each in result.0 {
+    each.total_adjustment == total_needed(features, rates, each.case.facts, subject)
+  }
+
+  var close = List<Comparable>(), set_aside = List<SetAside>()
+  for case in past {
+    comparable = adjust(features, rates, case, subject, percent) catch obstacle {
+      set_aside.push(SetAside { case, obstacle })
+      continue
+    }
+
+    close.push(comparable)
+  }
+
+  (close, set_aside)
 }

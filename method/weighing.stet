@@ -11,8 +11,26 @@ pub type Weight = Int where 1 <= it <= full_weight
 pub fn weights(chosen: [Comparable]) -> List<Weight> {
   require not chosen.is_empty()
 
+  // A case never counts for more than one that needs less adjustment.
+  claim result.size == chosen.size
+  claim every a in 0..chosen.size {
+    every b in 0..chosen.size {
+      if chosen[a].total_adjustment <= chosen[b].total_adjustment { result[a] >= result[b] }
+    }
+  }
+
   mean_value = chosen.sum(each => i128(each.case.known_value)) / chosen.size
   half_point = max(1, Int(mean_value / 20))
+  prove every a in chosen {
+    every b in chosen {
+      if a.total_adjustment <= b.total_adjustment {
+        weight(a.total_adjustment, half_point) >= weight(b.total_adjustment, half_point)
+      }
+    }
+  } by {
+    closer_weighs_more(a.total_adjustment, b.total_adjustment, half_point)
+  }
+
   chosen.map(each => weight(each.total_adjustment, half_point))
 }
 
@@ -22,12 +40,24 @@ fn weight(total_adjustment: Value, half_point: Value) -> Weight {
   full_weight.mul_div(half_point, half_point + total_adjustment, :ceiling) else never
 }
 
+proof fn closer_weighs_more(near: Value, far: Value, half_point: Value) {
+  require half_point >= 1
+  claim if near <= far { weight(near, half_point) >= weight(far, half_point) }
+}
+
 // The weighted mean of the adjusted values, to the nearest whole unit, with halves going up.
 pub fn weighted_mean(chosen: [Comparable], weights: [Weight]) -> Int {
   require not chosen.is_empty(), weights.size == chosen.size
 
+  claim any each in chosen { each.adjusted_value <= result }
+  claim any each in chosen { each.adjusted_value >= result }
+
   var weighted_sum: i128 = 0, total_weight: i128 = 0
+  spec low = chosen.map(each => Int(each.adjusted_value)).min() else 0
+  spec high = chosen.map(each => Int(each.adjusted_value)).max() else 0
   for at, each in chosen {
+    invariant total_weight >= at and low * total_weight <= weighted_sum <= high * total_weight
+
     weighted_sum += i128(each.adjusted_value) * weights[at]
     total_weight += weights[at]
   }
