@@ -50,6 +50,8 @@ pub type Weight = weighing.Weight
 
 // The past cases, in order of date and then of id, so that the order they came in has no effect.
 pub type History { pub readonly features: List<Feature>, pub readonly cases: List<Frozen<Case>> }
+  claim every case in @cases { cases.fits(@features, case.facts) }
+  claim every at in 1..@cases.size { @cases[at - 1].date <= @cases[at].date }
 
 pub fn History.new(features: [Feature], past: [Case]) -> History fails Invalid {
   cases.check(features, past)
@@ -62,6 +64,14 @@ pub fn History.new(features: [Feature], past: [Case]) -> History fails Invalid {
 // later ones aren't.
 pub fn History.estimate(self, subject: [Fact], on: Date, options: Options = Options {}) -> Estimate
     fails Declined | Invalid {
+  claim if succeeds {
+    every used in result.comparables { @cases.has(used.case) and used.case.date <= on }
+  }
+
+  claim if succeeds {
+    options.min_cases <= result.comparables.size <= options.max_cases
+  }
+
   if not cases.fits(@features, subject) { fail Invalid.subject_facts }
 
   known = @known_on(on)

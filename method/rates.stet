@@ -105,6 +105,12 @@ fn median_rate(feature: Str, change: Change, take pairs: List<Pair>) -> Rate {
 // zero, so the way back is worth exactly the opposite. It's none if this rate isn't for that
 // change.
 pub fn Rate.price(self, from: Fact, to: Fact) -> i128? {
+  claim match (@change.position(from), @change.position(to)) {
+    (some(a), some(b)) =>
+      result is some(price) and 2 * (price * @steps - (b - a) * @gain).abs() <= @steps
+    else => result is none
+  }
+
   distance = (try @change.position(to)) - (try @change.position(from))
   (i128(distance) * @gain).div_round(@steps, :half_up)
 }
