@@ -34,7 +34,7 @@ fn adjustment_row(line: Adjustment) -> List<Text> {
 
 fn describe_fact(fact: Fact) -> Text {
   match fact {
-    :number(number) => number.with_commas()
+    :number(number) => "{number}"  // It has no commas, since it may be a year.
     :category(name) => name
   }
 }

@@ -7,18 +7,18 @@ test "the table lists every adjustment, and what it rests on" {
   expect "{found}" == """
     Estimate: 8,600 (range 8,600 to 8,600)
 
-    d, 2026-01-05             9,000
-      hours: 1,000 to 1,200    -400  -2,000 per 1,000, from 4 pairs
-      adjusted value          8,600  total adjustment 400, weight 51
+    d, 2026-01-05           9,000
+      hours: 1000 to 1200    -400  -2,000 per 1,000, from 4 pairs
+      adjusted value        8,600  total adjustment 400, weight 51
 
-    f, 2026-01-07             8,000
-      hours: 1,500 to 1,200    +600  -2,000 per 1,000, from 4 pairs
-      adjusted value          8,600  total adjustment 600, weight 41
+    f, 2026-01-07           8,000
+      hours: 1500 to 1200    +600  -2,000 per 1,000, from 4 pairs
+      adjusted value        8,600  total adjustment 600, weight 41
 
-    c, 2026-01-04             8,000
-      hours: 1,000 to 1,200    -400  -2,000 per 1,000, from 4 pairs
-      cab: open to closed    +1,000  from 4 pairs
-      adjusted value          8,600  total adjustment 1,400, weight 23
+    c, 2026-01-04           8,000
+      hours: 1000 to 1200    -400  -2,000 per 1,000, from 4 pairs
+      cab: open to closed  +1,000  from 4 pairs
+      adjusted value        8,600  total adjustment 1,400, weight 23
     """
 }
 
