@@ -54,6 +54,8 @@ pub fn adjust(
   for at, feature in features {
     invariant total == range_list(0, at)
       .sum(done => (worth_at(features, rates, case.facts, subject, done) else 0).abs())
+
+    // Each difference so far has its line.
     invariant every done in 0..at {
       lists(adjustments, features[done], case.facts[done], subject[done])
     }
