@@ -18,3 +18,18 @@
    else.
 6. My estimate is inside its range, and is never negative.
 7. A case that's left out to test the method has no part in its own estimate.
+
+## Other rules that a user would notice
+- Cases dated on the estimate's own day are used.
+- The order in which cases are given has no effect. They're taken by date, and then by id as text.
+- Each case, oldest first, is paired with the unpaired earlier case that's closest in the other
+  features, each measured as a share of its tolerance. Ties go to the widest gap in the feature being
+  priced, and then to the earliest case.
+- With an even number of pairs, the two middle ones are pooled: their gains over their steps.
+- Adjustments and estimates go to the nearest whole unit, with halves going away from zero.
+- In the weights, h is rounded down, and is at least 1.
+- Of cases that need the same total adjustment, the newer is chosen, and then the lower id.
+- Categories are compared exactly as they're spelled. A change between two is priced only from pairs
+  of those two, and never by way of a third.
+- There's no way to say that a fact is unknown. Leave out the case, or the feature.
+- A case that's set aside is given one reason, though it may have several.
