@@ -17,6 +17,44 @@ test "cases that follow one rule give that rule's value" {
     == [("a", :too_far), ("g", :too_far)]
 }
 
+test "each adjustment lists the pairs that its rate came from" {
+  // Only one pair for the cab has a gain of 1,300, so it isn't the middle one.
+  var past = exact_sales()
+  past[7].known_value += 300
+  row = estimate(past).comparables.first_where(each => each.case.id == "c") else panic("c is used")
+  [some(hours), some(cab)] = row.adjustments.map(line => line.rate) else panic("two rates")
+
+  expect hours.pairs.map(pair => "{pair.from.id} to {pair.to.id}: {pair.gain()} for {pair.steps}")
+    == [
+      "a to c: -1000 for 500",
+      "b to d: -1000 for 500",
+      "e to g: -1000 for 500",
+      "f to h: -700 for 500",
+    ]
+  expect cab.pairs.map(pair => "{pair.from.id} to {pair.to.id}: {pair.gain()}")
+    == ["a to b: 1000", "c to d: 1000", "e to f: 1000", "g to h: 1300"]
+  expect row.adjustments.map(line => Int(line.amount)) == [-400, 1000]
+}
+
+test "a case with a difference that has no rate is set aside, and the feature is named" {
+  found = estimate(exact_sales() + [sale("odd", 9, 8600, 1000, "canopy")])
+  expect found.set_aside.map(each => (each.case.id, each.obstacle))
+    == [("a", :too_far), ("g", :too_far), ("odd", :no_rate("cab"))]
+}
+
+test "a refusal names the first feature that has no rate, for each case" {
+  past = [sale("cab", 1, 900, 1200, "open"), sale("both", 2, 900, 0, "canopy")]
+  history = History.new(machine_features(), past)
+  _ = history.estimate(machine(1200, "closed"), day(30)) catch Declined(why) {
+    expect why.set_aside.map(each => (each.case.id, each.obstacle))
+      == [("cab", :no_rate("cab")), ("both", :no_rate("hours"))]
+    expect "{why}".ends_with("(0 too far, 2 with a difference that has no rate)")
+    return
+  }
+
+  panic("it should decline")
+}
+
 test "a case whose adjustments cancel isn't taken for a close one" {
   // This needs +1,000 and -1,000.
   found = estimate(exact_sales() + [sale("cancels", 9, 8600, 700, "open")])

@@ -1,5 +1,7 @@
 // Compares the package with a slow, plain version of the method that shares none of its code.
-import comparables { Case, Declined, Fact, Feature, Figures, History, Options }
+import comparables {
+  Case, Change, Comparable, Declined, Fact, Feature, Figures, History, Obstacle, Options, Rate,
+}
 import random
 import time { Date }
 import ./samples { day }
@@ -70,10 +72,27 @@ fn rounded(top: Int, bottom: Int) -> Int {
 
 fn rounded_up(top: Int, bottom: Int) -> Int { (top + bottom - 1) / bottom }
 
-// The (gain, steps) of each pair that bears on going from one fact to another.
-fn evidence(world: World, known: [Case], studied: Int, from: Fact, to: Fact) -> List<(Int, Int)> {
+// All that a caller can read in an estimate or a refusal, with ids in place of cases.
+type Answer = estimated(Working) | declined(Refusal)
+data Refusal { close: Int, needed: Int, set_aside: List<(Text, Obstacle)> }
+
+data Working {
+  figures: Figures,
+  rows: List<Row>,
+  weights: List<Int>,
+  runners_up: List<Row>,
+  set_aside: List<(Text, Obstacle)>,
+}
+
+data Row { id: Text, lines: List<Line>, adjusted: Int, total: Int }
+data Line { feature: Text, from: Fact, to: Fact, amount: Int, basis: Basis? }
+data Basis { feature: Text, change: Change, gain: Int, steps: Int, pairs: List<Match> }
+data Match { from: Text, to: Text, gain: Int, steps: Int }
+
+// The pairs that bear on going from one fact to another.
+fn evidence(world: World, known: [Case], studied: Int, from: Fact, to: Fact) -> List<Match> {
   cases = known.filter(case => from is :number(_) or [from, to].has(case.facts[studied]))
-  var is_paired = List.filled(cases.size, false), pairs = List<(Int, Int)>()
+  var is_paired = List.filled(cases.size, false), pairs = List<Match>()
   for newer, case in cases {
     var offers = List<(Int, Int, Int)>()
     for older in 0..newer {
@@ -95,82 +114,137 @@ fn evidence(world: World, known: [Case], studied: Int, from: Fact, to: Fact) -> 
     (_, _, older) = offers.min() else continue
     is_paired[older] = true
     is_paired[newer] = true
-    gain = case.known_value - cases[older].known_value
-    steps = distance(cases[older].facts[studied], case.facts[studied])
-    is_backward = if from is :number(_) { steps < 0 } else { case.facts[studied] == from }
-    pairs.push(if is_backward { (-gain, steps.abs()) } else { (gain, steps) })
+    is_backward = if from is :number(_) {
+      distance(cases[older].facts[studied], case.facts[studied]) < 0
+    } else {
+      case.facts[studied] == from
+    }
+
+    (start, end) = if is_backward { (case, cases[older]) } else { (cases[older], case) }
+    pairs.push(Match {
+      from: start.id,
+      to: end.id,
+      gain: end.known_value - start.known_value,
+      steps: distance(start.facts[studied], end.facts[studied]),
+    })
   }
 
   pairs
 }
 
-fn worth(world: World, known: [Case], studied: Int, from: Fact, to: Fact) -> Int? {
+fn plain_line(world: World, known: [Case], studied: Int, from: Fact) -> Line fails Obstacle {
+  feature = world.features[studied]
+  to = world.subject[studied]
   pairs =
-    evidence(world, known, studied, from, to).sorted_by(((gain, steps)) => F64(gain) / F64(steps))
+    evidence(world, known, studied, from, to).sorted_by(pair => F64(pair.gain) / F64(pair.steps))
   if pairs.size < world.options.min_pairs {
-    return if distance(from, to).abs() <= tolerance(world.features[studied]) { 0 } else { none }
+    if distance(from, to).abs() > tolerance(feature) { fail :no_rate(feature.name) }
+    return Line { feature: feature.name, from, to, amount: 0, basis: none }
   }
 
-  // With an odd number of pairs, these are the same one.
-  lower = pairs[(pairs.size - 1) / 2]
-  upper = pairs[pairs.size / 2]
-  rounded(distance(from, to) * (lower.0 + upper.0), lower.1 + upper.1)
+  var gain = pairs[pairs.size / 2].gain, steps = pairs[pairs.size / 2].steps
+  if pairs.size % 2 == 0 {
+    gain += pairs[pairs.size / 2 - 1].gain
+    steps += pairs[pairs.size / 2 - 1].steps
+  }
+
+  change: Change = if (from, to) is (:category(a), :category(b)) {
+    :between(a, b)
+  } else {
+    :one_more
+  }
+
+  amount = rounded(distance(from, to) * gain, steps)
+  basis = Basis { feature: feature.name, change, gain, steps, pairs }
+  Line { feature: feature.name, from, to, amount, basis }
 }
 
-data Row { id: Text, amounts: List<Int>, adjusted: Int, total: Int }
-data Answer { rows: List<Row>, weights: List<Int>, figures: Figures }
-
-fn plain_estimate(world: World, on: Date) -> Answer? {
-  known = world.past.filter(case => case.date <= on).sorted_by(case => (case.date, copy case.id))
-  var close = List<(Case, Row)>()
-  for case in known {
-    var prices = List<Int?>()
-    for at, fact in case.facts {
-      if fact != world.subject[at] {
-        prices.push(worth(world, known, at, fact, world.subject[at]))
-      }
-    }
-
-    amounts = prices.filter_map(price => price)
-    total = amounts.sum(amount => amount.abs())
-    if amounts.size == prices.size
-        and 100 * total <= world.options.max_adjustment_percent * case.known_value {
-      close.push(
-        (case, Row { id: case.id, amounts, adjusted: case.known_value + amounts.sum(), total })
-      )
-    }
+fn plain_row(world: World, known: [Case], case: Case) -> Row fails Obstacle {
+  var lines = List<Line>()
+  for at, fact in case.facts {
+    if fact != world.subject[at] { lines.push(plain_line(world, known, at, fact)) }
   }
 
-  if close.size < world.options.min_cases { return none }
-  close.sort_by(((case, row)) => (row.total, -case.date.day_number(), copy case.id))
-  close.truncate(world.options.max_cases)
+  total = lines.sum(line => line.amount.abs())
+  if 100 * total > world.options.max_adjustment_percent * case.known_value { fail :too_far }
+  Row { id: case.id, lines, adjusted: case.known_value + lines.sum(line => line.amount), total }
+}
 
-  rows = close.map(((_, row)) => row)
-  half_point = max(1, close.sum(((case, _)) => Int(case.known_value)) / (20 * close.size))
+fn plain_estimate(world: World, on: Date) -> Answer {
+  known = world.past.filter(case => case.date <= on).sorted_by(case => (case.date, copy case.id))
+  var close = List<(Case, Row)>(), set_aside = List<(Text, Obstacle)>()
+  for case in known {
+    row = plain_row(world, known, case) catch obstacle {
+      set_aside.push((case.id, obstacle))
+      continue
+    }
+
+    close.push((case, row))
+  }
+
+  needed = world.options.min_cases
+  if close.size < needed {
+    return :declined(Refusal { close: close.size, needed, set_aside })
+  }
+
+  close.sort_by(((case, row)) => (row.total, -case.date.day_number(), copy case.id))
+  chosen = close.first_items(world.options.max_cases)
+
+  rows = chosen.map(((_, row)) => row)
+  half_point = max(1, chosen.sum(((case, _)) => Int(case.known_value)) / (20 * chosen.size))
   weights = rows.map(row => rounded_up(100 * half_point, half_point + row.total))
   value =
     rounded(List.filled_by(rows.size, at => weights[at] * rows[at].adjusted).sum(), weights.sum())
   values = rows.map(row => row.adjusted).sorted()
-  Answer {
+  :estimated(Working {
+    figures: Figures { value, low: values[0], high: values[values.size - 1] },
     rows,
     weights,
-    figures: Figures { value, low: values[0], high: values[values.size - 1] },
+    runners_up: close[chosen.size..].map(((_, row)) => row),
+    set_aside,
+  })
+}
+
+fn real_estimate(world: World, on: Date) -> Answer {
+  history = History.new(world.features, world.past)
+  found = history.estimate(world.subject, on, world.options) catch Declined(why) {
+    set_aside = why.set_aside.map(each => (each.case.id, each.obstacle))
+    return :declined(Refusal { close: why.close, needed: why.needed, set_aside })
+  }
+
+  :estimated(Working {
+    figures: Figures { value: found.value, low: found.low, high: found.high },
+    rows: found.comparables.map(real_row),
+    weights: found.weights.map(weight => Int(weight)),
+    runners_up: found.runners_up.map(real_row),
+    set_aside: found.set_aside.map(each => (each.case.id, each.obstacle)),
+  })
+}
+
+fn real_row(comparable: Comparable) -> Row {
+  Row {
+    id: comparable.case.id,
+    lines: comparable.adjustments.map(line => Line {
+      feature: line.feature,
+      from: line.from,
+      to: line.to,
+      amount: line.amount,
+      basis: line.rate.map(rate => real_basis(rate)),
+    }),
+    adjusted: comparable.adjusted_value,
+    total: comparable.total_adjustment,
   }
 }
 
-fn real_estimate(world: World, on: Date) -> Answer? {
-  history = History.new(world.features, world.past)
-  found = history.estimate(world.subject, on, world.options) catch Declined(_) { return none }
-  Answer {
-    rows: found.comparables.map(each => Row {
-      id: each.case.id,
-      amounts: each.adjustments.map(line => Int(line.amount)),
-      adjusted: each.adjusted_value,
-      total: each.total_adjustment,
-    }),
-    weights: found.weights.map(weight => Int(weight)),
-    figures: Figures { value: found.value, low: found.low, high: found.high },
-  }
+fn real_basis(rate: Rate) -> Basis {
+  pairs = rate.pairs.map(pair => Match {
+    from: pair.from.id,
+    to: pair.to.id,
+    gain: pair.gain(),
+    steps: pair.steps,
+  })
+
+  Basis { feature: rate.feature, change: rate.change, gain: rate.gain, steps: rate.steps, pairs }
 }
 
 test "an estimate is the plain version's" (seed: u64) {
@@ -178,17 +252,23 @@ test "an estimate is the plain version's" (seed: u64) {
   expect real_estimate(world, day(4)) == plain_estimate(world, day(4))
 }
 
-test "they agree in 300 worlds, which have both adjustments and refusals" {
-  var adjusted = 0, declined = 0
+test "they agree in 300 worlds, which have adjustments, refusals and unused cases" {
+  var adjusted = 0, declined = 0, passed_over = 0, unpriced = 0
   for seed in 0..300 {
     world = any_world(u64(seed))
     answer = real_estimate(world, day(4))
     expect answer == plain_estimate(world, day(4))
-    if answer is none { declined += 1 }
-    if answer is some(found) and found.rows.any(row => row.total > 0) { adjusted += 1 }
+    :estimated(found) = answer else {
+      declined += 1
+      continue
+    }
+
+    if found.rows.any(row => row.total > 0) { adjusted += 1 }
+    if not found.runners_up.is_empty() { passed_over += 1 }
+    if found.set_aside.any(((_, obstacle)) => obstacle is :no_rate(_)) { unpriced += 1 }
   }
 
-  expect adjusted >= 30 and declined >= 30
+  expect adjusted >= 30 and declined >= 30 and passed_over >= 30 and unpriced >= 30
 }
 
 test "a trial is the plain version's estimate without that case" (seed: u64) {
@@ -200,7 +280,7 @@ test "a trial is the plain version's estimate without that case" (seed: u64) {
     answer =
       plain_estimate(World { ..world, past: others, subject: trial.case.facts }, trial.case.date)
     expect trial.outcome
-      == if answer is some(found) { :estimated(found.figures) } else { :declined }
+      == if answer is :estimated(found) { :estimated(found.figures) } else { :declined }
   }
 }
 
