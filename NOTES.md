@@ -32,4 +32,5 @@
 - Categories are compared exactly as they're spelled. A change between two is priced only from pairs
   of those two, and never by way of a third.
 - There's no way to say that a fact is unknown. Leave out the case, or the feature.
-- A case that's set aside is given one reason, though it may have several.
+- A case that's set aside is given one reason, though it may have several. It's the first feature
+  with no rate, unless there's none or an earlier one is priced over 10^18. Then it's too far.

@@ -5,57 +5,7 @@ import comparables {
 import random
 import time { Date }
 import ./samples { day }
-
-data World { features: List<Feature>, past: List<Case>, subject: List<Fact>, options: Options }
-
-// There are few choices of everything, so that ties and near misses are common.
-fn any_world(seed: u64) -> World {
-  var rng = random.new(seed), features = List<Feature>(), past = List<Case>()
-  for at in 0..rng.below(4) {
-    features.push(
-      if rng.below(2) == 0 {
-        Feature.category("f{at}")
-      } else {
-        Feature.number("f{at}", rng.below(4))
-      }
-    )
-  }
-
-  for id in 0..rng.below(25) {
-    known_value = rng.between(80, 120)
-    past.push(Case {
-      id: "{id}",
-      date: day(rng.below(6)),
-      known_value,
-      facts: any_facts(edit rng, features),
-    })
-  }
-
-  min_cases = rng.between(1, 3)
-  options = Options {
-    min_cases,
-    max_cases: min_cases + rng.below(4),
-    max_adjustment_percent: rng.below(41),
-    min_pairs: rng.between(1, 3),
-  }
-
-  World { subject: any_facts(edit rng, features), features, past, options }
-}
-
-fn any_facts(edit rng: random.Rng, features: [Feature]) -> List<Fact> {
-  var facts = List<Fact>()
-  for feature in features {
-    facts.push(
-      if feature.kind is :category {
-        :category("c{rng.below(3)}")
-      } else {
-        :number(rng.between(-3, 3))
-      }
-    )
-  }
-
-  facts
-}
+import ./worlds { Scale, World, any_world, largest }
 
 fn tolerance(feature: Feature) -> Int {
   if feature.kind is :number(allowed) { allowed } else { 0 }
@@ -66,11 +16,11 @@ fn distance(a: Fact, b: Fact) -> Int {
   if (a, b) is (:number(x), :number(y)) { y - x } else if a == b { 0 } else { 1 }
 }
 
-fn rounded(top: Int, bottom: Int) -> Int {
-  Int(top.sign()) * ((2 * top.abs() + bottom) / (2 * bottom))
+fn rounded(top: i128, bottom: i128) -> i128 {
+  top.sign() * ((2 * top.abs() + bottom) / (2 * bottom))
 }
 
-fn rounded_up(top: Int, bottom: Int) -> Int { (top + bottom - 1) / bottom }
+fn rounded_up(top: i128, bottom: i128) -> Int { Int((top + bottom - 1) / bottom) }
 
 // All that a caller can read in an estimate or a refusal, with ids in place of cases.
 type Answer = estimated(Working) | declined(Refusal)
@@ -103,8 +53,8 @@ fn evidence(world: World, known: [Case], studied: Int, from: Fact, to: Fact) -> 
       )
       for at, feature in world.features {
         if (gaps[at] > tolerance(feature)) != (at == studied) { is_match = false }
-        if at != studied and tolerance(feature) > 0 {
-          looseness += rounded_up(100 * gaps[at], tolerance(feature))
+        if is_match and at != studied and tolerance(feature) > 0 {
+          looseness += rounded_up(100 * i128(gaps[at]), tolerance(feature))
         }
       }
 
@@ -135,8 +85,12 @@ fn evidence(world: World, known: [Case], studied: Int, from: Fact, to: Fact) -> 
 fn plain_line(world: World, known: [Case], studied: Int, from: Fact) -> Line fails Obstacle {
   feature = world.features[studied]
   to = world.subject[studied]
-  pairs =
-    evidence(world, known, studied, from, to).sorted_by(pair => F64(pair.gain) / F64(pair.steps))
+  var pairs = List<Match>()
+  for pair in evidence(world, known, studied, from, to) {
+    place = pairs.count(other => i128(other.gain) * pair.steps <= i128(pair.gain) * other.steps)
+    pairs.insert(place, pair)
+  }
+
   if pairs.size < world.options.min_pairs {
     if distance(from, to).abs() > tolerance(feature) { fail :no_rate(feature.name) }
     return Line { feature: feature.name, from, to, amount: 0, basis: none }
@@ -154,9 +108,10 @@ fn plain_line(world: World, known: [Case], studied: Int, from: Fact) -> Line fai
     :one_more
   }
 
-  amount = rounded(distance(from, to) * gain, steps)
+  amount = rounded(i128(distance(from, to)) * gain, steps)
+  if amount.abs() > largest { fail :too_far }
   basis = Basis { feature: feature.name, change, gain, steps, pairs }
-  Line { feature: feature.name, from, to, amount, basis }
+  Line { feature: feature.name, from, to, amount: Int(amount), basis }
 }
 
 fn plain_row(world: World, known: [Case], case: Case) -> Row fails Obstacle {
@@ -165,9 +120,14 @@ fn plain_row(world: World, known: [Case], case: Case) -> Row fails Obstacle {
     if fact != world.subject[at] { lines.push(plain_line(world, known, at, fact)) }
   }
 
-  total = lines.sum(line => line.amount.abs())
-  if 100 * total > world.options.max_adjustment_percent * case.known_value { fail :too_far }
-  Row { id: case.id, lines, adjusted: case.known_value + lines.sum(line => line.amount), total }
+  total = lines.sum(line => i128(line.amount.abs()))
+  if 100 * total > i128(world.options.max_adjustment_percent) * case.known_value { fail :too_far }
+  Row {
+    id: case.id,
+    lines,
+    adjusted: case.known_value + lines.sum(line => line.amount),
+    total: Int(total),
+  }
 }
 
 fn plain_estimate(world: World, on: Date) -> Answer {
@@ -191,13 +151,15 @@ fn plain_estimate(world: World, on: Date) -> Answer {
   chosen = close.first_items(world.options.max_cases)
 
   rows = chosen.map(((_, row)) => row)
-  half_point = max(1, chosen.sum(((case, _)) => Int(case.known_value)) / (20 * chosen.size))
+  half_point = max(1, chosen.sum(((case, _)) => i128(case.known_value)) / (20 * chosen.size))
   weights = rows.map(row => rounded_up(100 * half_point, half_point + row.total))
-  value =
-    rounded(List.filled_by(rows.size, at => weights[at] * rows[at].adjusted).sum(), weights.sum())
+  value = rounded(
+    List.filled_by(rows.size, at => i128(weights[at]) * rows[at].adjusted).sum(),
+    weights.sum(),
+  )
   values = rows.map(row => row.adjusted).sorted()
   :estimated(Working {
-    figures: Figures { value, low: values[0], high: values[values.size - 1] },
+    figures: Figures { value: Int(value), low: values[0], high: values[values.size - 1] },
     rows,
     weights,
     runners_up: close[chosen.size..].map(((_, row)) => row),
@@ -247,15 +209,16 @@ fn real_basis(rate: Rate) -> Basis {
   Basis { feature: rate.feature, change: rate.change, gain: rate.gain, steps: rate.steps, pairs }
 }
 
-test "an estimate is the plain version's" (seed: u64) {
-  world = any_world(seed)
+test "an estimate is the plain version's" (seed: u64, scale: Scale) {
+  world = any_world(seed, scale)
   expect real_estimate(world, day(4)) == plain_estimate(world, day(4))
 }
 
-test "they agree in 300 worlds, which have adjustments, refusals and unused cases" {
+test "they agree in 300 worlds of each scale, which have adjustments, refusals and unused cases" {
+  scale = each(Scale.all)
   var adjusted = 0, declined = 0, passed_over = 0, unpriced = 0
   for seed in 0..300 {
-    world = any_world(u64(seed))
+    world = any_world(u64(seed), scale)
     answer = real_estimate(world, day(4))
     expect answer == plain_estimate(world, day(4))
     :estimated(found) = answer else {
@@ -271,8 +234,7 @@ test "they agree in 300 worlds, which have adjustments, refusals and unused case
   expect adjusted >= 30 and declined >= 30 and passed_over >= 30 and unpriced >= 30
 }
 
-test "a trial is the plain version's estimate without that case" (seed: u64) {
-  world = any_world(seed)
+fn expect_plain_trials(world: World) {
   trials = History.new(world.features, world.past).backtest(day(4), world.options).trials
   expect trials.size == world.past.count(case => case.date <= day(4))
   for trial in trials {
@@ -284,8 +246,12 @@ test "a trial is the plain version's estimate without that case" (seed: u64) {
   }
 }
 
-test "neither later cases nor the order of the cases change anything" (seed: u64) {
-  world = any_world(seed)
+test "a trial is the plain version's estimate without that case" (seed: u64, scale: Scale) {
+  expect_plain_trials(any_world(seed, scale))
+}
+
+test "neither later cases nor the order of the cases change anything" (seed: u64, scale: Scale) {
+  world = any_world(seed, scale)
   var rng = random.new(seed), fewer = world.past.filter(case => case.date <= day(3))
   rng.shuffle(edit fewer)
   expect real_estimate(World { ..world, past: fewer }, day(3)) == real_estimate(world, day(3))
@@ -293,8 +259,9 @@ test "neither later cases nor the order of the cases change anything" (seed: u64
     == History.new(world.features, world.past).backtest(day(3), world.options).trials
 }
 
-test "no values or numbers that the types allow cause a panic" (
+test "any values and numbers that the types allow give the plain version's figures" (
   rows: [(comparables.Value, comparables.Number, comparables.Number)],
+  subject: (comparables.Number, comparables.Number),
   allowed: comparables.Tolerance,
 ) {
   past = List.filled_by(rows.size, at => {
@@ -302,9 +269,12 @@ test "no values or numbers that the types allow cause a panic" (
     Case { id: "{at}", date: day(0), known_value, facts: [:number(a), :number(b)] }
   })
 
-  history = History.new([Feature.number("a", allowed), Feature.number("b", allowed)], past)
+  features = [Feature.number("a", allowed), Feature.number("b", allowed)]
   options = Options { min_cases: 1, min_pairs: 1, max_adjustment_percent: 100 }
-  for trial in history.backtest(day(0), options).trials {
+  world = World { features, past, subject: [:number(subject.0), :number(subject.1)], options }
+  expect real_estimate(world, day(0)) == plain_estimate(world, day(0))
+  expect_plain_trials(world)
+  for trial in History.new(features, past).backtest(day(0), options).trials {
     if trial.outcome is :estimated(figures) {
       expect 0 <= figures.low <= figures.value <= figures.high
     }
