@@ -23,8 +23,9 @@
 - Cases dated on the estimate's own day are used.
 - The order in which cases are given has no effect. They're taken by date, and then by id as text.
 - Each case, oldest first, is paired with the unpaired earlier case that's closest in the other
-  features, each measured as a share of its tolerance. Ties go to the widest gap in the feature being
-  priced, and then to the earliest case.
+  features. Each of those gaps is rounded up to a whole percent of its tolerance, and they're added.
+  So with a tolerance of 1,000, gaps of 1 and 10 tie, and 0 beats both. Ties go to the widest gap in
+  the feature being priced, and then to the earliest case.
 - With an even number of pairs, the two middle ones are pooled: their gains over their steps.
 - Adjustments and estimates go to the nearest whole unit, with halves going away from zero.
 - In the weights, h is rounded down, and is at least 1.

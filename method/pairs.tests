@@ -79,3 +79,14 @@ test "small differences in several features are compared by their share of each 
   expect matched(features, Difference { feature: 0, change: :one_more }, past)
     == ["busier to new: 0 for 1"]
 }
+
+test "a gap is rounded up to a whole percent of its tolerance" {
+  features = [Feature.number("hours", tolerance: 1000), Feature.category("cab")]
+  difference = Difference { feature: 1, change: :between("open", "closed") }
+  (first_gap, second_gap, partner) = each((10, 1, "first"), (11, 10, "second"), (1, 0, "second"))
+  expect matched(features, difference, [
+    sale("first", 1, 9000, first_gap, "open"),
+    sale("second", 2, 9000, second_gap, "open"),
+    sale("new", 3, 9900, 0, "closed"),
+  ]) == ["{partner} to new: 900 for 1"]
+}
