@@ -52,8 +52,17 @@ pub type Weight = weighing.Weight
 pub type History { pub readonly features: List<Feature>, pub readonly cases: List<Frozen<Case>> }
   claim every case in @cases { cases.fits(@features, case.facts) }
   claim every at in 1..@cases.size { @cases[at - 1].date <= @cases[at].date }
+  claim @features.all_distinct(feature => feature.name)
+  claim @cases.all_distinct(case => case.id)
 
 pub fn History.new(features: [Feature], past: [Case]) -> History fails Invalid {
+  claim succeeds == cases.are_valid(features, past)
+
+  // No case is lost, changed or made up.
+  claim if succeeds {
+    result.features == features and is_permutation(result.cases, past.map(case => Frozen.of(case)))
+  }
+
   cases.check(features, past)
   var shared = past.map(case => Frozen.of(case))
   shared.sort_by(case => (case.date, case.id[..]))

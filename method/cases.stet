@@ -56,28 +56,52 @@ pub fn fits(features: [Feature], facts: [Fact]) -> Bool {
 }
 
 pub fn check(features: [Feature], cases: [Case]) fails Invalid {
-  claim if succeeds {
-    every case in cases { fits(features, case.facts) }
-  }
+  claim succeeds == are_valid(features, cases)
 
   // A feature that's given twice would be adjusted for twice.
   var names = Set<Text>()
-  for feature in features {
+  for at, feature in features {
+    invariant every name: Text {
+      names.has(name) == any earlier in features[..at] { earlier.name == name }
+    }
+
+    invariant features[..at].all_distinct(each => each.name)
+
     if names.has(feature.name) { fail :repeated_feature(feature.name) }
     names.add(feature.name)
   }
 
   // A case that's given twice would count twice, and would give itself away in a backtest.
   var ids = Set<Text>()
-  for case in cases {
+  for at, case in cases {
+    invariant every id: Text {
+      ids.has(id) == any earlier in cases[..at] { earlier.id == id }
+    }
+
+    invariant cases[..at].all_distinct(each => each.id)
+
     if ids.has(case.id) { fail :repeated_id(case.id) }
     if not fits(features, case.facts) { fail :case_facts(case.id) }
     ids.add(case.id)
   }
 }
 
+pub spec fn are_valid(features: [Feature], cases: [Case]) -> Bool {
+  features.all_distinct(feature => feature.name)
+    and cases.all_distinct(case => case.id)
+    and every case in cases { fits(features, case.facts) }
+}
+
 // Whether two facts are the same, or are numbers within the feature's tolerance of each other.
 pub fn Feature.are_alike(self, a: Fact, b: Fact) -> Bool {
+  // Other claims are written in terms of this function, so it needs one of its own.
+  claim result
+    == (a == b
+      or (@kind is :number(allowed)
+        and a is :number(x)
+        and b is :number(y)
+        and x - allowed <= y <= x + allowed))
+
   match (@kind, a, b) {
     (:number(tolerance), :number(x), :number(y)) => (x - y).abs() <= tolerance
     else => a == b
