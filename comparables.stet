@@ -51,7 +51,7 @@ pub type Weight = weighing.Weight
 // The past cases, in order of date and then of id, so that the order they came in has no effect.
 pub type History { pub readonly features: List<Feature>, pub readonly cases: List<Frozen<Case>> }
   claim every case in @cases { cases.fits(@features, case.facts) }
-  claim every at in 1..@cases.size { @cases[at - 1].date <= @cases[at].date }
+  claim cases.is_oldest_first(@cases)
   claim @features.all_distinct(feature => feature.name)
   claim @cases.all_distinct(case => case.id)
 
@@ -91,7 +91,19 @@ pub fn History.estimate(self, subject: [Fact], on: Date, options: Options = Opti
 // Estimates each case that's known on a date from the others, as of the case's own date, to show
 // how far the method can be trusted.
 pub fn History.backtest(self, on: Date, options: Options = Options {}) -> Backtest {
-  backtesting.run(@features, @known_on(on), options)
+  claim result.trials.map(trial => trial.case) == @cases.filter(case => case.date <= on)
+  claim every trial in result.trials {
+    backtesting.comes_from(trial, @features, backtesting.known_without(@cases, trial.case), options)
+  }
+
+  known = @known_on(on)
+  prove every case in known {
+    identical(backtesting.known_without(known, case), backtesting.known_without(@cases, case))
+  } by {
+    backtesting.known_without_ignores_later(@cases, case, on)
+  }
+
+  backtesting.run(@features, known, options)
 }
 
 fn History.known_on(self, date: Date) -> List<Frozen<Case>> {

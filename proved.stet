@@ -1,6 +1,8 @@
 // This file is only here for its proofs, which compare two calls. Users can't import it.
 import time { Date }
-import ./comparables { Estimate, Fact, History, Options }
+import ./comparables { Case, Estimate, Fact, Figures, History, Options, Outcome, Trial }
+import ./method/backtesting { comes_from, known_without }
+import ./method/cases { fits }
 
 // Two histories that agree up to a date give the same estimate on that date, whatever
 // either holds after it. So a later case can't get in through a rate either.
@@ -18,6 +20,52 @@ pub proof fn later_cases_change_nothing(
   )
 
   claim identical(attempt(a, subject, on, options), attempt(b, subject, on, options))
+}
+
+// A trial gives just what its case's facts would get, on its date, from a history that never had
+// that case. So its own value has no part in it.
+pub proof fn a_trial_is_an_estimate_without_its_case(
+  history: History,
+  rest: History,
+  trial: Trial,
+  on: Date,
+  options: Options,
+) {
+  require identical(rest.features, history.features)
+  require identical(rest.cases, history.cases.filter(case => case.id != trial.case.id))
+
+  claim if history.backtest(on, options) returns backtest {
+    if outcome(rest, trial.case.facts, trial.case.date, options) returns expected {
+      if backtest.trials.has(trial) { trial.outcome == expected }
+    }
+  }
+
+  filters_combine(history.cases, trial.case)
+  trial_matches(rest, trial, options)
+  prove if history.backtest(on, options) returns backtest {
+    if backtest.trials.has(trial) { history.cases.has(trial.case) }
+  }
+}
+
+proof fn trial_matches(rest: History, trial: Trial, options: Options) {
+  spec known = rest.cases.filter(case => case.date <= trial.case.date)
+  claim if outcome(rest, trial.case.facts, trial.case.date, options) returns expected {
+    if fits(rest.features, trial.case.facts) and comes_from(trial, rest.features, known, options) {
+      trial.outcome == expected
+    }
+  }
+}
+
+proof fn filters_combine(past: [Frozen<Case>], left_out: Frozen<Case>) {
+  claim identical(
+    past.filter(case => case.id != left_out.id).filter(case => case.date <= left_out.date),
+    known_without(past, left_out),
+  )
+}
+
+fn outcome(history: History, subject: [Fact], on: Date, options: Options) -> Outcome {
+  found = history.estimate(subject, on, options) catch _ { return :declined }
+  :estimated(Figures { value: found.value, low: found.low, high: found.high })
 }
 
 fn attempt(history: History, subject: [Fact], on: Date, options: Options) -> Estimate? {

@@ -1,6 +1,7 @@
 // Tests the method by leaving out each past case in turn.
+import time { Date }
 import ./adjusting { Percent }
-import ./cases { Case, Fact, Feature }
+import ./cases { Case, Fact, Feature, is_oldest_first }
 import ./estimating { Options }
 import ./rates { Rate }
 
@@ -23,18 +24,85 @@ pub fn Trial.is_in_range(self) -> Bool {
 // A trial for each case, oldest first.
 pub type Backtest { pub readonly trials: List<Trial> }
 
-// The cases have to be oldest first.
 pub fn run(features: [Feature], past: [Frozen<Case>], options: Options) -> Backtest {
-  var trials = List<Trial>(), learner = rates.Learner.new()
+  proved require is_oldest_first(past) and past.all_distinct(case => case.id)
+
+  claim result.trials.map(trial => trial.case) == past
+  claim every trial in result.trials {
+    comes_from(trial, features, known_without(past, trial.case), options)
+  }
+
+  var trials = List<Trial>(), learner = rates.Learner.new(features)
   for at, case in past {
-    others = past[..at] + past[at + 1..].filter(other => other.date <= case.date)
+    invariant identical(learner.features, features) and identical(learner.settled, past[..at])
+    invariant trials.map(trial => trial.case) == past[..at]
+    invariant every trial in trials {
+      comes_from(trial, features, known_without(past, trial.case), options)
+    }
+
+    same_day = past[at + 1..].filter(other => other.date <= case.date)
+    others = past[..at] + same_day
+    proof others_are_known(past, at)
 
     // The rates leave the case out too, or its own value would reach its estimate through them.
-    learned = learner.learn(features, others, at, case.facts, options.min_pairs)
+    learned = learner.learn(same_day, case.facts, options.min_pairs)
     trials.push(Trial { case, outcome: outcome(features, others, learned, case.facts, options) })
+    learner.settle(case)
   }
 
   Backtest { trials }
+}
+
+// The other cases that were known on this one's date.
+pub spec fn known_without(past: [Frozen<Case>], case: Frozen<Case>) -> [Frozen<Case>] {
+  past.filter(other => other.id != case.id and other.date <= case.date)
+}
+
+// Whether a trial's outcome is what these cases give, at rates that are learned afresh from them.
+pub spec fn comes_from(
+  trial: Trial,
+  features: [Feature],
+  known: [Frozen<Case>],
+  options: Options,
+) -> Bool {
+  opaque
+
+  subject = trial.case.facts
+  if rates.learn(features, known, subject, options.min_pairs) returns learned {
+    outcome(features, known, learned, subject, options) returns _
+      and trial.outcome == outcome(features, known, learned, subject, options)
+  }
+}
+
+pub proof fn known_without_ignores_later(past: [Frozen<Case>], case: Frozen<Case>, on: Date) {
+  require case.date <= on
+  claim identical(
+    known_without(past.filter(each => each.date <= on), case),
+    known_without(past, case),
+  )
+}
+
+proof fn others_are_known(past: [Frozen<Case>], at: Int) {
+  require 0 <= at < past.size, is_oldest_first(past), past.all_distinct(case => case.id)
+  claim identical(
+    known_without(past, past[at]),
+    past[..at] + past[at + 1..].filter(other => other.date <= past[at].date),
+  )
+
+  case = past[at]
+  prove identical(past, past[..at] + [case] + past[at + 1..])
+  filter_join(
+    past[..at] + [case],
+    past[at + 1..],
+    other => other.id != case.id and other.date <= case.date,
+  )
+  filter_join(past[..at], [case], other => other.id != case.id and other.date <= case.date)
+  filter_all(past[..at], other => other.id != case.id and other.date <= case.date)
+  filter_same(
+    past[at + 1..],
+    other => other.id != case.id and other.date <= case.date,
+    other => other.date <= case.date,
+  )
 }
 
 fn outcome(

@@ -29,6 +29,12 @@ pub type Fact = number(Number) | category(Text)
 // Something whose value is known. It has a fact for each feature, in the features' order.
 pub data Case { id: Text, date: Date, known_value: Value, facts: List<Fact> }
 
+pub spec fn is_oldest_first(cases: [Frozen<Case>]) -> Bool {
+  every later in 0..cases.size {
+    every earlier in 0..later { cases[earlier].date <= cases[later].date }
+  }
+}
+
 pub type Invalid = repeated_feature(Text) | repeated_id(Text) | case_facts(Text) | subject_facts
 
 Invalid is Shown {

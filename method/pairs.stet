@@ -28,19 +28,22 @@ pub fn Pair.gain(self) -> Int { @to.known_value - @from.known_value }
 // Takes cases one at a time, oldest first, and pairs each with the best of those still waiting for
 // a partner. No case is in two pairs, so one freak price can't pass for several pieces of evidence.
 pub type Matcher {
-  difference: Difference,
+  pub readonly features: List<Feature>,
+  pub readonly difference: Difference,
   waiting: List<Waiting> = [],
   pub readonly pairs: List<Pair> = [],
 }
 
 type Waiting { case: Frozen<Case>, position: Number }
 
-pub fn Matcher.new(take difference: Difference) -> Matcher { Matcher { difference } }
+pub fn Matcher.new(features: [Feature], take difference: Difference) -> Matcher {
+  Matcher { features, difference }
+}
 
-pub fn Matcher.add(edit self, features: [Feature], case: Frozen<Case>) {
+pub fn Matcher.add(edit self, case: Frozen<Case>) {
   position = @difference.change.position(case.facts[@difference.feature]) else return
   newcomer = Waiting { case, position }
-  at = best_partner(features, @difference.feature, @waiting, newcomer) else {
+  at = best_partner(@features, @difference.feature, @waiting, newcomer) else {
     @waiting.push(newcomer)
     return
   }
@@ -48,6 +51,36 @@ pub fn Matcher.add(edit self, features: [Feature], case: Frozen<Case>) {
   partner = @waiting.remove(at)
   (from, to) = if partner.position < position { (partner, newcomer) } else { (newcomer, partner) }
   @pairs.push(Pair { from: from.case, to: to.case, steps: to.position - from.position })
+}
+
+pub fn Matcher.add_all(edit self, newer: [Frozen<Case>], earlier: ProofOnly<List<Frozen<Case>>>) {
+  proved require identical(matched(@features, @difference, earlier), some(self))
+  claim identical(matched(old @features, old @difference, earlier + newer), some(self))
+
+  for at, case in newer {
+    invariant identical(matched(old @features, old @difference, earlier + newer[..at]), some(self))
+
+    @add(case)
+  }
+}
+
+// A new matcher, once it has been given these cases in turn. It's none if a call wouldn't return.
+pub spec fn matched(features: [Feature], difference: Difference, past: [Frozen<Case>]) -> Matcher? {
+  claim if result is some(matcher) {
+    matcher.features == features and matcher.difference == difference
+  }
+
+  last = past.last() else return started(features, difference)
+  added(try matched(features, difference, past[..past.size - 1]), last)
+}
+
+fn started(features: [Feature], difference: Difference) -> Matcher? {
+  Matcher.new(features, difference)
+}
+
+fn added(take matcher: Matcher, case: Frozen<Case>) -> Matcher? {
+  matcher.add(case)
+  matcher
 }
 
 // The best partner is the one that's closest in the other features. After that it's the furthest in

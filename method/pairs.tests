@@ -1,17 +1,17 @@
 import ../tests/samples { day, machine_features, sale }
 
-fn matched(features: [Feature], difference: Difference, past: [Case]) -> List<Text> {
-  var matcher = Matcher.new(difference)
-  for case in past { matcher.add(features, Frozen.of(case)) }
+fn paired(features: [Feature], difference: Difference, past: [Case]) -> List<Text> {
+  var matcher = Matcher.new(features, difference)
+  for case in past { matcher.add(Frozen.of(case)) }
   matcher.pairs.map(pair => "{pair.from.id} to {pair.to.id}: {pair.gain()} for {pair.steps}")
 }
 
 fn by_hours(past: [Case]) -> List<Text> {
-  matched(machine_features(), Difference { feature: 0, change: :one_more }, past)
+  paired(machine_features(), Difference { feature: 0, change: :one_more }, past)
 }
 
 fn by_cab(past: [Case]) -> List<Text> {
-  matched(machine_features(), Difference { feature: 1, change: :between("open", "closed") }, past)
+  paired(machine_features(), Difference { feature: 1, change: :between("open", "closed") }, past)
 }
 
 test "a pair runs from less of a number to more, whichever came first" {
@@ -76,7 +76,7 @@ test "small differences in several features are compared by their share of each 
     }
   )
 
-  expect matched(features, Difference { feature: 0, change: :one_more }, past)
+  expect paired(features, Difference { feature: 0, change: :one_more }, past)
     == ["busier to new: 0 for 1"]
 }
 
@@ -84,7 +84,7 @@ test "a gap is rounded up to a whole percent of its tolerance" {
   features = [Feature.number("hours", tolerance: 1000), Feature.category("cab")]
   difference = Difference { feature: 1, change: :between("open", "closed") }
   (first_gap, second_gap, partner) = each((10, 1, "first"), (11, 10, "second"), (1, 0, "second"))
-  expect matched(features, difference, [
+  expect paired(features, difference, [
     sale("first", 1, 9000, first_gap, "open"),
     sale("second", 2, 9000, second_gap, "open"),
     sale("new", 3, 9900, 0, "closed"),

@@ -1,6 +1,6 @@
 // Learns what each difference is worth.
 import ./cases { Case, Fact, Feature, largest }
-import ./pairs { Change, Difference, Matcher, Pair }
+import ./pairs { Change, Difference, Matcher, Pair, matched }
 
 // `steps` more of a number, or that many changes of category, add `gain` to a case's value. It's
 // kept as a fraction so that each adjustment is rounded only once.
@@ -23,44 +23,89 @@ pub fn learn(
   subject: [Fact],
   min_pairs: Count,
 ) -> List<Frozen<Rate>> {
-  var learner = Learner.new()
-  learner.learn(features, past, 0, subject, min_pairs)
+  claim identical(result, rates_for(features, past, differences(past, subject), min_pairs))
+
+  var learner = Learner.new(features)
+  learner.learn(past, subject, min_pairs)
 }
 
-// Learns rates for one subject after another, without pairing the same early cases each time.
-pub type Learner { progress: Map<Difference, Progress> }
+// Learns rates for one subject after another, without pairing the same early cases each time. It
+// keeps those cases itself, so that a caller can't swap them for others between calls.
+pub type Learner {
+  pub readonly features: List<Feature>,
+  pub readonly settled: List<Frozen<Case>> = [],
+  progress: Map<Difference, Progress> = Map(),
+}
+  claim every difference, progress in @progress {
+    progress.seen <= @settled.size
+      and identical(
+        matched(@features, difference, @settled[..progress.seen]),
+        some(progress.matcher),
+      )
+  }
 
-// A matcher that has been given the first `seen` cases.
+// A matcher that has been given the first `seen` of the settled cases.
 type Progress { matcher: Matcher, seen: Size = 0 }
 
-pub fn Learner.new() -> Learner { Learner { progress: Map() } }
+pub fn Learner.new(features: [Feature]) -> Learner { Learner { features } }
 
-// Returns what `learn` would. The first `settled` cases are remembered, so they have to be the
-// first cases, and be settled, in each later call too.
+// Adds a case that every later call of `learn` is to start with.
+pub fn Learner.settle(edit self, case: Frozen<Case>) { @settled.push(case) }
+
+// Returns what `learn` would for the settled cases, followed by these.
 pub fn Learner.learn(
   edit self,
-  features: [Feature],
-  past: [Frozen<Case>],
-  settled: Size,
+  recent: [Frozen<Case>],
   subject: [Fact],
   min_pairs: Count,
 ) -> List<Frozen<Rate>> {
-  var rates = List<Frozen<Rate>>()
-  for difference in differences(past, subject) {
-    edit progress =
-      @progress.get_or_insert(difference, Progress { matcher: Matcher.new(difference) })
-    for case in past[progress.seen..settled] { progress.matcher.add(features, case) }
-    progress.seen = settled
+  claim identical(
+    result,
+    rates_for(@features, @settled + recent, differences(@settled + recent, subject), min_pairs),
+  )
+  claim identical(@features, old @features) and identical(@settled, old @settled)
 
-    var matcher = copy progress.matcher
-    for case in past[settled..] { matcher.add(features, case) }
-    if matcher.pairs.size >= min_pairs {
-      name = features[difference.feature].name
-      rates.push(Frozen.of(median_rate(name, difference.change, matcher.pairs)))
-    }
+  var rates = List<Frozen<Rate>>()
+  needed = differences(@settled + recent, subject)
+  for at, difference in needed {
+    invariant identical(rates, rates_for(@features, @settled + recent, needed[..at], min_pairs))
+
+    var matcher = @settled_matcher(difference)
+    matcher.add_all(recent, proof_only(@settled))
+    if rate_from(matcher, min_pairs) is some(rate) { rates.push(rate) }
   }
 
   rates
+}
+
+// Returns a copy of a matcher that has been given all of the settled cases.
+fn Learner.settled_matcher(edit self, difference: Difference) -> Matcher {
+  claim identical(matched(@features, difference, @settled), some(result))
+  claim identical(@features, old @features) and identical(@settled, old @settled)
+
+  edit progress = @progress.get_or_insert_by(difference, () => Progress {
+    matcher: Matcher.new(@features, difference),
+  })
+
+  progress.matcher.add_all(@settled[progress.seen..], proof_only(@settled[..progress.seen]))
+  progress.seen = @settled.size
+  progress.matcher
+}
+
+fn rate_from(take matcher: Matcher, min_pairs: Count) -> Frozen<Rate>? {
+  if matcher.pairs.size < min_pairs { return none }
+  name = matcher.features[matcher.difference.feature].name
+  Frozen.of(median_rate(name, matcher.difference.change, matcher.pairs))
+}
+
+// The rates for these differences, each from a new matcher, so that nothing is remembered.
+spec fn rates_for(
+  features: [Feature],
+  past: [Frozen<Case>],
+  needed: [Difference],
+  min_pairs: Count,
+) -> [Frozen<Rate>] {
+  needed.filter_map(difference => rate_from(try matched(features, difference, past), min_pairs))
 }
 
 // Each number, and each change from a category that some case has to the subject's.

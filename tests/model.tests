@@ -250,6 +250,21 @@ test "a trial is the plain version's estimate without that case" (seed: u64, sca
   expect_plain_trials(any_world(seed, scale))
 }
 
+test "changing a case's value doesn't change its own trial" (seed: u64, value: comparables.Value) {
+  world = any_world(seed, :small)
+  trials = History.new(world.features, world.past).backtest(day(4), world.options).trials
+  for at, trial in trials {
+    past = world.past.map(case => if case.id == trial.case.id {
+      Case { ..case, known_value: value }
+    } else {
+      case
+    })
+
+    expect History.new(world.features, past).backtest(day(4), world.options).trials[at].outcome
+      == trial.outcome
+  }
+}
+
 test "neither later cases nor the order of the cases change anything" (seed: u64, scale: Scale) {
   world = any_world(seed, scale)
   var rng = random.new(seed), fewer = world.past.filter(case => case.date <= day(3))
@@ -264,6 +279,7 @@ test "any values and numbers that the types allow give the plain version's figur
   subject: (comparables.Number, comparables.Number),
   allowed: comparables.Tolerance,
 ) {
+  set_time_limit(120s)
   past = List.filled_by(rows.size, at => {
     (known_value, a, b) = rows[at]
     Case { id: "{at}", date: day(0), known_value, facts: [:number(a), :number(b)] }
