@@ -1,6 +1,6 @@
 // Learns what each difference is worth.
 import ./cases { Case, Fact, Feature, largest }
-import ./pairs { Change, Difference, Matcher, Pair, matched }
+import ./pairs { Change, Difference, Matcher, Pair, appearances, matched }
 
 // `steps` more of a number, or that many changes of category, add `gain` to a case's value. It's
 // kept as a fraction so that each adjustment is rounded only once.
@@ -11,6 +11,46 @@ pub type Rate {
   pub readonly steps: Int where 1 <= it <= 4 * largest,
   // The evidence, from the lowest gain per step to the highest.
   pub readonly pairs: List<Pair>,
+}
+  claim every later in 0..@pairs.size {
+    every earlier in 0..later { not is_lower(@pairs[later], @pairs[earlier]) }
+  }
+
+  // It's the middle pair's rate, or the two middle ones' pooled.
+  claim @pairs.size >= 1
+  claim @gain == middle_pairs(@pairs).sum(pair => pair.to.known_value - pair.from.known_value)
+  claim @steps == middle_pairs(@pairs).sum(pair => pair.steps)
+
+spec fn is_lower(a: Pair, b: Pair) -> Bool {
+  (a.to.known_value - a.from.known_value) * b.steps
+    < (b.to.known_value - b.from.known_value) * a.steps
+}
+
+spec fn middle_pairs(pairs: [Pair]) -> [Pair] {
+  half = pairs.size / 2
+  if pairs.size % 2 == 1 {
+    [pairs[half]]
+  } else if half > 0 {
+    [pairs[half - 1], pairs[half]]
+  } else {
+    []
+  }
+}
+
+// Whether a rate has enough pairs, which are made of known cases, show its change in its feature
+// and little else, and have no case in common.
+pub spec fn Rate.rests_on(
+  self,
+  features: [Feature],
+  known: [Frozen<Case>],
+  min_pairs: Int,
+) -> Bool {
+  @pairs.size >= min_pairs
+    and (every pair in @pairs { known.has(pair.from) and known.has(pair.to) })
+    and (every case in known { appearances(@pairs, case) <= 1 })
+    and any at, feature in features {
+      feature.name == @feature and every pair in @pairs { pair.shows(features, at, @change) }
+    }
 }
 
 pub type Count = Int where it >= 1
@@ -24,6 +64,19 @@ pub fn learn(
   min_pairs: Count,
 ) -> List<Frozen<Rate>> {
   claim identical(result, rates_for(features, past, differences(past, subject), min_pairs))
+  claim if past.all_distinct(case => case.id) {
+    every rate in result { rate.rests_on(features, past, min_pairs) }
+  }
+
+  prove every difference: Difference {
+    if past.all_distinct(case => case.id)
+        and matched(features, difference, past) is some(matcher)
+        and rate_from(matcher, min_pairs) is some(rate) {
+      rate.rests_on(features, past, min_pairs)
+    }
+  } by {
+    rate_rests_on_its_cases(features, past, difference, min_pairs)
+  }
 
   var learner = Learner.new(features)
   learner.learn(past, subject, min_pairs)
@@ -108,6 +161,36 @@ spec fn rates_for(
   needed.filter_map(difference => rate_from(try matched(features, difference, past), min_pairs))
 }
 
+proof fn rate_rests_on_its_cases(
+  features: [Feature],
+  past: [Frozen<Case>],
+  difference: Difference,
+  min_pairs: Count,
+) {
+  require past.all_distinct(case => case.id)
+  claim if matched(features, difference, past) is some(matcher)
+      and rate_from(matcher, min_pairs) is some(rate) {
+    rate.rests_on(features, past, min_pairs)
+  }
+
+  if matched(features, difference, past) is some(matcher)
+      and rate_from(matcher, min_pairs) is some(rate) {
+    prove is_permutation(rate.pairs, matcher.pairs)
+    prove every case in past { past.count_of(case) <= 1 }
+    prove every case in past { appearances(rate.pairs, case) <= 1 } by {
+      pairs.cases_are_used_once(features, difference, past, case)
+    }
+
+    prove every pair in matcher.pairs { past.has(pair.from) and past.has(pair.to) } by {
+      pairs.cases_are_used_once(features, difference, past, pair.from)
+      pairs.cases_are_used_once(features, difference, past, pair.to)
+    }
+
+    prove every pair in rate.pairs { pair.shows(features, difference.feature, difference.change) }
+    prove features[difference.feature].name == rate.feature
+  }
+}
+
 // Each number, and each change from a category that some case has to the subject's.
 fn differences(past: [Frozen<Case>], subject: [Fact]) -> List<Difference> {
   var found = List<Difference>()
@@ -138,6 +221,10 @@ fn other_categories(past: [Frozen<Case>], feature: Size, own: Str) -> Set<Text> 
 // which gives a rate between theirs.
 fn median_rate(feature: Str, change: Change, take pairs: List<Pair>) -> Rate {
   require not pairs.is_empty()
+
+  claim result.feature == feature
+    and result.change == change
+    and is_permutation(result.pairs, old pairs)
 
   pairs.sort_with((a, b) => i128(a.gain()) * b.steps < i128(b.gain()) * a.steps)
   middle = pairs[(pairs.size - 1) / 2..pairs.size / 2 + 1]
