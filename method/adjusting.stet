@@ -22,6 +22,7 @@ pub type Comparable {
 }
   claim @case.known_value + @adjustments.sum(line => line.amount) == @adjusted_value
   claim @total_adjustment == @adjustments.sum(line => line.amount.abs())
+  claim every line in @adjustments { is_priced_as_listed(line) }
 
 // Why a case can't be used: it differs in this feature and nothing says what that's worth, or it
 // needs more adjustment than is allowed.
@@ -37,17 +38,20 @@ pub fn adjust(
   subject: [Fact],
   max_percent: Percent,
 ) -> Comparable fails Obstacle {
+  require case.facts.size == features.size, subject.size == features.size
+
   claim succeeds == is_close(features, rates, case, subject, max_percent)
   claim if succeeds {
     identical(result.case, case)
       and result.total_adjustment == total_needed(features, rates, case.facts, subject)
   }
 
-  // No difference goes unlisted.
   claim if succeeds {
-    every at in 0..features.size {
-      lists(result.adjustments, features[at], case.facts[at], subject[at])
-    }
+    result.lists_differences(features, subject) and result.uses_only(rates)
+  }
+
+  claim if fails obstacle {
+    is_true_of(obstacle, features, rates, case, subject, max_percent)
   }
 
   var adjustments = List<Adjustment>(), net: i128 = 0, total: i128 = 0
@@ -55,9 +59,16 @@ pub fn adjust(
     invariant total == range_list(0, at)
       .sum(done => (worth_at(features, rates, case.facts, subject, done) else 0).abs())
 
-    // Each difference so far has its line.
+    // Each difference so far has its line, and nothing else does.
     invariant every done in 0..at {
       lists(adjustments, features[done], case.facts[done], subject[done])
+    }
+
+    invariant adjustments.size
+      == range_list(0, at).count(done => case.facts.get(done) != subject.get(done))
+    invariant every line in adjustments { is_priced_as_listed(line) }
+    invariant every line in adjustments {
+      if line.rate is some(rate) { rates.has(rate) }
     }
 
     if case.facts[at] == subject[at] { continue }
@@ -80,6 +91,24 @@ fn adjustment(feature: Feature, rates: [Frozen<Rate>], from: Fact, to: Fact) -> 
     fails Obstacle {
   claim succeeds == (worth(feature, rates, from, to) is some(amount) and amount.abs() <= largest)
   claim if succeeds { worth(feature, rates, from, to) == result.amount }
+  claim if succeeds {
+    result.feature == feature.name and result.from == from and result.to == to
+  }
+
+  claim if succeeds { is_priced_as_listed(result) }
+  claim if succeeds {
+    match result.rate {
+      some(rate) => rates.has(rate)
+      none => feature.are_alike(from, to)
+    }
+  }
+
+  claim if fails obstacle {
+    match obstacle {
+      :no_rate(name) => name == feature.name and worth(feature, rates, from, to) is none
+      :too_far => worth(feature, rates, from, to) is not none
+    }
+  }
 
   for rate in rates {
     if rate.feature != feature.name { continue }
@@ -108,6 +137,51 @@ pub spec fn is_close(
   (every at in 0..features.size {
     worth_at(features, rates, case.facts, subject, at) is not none
   }) and 100 * total_needed(features, rates, case.facts, subject) <= max_percent * case.known_value
+}
+
+// Whether an obstacle is a real reason for setting this case aside.
+pub spec fn is_true_of(
+  obstacle: Obstacle,
+  features: [Feature],
+  rates: [Frozen<Rate>],
+  case: Frozen<Case>,
+  subject: [Fact],
+  max_percent: Int,
+) -> Bool {
+  match obstacle {
+    :no_rate(name) => any at, feature in features {
+      feature.name == name and worth_at(features, rates, case.facts, subject, at) is none
+    }
+    :too_far =>
+      100 * total_needed(features, rates, case.facts, subject) > max_percent * case.known_value
+  }
+}
+
+// Whether there's a line for each difference from the subject, and no more lines than that.
+pub spec fn Comparable.lists_differences(self, features: [Feature], subject: [Fact]) -> Bool {
+  @case.facts.size == features.size
+    and subject.size == features.size
+    and (every at, feature in features {
+      lists(@adjustments, feature, @case.facts[at], subject[at])
+    })
+    and @adjustments.size
+      == range_list(0, features.size).count(at => @case.facts.get(at) != subject.get(at))
+}
+
+pub spec fn Comparable.uses_only(self, rates: [Frozen<Rate>]) -> Bool {
+  every line in @adjustments {
+    if line.rate is some(rate) { rates.has(rate) }
+  }
+}
+
+// Whether a line's amount is the price that its own rate gives, or is 0 if it has none.
+spec fn is_priced_as_listed(line: Adjustment) -> Bool {
+  match line.rate {
+    some(rate) => rate.feature == line.feature
+      and rate.price(line.from, line.to) is some(price)
+      and price == line.amount
+    none => line.amount == 0
+  }
 }
 
 pub spec fn total_needed(
@@ -148,8 +222,12 @@ spec fn worth(feature: Feature, rates: [Frozen<Rate>], from: Fact, to: Fact) -> 
   }
 }
 
+// Whether a difference has a line, which has a rate unless the two facts are alike.
 spec fn lists(lines: [Adjustment], feature: Feature, from: Fact, to: Fact) -> Bool {
   from == to or any line in lines {
-    line.feature == feature.name and line.from == from and line.to == to
+    line.feature == feature.name
+      and line.from == from
+      and line.to == to
+      and (line.rate is not none or feature.are_alike(from, to))
   }
 }

@@ -237,12 +237,26 @@ fn median_rate(feature: Str, change: Change, take pairs: List<Pair>) -> Rate {
 // zero, so the way back is worth exactly the opposite. It's none if this rate isn't for that
 // change.
 pub fn Rate.price(self, from: Fact, to: Fact) -> i128? {
-  claim match (@change.position(from), @change.position(to)) {
-    (some(a), some(b)) =>
-      result is some(price) and 2 * (price * @steps - (b - a) * @gain).abs() <= @steps
-    else => result is none
+  claim match steps_between(@change, from, to) {
+    some(count) => result is some(price) and is_nearest(price, count * @gain, @steps)
+    none => result is none
   }
 
   distance = (try @change.position(to)) - (try @change.position(from))
   (i128(distance) * @gain).div_round(@steps, :half_up)
+}
+
+spec fn steps_between(change: Change, from: Fact, to: Fact) -> Int? {
+  match (change, from, to) {
+    (:one_more, :number(start), :number(end)) => end - start
+    (:between(a, b), :category(start), :category(end))
+      if (start == a or start == b) and (end == a or end == b) => Int(start == a) - Int(end == a)
+    else => none
+  }
+}
+
+// Whether this is the whole number nearest to top / bottom, with halves going away from zero.
+pub spec fn is_nearest(whole: Int, top: Int, bottom: Int) -> Bool {
+  error = 2 * (whole * bottom - top)
+  if top >= 0 { -bottom < error <= bottom } else { -bottom <= error < bottom }
 }
