@@ -1,5 +1,5 @@
 // Chooses the closest cases and makes the estimate, or declines to.
-import ./adjusting { Comparable, Obstacle, Percent, adjust, is_close, total_needed }
+import ./adjusting { Comparable, Obstacle, Percent, adjust, is_close, is_true_of, total_needed }
 import ./cases { Case, Fact, Feature }
 import ./rates { Count, Rate }
 import ./report
@@ -33,6 +33,19 @@ pub type Estimate {
   claim every each in @comparables { @low <= each.adjusted_value <= @high }
   claim any each in @comparables { each.adjusted_value == @low }
   claim any each in @comparables { each.adjusted_value == @high }
+  claim every used in @comparables {
+    every other in @runners_up { used.total_adjustment <= other.total_adjustment }
+  }
+
+  claim @weights.size == @comparables.size
+
+// The close cases, whether or not they were used.
+pub spec fn Estimate.close(self) -> [Comparable] { @comparables + @runners_up }
+
+// The cases in all three lists.
+pub spec fn Estimate.considered(self) -> [Frozen<Case>] {
+  @close().map(each => each.case) + @set_aside.map(each => each.case)
+}
 
 // The estimate, its range and the table of every adjustment.
 Estimate is Shown {
@@ -90,14 +103,59 @@ pub fn estimate(
     }
   }
 
+  // Each case is in just one of the three lists, and it's the right one.
+  claim if succeeds { is_permutation(result.considered(), past) }
+  claim if succeeds {
+    every each in result.close() { is_adjusted(each, features, rates, subject, percent) }
+  }
+
+  claim if succeeds {
+    lists_the_rest(result.set_aside, features, past, rates, subject, percent)
+  }
+
+  claim if fails why {
+    why.close == close_count
+      and why.needed == options.min_cases
+      and lists_the_rest(why.set_aside, features, past, rates, subject, percent)
+  }
+
   var (close, set_aside) = screen(features, past, rates, subject, options.max_adjustment_percent)
   if close.size < options.min_cases {
     fail Declined { close: close.size, needed: options.min_cases, set_aside }
   }
 
   // The sort is stable, so of two that tie, the newer comes first, and then the lower id.
+  spec unsorted = close
   close.sort_by(each => (each.total_adjustment, -each.case.date.day_number()))
+  spec sorted = close
+  prove every case in past {
+    not is_close(features, rates, case, subject, percent)
+      or any each in sorted { each.case == case }
+  }
+
+  proof permutation_map(sorted, unsorted, each => each.case)
+  proof permutation_partition(
+    past,
+    case => is_close(features, rates, case, subject, percent),
+    case => not is_close(features, rates, case, subject, percent),
+  )
+  prove is_permutation(sorted.map(each => each.case) + set_aside.map(each => each.case), past)
   runners_up = close.split_off(min(options.max_cases, close.size))
+  prove identical(close + runners_up, sorted)
+  prove every used in close {
+    every other in runners_up { used.total_adjustment <= other.total_adjustment }
+  }
+
+  prove every other in runners_up {
+    other.total_adjustment == total_needed(features, rates, other.case.facts, subject)
+  }
+
+  prove every case in past {
+    not is_close(features, rates, case, subject, percent)
+      or (any used in close { used.case == case })
+      or any other in runners_up { other.case == case }
+  }
+
   weights = weighing.weights(close)
   values = close.map(each => Int(each.adjusted_value))
   Estimate {
@@ -121,9 +179,8 @@ fn screen(
 ) -> (List<Comparable>, List<SetAside>) {
   claim result.0.map(each => each.case)
     == past.filter(case => is_close(features, rates, case, subject, percent))
-  claim every each in result.0 {
-    each.total_adjustment == total_needed(features, rates, each.case.facts, subject)
-  }
+  claim every each in result.0 { is_adjusted(each, features, rates, subject, percent) }
+  claim lists_the_rest(result.1, features, past, rates, subject, percent)
 
   var close = List<Comparable>(), set_aside = List<SetAside>()
   for case in past {
@@ -136,4 +193,34 @@ fn screen(
   }
 
   (close, set_aside)
+}
+
+// Whether a case is close, and its table has its differences from the subject at these rates.
+pub spec fn is_adjusted(
+  each: Comparable,
+  features: [Feature],
+  rates: [Frozen<Rate>],
+  subject: [Fact],
+  percent: Int,
+) -> Bool {
+  is_close(features, rates, each.case, subject, percent)
+    and each.total_adjustment == total_needed(features, rates, each.case.facts, subject)
+    and each.lists_differences(features, subject)
+    and each.uses_only(rates)
+}
+
+// Whether these are just the cases that aren't close, each with a true reason.
+pub spec fn lists_the_rest(
+  set_aside: [SetAside],
+  features: [Feature],
+  past: [Frozen<Case>],
+  rates: [Frozen<Rate>],
+  subject: [Fact],
+  percent: Int,
+) -> Bool {
+  set_aside.map(each => each.case)
+      == past.filter(case => not is_close(features, rates, case, subject, percent))
+    and every each in set_aside {
+      is_true_of(each.obstacle, features, rates, each.case, subject, percent)
+    }
 }
