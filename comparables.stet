@@ -73,6 +73,9 @@ pub fn History.new(features: [Feature], past: [Case]) -> History fails Invalid {
 // later ones aren't.
 pub fn History.estimate(self, subject: [Fact], on: Date, options: Options = Options {}) -> Estimate
     fails Declined | Invalid {
+  spec dated = @cases.filter(case => case.date <= on)
+
+  claim (fails Invalid) == not cases.fits(@features, subject)
   claim if succeeds {
     every used in result.comparables { @cases.has(used.case) and used.case.date <= on }
   }
@@ -81,10 +84,49 @@ pub fn History.estimate(self, subject: [Fact], on: Date, options: Options = Opti
     options.min_cases <= result.comparables.size <= options.max_cases
   }
 
+  // Each case that's known on the date is in just one of the three lists, and no other case is.
+  claim if succeeds { is_permutation(result.considered(), dated) }
+
+  // Each difference has its line, and each line's rate rests on pairs of known cases.
+  claim if succeeds {
+    every each in result.close() {
+      each.lists_differences(@features, subject) and every line in each.adjustments {
+        if line.rate is some(rate) { rate.rests_on(@features, dated, options.min_pairs) }
+      }
+    }
+  }
+
+  // At the rates that the known cases give, it takes the closest, or declines if too few are close.
+  claim if cases.fits(@features, subject) {
+    if rates.learn(@features, dated, subject, options.min_pairs) returns learned {
+      percent = options.max_adjustment_percent
+      close_count =
+        dated.count(case => adjusting.is_close(@features, learned, case, subject, percent))
+      (fails Declined) == (close_count < options.min_cases)
+        and (if fails Declined(why) {
+          why.close == close_count
+            and estimating.lists_the_rest(
+              why.set_aside, @features, dated, learned, subject, percent,
+            )
+        })
+        and if succeeds {
+          result.comparables.size == min(close_count, options.max_cases)
+            and estimating.lists_the_rest(
+              result.set_aside, @features, dated, learned, subject, percent,
+            )
+            and every each in result.close() {
+              estimating.is_adjusted(each, @features, learned, subject, percent)
+            }
+        }
+    }
+  }
+
   if not cases.fits(@features, subject) { fail Invalid.subject_facts }
 
   known = @known_on(on)
   learned = rates.learn(@features, known, subject, options.min_pairs)
+  prove known.all_distinct(case => case.id)
+  prove every rate in learned { rate.rests_on(@features, dated, options.min_pairs) }
   estimating.estimate(@features, known, learned, subject, options)
 }
 

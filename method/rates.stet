@@ -45,6 +45,8 @@ pub spec fn Rate.rests_on(
   known: [Frozen<Case>],
   min_pairs: Int,
 ) -> Bool {
+  opaque
+
   @pairs.size >= min_pairs
     and (every pair in @pairs { known.has(pair.from) and known.has(pair.to) })
     and (every case in known { appearances(@pairs, case) <= 1 })
