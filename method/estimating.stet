@@ -37,7 +37,8 @@ pub type Estimate {
     every other in @runners_up { used.total_adjustment <= other.total_adjustment }
   }
 
-  claim @weights.size == @comparables.size
+  claim weighing.are_weights_of(@weights, @comparables)
+  claim weighing.is_mean_of(@value, @comparables, @weights)
 
 // The close cases, whether or not they were used.
 pub spec fn Estimate.close(self) -> [Comparable] { @comparables + @runners_up }

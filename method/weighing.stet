@@ -1,6 +1,7 @@
 // Combines the chosen cases into one value.
 import ./adjusting { Comparable }
 import ./cases { Value }
+import ./rates { is_nearest }
 
 // A case that needs no adjustment has the full weight.
 pub const full_weight = 100
@@ -11,8 +12,9 @@ pub type Weight = Int where 1 <= it <= full_weight
 pub fn weights(chosen: [Comparable]) -> List<Weight> {
   require not chosen.is_empty()
 
+  claim are_weights_of(result, chosen)
+
   // A case never counts for more than one that needs less adjustment.
-  claim result.size == chosen.size
   claim every a in 0..chosen.size {
     every b in 0..chosen.size {
       if chosen[a].total_adjustment <= chosen[b].total_adjustment { result[a] >= result[b] }
@@ -34,6 +36,17 @@ pub fn weights(chosen: [Comparable]) -> List<Weight> {
   chosen.map(each => weight(each.total_adjustment, half_point))
 }
 
+// Whether each weight is 100 * h / (h + its case's total adjustment), rounded up.
+pub spec fn are_weights_of(weights: [Weight], chosen: [Comparable]) -> Bool {
+  if chosen.is_empty() or weights.size != chosen.size { return false }
+  h = max(1, chosen.sum(each => each.case.known_value) / chosen.size / 20)
+  every at, each in chosen {
+    (weights[at] - 1) * (h + each.total_adjustment)
+      < 100 * h
+      <= weights[at] * (h + each.total_adjustment)
+  }
+}
+
 fn weight(total_adjustment: Value, half_point: Value) -> Weight {
   require half_point >= 1
 
@@ -49,6 +62,7 @@ proof fn closer_weighs_more(near: Value, far: Value, half_point: Value) {
 pub fn weighted_mean(chosen: [Comparable], weights: [Weight]) -> Int {
   require not chosen.is_empty(), weights.size == chosen.size
 
+  claim is_mean_of(result, chosen, weights)
   claim any each in chosen { each.adjusted_value <= result }
   claim any each in chosen { each.adjusted_value >= result }
 
@@ -57,10 +71,19 @@ pub fn weighted_mean(chosen: [Comparable], weights: [Weight]) -> Int {
   spec high = chosen.map(each => Int(each.adjusted_value)).max() else 0
   for at, each in chosen {
     invariant total_weight >= at and low * total_weight <= weighted_sum <= high * total_weight
+    invariant total_weight == weights[..at].sum() and weighted_sum == sum_up_to(at, chosen, weights)
 
     weighted_sum += i128(each.adjusted_value) * weights[at]
     total_weight += weights[at]
   }
 
   Int((2 * weighted_sum + total_weight) / (2 * total_weight))
+}
+
+pub spec fn is_mean_of(mean: Int, chosen: [Comparable], weights: [Weight]) -> Bool {
+  is_nearest(mean, sum_up_to(chosen.size, chosen, weights), weights.sum())
+}
+
+spec fn sum_up_to(end: Int, chosen: [Comparable], weights: [Weight]) -> Int {
+  range_list(0, end).sum(at => (chosen.get(at)?.adjusted_value else 0) * (weights.get(at) else 0))
 }
