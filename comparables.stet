@@ -3,6 +3,8 @@
 
 pub module
 
+must not panic
+
 import time { Date }
 import ./method/adjusting
 import ./method/backtesting
@@ -41,6 +43,7 @@ pub type Invalid = cases.Invalid
 
 // The ranges of their numbers.
 pub type Value = cases.Value
+pub type AdjustedValue = adjusting.AdjustedValue
 pub type Number = cases.Number
 pub type Tolerance = cases.Tolerance
 pub type Count = rates.Count

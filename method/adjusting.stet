@@ -12,11 +12,14 @@ pub data Adjustment {
   rate: Frozen<Rate>?,
 }
 
+// A case's adjustments can at most double its value.
+pub type AdjustedValue = Int where 0 <= it <= 2 * largest
+
 // A past case, with an adjustment for each way in which it differs from the subject.
 pub type Comparable {
   pub readonly case: Frozen<Case>,
   pub readonly adjustments: List<Adjustment>,
-  pub readonly adjusted_value: Int where 0 <= it <= 2 * largest,
+  pub readonly adjusted_value: AdjustedValue,
   // How far the case is from the subject. Opposite adjustments don't cancel here.
   pub readonly total_adjustment: Value,
 }

@@ -1,14 +1,14 @@
 // Tests the method by leaving out each past case in turn.
 import time { Date }
-import ./adjusting { Percent }
-import ./cases { Case, Fact, Feature, is_oldest_first }
+import ./adjusting { AdjustedValue, Percent }
+import ./cases { Case, Fact, Feature, all_fit, is_oldest_first }
 import ./estimating { Options }
 import ./rates { Rate }
 
 // One case, and what the others said that it was worth on its date.
 pub data Trial { case: Frozen<Case>, outcome: Outcome }
 pub type Outcome = estimated(Figures) | declined
-pub data Figures { value: Int, low: Int, high: Int }
+pub data Figures { value: AdjustedValue, low: AdjustedValue, high: AdjustedValue }
 
 // The estimate less the known value, so it's positive if the estimate was too high. It's none if
 // the method declined.
@@ -25,7 +25,7 @@ pub fn Trial.is_in_range(self) -> Bool {
 pub type Backtest { pub readonly trials: List<Trial> }
 
 pub fn run(features: [Feature], past: [Frozen<Case>], options: Options) -> Backtest {
-  proved require is_oldest_first(past) and past.all_distinct(case => case.id)
+  proved require all_fit(features, past), is_oldest_first(past), past.all_distinct(case => case.id)
 
   claim result.trials.map(trial => trial.case) == past
   claim every trial in result.trials {
@@ -68,6 +68,7 @@ pub spec fn comes_from(
   opaque
 
   subject = trial.case.facts
+  if not all_fit(features, known) or not cases.fits(features, subject) { return false }
   if rates.learn(features, known, subject, options.min_pairs) returns learned {
     outcome(features, known, learned, subject, options) returns _
       and trial.outcome == outcome(features, known, learned, subject, options)
@@ -112,6 +113,8 @@ fn outcome(
   subject: [Fact],
   options: Options,
 ) -> Outcome {
+  proved require all_fit(features, others), cases.fits(features, subject)
+
   found = estimating.estimate(features, others, learned, subject, options) catch _ {
     return :declined
   }

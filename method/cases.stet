@@ -61,6 +61,10 @@ pub fn fits(features: [Feature], facts: [Fact]) -> Bool {
     and facts.size.all_below(at => is_of_kind(facts[at], features[at].kind))
 }
 
+pub spec fn all_fit(features: [Feature], cases: [Frozen<Case>]) -> Bool {
+  every case in cases { fits(features, case.facts) }
+}
+
 pub fn check(features: [Feature], cases: [Case]) fails Invalid {
   claim succeeds == are_valid(features, cases)
 

@@ -1,6 +1,6 @@
 // Chooses the closest cases and makes the estimate, or declines to.
 import ./adjusting { Comparable, Obstacle, Percent, adjust, is_close, is_true_of, total_needed }
-import ./cases { Case, Fact, Feature }
+import ./cases { Case, Fact, Feature, all_fit, fits }
 import ./rates { Count, Rate }
 import ./report
 import ./weighing { Weight }
@@ -78,6 +78,8 @@ pub fn estimate(
   subject: [Fact],
   options: Options,
 ) -> Estimate fails Declined {
+  proved require all_fit(features, past), fits(features, subject)
+
   spec percent = options.max_adjustment_percent
   spec close_count = past.count(case => is_close(features, rates, case, subject, percent))
 
@@ -178,6 +180,8 @@ fn screen(
   subject: [Fact],
   percent: Percent,
 ) -> (List<Comparable>, List<SetAside>) {
+  proved require all_fit(features, past), fits(features, subject)
+
   claim result.0.map(each => each.case)
     == past.filter(case => is_close(features, rates, case, subject, percent))
   claim every each in result.0 { is_adjusted(each, features, rates, subject, percent) }

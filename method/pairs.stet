@@ -97,6 +97,8 @@ spec fn Matcher.holds(self, case: Frozen<Case>) -> Int {
 
 pub fn Matcher.add_all(edit self, newer: [Frozen<Case>], earlier: ProofOnly<List<Frozen<Case>>>) {
   proved require identical(matched(@features, @difference, earlier), some(self))
+  proved require cases.all_fit(@features, newer)
+
   claim identical(matched(old @features, old @difference, earlier + newer), some(self))
 
   for at, case in newer {
@@ -152,6 +154,9 @@ fn best_partner(
   waiting: [Waiting],
   newcomer: Waiting,
 ) -> Size? {
+  proved require newcomer.case.facts.size == features.size
+  proved require every other in waiting { other.case.facts.size == features.size }
+
   claim if result is some(at) {
     at < waiting.size
       and differ_only_in(features, studied, waiting[at].case.facts, newcomer.case.facts)
@@ -172,16 +177,23 @@ fn best_partner(
 }
 
 fn differ_only_in(features: [Feature], studied: Size, a: [Fact], b: [Fact]) -> Bool {
+  require a.size == features.size, b.size == features.size
+
   features.size.all_below(at => features[at].are_alike(a[at], b[at]) == (at != studied))
 }
 
 // Adds up the small differences in the other numbers, each as a whole percentage of its tolerance.
 fn mismatch(features: [Feature], studied: Size, a: [Fact], b: [Fact]) -> Int {
+  require a.size == features.size, b.size == features.size
+  proved require differ_only_in(features, studied, a, b)
+
   var total = 0
   for at, feature in features {
+    invariant 0 <= total <= 100 * at
+
     if at == studied or a[at] == b[at] { continue }
     if (feature.kind, a[at], b[at]) is (:number(tolerance), :number(x), :number(y)) {
-      total += (x - y).abs().mul_div(100, tolerance, :ceiling) else panic("they aren't alike")
+      total += (x - y).abs().mul_div(100, tolerance, :ceiling) else never
     }
   }
 

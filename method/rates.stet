@@ -1,5 +1,5 @@
 // Learns what each difference is worth.
-import ./cases { Case, Fact, Feature, largest }
+import ./cases { Case, Fact, Feature, all_fit, fits, largest }
 import ./pairs { Change, Difference, Matcher, Pair, appearances, matched }
 
 // `steps` more of a number, or that many changes of category, add `gain` to a case's value. It's
@@ -65,6 +65,8 @@ pub fn learn(
   subject: [Fact],
   min_pairs: Count,
 ) -> List<Frozen<Rate>> {
+  proved require all_fit(features, past), fits(features, subject)
+
   claim identical(result, rates_for(features, past, differences(past, subject), min_pairs))
   claim if past.all_distinct(case => case.id) {
     every rate in result { rate.rests_on(features, past, min_pairs) }
@@ -91,6 +93,7 @@ pub type Learner {
   pub readonly settled: List<Frozen<Case>> = [],
   progress: Map<Difference, Progress> = Map(),
 }
+  claim all_fit(@features, @settled)
   claim every difference, progress in @progress {
     progress.seen <= @settled.size
       and identical(
@@ -105,7 +108,11 @@ type Progress { matcher: Matcher, seen: Size = 0 }
 pub fn Learner.new(features: [Feature]) -> Learner { Learner { features } }
 
 // Adds a case that every later call of `learn` is to start with.
-pub fn Learner.settle(edit self, case: Frozen<Case>) { @settled.push(case) }
+pub fn Learner.settle(edit self, case: Frozen<Case>) {
+  proved require fits(@features, case.facts)
+
+  @settled.push(case)
+}
 
 // Returns what `learn` would for the settled cases, followed by these.
 pub fn Learner.learn(
@@ -114,6 +121,8 @@ pub fn Learner.learn(
   subject: [Fact],
   min_pairs: Count,
 ) -> List<Frozen<Rate>> {
+  proved require all_fit(@features, recent), fits(@features, subject)
+
   claim identical(
     result,
     rates_for(@features, @settled + recent, differences(@settled + recent, subject), min_pairs),
@@ -135,6 +144,8 @@ pub fn Learner.learn(
 
 // Returns a copy of a matcher that has been given all of the settled cases.
 fn Learner.settled_matcher(edit self, difference: Difference) -> Matcher {
+  require difference.feature < @features.size
+
   claim identical(matched(@features, difference, @settled), some(result))
   claim identical(@features, old @features) and identical(@settled, old @settled)
 
@@ -195,6 +206,10 @@ proof fn rate_rests_on_its_cases(
 
 // Each number, and each change from a category that some case has to the subject's.
 fn differences(past: [Frozen<Case>], subject: [Fact]) -> List<Difference> {
+  proved require every case in past { case.facts.size == subject.size }
+
+  claim every difference in result { difference.feature < subject.size }
+
   var found = List<Difference>()
   for feature, fact in subject {
     match fact {
@@ -209,6 +224,8 @@ fn differences(past: [Frozen<Case>], subject: [Fact]) -> List<Difference> {
 }
 
 fn other_categories(past: [Frozen<Case>], feature: Size, own: Str) -> Set<Text> {
+  proved require every case in past { feature < case.facts.size }
+
   var names = Set<Text>()
   for case in past {
     if case.facts[feature] is :category(name) and name != own and not names.has(name) {
@@ -230,6 +247,7 @@ fn median_rate(feature: Str, change: Change, take pairs: List<Pair>) -> Rate {
 
   pairs.sort_with((a, b) => i128(a.gain()) * b.steps < i128(b.gain()) * a.steps)
   middle = pairs[(pairs.size - 1) / 2..pairs.size / 2 + 1]
+  prove 1 <= middle.size <= 2
   gain = middle.sum(pair => pair.gain())
   steps = middle.sum(pair => Int(pair.steps))
   Rate { feature, change, gain, steps, pairs }

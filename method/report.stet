@@ -8,6 +8,8 @@ import ./weighing { Weight }
 // Returns a table with a line for each adjustment. `format_table` keeps a line break in an id or a
 // category from forging a line of its own.
 pub fn adjustment_table(comparables: [Comparable], weights: [Weight]) -> Text {
+  require weights.size == comparables.size
+
   var rows = List<List<Text>>()
   for at, each in comparables {
     if at > 0 { rows.push([]) }
