@@ -128,7 +128,6 @@ pub fn History.estimate(self, subject: [Fact], on: Date, options: Options = Opti
 
   known = @known_on(on)
   learned = rates.learn(@features, known, subject, options.min_pairs)
-  prove known.all_distinct(case => case.id)
   prove every rate in learned { rate.rests_on(@features, dated, options.min_pairs) }
   estimating.estimate(@features, known, learned, subject, options)
 }

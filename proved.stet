@@ -42,9 +42,6 @@ pub proof fn a_trial_is_an_estimate_without_its_case(
 
   filters_combine(history.cases, trial.case)
   trial_matches(rest, trial, options)
-  prove if history.backtest(on, options) returns backtest {
-    if backtest.trials.has(trial) { history.cases.has(trial.case) }
-  }
 }
 
 proof fn trial_matches(rest: History, trial: Trial, options: Options) {

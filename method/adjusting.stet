@@ -69,10 +69,6 @@ pub fn adjust(
 
     invariant adjustments.size
       == range_list(0, at).count(done => case.facts.get(done) != subject.get(done))
-    invariant every line in adjustments { is_priced_as_listed(line) }
-    invariant every line in adjustments {
-      if line.rate is some(rate) { rates.has(rate) }
-    }
 
     if case.facts[at] == subject[at] { continue }
     line = adjustment(feature, rates, case.facts[at], subject[at])

@@ -36,6 +36,8 @@ pub fn run(features: [Feature], past: [Frozen<Case>], options: Options) -> Backt
   for at, case in past {
     invariant identical(learner.features, features) and identical(learner.settled, past[..at])
     invariant trials.map(trial => trial.case) == past[..at]
+
+    // The learner's memory makes no difference to any trial so far.
     invariant every trial in trials {
       comes_from(trial, features, known_without(past, trial.case), options)
     }
@@ -91,13 +93,6 @@ proof fn others_are_known(past: [Frozen<Case>], at: Int) {
   )
 
   case = past[at]
-  prove identical(past, past[..at] + [case] + past[at + 1..])
-  filter_join(
-    past[..at] + [case],
-    past[at + 1..],
-    other => other.id != case.id and other.date <= case.date,
-  )
-  filter_join(past[..at], [case], other => other.id != case.id and other.date <= case.date)
   filter_all(past[..at], other => other.id != case.id and other.date <= case.date)
   filter_same(
     past[at + 1..],

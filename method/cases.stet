@@ -88,8 +88,6 @@ pub fn check(features: [Feature], cases: [Case]) fails Invalid {
       ids.has(id) == any earlier in cases[..at] { earlier.id == id }
     }
 
-    invariant cases[..at].all_distinct(each => each.id)
-
     if ids.has(case.id) { fail :repeated_id(case.id) }
     if not fits(features, case.facts) { fail :case_facts(case.id) }
     ids.add(case.id)

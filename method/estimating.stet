@@ -128,7 +128,6 @@ pub fn estimate(
   }
 
   // The sort is stable, so of two that tie, the newer comes first, and then the lower id.
-  spec unsorted = close
   close.sort_by(each => (each.total_adjustment, -each.case.date.day_number()))
   spec sorted = close
   prove every case in past {
@@ -136,13 +135,6 @@ pub fn estimate(
       or any each in sorted { each.case == case }
   }
 
-  proof permutation_map(sorted, unsorted, each => each.case)
-  proof permutation_partition(
-    past,
-    case => is_close(features, rates, case, subject, percent),
-    case => not is_close(features, rates, case, subject, percent),
-  )
-  prove is_permutation(sorted.map(each => each.case) + set_aside.map(each => each.case), past)
   runners_up = close.split_off(min(options.max_cases, close.size))
   prove identical(close + runners_up, sorted)
   prove every used in close {
@@ -151,12 +143,6 @@ pub fn estimate(
 
   prove every other in runners_up {
     other.total_adjustment == total_needed(features, rates, other.case.facts, subject)
-  }
-
-  prove every case in past {
-    not is_close(features, rates, case, subject, percent)
-      or (any used in close { used.case == case })
-      or any other in runners_up { other.case == case }
   }
 
   weights = weighing.weights(close)

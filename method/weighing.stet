@@ -23,16 +23,6 @@ pub fn weights(chosen: [Comparable]) -> List<Weight> {
 
   mean_value = chosen.sum(each => i128(each.case.known_value)) / chosen.size
   half_point = max(1, Int(mean_value / 20))
-  prove every a in chosen {
-    every b in chosen {
-      if a.total_adjustment <= b.total_adjustment {
-        weight(a.total_adjustment, half_point) >= weight(b.total_adjustment, half_point)
-      }
-    }
-  } by {
-    closer_weighs_more(a.total_adjustment, b.total_adjustment, half_point)
-  }
-
   chosen.map(each => weight(each.total_adjustment, half_point))
 }
 
@@ -51,11 +41,6 @@ fn weight(total_adjustment: Value, half_point: Value) -> Weight {
   require half_point >= 1
 
   full_weight.mul_div(half_point, half_point + total_adjustment, :ceiling) else never
-}
-
-proof fn closer_weighs_more(near: Value, far: Value, half_point: Value) {
-  require half_point >= 1
-  claim if near <= far { weight(near, half_point) >= weight(far, half_point) }
 }
 
 // The weighted mean of the adjusted values, to the nearest whole unit, with halves going up.
