@@ -3,6 +3,7 @@
 
 pub module
 
+// This covers every module that this one imports.
 must not panic
 
 import time { Date }

@@ -42,6 +42,14 @@ test "the summary counts the estimates, and sizes their misses" {
     """
 }
 
+test "the largest misses are exact" {
+  most = 1_000_000_000_000_000_000
+  past = [sale("a", 1, 0, 0, "open"), sale("b", 1, most, 0, "open")]
+  found = backtest(past, options: Options { min_cases: 1 })
+  expect found.trials.filter_map(trial => trial.miss()) == [most, -most]
+  expect found.miss_within(100) == most and found.in_range() == 0
+}
+
 test "a backtest with no estimates reports no misses" {
   expect backtest([]).miss_within(50) is none
   expect "{backtest(exact_sales(), on: 1)}" == "Left out 1 case in turn: 0 estimated, 1 declined."
