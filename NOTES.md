@@ -15,9 +15,13 @@
 3. I get the cases that need the least total adjustment, and +500 with -500 counts as 1,000.
 4. With too few close cases I'm told so, and get no number. With enough, I get one.
 5. Every difference from my subject is listed, and is only priced from pairs that differ in little
-   else.
+   else. A rate lists those pairs. There are enough of them, no case is in two, and the rate is the
+   middle one's.
 6. My estimate is inside its range, and is never negative.
 7. A case that's left out to test the method has no part in its own estimate.
+8. Each case that's known on my date is accounted for once: used, a runner-up, or set aside for a
+   true reason.
+9. No values or numbers within the limits cause an overflow or a panic.
 
 ## Other rules that a user would notice
 - Cases dated on the estimate's own day are used.

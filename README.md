@@ -59,7 +59,7 @@ backtest.
 | `Feature.category(name)` | A feature such as a make. Each change from one category to another has its own rate. |
 | `History.new(features, cases)` | Checks and keeps the cases. Each has a fact for every feature, in the features' order. It fails with `Invalid` if they don't fit, or if an id or a feature's name is repeated. |
 | `history.estimate(facts, date, options)` | Returns an `Estimate`, with `value`, `low`, `high`, `comparables`, `weights`, and the cases that weren't used, as `runners_up` and `set_aside`. It fails with `Declined`, or with `Invalid` if the facts don't fit. |
-| `history.backtest(date, options)` | Leaves out each case up to that date in turn, and estimates it from the others, as of its own date. The result has `trials`, `estimated()`, `in_range()` and `miss_within(percent)`, and prints as a summary. |
+| `history.backtest(date, options)` | Leaves out each case up to that date in turn, and estimates it from the others, as of its own date. The result has `trials`, `estimated()`, `in_range()` and `miss_within(percent)` for 1 to 100, and prints as a summary. |
 
 The options can be left out. Pass, say, `Options { min_pairs: 2 }` to change one.
 
@@ -95,20 +95,43 @@ takes half a second for 1,000 cases, and 50 s for 10,000. It's slower if many ca
 for 1,000 on one day. [bench/main.stet](bench/main.stet) times both.
 
 ## What's proved
-These hold for every call that returns.
-- A case's value plus its listed adjustments is exactly its adjusted value. Its total adjustment is
-  the sum of their sizes, so they don't cancel. Every difference from the subject is listed.
-- No case dated after an estimate is one of its comparables, and two histories that agree up to that
-  date give the same estimate (proved.stet).
-- Given the known cases and their rates, it declines exactly when too few are close, uses only close
-  ones, and never passes over a close case for one that needs more adjustment.
-- A rate's price for a difference is exact to the nearest whole unit.
-- The estimate is inside its range and isn't negative. The range's ends are the lowest and the
-  highest adjusted values.
+These hold for every call that returns. The claims are on `History`'s calls, on the types that they
+return, and in proved.stet.
+- **The cases.** A history has just the cases that it was given, and no id or feature's name twice.
+  Each case that's known on an estimate's date is in just one of `comparables`, `runners_up` and
+  `set_aside`, and no later case is in any. Two histories that agree up to that date give the same
+  estimate.
+- **The table.** A case's value plus its listed adjustments is exactly its adjusted value. Its total
+  adjustment is the sum of their sizes, so they don't cancel. There's one line for each difference
+  from the subject. Its amount is what its own listed rate gives, to the nearest whole unit. A line
+  with no rate is within the tolerance, and its amount is 0.
+- **The evidence.** A listed rate has at least `min_pairs` pairs. Each is two cases that were known
+  on the date, which show that change, by more than the tolerance, and are alike in every other
+  feature. No case is in two of them. They're in order, and the rate is the middle one's, or the two
+  middle ones' pooled.
+- **The choice.** At the rates that were learned from the known cases, it declines exactly when too
+  few of those cases are close. Otherwise it uses as many close ones as `max_cases` allows, and never
+  passes one over for another that needs more adjustment. Just the cases that aren't close are set
+  aside, each for a true reason.
+- **The figures.** The weights follow the formula above, and the estimate is the weighted mean, to
+  the nearest whole unit. It's inside its range and isn't negative. The range's ends are the lowest
+  and the highest adjusted values.
+- **The backtest.** Each case up to the date has one trial. That gives just what the case's facts
+  would get, on its date, from a history that never had it.
+
+It's also proved that nothing in the package overflows or panics, short of running out of memory.
 
 ## What's only tested
-Telling whether two facts are alike, finding the pairs, learning the rates, breaking ties, the exact
-weights and their mean, and the whole backtest, including that a case has no part in its own trial,
-are compared with a separate plain version on generated histories. Accuracy is tested on a made-up
-market whose true prices are known, and the printed text by examples. Overflow is guarded at run
-time, and tested at the largest values.
+The proofs say that the pairs which were found are sound, and not that none was missed. So these are
+compared with a separate plain version, on generated histories whose numbers go up to 10^18:
+- that every pair and rate that should be found is found, so that no case is set aside, and no
+  estimate declined, for want of one
+- which partner a case is paired with
+- the order of the lists, how ties are broken, and which reason is given if there are several
+
+Examples test whether facts fit their features, which `Invalid` is given, a backtest's counts and
+misses, and all printed text. Accuracy is tested on a made-up market whose true prices are known.
+
+## What's checked at run time
+It's a panic in your own code to give a number that's outside its type's range, a `min_cases` that's
+over `max_cases`, or 0 to `miss_within`.
