@@ -114,6 +114,8 @@ pub spec fn matched(features: [Feature], difference: Difference, past: [Frozen<C
     matcher.features == features and matcher.difference == difference
   }
 
+  // A proof's lists have no limit on their size, and those of `started` do.
+  if features.size > Size.max_items() { return none }
   last = past.last() else return started(features, difference)
   added(try matched(features, difference, past[..past.size - 1]), last)
 }

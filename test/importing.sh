@@ -1,0 +1,18 @@
+#!/bin/sh
+# Adds the package to a new program, as a user would. That program's proof goes over the package's
+# claims again, and can fail where the package's own proof passes.
+set -eu
+
+package=$PWD
+program=$(mktemp -d)
+trap 'rm -rf "$program"' EXIT
+cd "$program"
+
+stet new . tool empty
+stet add "$package" local/comparables
+
+# The demo makes an estimate, is declined, and runs a backtest.
+sed 's|^import comparables |import local/comparables |' "$package/demo/main.stet" > src/main.stet
+cp "$package/demo/sales.csv" src/
+stet prove --thorough
+stet run src/main.stet | grep -F 'Estimate: 25,513 (range 24,582 to 25,871)'
