@@ -120,6 +120,8 @@ return, and in proved.stet.
   would get, on its date, from a history that never had it.
 
 It's also proved that nothing in the package overflows or panics, short of running out of memory.
+That proof uses the package's claims, and a program that says `must not panic` itself doesn't get the
+benefit of them, so use `must only panic explicitly` there.
 
 ## What's only tested
 The proofs say that the pairs which were found are sound, and not that none was missed. So these are
