@@ -1,4 +1,6 @@
 // Finds the pairs of past cases that show one difference, and little else.
+import fnv
+import splitmix
 import ./cases { Case, Fact, Feature, Number, largest }
 
 // Something that has a price. `feature` is a position in the list of features.
@@ -51,18 +53,27 @@ pub spec fn appearances(pairs: [Pair], case: Frozen<Case>) -> Int {
 pub type Matcher {
   pub readonly features: List<Feature>,
   pub readonly difference: Difference,
-  waiting: List<Waiting> = [],
+  // By group, so that a newcomer isn't compared with all of them. A backtest copies a matcher for
+  // each trial, and the copies share the groups that they don't change.
+  waiting: Map<Group, Frozen<List<Waiting>>> = Map(),
   pub readonly pairs: List<Pair> = [],
 } where difference.feature < features.size
   claim every pair in @pairs {
     pair.shows(@features, @difference.feature, @difference.change)
   }
-  claim every each in @waiting {
-    each.case.facts.size == @features.size
-      and @difference.change.position(each.case.facts[@difference.feature]) == each.position
+  claim every group, members in @waiting {
+    every each in members.value {
+      each.is_placed(@features, @difference) and group_of(@features, @difference, each) == group
+    }
   }
 
 type Waiting { case: Frozen<Case>, position: Number }
+
+spec fn Waiting.is_placed(self, features: [Feature], difference: Difference) -> Bool {
+  difference.feature < features.size
+    and @case.facts.size == features.size
+    and difference.change.position(@case.facts[difference.feature]) == @position
+}
 
 pub fn Matcher.new(features: [Feature], take difference: Difference) -> Matcher {
   require difference.feature < features.size
@@ -78,21 +89,56 @@ pub fn Matcher.add(edit self, case: Frozen<Case>) {
     @holds(other) <= (old self).holds(other) + Int(other == case)
   }
 
+  // The groups never hide a partner: a case is paired if any that's waiting will do.
+  claim @pairs.size == (old @pairs).size + Int((old self).has_partner_for(case))
+
   position = @difference.change.position(case.facts[@difference.feature]) else return
   newcomer = Waiting { case, position }
-  at = best_partner(@features, @difference.feature, @waiting, newcomer) else {
-    @waiting.push(newcomer)
+  group = group_of(@features, @difference, newcomer)
+  prove every other_group, members in @waiting {
+    every each in members.value {
+      if differ_only_in(@features, @difference.feature, each.case.facts, case.facts) {
+        other_group == partners_group(@difference.change, group)
+      }
+    }
+  } by {
+    partner_is_in_that_group(@features, @difference, each, newcomer)
+  }
+
+  partner = @take_partner(newcomer, partners_group(@difference.change, group)) else {
+    @waiting
+      .get_or_insert_by(group, () => Frozen.of(List<Waiting>()))
+      .edit_value(members => members.push(newcomer))
     return
   }
 
-  partner = @waiting.remove(at)
   (from, to) = if partner.position < position { (partner, newcomer) } else { (newcomer, partner) }
   @pairs.push(Pair { from: from.case, to: to.case, steps: to.position - from.position })
 }
 
+// Removes and returns the newcomer's best partner in this group.
+fn Matcher.take_partner(edit self, newcomer: Waiting, group: Group) -> Waiting? {
+  proved require newcomer.case.facts.size == @features.size
+
+  edit members = @waiting.get(group) else return none
+  at = try best_partner(@features, @difference.feature, members.value, newcomer)
+  members.edit_value(list => list.remove(at))
+}
+
+spec fn Matcher.has_partner_for(self, case: Frozen<Case>) -> Bool {
+  case.facts.size == @features.size
+    and @difference.change.position(case.facts[@difference.feature]) is not none
+    and any _, members in @waiting {
+      any each in members.value {
+        differ_only_in(@features, @difference.feature, each.case.facts, case.facts)
+      }
+    }
+}
+
 // How many times a case is here, in a pair or waiting.
 spec fn Matcher.holds(self, case: Frozen<Case>) -> Int {
-  appearances(@pairs, case) + @waiting.count(each => each.case == case)
+  appearances(@pairs, case)
+    + @waiting.values().sum(members => members.value.count(each => each.case == case))
 }
 
 pub fn Matcher.add_all(edit self, newer: [Frozen<Case>], earlier: ProofOnly<List<Frozen<Case>>>) {
@@ -148,6 +194,65 @@ fn added(take matcher: Matcher, case: Frozen<Case>) -> Matcher? {
   matcher
 }
 
+// `shared` is a hash of the facts that a partner has to have too. Unlike cases may get the same
+// one, which only costs time. `side` tells a change's two categories apart, and is false for a
+// number.
+data Group { shared: i128, side: Bool }
+
+fn group_of(features: [Feature], difference: Difference, each: Waiting) -> Group {
+  require each.case.facts.size == features.size
+
+  Group {
+    shared: shared_hash(features, difference.feature, each.case.facts),
+    side: difference.change is :between(_, _) and each.position == 1,
+  }
+}
+
+// The only group in which a case from this one can have a partner.
+fn partners_group(change: Change, group: Group) -> Group {
+  if change is :one_more { group } else { Group { ..group, side: not group.side } }
+}
+
+fn shared_hash(features: [Feature], studied: Size, facts: [Fact]) -> i128 {
+  require facts.size == features.size
+
+  claim result == range_list(0, features.size).sum(at => hash_at(features, studied, facts, at))
+
+  var hash: i128 = 0
+  for at in 0..features.size { hash += hash_at(features, studied, facts, at) }
+  hash
+}
+
+// It's 0 for the studied feature and for a number with a tolerance, since partners may differ
+// there.
+fn hash_at(features: [Feature], studied: Size, facts: [Fact], at: Int) -> u64 {
+  if at == studied { return 0 }
+  seed = splitmix.mix(u64.wrap(at))
+  match (features.get(at)?.kind, facts.get(at)) {
+    (some(:number(0)), some(:number(number))) => splitmix.mix(seed ^ u64.wrap(number))
+    (some(:category), some(:category(name))) => splitmix.mix(fnv.hash_64(name, seed))
+    else => 0
+  }
+}
+
+proof fn partner_is_in_that_group(
+  features: [Feature],
+  difference: Difference,
+  a: Waiting,
+  b: Waiting,
+) {
+  require a.is_placed(features, difference), b.is_placed(features, difference)
+  require differ_only_in(features, difference.feature, a.case.facts, b.case.facts)
+  claim group_of(features, difference, a)
+    == partners_group(difference.change, group_of(features, difference, b))
+
+  sum_same(
+    range_list(0, features.size),
+    at => hash_at(features, difference.feature, a.case.facts, at),
+    at => hash_at(features, difference.feature, b.case.facts, at),
+  )
+}
+
 // The best partner is the one that's closest in the other features. After that it's the furthest in
 // the studied one, where noise in the values matters least, and then the one that came first.
 fn best_partner(
@@ -162,6 +267,12 @@ fn best_partner(
   claim if result is some(at) {
     at < waiting.size
       and differ_only_in(features, studied, waiting[at].case.facts, newcomer.case.facts)
+  }
+
+  claim if result is none {
+    every other in waiting {
+      not differ_only_in(features, studied, other.case.facts, newcomer.case.facts)
+    }
   }
 
   var best: Size? = none, best_rank = (0, 0)
