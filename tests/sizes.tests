@@ -1,6 +1,7 @@
 // Large histories whose prices follow one rule exactly. A slow method fails at the time limit.
 import comparables { Case, Fact, Feature, History }
 import random
+import tasks
 import ./samples { day }
 
 fn facts(age: Int, miles: Int, model: Int) -> List<Fact> {
@@ -31,4 +32,12 @@ test "an estimate from 50,000 cases is quick, though few of them find a partner"
   set_time_limit(30s)
   found = used_cars(50_000, models: 5, days: 1000).estimate(facts(4, 80_000, 2), day(1000))
   expect found.low == true_price(4, 80_000, 2) and found.high == found.low
+}
+
+test "a backtest of 1,000 cases fits in 20 MB, though they're of hundreds of models" {
+  set_time_limit(120s)
+  history = used_cars(1000, models: 1000, days: 1000)
+  found =
+    tasks.isolated(limits: tasks.Limits { memory: 20_000_000 }, () => history.backtest(day(1000)))
+  expect found.trials.size == 1000
 }
