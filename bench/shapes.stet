@@ -1,7 +1,7 @@
 // Checks that the time depends on how many cases there are, and not much on what they're like. Each
 // shape of history is timed against an ordinary one of the same size, so that a slow machine passes
 // too.
-import comparables { Case, Fact, Feature, History }
+import comparables { Case, Declined, Fact, Feature, History }
 import random
 import time { Date }
 
@@ -19,7 +19,7 @@ table Dates | days: Int {
   one_day   | 1
 }
 
-type Makes = few | mostly_one
+type Makes = few | mostly_one | many
 
 data Shape { hours: Hours, dates: Dates, makes: Makes }
 
@@ -30,10 +30,11 @@ table Job  | case_count: Int {
   backtest | 1500
 }
 
-fn any_make(edit rng: random.Rng, makes: Makes) -> Int {
+fn any_make(edit rng: random.Rng, makes: Makes, case_count: Int) -> Int {
   match makes {
     :few => rng.below(5)
     :mostly_one => if rng.below(10) == 0 { rng.below(5) } else { 0 }
+    :many => rng.below(case_count / 3)
   }
 }
 
@@ -45,7 +46,7 @@ fn history_of(shape: Shape, count: Int) -> History {
   var rng = random.new(1), past = List<Case>()
   for id in 0..count {
     (age, hours, cab) = (rng.below(10), rng.below(150_000), rng.below(2))
-    make = any_make(edit rng, shape.makes)
+    make = any_make(edit rng, shape.makes, count)
     past.push(Case {
       id: "lot {id}",
       date: start.plus_days(rng.below(shape.dates.days)) else panic("too many days"),
@@ -69,7 +70,8 @@ fn time_taken(job: Job, shape: Shape) -> Duration {
   today = start.plus_days(shape.dates.days) else panic("too many days")
   began = Clock.monotonic()
   match job {
-    :estimate => _ = history.estimate(facts(4, 75_000, 0, 1), today)
+    // With many makes it may decline, but only after it has done the work.
+    :estimate => _ = history.estimate(facts(4, 75_000, 0, 1), today) catch Declined(_) {}
     :backtest => _ = history.backtest(today)
   }
 
