@@ -34,7 +34,7 @@ pub fn run(features: [Feature], past: [Frozen<Case>], options: Options) -> Backt
 
   var trials = List<Trial>(), learner = rates.Learner.new(features)
   for at, case in past {
-    invariant identical(learner.features, features) and identical(learner.settled, past[..at])
+    invariant identical(learner.features, features) and identical(learner.settled.cases, past[..at])
     invariant trials.map(trial => trial.case) == past[..at]
 
     // The learner's memory makes no difference to any trial so far.

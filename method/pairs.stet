@@ -19,6 +19,12 @@ pub fn Change.position(self, fact: Fact) -> Number? {
   }
 }
 
+// Whether a case could be in a pair for this difference. For a number, any could.
+pub spec fn Difference.concerns(self, case: Frozen<Case>) -> Bool {
+  :between(from, to) = @change else return true
+  case.facts.get(@feature) is some(:category(name)) and (name == from or name == to)
+}
+
 pub type Steps = Int where 1 <= it <= 2 * largest
 
 // Two cases where `to` has `steps` more of a number, or has the new category, which is one step.
@@ -88,6 +94,8 @@ pub fn Matcher.add(edit self, case: Frozen<Case>) {
   claim every other: Frozen<Case> {
     @holds(other) <= (old self).holds(other) + Int(other == case)
   }
+
+  claim if not @difference.concerns(case) { identical(self, old self) }
 
   // The groups never hide a partner: a case is paired if any that's waiting will do.
   claim @pairs.size == (old @pairs).size + Int((old self).has_partner_for(case))
@@ -164,6 +172,24 @@ pub spec fn matched(features: [Feature], difference: Difference, past: [Frozen<C
   if features.size > Size.max_items() { return none }
   last = past.last() else return started(features, difference)
   added(try matched(features, difference, past[..past.size - 1]), last)
+}
+
+// To leave out the cases that a difference doesn't concern changes nothing.
+pub proof fn other_cases_change_nothing(
+  features: [Feature],
+  difference: Difference,
+  earlier: [Frozen<Case>],
+  newer: [Frozen<Case>],
+) {
+  require cases.all_fit(features, newer)
+  claim identical(
+    matched(features, difference, earlier + newer.filter(case => difference.concerns(case))),
+    matched(features, difference, earlier + newer),
+  )
+
+  if not newer.is_empty() {
+    other_cases_change_nothing(features, difference, earlier, newer[..newer.size - 1])
+  }
 }
 
 // A case is in no more pairs than the number of times that it was given.

@@ -1,5 +1,6 @@
 // Learns what each difference is worth.
 import ./cases { Case, Fact, Feature, all_fit, fits, largest }
+import ./catalog { Catalog }
 import ./pairs { Change, Difference, Matcher, Pair, appearances, matched }
 
 // `steps` more of a number, or that many changes of category, add `gain` to a case's value. It's
@@ -90,14 +91,14 @@ pub fn learn(
 // keeps those cases itself, so that a caller can't swap them for others between calls.
 pub type Learner {
   pub readonly features: List<Feature>,
-  pub readonly settled: List<Frozen<Case>> = [],
+  pub readonly settled: Catalog,
   progress: Map<Difference, Progress> = Map(),
 }
-  claim all_fit(@features, @settled)
+  claim all_fit(@features, @settled.cases)
   claim every difference, progress in @progress {
-    progress.seen <= @settled.size
+    progress.seen <= @settled.cases.size
       and identical(
-        matched(@features, difference, @settled[..progress.seen]),
+        matched(@features, difference, @settled.cases[..progress.seen]),
         some(progress.matcher),
       )
   }
@@ -105,13 +106,17 @@ pub type Learner {
 // A matcher that has been given the first `seen` of the settled cases.
 type Progress { matcher: Matcher, seen: Size = 0 }
 
-pub fn Learner.new(features: [Feature]) -> Learner { Learner { features } }
+// A matcher is saved once that would spare this many cases from being paired again. To save them
+// all would keep one for every two categories, which can be millions.
+const worth_saving = 100
+
+pub fn Learner.new(features: [Feature]) -> Learner { Learner { features, settled: Catalog.of([]) } }
 
 // Adds a case that every later call of `learn` is to start with.
 pub fn Learner.settle(edit self, case: Frozen<Case>) {
   proved require fits(@features, case.facts)
 
-  @settled.push(case)
+  @settled.add(case)
 }
 
 // Returns what `learn` would for the settled cases, followed by these.
@@ -125,36 +130,53 @@ pub fn Learner.learn(
 
   claim identical(
     result,
-    rates_for(@features, @settled + recent, differences(@settled + recent, subject), min_pairs),
+    rates_for(
+      @features,
+      @settled.cases + recent,
+      differences(@settled.cases + recent, subject),
+      min_pairs,
+    ),
   )
-  claim identical(@features, old @features) and identical(@settled, old @settled)
+  claim identical(@features, old @features) and identical(@settled.cases, old @settled.cases)
 
   var rates = List<Frozen<Rate>>()
-  needed = differences(@settled + recent, subject)
+  recent_catalog = Catalog.of(recent)
+  needed = differences(@settled.cases + recent, subject)
   for at, difference in needed {
-    invariant identical(rates, rates_for(@features, @settled + recent, needed[..at], min_pairs))
+    invariant identical(
+      rates,
+      rates_for(@features, @settled.cases + recent, needed[..at], min_pairs),
+    )
 
     var matcher = @settled_matcher(difference)
-    matcher.add_all(recent, proof_only(@settled))
+    proof pairs.other_cases_change_nothing(@features, difference, @settled.cases, recent)
+    matcher.add_all(recent_catalog.bearing_on(difference, 0), proof_only(@settled.cases))
     if rate_from(matcher, min_pairs) is some(rate) { rates.push(rate) }
   }
 
   rates
 }
 
-// Returns a copy of a matcher that has been given all of the settled cases.
+// Returns a matcher that has been given all of the settled cases.
 fn Learner.settled_matcher(edit self, difference: Difference) -> Matcher {
   require difference.feature < @features.size
 
-  claim identical(matched(@features, difference, @settled), some(result))
-  claim identical(@features, old @features) and identical(@settled, old @settled)
+  claim identical(matched(@features, difference, @settled.cases), some(result))
+  claim identical(@features, old @features) and identical(@settled.cases, old @settled.cases)
 
-  edit progress = @progress.get_or_insert_by(difference, () => Progress {
-    matcher: Matcher.new(@features, difference),
-  })
+  var progress = @progress.get(difference)
+    else Progress { matcher: Matcher.new(@features, difference) }
+  unseen = @settled.bearing_on(difference, progress.seen)
+  proof pairs.other_cases_change_nothing(
+    @features,
+    difference,
+    @settled.cases[..progress.seen],
+    @settled.cases[progress.seen..],
+  )
+  progress.matcher.add_all(unseen, proof_only(@settled.cases[..progress.seen]))
+  progress.seen = @settled.cases.size
 
-  progress.matcher.add_all(@settled[progress.seen..], proof_only(@settled[..progress.seen]))
-  progress.seen = @settled.size
+  if unseen.size >= worth_saving { @progress[difference] = progress }
   progress.matcher
 }
 

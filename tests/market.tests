@@ -1,5 +1,5 @@
 // Tries the method on a made-up market whose true prices are known.
-import comparables { Case, Fact, Feature, History }
+import comparables { Case, Fact, Feature, Figures, History }
 import random
 import ./samples { day }
 
@@ -60,4 +60,18 @@ test "the learned rates are within a tenth of the true ones" {
   }
 
   expect found.runners_up.size >= 100
+}
+
+// The generated worlds are too small for a backtest to save its pairs between trials.
+test "a trial in a long backtest is the estimate from the other cases" {
+  var rng = random.new(1)
+  history = market(edit rng, 400)
+  trials = history.backtest(day(400)).trials
+  for at in 100..400 by 7 {
+    left_out = trials[at].case
+    others = history.cases.filter(case => case.id != left_out.id).map(case => case.value)
+    found = History.new(history.features, others).estimate(left_out.facts, left_out.date)
+    expect trials[at].outcome
+      == :estimated(Figures { value: found.value, low: found.low, high: found.high })
+  }
 }

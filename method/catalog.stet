@@ -1,0 +1,148 @@
+// Finds the cases that bear on a difference, without going through all the others.
+import ./cases { Case }
+import ./pairs { Difference }
+
+// Cases in the order that they were added, and where to find those that have each category.
+pub type Catalog {
+  pub readonly cases: List<Frozen<Case>> = [],
+  places: Map<Category, List<Size>> = Map(),
+}
+  claim every category: Category {
+    (@places.get(category) else []) == places_in(@cases, category)
+  }
+
+data Category { feature: Size, name: Text }
+
+pub fn Catalog.of(cases: [Frozen<Case>]) -> Catalog {
+  claim identical(result.cases, cases)
+
+  var catalog = Catalog {}
+  for case in cases { catalog.add(case) }
+  catalog
+}
+
+pub fn Catalog.add(edit self, case: Frozen<Case>) {
+  claim identical(@cases, old @cases + [case])
+
+  for feature, fact in case.facts {
+    invariant every category: Category {
+      (@places.get(category) else [])
+        == places_in(@cases, category)
+          + if category.feature < feature and is_in(case, category) { [@cases.size] } else { [] }
+    }
+
+    if fact is :category(name) {
+      @places.get_or_insert(Category { feature, name }, []).push(@cases.size)
+    }
+  }
+
+  prove every category: Category {
+    places_in(@cases + [case], category)
+      == places_in(@cases, category) + if is_in(case, category) { [@cases.size] } else { [] }
+  } by {
+    one_more_place(@cases, case, category)
+  }
+
+  @cases.push(case)
+}
+
+// The cases from `start` on that could be in a pair for this difference, in their order.
+pub fn Catalog.bearing_on(self, difference: Difference, start: Size) -> List<Frozen<Case>> {
+  require start <= @cases.size
+
+  claim identical(result, @cases[start..].filter(case => difference.concerns(case)))
+
+  :between(from, to) = difference.change else return copy @cases[start..]
+  (first, second) = (
+    Category { feature: difference.feature, name: from },
+    Category { feature: difference.feature, name: to },
+  )
+  var found = @places_from(start, first)
+  if to != from { found.append(@places_from(start, second)) }
+
+  spec wanted = places_for(@cases, difference, start, @cases.size)
+  prove is_permutation(found, wanted) by {
+    places_combine(@cases, difference, first, second, start, @cases.size)
+  }
+
+  found.sort()
+  prove found == wanted by { permutation_sorted(found, wanted, (a, b) => a < b) }
+  proof places_give_cases(@cases, difference, start, @cases.size)
+  found.map(at => @cases[at])
+}
+
+fn Catalog.places_from(self, start: Size, category: Category) -> List<Size> {
+  claim result == places_in(@cases, category).filter(at => at >= start)
+
+  places = @places.get(category) else return []
+  places.filter(at => at >= start)
+}
+
+// The rest is only for the proofs.
+
+spec fn is_in(case: Frozen<Case>, category: Category) -> Bool {
+  case.facts.get(category.feature) is some(:category(name)) and name == category.name
+}
+
+spec fn places_in(cases: [Frozen<Case>], category: Category) -> [Int] {
+  range_list(0, cases.size).filter(at => cases.get(at) is some(case) and is_in(case, category))
+}
+
+// The places from `start` up to `end` of the cases that a difference concerns.
+spec fn places_for(cases: [Frozen<Case>], difference: Difference, start: Int, end: Int) -> [Int] {
+  claim every at in result { start <= at < end and 0 <= at < cases.size }
+  claim every i in 1..result.size { result[i - 1] < result[i] }
+
+  if end <= start or end <= 0 { return [] }
+  places_for(cases, difference, start, end - 1)
+    + if cases.get(end - 1) is some(case) and difference.concerns(case) { [end - 1] } else { [] }
+}
+
+proof fn one_more_place(cases: [Frozen<Case>], case: Frozen<Case>, category: Category) {
+  claim places_in(cases + [case], category)
+    == places_in(cases, category) + if is_in(case, category) { [cases.size] } else { [] }
+
+  filter_same(
+    range_list(0, cases.size),
+    at => (cases + [case]).get(at) is some(each) and is_in(each, category),
+    at => cases.get(at) is some(each) and is_in(each, category),
+  )
+}
+
+proof fn places_combine(
+  cases: [Frozen<Case>],
+  difference: Difference,
+  first: Category,
+  second: Category,
+  start: Int,
+  end: Int,
+) {
+  require 0 <= end <= cases.size
+  require difference.change is :between(from, to) and from == first.name and to == second.name
+  require first.feature == difference.feature, second.feature == difference.feature
+  claim is_permutation(
+    places_in(cases[..end], first).filter(at => at >= start)
+      + if first == second {
+        []
+      } else {
+        places_in(cases[..end], second).filter(at => at >= start)
+      },
+    places_for(cases, difference, start, end),
+  )
+
+  if end > 0 {
+    places_combine(cases, difference, first, second, start, end - 1)
+    one_more_place(cases[..end - 1], cases[end - 1], first)
+    one_more_place(cases[..end - 1], cases[end - 1], second)
+  }
+}
+
+proof fn places_give_cases(cases: [Frozen<Case>], difference: Difference, start: Int, end: Int) {
+  require 0 <= start <= end <= cases.size
+  claim identical(
+    places_for(cases, difference, start, end).map(at => cases[at]),
+    cases[start..end].filter(case => difference.concerns(case)),
+  )
+
+  if end > start { places_give_cases(cases, difference, start, end - 1) }
+}
