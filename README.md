@@ -90,9 +90,17 @@ how large the misses are.
 Rates are straight lines, and the date itself isn't adjusted for. If prices drift, add a number
 feature for the day, as `:number(date.day_number())`, with a tolerance such as 90.
 
-With four features, an estimate takes about 5 ms from 1,000 cases, and 4 s from 100,000. A backtest
-takes half a second for 1,000 cases, and 50 s for 10,000. It's slower if many cases share a date: 4 s
-for 1,000 on one day. [bench/main.stet](bench/main.stet) times both.
+## Speed
+With four features, an estimate takes about 2 ms from 1,000 cases, and half a second from 100,000. A
+backtest takes a third of a second for 1,000 cases, and 45 s for 10,000, or three to four times that
+if they're all on one day. [bench/main.stet](bench/main.stet) times both.
+
+Two kinds of large history are slower:
+- Partners are looked up by their categories, and their numbers that have no tolerance. If those
+  leave many unpaired cases together, the time grows with the square of their number. With four
+  numbers that all have narrow tolerances, an estimate from 30,000 cases takes 20 s.
+- The cases of the subject's category are paired again for each other category. If 9,000 of 100,000
+  cases have it, and there are 2,000 others, an estimate takes about 6 s.
 
 ## What's proved
 These hold for every call that returns. The claims are on `History`'s calls, on the types that they
