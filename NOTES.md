@@ -1,6 +1,21 @@
 # Notes
 
 ## Open questions about the spec
+- **Should it decline a subject that's far outside its evidence?** It doesn't. Six sales at 9,000,
+  with 500 to 1,500 hours, give a rate of 0, and so an estimate of 9,000 for 1,000,000 hours, with
+  every case at full weight. It could instead refuse to use a rate far beyond its pairs' numbers.
+- **Should a difference that has no rate count as no difference?** Within the tolerance it does, so
+  such a case ties with an exact match, and a newer one displaces it. With a tolerance of 1,000
+  hours and prices that fall by 2 an hour, the exact match at 9,000 can be passed over for an
+  estimate of 7,800. It could instead break such ties by the unpriced gaps.
+- **Should it find the most pairs that it can?** It pairs oldest first, and never undoes a pair. With
+  a tolerance of 100, sales of open 500, closed 600, closed 500 and open 700, in that order, give one
+  pair for the cab where two could be made, so an estimate can be declined for want of a rate. To
+  find the most would change today's estimates, and a backtest would have to pair afresh each time.
+- **Should a bad option be a failure, and not a panic?** `Options { max_cases: n }` panics if n is
+  under 3 and `min_cases` is left out. So does `miss_within(0)`, though 0 is a valid `Percent`.
+- **How many cases must it handle?** The spec doesn't say. README.md has the times, and the kinds of
+  large history that are slow.
 - **What should the range mean?** It runs from the lowest adjusted value to the highest, so each end
   is a case that can be pointed at. It isn't a confidence interval. The backtest counts how often it
   held the real value.

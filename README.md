@@ -75,7 +75,8 @@ tenths where you need them. `Value.of(n)` and `Number.of(n)` check a number that
 
 ## The method
 1. **Pair.** Two cases make a pair for a feature if they differ in it by more than its tolerance, and
-   are alike in every other. No case is in two pairs for one rate.
+   are alike in every other. No case is in two pairs for one rate. Cases are paired oldest first,
+   and a pair is never undone, so there may be fewer pairs than you could make by hand.
 2. **Learn.** The rate is the middle pair's. Each adjustment has its `rate`, which lists its `pairs`.
 3. **Adjust.** Each difference from the subject is priced, and rounded to a whole unit. A case that
    has a difference with no rate is set aside, unless the difference is within the tolerance.
@@ -87,8 +88,12 @@ The range runs from the lowest adjusted value to the highest. **It isn't a confi
 the demo's backtest it holds the real price 19 times in 30. Run a backtest on your own cases to see
 how large the misses are.
 
-Rates are straight lines, and the date itself isn't adjusted for. If prices drift, add a number
-feature for the day, as `:number(date.day_number())`, with a tolerance such as 90.
+**Closeness is judged only by the size of the adjustments.** A rate is a straight line, which is used
+however far the subject is from its pairs. So if a rate is 0, or a difference is within the tolerance
+and has no rate, that difference doesn't count against a case at all.
+
+The date itself isn't adjusted for. If prices drift, add a number feature for the day, as
+`:number(date.day_number())`, with a tolerance such as 90.
 
 ## Speed
 With four features, an estimate takes about 2 ms from 1,000 cases, and half a second from 100,000. A
@@ -127,20 +132,22 @@ return, and in proved.stet.
 - **The backtest.** Each case up to the date has one trial. That gives just what the case's facts
   would get, on its date, from a history that never had it.
 
-It's also proved that nothing in the package overflows or panics, short of running out of memory.
-That proof uses the package's claims, and a program that says `must not panic` itself doesn't get the
-benefit of them, so use `must only panic explicitly` there.
+It's also proved that nothing in the package overflows or panics, short of running out of memory or
+one of the caller's mistakes that are listed at the end. That proof uses the package's claims, and a
+program that says `must not panic` itself doesn't get the benefit of them, so use
+`must only panic explicitly` there.
 
 ## What's only tested
 The proofs say that the pairs which were found are sound, and not that none was missed. So these are
 compared with a separate plain version, on generated histories whose numbers go up to 10^18:
-- that every pair and rate that should be found is found, so that no case is set aside, and no
-  estimate declined, for want of one
+- that it finds every pair and rate that pairing oldest first gives
 - which partner a case is paired with
 - the order of the lists, how ties are broken, and which reason is given if there are several
 
 Examples test whether facts fit their features, which `Invalid` is given, a backtest's counts and
-misses, and all printed text. Accuracy is tested on a made-up market whose true prices are known.
+misses, and all printed text. Accuracy is tested on a made-up market whose true prices are known, and
+[bench/shapes.stet](bench/shapes.stet) checks that shared dates, exact numbers, and many or lopsided
+categories don't make it ten times as slow.
 
 ## What's checked at run time
 It's a panic in your own code to give a number that's outside its type's range, a `min_cases` that's
