@@ -105,7 +105,7 @@ Two kinds of large history are slower:
   leave many unpaired cases together, the time grows with the square of their number. With four
   numbers that all have narrow tolerances, an estimate from 30,000 cases takes 20 s.
 - The cases of the subject's category are paired again for each other category. If 9,000 of 100,000
-  cases have it, and there are 2,000 others, an estimate takes about 6 s.
+  cases have it, and there are 2,000 others, an estimate takes about 4 s.
 
 ## What's proved
 These hold for every call that returns. The claims are on `History`'s calls, on the types that they
