@@ -1,5 +1,5 @@
 // Cases that several test files use.
-import comparables { Case, Fact, Feature, Number, Value }
+import comparables { Case, Fact, Feature, History, Number, Value }
 import time { Date }
 
 pub fn day(number: Int) -> Date {
@@ -28,4 +28,17 @@ pub fn exact_sales() -> List<Case> {
     sale("g", 7, 6000, 2000, "open"),
     sale("h", 8, 7000, 2000, "closed"),
   ]
+}
+
+pub const april_first = Date { year: 2026, month: 4, day: 1 }
+
+// Sales with just their hours, each given as (id, value, hours), a day apart from March 1st.
+pub fn hours_history(tolerance: Int, sales: [(Text, Int, Int)]) -> History {
+  past = List.filled_by(sales.size, at => {
+    (id, known_value, hours) = sales[at]
+    date = Date { year: 2026, month: 3, day: 1 + at }
+    Case { id, date, known_value, facts: [:number(hours)] }
+  })
+
+  History.new([Feature.number("hours", tolerance)], past)
 }
