@@ -100,6 +100,11 @@ pub fn History.estimate(self, subject: [Fact], on: Date, options: Options = Opti
     }
   }
 
+  // No adjustment is for a wider difference than its rate's pairs span.
+  claim if succeeds {
+    every each in result.close() { each.is_within_evidence(@features) }
+  }
+
   // At the rates that the known cases give, it takes the closest, or declines if too few are close.
   claim if cases.fits(@features, subject) {
     if rates.learn(@features, dated, subject, options.min_pairs) returns learned {

@@ -1,6 +1,6 @@
 // Adjusts one past case to the subject, and judges whether it's close.
 import ./cases { Case, Fact, Feature, Value, largest }
-import ./rates { Rate }
+import ./rates { Rate, reach_across }
 
 // One line of the table: the case has `from`, the subject has `to`, and that's worth `amount`.
 pub data Adjustment {
@@ -170,6 +170,17 @@ pub spec fn Comparable.lists_differences(self, features: [Feature], subject: [Fa
 pub spec fn Comparable.uses_only(self, rates: [Frozen<Rate>]) -> Bool {
   every line in @adjustments {
     if line.rate is some(rate) { rates.has(rate) }
+  }
+}
+
+// Whether no line is for a wider difference than the pairs that it lists span.
+pub spec fn Comparable.is_within_evidence(self, features: [Feature]) -> Bool {
+  every line in @adjustments {
+    if (line.rate, line.from, line.to) is (some(rate), :number(from), :number(to)) {
+      any at, feature in features {
+        feature.name == line.feature and reach_across(rate.pairs, at, (to - from).abs())
+      }
+    }
   }
 }
 

@@ -56,6 +56,21 @@ pub spec fn Rate.rests_on(
     }
 }
 
+// Whether two of the cases in these pairs are at least this far apart in a number.
+pub spec fn reach_across(pairs: [Pair], feature: Int, width: Int) -> Bool {
+  any a in pairs {
+    any b in pairs {
+      max(number_at(b.from, feature), number_at(b.to, feature))
+          - min(number_at(a.from, feature), number_at(a.to, feature))
+        >= width
+    }
+  }
+}
+
+spec fn number_at(case: Frozen<Case>, feature: Int) -> Int {
+  if case.facts.get(feature) is some(:number(number)) { number } else { 0 }
+}
+
 pub type Count = Int where it >= 1
 
 // Learns the rates that it takes to adjust these cases to the subject. A difference that has fewer
