@@ -1,9 +1,6 @@
 # Notes
 
 ## Open questions about the spec
-- **Should it decline a subject that's far outside its evidence?** It doesn't. Six sales at 9,000,
-  with 500 to 1,500 hours, give a rate of 0, and so an estimate of 9,000 for 1,000,000 hours, with
-  every case at full weight. It could instead refuse to use a rate far beyond its pairs' numbers.
 - **Should a difference that has no rate count as no difference?** Within the tolerance it does, so
   such a case ties with an exact match, and a newer one displaces it. With a tolerance of 1,000
   hours and prices that fall by 2 an hour, the exact match at 9,000 can be passed over for an
@@ -37,6 +34,8 @@
 8. Each case that's known on my date is accounted for once: used, a runner-up, or set aside for a
    true reason.
 9. No values or numbers within the limits cause an overflow or a panic.
+10. No adjustment in my table is for a wider difference than its rate's pairs span, and no case is
+    set aside for that reason untruly.
 
 ## Other rules that a user would notice
 - Cases dated on the estimate's own day are used.
@@ -52,5 +51,8 @@
 - Categories are compared exactly as they're spelled. A change between two is priced only from pairs
   of those two, and never by way of a third.
 - There's no way to say that a fact is unknown. Leave out the case, or the feature.
-- A case that's set aside is given one reason, though it may have several. It's the first feature
-  with no rate, unless there's none or an earlier one is priced over 10^18. Then it's too far.
+- A case that's set aside is given one reason, though it may have several. The first feature that
+  has no rate where it needs one, is wider than its span, or is priced over 10^18 decides, and the
+  last of those counts as too far. Within a feature, the span comes before the price. If no feature
+  decides, it's too far.
+- A refusal's text counts the cases that are wider than a span only if there are any.

@@ -78,8 +78,11 @@ tenths where you need them. `Value.of(n)` and `Number.of(n)` check a number that
    are alike in every other. No case is in two pairs for one rate. Cases are paired oldest first,
    and a pair is never undone, so there may be fewer pairs than you could make by hand.
 2. **Learn.** The rate is the middle pair's. Each adjustment has its `rate`, which lists its `pairs`.
+   A number's rate has a `span`, which is the highest number in those pairs, less the lowest.
 3. **Adjust.** Each difference from the subject is priced, and rounded to a whole unit. A case that
-   has a difference with no rate is set aside, unless the difference is within the tolerance.
+   has a difference with no rate is set aside (`:no_rate`), unless the difference is within the
+   tolerance. So is one with a difference that's wider than its rate's span (`:beyond_span`), or
+   that needs too much adjustment (`:too_far`). The first two reasons name the feature.
 4. **Choose.** The close cases with the least total adjustment are taken. +500 and -500 total 1,000.
 5. **Weigh.** A case's weight is 100 × h / (h + its total adjustment), rounded up, where h is a
    twentieth of the chosen cases' mean value. The estimate is their weighted mean.
@@ -88,9 +91,10 @@ The range runs from the lowest adjusted value to the highest. **It isn't a confi
 the demo's backtest it holds the real price 19 times in 30. Run a backtest on your own cases to see
 how large the misses are.
 
-**Closeness is judged only by the size of the adjustments.** A rate is a straight line, which is used
-however far the subject is from its pairs. So if a rate is 0, or a difference is within the tolerance
-and has no rate, that difference doesn't count against a case at all.
+**Closeness is judged only by the size of the adjustments.** A rate is a straight line, which prices
+any difference up to its span, even between numbers that are outside its pairs' own. So if a rate is
+0, or a difference is within the tolerance and has no rate, that difference doesn't count against a
+case at all.
 
 The date itself isn't adjusted for. If prices drift, add a number feature for the day, as
 `:number(date.day_number())`, with a tolerance such as 90.
@@ -117,11 +121,12 @@ return, and in proved.stet.
 - **The table.** A case's value plus its listed adjustments is exactly its adjusted value. Its total
   adjustment is the sum of their sizes, so they don't cancel. There's one line for each difference
   from the subject. Its amount is what its own listed rate gives, to the nearest whole unit. A line
-  with no rate is within the tolerance, and its amount is 0.
+  with no rate is within the tolerance, and its amount is 0. No line is for a wider difference than
+  its rate's pairs span.
 - **The evidence.** A listed rate has at least `min_pairs` pairs. Each is two cases that were known
   on the date, which show that change, by more than the tolerance, and are alike in every other
   feature. No case is in two of them. They're in order, and the rate is the middle one's, or the two
-  middle ones' pooled.
+  middle ones' pooled. A number's `span` is the highest in those pairs, less the lowest.
 - **The choice.** At the rates that were learned from the known cases, it declines exactly when too
   few of those cases are close. Otherwise it uses as many close ones as `max_cases` allows, and never
   passes one over for another that needs more adjustment. Just the cases that aren't close are set

@@ -111,7 +111,8 @@ pub fn History.estimate(self, subject: [Fact], on: Date, options: Options = Opti
       percent = options.max_adjustment_percent
       close_count =
         dated.count(case => adjusting.is_close(@features, learned, case, subject, percent))
-      (fails Declined) == (close_count < options.min_cases)
+      (every rate in learned { rate.rests_on(@features, dated, options.min_pairs) })
+        and (fails Declined) == (close_count < options.min_cases)
         and (if fails Declined(why) {
           why.close == close_count
             and estimating.lists_the_rest(

@@ -27,9 +27,9 @@ pub type Comparable {
   claim @total_adjustment == @adjustments.sum(line => line.amount.abs())
   claim every line in @adjustments { is_priced_as_listed(line) }
 
-// Why a case can't be used: it differs in this feature and nothing says what that's worth, or it
-// needs more adjustment than is allowed.
-pub type Obstacle = no_rate(Text) | too_far
+// Why a case can't be used: it differs in this feature and nothing says what that's worth, it
+// differs in this one by more than the rate's span, or it needs more adjustment than is allowed.
+pub type Obstacle = no_rate(Text) | beyond_span(Text) | too_far
 
 // Over 100, a case could be adjusted to less than nothing.
 pub type Percent = Int where 0 <= it <= 100
@@ -88,7 +88,10 @@ pub fn adjust(
 
 fn adjustment(feature: Feature, rates: [Frozen<Rate>], from: Fact, to: Fact) -> Adjustment
     fails Obstacle {
-  claim succeeds == (worth(feature, rates, from, to) is some(amount) and amount.abs() <= largest)
+  claim succeeds
+    == (not is_beyond_span(feature, rates, from, to)
+      and worth(feature, rates, from, to) is some(amount)
+      and amount.abs() <= largest)
   claim if succeeds { worth(feature, rates, from, to) == result.amount }
   claim if succeeds {
     result.feature == feature.name and result.from == from and result.to == to
@@ -105,6 +108,7 @@ fn adjustment(feature: Feature, rates: [Frozen<Rate>], from: Fact, to: Fact) -> 
   claim if fails obstacle {
     match obstacle {
       :no_rate(name) => name == feature.name and worth(feature, rates, from, to) is none
+      :beyond_span(name) => name == feature.name and is_beyond_span(feature, rates, from, to)
       :too_far => worth(feature, rates, from, to) is not none
     }
   }
@@ -112,6 +116,7 @@ fn adjustment(feature: Feature, rates: [Frozen<Rate>], from: Fact, to: Fact) -> 
   for rate in rates {
     if rate.feature != feature.name { continue }
     price = rate.price(from, to) else continue
+    if not rate.covers(from, to) { fail :beyond_span(feature.name) }
 
     // That's more than any case is worth, so it's over any limit.
     if price.abs() > largest { fail :too_far }
@@ -125,7 +130,8 @@ fn adjustment(feature: Feature, rates: [Frozen<Rate>], from: Fact, to: Fact) -> 
 
 // The claims here and in estimating.stet are written in terms of these definitions.
 
-// Whether each of a case's differences has a price, and their total is within the limit.
+// Whether each of a case's differences has a price and is within its rate's span, and their total
+// is within the limit.
 pub spec fn is_close(
   features: [Feature],
   rates: [Frozen<Rate>],
@@ -135,6 +141,7 @@ pub spec fn is_close(
 ) -> Bool {
   (every at in 0..features.size {
     worth_at(features, rates, case.facts, subject, at) is not none
+      and not is_beyond_span_at(features, rates, case.facts, subject, at)
   }) and 100 * total_needed(features, rates, case.facts, subject) <= max_percent * case.known_value
 }
 
@@ -150,6 +157,9 @@ pub spec fn is_true_of(
   match obstacle {
     :no_rate(name) => any at, feature in features {
       feature.name == name and worth_at(features, rates, case.facts, subject, at) is none
+    }
+    :beyond_span(name) => any at, feature in features {
+      feature.name == name and is_beyond_span_at(features, rates, case.facts, subject, at)
     }
     :too_far =>
       100 * total_needed(features, rates, case.facts, subject) > max_percent * case.known_value
@@ -184,12 +194,14 @@ pub spec fn Comparable.is_within_evidence(self, features: [Feature]) -> Bool {
   }
 }
 
-// Whether a line's amount is the price that its own rate gives, or is 0 if it has none.
+// Whether a line's amount is the price that its own rate gives, within that rate's span, or is 0 if
+// it has none.
 spec fn is_priced_as_listed(line: Adjustment) -> Bool {
   match line.rate {
     some(rate) => rate.feature == line.feature
       and rate.price(line.from, line.to) is some(price)
       and price == line.amount
+      and not is_wider(rate, line.from, line.to)
     none => line.amount == 0
   }
 }
@@ -221,15 +233,37 @@ spec fn worth_at(
 }
 
 spec fn worth(feature: Feature, rates: [Frozen<Rate>], from: Fact, to: Fact) -> Int? {
-  found =
-    rates.first_where(rate => rate.feature == feature.name and rate.price(from, to) is not none)
-  if found is some(rate) {
+  if rate_for(feature, rates, from, to) is some(rate) {
     rate.price(from, to)
   } else if feature.are_alike(from, to) {
     0
   } else {
     none
   }
+}
+
+spec fn rate_for(feature: Feature, rates: [Frozen<Rate>], from: Fact, to: Fact) -> Frozen<Rate>? {
+  rates.first_where(rate => rate.feature == feature.name and rate.price(from, to) is not none)
+}
+
+spec fn is_beyond_span_at(
+  features: [Feature],
+  rates: [Frozen<Rate>],
+  facts: [Fact],
+  subject: [Fact],
+  at: Int,
+) -> Bool {
+  (features.get(at), facts.get(at), subject.get(at)) is (some(feature), some(from), some(to))
+    and is_beyond_span(feature, rates, from, to)
+}
+
+spec fn is_beyond_span(feature: Feature, rates: [Frozen<Rate>], from: Fact, to: Fact) -> Bool {
+  rate_for(feature, rates, from, to) is some(rate) and is_wider(rate, from, to)
+}
+
+spec fn is_wider(rate: Rate, from: Fact, to: Fact) -> Bool {
+  (rate.span, from, to) is (some(span), :number(start), :number(end))
+    and (end > start + span or end < start - span)
 }
 
 // Whether a difference has a line, which has a rate unless the two facts are alike.

@@ -48,10 +48,25 @@ test "a difference with no rate rules a case out, unless it's within the toleran
   expect lines(comparable) == [("hours", 0)] and comparable.adjustments[0].rate is none
 }
 
-test "an enormous adjustment is too far, and doesn't overflow" {
+test "an enormous difference is beyond the span, and doesn't overflow" {
   expect adjusted(
     sale("x", 4, largest, -largest, "open"),
     machine(largest, "open"),
     100,
-  ) fails :too_far
+  ) fails :beyond_span("hours")
+}
+
+test "an enormous adjustment is too far, and doesn't overflow" {
+  // Both pairs are as steep as can be, and they're at the two ends of the numbers.
+  past = [
+    sale("a", 1, 0, -largest, "open"),
+    sale("b", 2, largest, 101 - largest, "open"),
+    sale("c", 3, 0, largest - 101, "open"),
+    sale("d", 4, largest, largest, "open"),
+  ].map(each => Frozen.of(each))
+
+  subject = machine(largest, "open")
+  learned = learn(machine_features(), past, subject, 1)
+  case = Frozen.of(sale("x", 5, largest, -largest, "open"))
+  expect adjust(machine_features(), learned, case, subject, 100) fails :too_far
 }

@@ -64,9 +64,14 @@ pub data Declined { close: Size, needed: Count, set_aside: List<SetAside> }
 Declined is Shown {
   fn text(self) -> Text {
     too_far = @set_aside.count(each => each.obstacle is :too_far)
-    no_rate = @set_aside.size - too_far
-    "too few close cases: {@close} of the {@needed} needed"
-      + " ({too_far} too far, {no_rate} with a difference that has no rate)"
+    no_rate = @set_aside.count(each => each.obstacle is :no_rate(_))
+    beyond_span = @set_aside.count(each => each.obstacle is :beyond_span(_))
+    var reasons = "{too_far} too far, {no_rate} with a difference that has no rate"
+    if beyond_span > 0 {
+      reasons.add(", {beyond_span} with a difference wider than its rate's span")
+    }
+
+    "too few close cases: {@close} of the {@needed} needed ({reasons})"
   }
 }
 

@@ -1,7 +1,7 @@
 // Learns what each difference is worth.
-import ./cases { Case, Fact, Feature, all_fit, fits, largest }
+import ./cases { Case, Fact, Feature, Number, all_fit, fits, largest }
 import ./catalog { Catalog }
-import ./pairs { Change, Difference, Matcher, Pair, appearances, matched }
+import ./pairs { Change, Difference, Matcher, Pair, Steps, appearances, matched }
 
 // `steps` more of a number, or that many changes of category, add `gain` to a case's value. It's
 // kept as a fraction so that each adjustment is rounded only once.
@@ -10,6 +10,9 @@ pub type Rate {
   pub readonly change: Change,
   pub readonly gain: Int where -2 * largest <= it <= 2 * largest,
   pub readonly steps: Int where 1 <= it <= 4 * largest,
+  // The widest difference that it may price: the highest number in its pairs, less the lowest.
+  // It's none for a change of category.
+  pub readonly span: Steps?,
   // The evidence, from the lowest gain per step to the highest.
   pub readonly pairs: List<Pair>,
 }
@@ -39,7 +42,7 @@ spec fn middle_pairs(pairs: [Pair]) -> [Pair] {
 }
 
 // Whether a rate has enough pairs, which are made of known cases, show its change in its feature
-// and little else, and have no case in common.
+// and little else, have no case in common, and give it its span.
 pub spec fn Rate.rests_on(
   self,
   features: [Feature],
@@ -52,8 +55,19 @@ pub spec fn Rate.rests_on(
     and (every pair in @pairs { known.has(pair.from) and known.has(pair.to) })
     and (every case in known { appearances(@pairs, case) <= 1 })
     and any at, feature in features {
-      feature.name == @feature and every pair in @pairs { pair.shows(features, at, @change) }
+      feature.name == @feature
+        and is_span_of(@span, @pairs, at, @change)
+        and every pair in @pairs { pair.shows(features, at, @change) }
     }
+}
+
+spec fn is_span_of(span: Steps?, pairs: [Pair], feature: Int, change: Change) -> Bool {
+  match span {
+    some(width) => change is :one_more
+      and reach_across(pairs, feature, width)
+      and not reach_across(pairs, feature, width + 1)
+    none => change is not :one_more
+  }
 }
 
 // Whether two of the cases in these pairs are at least this far apart in a number.
@@ -197,8 +211,33 @@ fn Learner.settled_matcher(edit self, difference: Difference) -> Matcher {
 
 fn rate_from(take matcher: Matcher, min_pairs: Count) -> Frozen<Rate>? {
   if matcher.pairs.size < min_pairs { return none }
-  name = matcher.features[matcher.difference.feature].name
-  Frozen.of(median_rate(name, matcher.difference.change, matcher.pairs))
+  Difference { feature, change } = matcher.difference
+  span: Steps? = if change is :one_more { span_of(matcher.pairs, feature) } else { none }
+  Frozen.of(median_rate(matcher.features[feature].name, change, span, matcher.pairs))
+}
+
+// A pair runs from the lower number to the higher.
+fn span_of(pairs: [Pair], feature: Size) -> Steps {
+  require not pairs.is_empty()
+  proved require every pair in pairs {
+    pair.from.facts.get(feature) is some(:number(low))
+      and pair.to.facts.get(feature) is some(:number(high))
+      and low < high
+  }
+
+  claim is_span_of(result, pairs, feature, :one_more)
+
+  lowest = pairs.map(pair => number_of(pair.from, feature)).min() else never
+  highest = pairs.map(pair => number_of(pair.to, feature)).max() else never
+  prove lowest <= number_of(pairs[0].from, feature) < number_of(pairs[0].to, feature) <= highest
+  highest - lowest
+}
+
+fn number_of(case: Frozen<Case>, feature: Size) -> Number {
+  proved require case.facts.get(feature) is some(:number(_))
+
+  :number(number) = case.facts[feature] else never
+  number
 }
 
 // The rates for these differences, each from a new matcher, so that nothing is remembered.
@@ -238,7 +277,15 @@ proof fn rate_rests_on_its_cases(
 
     prove every pair in rate.pairs { pair.shows(features, difference.feature, difference.change) }
     prove features[difference.feature].name == rate.feature
+    prove is_span_of(rate.span, matcher.pairs, difference.feature, difference.change)
+    order_keeps_span(rate.span, matcher.pairs, rate.pairs, difference)
   }
+}
+
+proof fn order_keeps_span(span: Steps?, pairs: [Pair], sorted: [Pair], difference: Difference) {
+  require is_permutation(sorted, pairs)
+  require is_span_of(span, pairs, difference.feature, difference.change)
+  claim is_span_of(span, sorted, difference.feature, difference.change)
 }
 
 // Each number, and each change from a category that some case has to the subject's.
@@ -275,11 +322,12 @@ fn other_categories(past: [Frozen<Case>], feature: Size, own: Str) -> Set<Text> 
 
 // The rate of the middle pair, which a few odd pairs can't drag far. Two middle pairs are pooled,
 // which gives a rate between theirs.
-fn median_rate(feature: Str, change: Change, take pairs: List<Pair>) -> Rate {
+fn median_rate(feature: Str, change: Change, span: Steps?, take pairs: List<Pair>) -> Rate {
   require not pairs.is_empty()
 
   claim result.feature == feature
     and result.change == change
+    and result.span == span
     and is_permutation(result.pairs, old pairs)
 
   pairs.sort_with((a, b) => i128(a.gain()) * b.steps < i128(b.gain()) * a.steps)
@@ -287,7 +335,7 @@ fn median_rate(feature: Str, change: Change, take pairs: List<Pair>) -> Rate {
   prove 1 <= middle.size <= 2
   gain = middle.sum(pair => pair.gain())
   steps = middle.sum(pair => Int(pair.steps))
-  Rate { feature, change, gain, steps, pairs }
+  Rate { feature, change, gain, steps, span, pairs }
 }
 
 // What it's worth to go from one fact to another, to the nearest whole unit. Halves go away from
@@ -301,6 +349,12 @@ pub fn Rate.price(self, from: Fact, to: Fact) -> i128? {
 
   distance = (try @change.position(to)) - (try @change.position(from))
   (i128(distance) * @gain).div_round(@steps, :half_up)
+}
+
+// Whether a difference is no wider than the span, in either direction.
+pub fn Rate.covers(self, from: Fact, to: Fact) -> Bool {
+  (some(span), :number(start), :number(end)) = (@span, from, to) else return true
+  (end - start).abs() <= span
 }
 
 spec fn steps_between(change: Change, from: Fact, to: Fact) -> Int? {

@@ -36,7 +36,7 @@ data Working {
 
 data Row { id: Text, lines: List<Line>, adjusted: Int, total: Int }
 data Line { feature: Text, from: Fact, to: Fact, amount: Int, basis: Basis? }
-data Basis { feature: Text, change: Change, gain: Int, steps: Int, pairs: List<Match> }
+data Basis { feature: Text, change: Change, gain: Int, steps: Int, span: Int?, pairs: List<Match> }
 data Match { from: Text, to: Text, gain: Int, steps: Int }
 
 // The pairs that bear on going from one fact to another.
@@ -108,9 +108,14 @@ fn plain_line(world: World, known: [Case], studied: Int, from: Fact) -> Line fai
     :one_more
   }
 
+  paired = known.filter(case => pairs.any(pair => pair.from == case.id or pair.to == case.id))
+  widths = paired.flat_map(a => paired.map(b => distance(a.facts[studied], b.facts[studied])))
+  span = if from is :number(_) { widths.max() } else { none }
+  if span is some(widest) and distance(from, to).abs() > widest { fail :beyond_span(feature.name) }
+
   amount = rounded(i128(distance(from, to)) * gain, steps)
   if amount.abs() > largest { fail :too_far }
-  basis = Basis { feature: feature.name, change, gain, steps, pairs }
+  basis = Basis { feature: feature.name, change, gain, steps, span, pairs }
   Line { feature: feature.name, from, to, amount: Int(amount), basis }
 }
 
@@ -206,7 +211,14 @@ fn real_basis(rate: Rate) -> Basis {
     steps: pair.steps,
   })
 
-  Basis { feature: rate.feature, change: rate.change, gain: rate.gain, steps: rate.steps, pairs }
+  Basis {
+    feature: rate.feature,
+    change: rate.change,
+    gain: rate.gain,
+    steps: rate.steps,
+    span: rate.span.map(span => Int(span)),
+    pairs,
+  }
 }
 
 test "an estimate is the plain version's" (seed: u64, scale: Scale) {
@@ -216,7 +228,7 @@ test "an estimate is the plain version's" (seed: u64, scale: Scale) {
 
 test "they agree in 300 worlds of each scale, which have adjustments, refusals and unused cases" {
   scale = each(Scale.all)
-  var adjusted = 0, declined = 0, passed_over = 0, unpriced = 0
+  var adjusted = 0, declined = 0, passed_over = 0, unpriced = 0, too_wide = 0
   for seed in 0..300 {
     world = any_world(u64(seed), scale)
     answer = real_estimate(world, day(4))
@@ -229,9 +241,11 @@ test "they agree in 300 worlds of each scale, which have adjustments, refusals a
     if found.rows.any(row => row.total > 0) { adjusted += 1 }
     if not found.runners_up.is_empty() { passed_over += 1 }
     if found.set_aside.any(((_, obstacle)) => obstacle is :no_rate(_)) { unpriced += 1 }
+    if found.set_aside.any(((_, obstacle)) => obstacle is :beyond_span(_)) { too_wide += 1 }
   }
 
   expect adjusted >= 30 and declined >= 30 and passed_over >= 30 and unpriced >= 30
+  expect too_wide >= 10
 }
 
 fn expect_plain_trials(world: World) {

@@ -1,6 +1,7 @@
 // A number's rate only prices differences as wide as its pairs span.
-import comparables { Declined, Fact, History }
+import comparables { Case, Declined, Fact, Feature, History, Obstacle }
 import ./samples { april_first, hours_history }
+import ./worlds { largest }
 
 // Its rate is 0, from three pairs, with a span of 1,000.
 const flat: List<(Text, Int, Int)> = [
@@ -19,6 +20,7 @@ fn refusal(history: History, subject: [Fact]) -> Declined {
 
 test "it declines a subject that's far outside a rate's evidence" {
   why = refusal(hours_history(100, flat), [:number(1_000_000)])
+  expect why.set_aside.map(each => each.obstacle) == List.filled(6, :beyond_span("hours"))
   expect "{why}"
     == "too few close cases: 0 of the 3 needed (0 too far, 0 with a difference that has no rate, "
       + "6 with a difference wider than its rate's span)"
@@ -42,8 +44,59 @@ test "a case that's in no pair doesn't widen the span, in an estimate or in a tr
   expect (found.low, found.value, found.high) == (9000, 9000, 9000)
   expect found.comparables.map(each => each.case.id) == ["F", "E", "D", "C", "B"]
   expect found.runners_up.map(each => each.case.id) == ["A"]
-  expect found.set_aside.map(each => each.case.id) == ["G"]
+  expect found.set_aside.map(each => (each.case.id, each.obstacle))
+    == [("G", :beyond_span("hours"))]
+  expect found.comparables[0].adjustments[0].rate?.span == 1000
 
   backtest = history.backtest(april_first)
   expect backtest.trials.size == 7 and backtest.estimated() == 0
+}
+
+test "the span is as wide downward as upward" {
+  history = hours_history(100, flat)
+  found = history.estimate([:number(-100)], april_first)
+  expect found.comparables.map(each => each.case.id) == ["E", "C", "A"]
+  expect refusal(history, [:number(-101)]).close == 2
+}
+
+test "the first feature that rules a case out gives its reason" {
+  (hours, cab) = (Feature.number("hours", tolerance: 100), Feature.category("cab"))
+  past = hours_history(100, flat).cases
+  hours_first = History.new([hours, cab], past.map(case => Case {
+    ..case.value,
+    facts: [case.facts[0], :category("open")],
+  }))
+
+  too_wide = refusal(hours_first, [:number(1_000_000), :category("closed")])
+  expect too_wide.set_aside.map(each => each.obstacle) == List.filled(6, :beyond_span("hours"))
+
+  cab_first = History.new([cab, hours], past.map(case => Case {
+    ..case.value,
+    facts: [:category("open"), case.facts[0]],
+  }))
+
+  unpriced = refusal(cab_first, [:category("closed"), :number(1_000_000)])
+  expect unpriced.set_aside.map(each => each.obstacle) == List.filled(6, :no_rate("cab"))
+  expect "{unpriced}"
+    == "too few close cases: 0 of the 3 needed (0 too far, 6 with a difference that has no rate)"
+}
+
+test "the span comes before a price that's over the largest value" {
+  // The rate is 10^18 an hour, and the span is 3.
+  history = hours_history(0, [
+    ("A", 0, 0),
+    ("B", largest, 1),
+    ("C", 0, 1),
+    ("D", largest, 2),
+    ("E", 0, 2),
+    ("F", largest, 3),
+  ])
+
+  why = refusal(history, [:number(5)])
+  expect why.set_aside.map(each => each.obstacle)
+    == List.filled(3, Obstacle.beyond_span("hours")) + List.filled(3, Obstacle.too_far)
+  expect "{why}".ends_with(
+    "(3 too far, 0 with a difference that has no rate, "
+      + "3 with a difference wider than its rate's span)"
+  )
 }
