@@ -105,6 +105,13 @@ pub fn History.estimate(self, subject: [Fact], on: Date, options: Options = Opti
     every each in result.close() { each.is_within_evidence(@features) }
   }
 
+  // An exact match is never passed over for a case with an unpriced difference.
+  claim if succeeds {
+    every case in dated {
+      if case.facts == subject { result.uses(case) or result.is_fully_priced() }
+    }
+  }
+
   // At the rates that the known cases give, it takes the closest, or declines if too few are close.
   claim if cases.fits(@features, subject) {
     if rates.learn(@features, dated, subject, options.min_pairs) returns learned {

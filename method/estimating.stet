@@ -48,6 +48,17 @@ pub spec fn Estimate.considered(self) -> [Frozen<Case>] {
   @close().map(each => each.case) + @set_aside.map(each => each.case)
 }
 
+pub spec fn Estimate.uses(self, case: Frozen<Case>) -> Bool {
+  any used in @comparables { used.case == case }
+}
+
+// Whether every line of the table has a rate.
+pub spec fn Estimate.is_fully_priced(self) -> Bool {
+  every used in @comparables {
+    every line in used.adjustments { line.rate is not none }
+  }
+}
+
 // The estimate, its range and the table of every adjustment.
 Estimate is Shown {
   fn text(self) -> Text {
