@@ -1,10 +1,9 @@
 # Notes
 
 ## Open questions about the spec
-- **Should a difference that has no rate count as no difference?** Within the tolerance it does, so
-  such a case ties with an exact match, and a newer one displaces it. With a tolerance of 1,000
-  hours and prices that fall by 2 an hour, the exact match at 9,000 can be passed over for an
-  estimate of 7,800. It could instead break such ties by the unpriced gaps.
+- **Should an exact match also beat a difference that's priced at 0?** It doesn't. Only a difference
+  with no rate adds to the unpriced gap, so where a rate is 0, or an amount rounds to 0, a newer case
+  ties with an exact match and comes first. Five such cases can leave the match out of the table.
 - **Should it find the most pairs that it can?** It pairs oldest first, and never undoes a pair. With
   a tolerance of 100, sales of open 500, closed 600, closed 500 and open 700, in that order, give one
   pair for the cab where two could be made, so an estimate can be declined for want of a rate. To
@@ -36,6 +35,7 @@
 9. No values or numbers within the limits cause an overflow or a panic.
 10. No adjustment in my table is for a wider difference than its rate's pairs span, and no case is
     set aside for that reason untruly.
+11. A case that matches my subject exactly is never passed over for one with an unpriced difference.
 
 ## Other rules that a user would notice
 - Cases dated on the estimate's own day are used.
@@ -47,7 +47,8 @@
 - With an even number of pairs, the two middle ones are pooled: their gains over their steps.
 - Adjustments and estimates go to the nearest whole unit, with halves going away from zero.
 - In the weights, h is rounded down, and is at least 1.
-- Of cases that need the same total adjustment, the newer is chosen, and then the lower id.
+- Of cases that need the same total adjustment and have the same unpriced gap, the newer comes
+  first, and then the lower id. Runners-up are in the same order.
 - Categories are compared exactly as they're spelled. A change between two is priced only from pairs
   of those two, and never by way of a third.
 - There's no way to say that a fact is unknown. Leave out the case, or the feature.

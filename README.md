@@ -84,6 +84,8 @@ tenths where you need them. `Value.of(n)` and `Number.of(n)` check a number that
    tolerance. So is one with a difference that's wider than its rate's span (`:beyond_span`), or
    that needs too much adjustment (`:too_far`). The first two reasons name the feature.
 4. **Choose.** The close cases with the least total adjustment are taken. +500 and -500 total 1,000.
+   Ties go to the least `unpriced_gap`. For that, each difference that's within the tolerance and has
+   no rate is rounded up to a whole percent of its tolerance, and they're added.
 5. **Weigh.** A case's weight is 100 × h / (h + its total adjustment), rounded up, where h is a
    twentieth of the chosen cases' mean value. The estimate is their weighted mean.
 
@@ -93,8 +95,8 @@ how large the misses are.
 
 **Closeness is judged only by the size of the adjustments.** A rate is a straight line, which prices
 any difference up to its span, even between numbers that are outside its pairs' own. So if a rate is
-0, or a difference is within the tolerance and has no rate, that difference doesn't count against a
-case at all.
+0, such a difference doesn't count against a case at all. One that's within the tolerance and has no
+rate only breaks ties, and doesn't lower a case's weight.
 
 The date itself isn't adjusted for. If prices drift, add a number feature for the day, as
 `:number(date.day_number())`, with a tolerance such as 90.
@@ -129,8 +131,9 @@ return, and in proved.stet.
   middle ones' pooled. A number's `span` is the highest in those pairs, less the lowest.
 - **The choice.** At the rates that were learned from the known cases, it declines exactly when too
   few of those cases are close. Otherwise it uses as many close ones as `max_cases` allows, and never
-  passes one over for another that needs more adjustment. Just the cases that aren't close are set
-  aside, each for a true reason.
+  passes one over for another that needs more adjustment, or the same with a larger unpriced gap. So
+  an exact match is never passed over for a case with an unpriced difference. Just the cases that
+  aren't close are set aside, each for a true reason.
 - **The figures.** The weights follow the formula above, and the estimate is the weighted mean, to
   the nearest whole unit. It's inside its range and isn't negative. The range's ends are the lowest
   and the highest adjusted values.
@@ -147,7 +150,8 @@ The proofs say that the pairs which were found are sound, and not that none was 
 compared with a separate plain version, on generated histories whose numbers go up to 10^18:
 - that it finds every pair and rate that pairing oldest first gives
 - which partner a case is paired with
-- the order of the lists, how ties are broken, and which reason is given if there are several
+- the order of the lists, how ties are broken after the unpriced gap, and which reason is given if
+  there are several
 
 Examples test whether facts fit their features, which `Invalid` is given, a backtest's counts and
 misses, and all printed text. Accuracy is tested on a made-up market whose true prices are known, and

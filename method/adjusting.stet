@@ -22,10 +22,13 @@ pub type Comparable {
   pub readonly adjusted_value: AdjustedValue,
   // How far the case is from the subject. Opposite adjustments don't cancel here.
   pub readonly total_adjustment: Value,
+  // The differences that have no rate, each as a whole percent of its tolerance, added up.
+  pub readonly unpriced_gap: Int where it >= 0,
 }
   claim @case.known_value + @adjustments.sum(line => line.amount) == @adjusted_value
   claim @total_adjustment == @adjustments.sum(line => line.amount.abs())
   claim every line in @adjustments { is_priced_as_listed(line) }
+  claim (@unpriced_gap == 0) == every line in @adjustments { line.rate is not none }
 
 // Why a case can't be used: it differs in this feature and nothing says what that's worth, it
 // differs in this one by more than the rate's span, or it needs more adjustment than is allowed.
@@ -47,6 +50,7 @@ pub fn adjust(
   claim if succeeds {
     identical(result.case, case)
       and result.total_adjustment == total_needed(features, rates, case.facts, subject)
+      and result.unpriced_gap == gap_left(features, rates, case.facts, subject)
   }
 
   claim if succeeds {
@@ -57,10 +61,14 @@ pub fn adjust(
     is_true_of(obstacle, features, rates, case, subject, max_percent)
   }
 
-  var adjustments = List<Adjustment>(), net: i128 = 0, total: i128 = 0
+  var adjustments = List<Adjustment>(), net: i128 = 0, total: i128 = 0, unpriced_gap = 0
   for at, feature in features {
     invariant total == range_list(0, at)
       .sum(done => (worth_at(features, rates, case.facts, subject, done) else 0).abs())
+    invariant unpriced_gap
+      == range_list(0, at).sum(done => gap_at(features, rates, case.facts, subject, done))
+    invariant 0 <= unpriced_gap <= 100 * at
+    invariant (unpriced_gap == 0) == every line in adjustments { line.rate is not none }
 
     // Each difference so far has its line, and nothing else does.
     invariant every done in 0..at {
@@ -74,6 +82,7 @@ pub fn adjust(
     line = adjustment(feature, rates, case.facts[at], subject[at])
     net += line.amount
     total += line.amount.abs()
+    if line.rate is none { unpriced_gap += feature.percent_apart(line.from, line.to) }
     adjustments.push(line)
   }
 
@@ -83,6 +92,7 @@ pub fn adjust(
     adjustments,
     adjusted_value: case.known_value + Int(net),
     total_adjustment: Int(total),
+    unpriced_gap,
   }
 }
 
@@ -98,6 +108,10 @@ fn adjustment(feature: Feature, rates: [Frozen<Rate>], from: Fact, to: Fact) -> 
   }
 
   claim if succeeds { is_priced_as_listed(result) }
+  claim if succeeds {
+    (result.rate is none) == (rate_for(feature, rates, from, to) is none)
+  }
+
   claim if succeeds {
     match result.rate {
       some(rate) => rates.has(rate)
@@ -220,6 +234,29 @@ pub spec fn total_needed(
     .sum(at => (worth_at(features, rates, facts, subject, at) else 0).abs())
 }
 
+// A case's unpriced gap: its differences that are within the tolerance and have no rate.
+pub spec fn gap_left(
+  features: [Feature],
+  rates: [Frozen<Rate>],
+  facts: [Fact],
+  subject: [Fact],
+) -> Int {
+  range_list(0, features.size).sum(at => gap_at(features, rates, facts, subject, at))
+}
+
+spec fn gap_at(
+  features: [Feature],
+  rates: [Frozen<Rate>],
+  facts: [Fact],
+  subject: [Fact],
+  at: Int,
+) -> Int {
+  (some(feature), some(from), some(to)) =
+    (features.get(at), facts.get(at), subject.get(at)) else return 0
+  is_unpriced = feature.are_alike(from, to) and rate_for(feature, rates, from, to) is none
+  if is_unpriced { feature.percent_apart(from, to) } else { 0 }
+}
+
 spec fn worth_at(
   features: [Feature],
   rates: [Frozen<Rate>],
@@ -274,4 +311,17 @@ spec fn lists(lines: [Adjustment], feature: Feature, from: Fact, to: Fact) -> Bo
       and line.to == to
       and (line.rate is not none or feature.are_alike(from, to))
   }
+}
+
+pub proof fn a_match_needs_nothing(
+  features: [Feature],
+  rates: [Frozen<Rate>],
+  case: Frozen<Case>,
+  subject: [Fact],
+  max_percent: Percent,
+) {
+  require case.facts == subject, subject.size == features.size
+  claim total_needed(features, rates, case.facts, subject) == 0
+  claim gap_left(features, rates, case.facts, subject) == 0
+  claim is_close(features, rates, case, subject, max_percent)
 }

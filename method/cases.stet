@@ -115,3 +115,17 @@ pub fn Feature.are_alike(self, a: Fact, b: Fact) -> Bool {
     else => a == b
   }
 }
+
+// How far apart two alike facts are, rounded up to a whole percent of the feature's tolerance.
+pub fn Feature.percent_apart(self, a: Fact, b: Fact) -> Int {
+  proved require @are_alike(a, b)
+
+  claim 0 <= result <= 100 and (result == 0) == (a == b)
+  claim if a != b and (@kind, a, b) is (:number(tolerance), :number(x), :number(y)) {
+    (result - 1) * tolerance < 100 * (x - y).abs() <= result * tolerance
+  }
+
+  if a == b { return 0 }
+  (:number(tolerance), :number(x), :number(y)) = (@kind, a, b) else never
+  (x - y).abs().mul_div(100, tolerance, :ceiling) else never
+}

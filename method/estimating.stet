@@ -1,5 +1,7 @@
 // Chooses the closest cases and makes the estimate, or declines to.
-import ./adjusting { Comparable, Obstacle, Percent, adjust, is_close, is_true_of, total_needed }
+import ./adjusting {
+  Comparable, Obstacle, Percent, adjust, gap_left, is_close, is_true_of, total_needed,
+}
 import ./cases { Case, Fact, Feature, all_fit, fits }
 import ./rates { Count, Rate }
 import ./report
@@ -34,11 +36,17 @@ pub type Estimate {
   claim any each in @comparables { each.adjusted_value == @low }
   claim any each in @comparables { each.adjusted_value == @high }
   claim every used in @comparables {
-    every other in @runners_up { used.total_adjustment <= other.total_adjustment }
+    every other in @runners_up { is_as_close(used, other) }
   }
 
   claim weighing.are_weights_of(@weights, @comparables)
   claim weighing.is_mean_of(@value, @comparables, @weights)
+
+// Whether a case needs less adjustment than another, or the same with no more of an unpriced gap.
+spec fn is_as_close(a: Comparable, b: Comparable) -> Bool {
+  a.total_adjustment < b.total_adjustment
+    or (a.total_adjustment == b.total_adjustment and a.unpriced_gap <= b.unpriced_gap)
+}
 
 // The close cases, whether or not they were used.
 pub spec fn Estimate.close(self) -> [Comparable] { @comparables + @runners_up }
@@ -122,6 +130,12 @@ pub fn estimate(
     }
   }
 
+  claim if succeeds {
+    every case in past {
+      if case.facts == subject { result.uses(case) or result.is_fully_priced() }
+    }
+  }
+
   // Each case is in just one of the three lists, and it's the right one.
   claim if succeeds { is_permutation(result.considered(), past) }
   claim if succeeds {
@@ -144,7 +158,7 @@ pub fn estimate(
   }
 
   // The sort is stable, so of two that tie, the newer comes first, and then the lower id.
-  close.sort_by(each => (each.total_adjustment, -each.case.date.day_number()))
+  close.sort_by(each => (each.total_adjustment, each.unpriced_gap, -each.case.date.day_number()))
   spec sorted = close
   prove every case in past {
     not is_close(features, rates, case, subject, percent)
@@ -154,11 +168,21 @@ pub fn estimate(
   runners_up = close.split_off(min(options.max_cases, close.size))
   prove identical(close + runners_up, sorted)
   prove every used in close {
-    every other in runners_up { used.total_adjustment <= other.total_adjustment }
+    every other in runners_up { is_as_close(used, other) }
   }
 
   prove every other in runners_up {
     other.total_adjustment == total_needed(features, rates, other.case.facts, subject)
+  }
+
+  prove every case in past {
+    if case.facts == subject {
+      any each in sorted {
+        each.case == case and each.total_adjustment == 0 and each.unpriced_gap == 0
+      }
+    }
+  } by {
+    adjusting.a_match_needs_nothing(features, rates, case, subject, percent)
   }
 
   weights = weighing.weights(close)
@@ -212,6 +236,7 @@ pub spec fn is_adjusted(
 ) -> Bool {
   is_close(features, rates, each.case, subject, percent)
     and each.total_adjustment == total_needed(features, rates, each.case.facts, subject)
+    and each.unpriced_gap == gap_left(features, rates, each.case.facts, subject)
     and each.lists_differences(features, subject)
     and each.uses_only(rates)
 }

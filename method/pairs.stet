@@ -330,10 +330,7 @@ fn mismatch(features: [Feature], studied: Size, a: [Fact], b: [Fact]) -> Int {
   for at, feature in features {
     invariant 0 <= total <= 100 * at
 
-    if at == studied or a[at] == b[at] { continue }
-    if (feature.kind, a[at], b[at]) is (:number(tolerance), :number(x), :number(y)) {
-      total += (x - y).abs().mul_div(100, tolerance, :ceiling) else never
-    }
+    if at != studied { total += feature.percent_apart(a[at], b[at]) }
   }
 
   total

@@ -34,7 +34,7 @@ data Working {
   set_aside: List<(Text, Obstacle)>,
 }
 
-data Row { id: Text, lines: List<Line>, adjusted: Int, total: Int }
+data Row { id: Text, lines: List<Line>, adjusted: Int, total: Int, gap: Int }
 data Line { feature: Text, from: Fact, to: Fact, amount: Int, basis: Basis? }
 data Basis { feature: Text, change: Change, gain: Int, steps: Int, span: Int?, pairs: List<Match> }
 data Match { from: Text, to: Text, gain: Int, steps: Int }
@@ -120,9 +120,16 @@ fn plain_line(world: World, known: [Case], studied: Int, from: Fact) -> Line fai
 }
 
 fn plain_row(world: World, known: [Case], case: Case) -> Row fails Obstacle {
-  var lines = List<Line>()
+  var lines = List<Line>(), gap = 0
   for at, fact in case.facts {
-    if fact != world.subject[at] { lines.push(plain_line(world, known, at, fact)) }
+    if fact == world.subject[at] { continue }
+    line = plain_line(world, known, at, fact)
+    if line.basis is none {
+      width = distance(line.from, line.to).abs()
+      gap += rounded_up(100 * i128(width), tolerance(world.features[at]))
+    }
+
+    lines.push(line)
   }
 
   total = lines.sum(line => i128(line.amount.abs()))
@@ -132,6 +139,7 @@ fn plain_row(world: World, known: [Case], case: Case) -> Row fails Obstacle {
     lines,
     adjusted: case.known_value + lines.sum(line => line.amount),
     total: Int(total),
+    gap,
   }
 }
 
@@ -152,7 +160,7 @@ fn plain_estimate(world: World, on: Date) -> Answer {
     return :declined(Refusal { close: close.size, needed, set_aside })
   }
 
-  close.sort_by(((case, row)) => (row.total, -case.date.day_number(), copy case.id))
+  close.sort_by(((case, row)) => (row.total, row.gap, -case.date.day_number(), copy case.id))
   chosen = close.first_items(world.options.max_cases)
 
   rows = chosen.map(((_, row)) => row)
@@ -200,6 +208,7 @@ fn real_row(comparable: Comparable) -> Row {
     }),
     adjusted: comparable.adjusted_value,
     total: comparable.total_adjustment,
+    gap: comparable.unpriced_gap,
   }
 }
 

@@ -1,6 +1,6 @@
 // Of cases that need the same adjustment, the one with the least unpriced gap comes first.
-import comparables { Comparable, Figures }
-import ./samples { april_first, hours_history }
+import comparables { Case, Comparable, Feature, Figures, History, Options }
+import ./samples { april_first, day, hours_history }
 
 // No two differ by more than a tolerance of 1,000, so there's no rate.
 const one_match: List<(Text, Int, Int)> = [
@@ -36,4 +36,22 @@ test "an unpriced gap is rounded up to a whole percent of its tolerance" {
   ]
   found = hours_history(1000, sales).estimate([:number(500)], april_first)
   expect ids(found.comparables) == ["P", "R", "Q", "S"]
+  expect found.comparables.map(each => Int(each.unpriced_gap)) == [0, 1, 1, 2]
+}
+
+test "the gaps in several features are added, and they order the runners-up too" {
+  rows = [("both", 40, 4), ("older", 0, 7), ("busier", 90, 0), ("near", 10, 1)]
+  past = rows.map(((id, hours, age)) => Case {
+    id,
+    date: day(1),
+    known_value: 9000,
+    facts: [:number(hours), :number(age)],
+  })
+
+  history = History.new([Feature.number("hours", 100), Feature.number("age", 10)], past)
+  options = Options { min_cases: 1, max_cases: 1 }
+  found = history.estimate([:number(0), :number(0)], april_first, options)
+  expect ids(found.comparables) == ["near"]
+  expect found.runners_up.map(each => (each.case.id, Int(each.unpriced_gap)))
+    == [("older", 70), ("both", 80), ("busier", 90)]
 }
