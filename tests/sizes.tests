@@ -2,6 +2,7 @@
 import comparables { Case, Fact, Feature, History }
 import random
 import tasks
+import time { Date }
 import ./samples { day }
 
 fn facts(age: Int, miles: Int, model: Int) -> List<Fact> {
@@ -40,4 +41,35 @@ test "a backtest of 1,000 cases fits in 20 MB, though they're of hundreds of mod
   found =
     tasks.isolated(limits: tasks.Limits { memory: 20_000_000 }, () => history.backtest(day(1000)))
   expect found.trials.size == 1000
+}
+
+fn house(area: Int, lot: Int, built: Int, garden: Int) -> List<Fact> {
+  [:number(area), :number(lot), :number(built), :number(garden)]
+}
+
+fn house_sale(i: Int) -> Case {
+  square = i * i
+  (area, lot) = (1000 + square % 2003, 4000 + square % 10_007)
+  (built, garden) = (1920 + square % 101, square % 1009)
+  Case {
+    id: "{i}",
+    date: Date { year: 2020, month: 1, day: 1 }.plus_days(i % 1000) else panic("that's not a date"),
+    known_value: 100 * area + 5 * lot + 500 * (built - 1920) + 10 * garden,
+    facts: house(area, lot, built, garden),
+  }
+}
+
+test "an estimate from 30,000 houses is quick, though every feature has a narrow tolerance" {
+  set_time_limit(30s)
+  features = [
+    Feature.number("area", 20),
+    Feature.number("lot", 100),
+    Feature.number("built", 1),
+    Feature.number("garden", 20),
+  ]
+
+  history = History.new(features, List.filled_by(30_000, i => house_sale(i)))
+  found = history.estimate(house(2000, 9000, 1970, 500), Date { year: 2022, month: 9, day: 27 })
+  expect (found.low, found.value, found.high) == (274_938, 274_979, 275_001)
+  expect found.comparables.map(each => each.case.id) == ["27364", "25382", "2229", "17633", "8652"]
 }
