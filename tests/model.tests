@@ -4,8 +4,9 @@ import comparables {
 }
 import random
 import time { Date }
+import ../method/pairs { Difference, Matcher }
 import ./samples { day }
-import ./worlds { Scale, World, any_world, largest }
+import ./worlds { Scale, World, any_world, crowded_world, largest }
 
 fn tolerance(feature: Feature) -> Int {
   if feature.kind is :number(allowed) { allowed } else { 0 }
@@ -255,6 +256,23 @@ test "they agree in 300 worlds of each scale, which have adjustments, refusals a
 
   expect adjusted >= 30 and declined >= 30 and passed_over >= 30 and unpriced >= 30
   expect too_wide >= 10
+}
+
+test "the pairs are the plain version's, though hundreds of cases are waiting for a partner" {
+  world = crowded_world(u64(each(0..10)), each(Scale.all))
+  known = world.past.sorted_by(case => (case.date, copy case.id))
+  for at, feature in world.features {
+    (change, from, to): (Change, Fact, Fact) = if feature.kind is :category {
+      (:between("common", "rare"), :category("common"), :category("rare"))
+    } else {
+      (:one_more, :number(0), :number(1))
+    }
+
+    var matcher = Matcher.new(world.features, Difference { feature: at, change })
+    for case in known { matcher.add(Frozen.of(case)) }
+    expect matcher.pairs.map(pair => (pair.from.id, pair.to.id))
+      == evidence(world, known, at, from, to).map(pair => (pair.from, pair.to))
+  }
 }
 
 fn expect_plain_trials(world: World) {

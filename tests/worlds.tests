@@ -44,6 +44,37 @@ pub fn any_world(seed: u64, scale: Scale) -> World {
   World { subject: any_facts(edit rng, features, scale), features, past, options }
 }
 
+// Hundreds of cases that are mostly told apart by their measurements, so that many are waiting for
+// a partner at once. The numbers come in coarse steps, so partners often tie or just miss.
+pub fn crowded_world(seed: u64, scale: Scale) -> World {
+  var rng = random.new(seed), features = List<Feature>(), past = List<Case>()
+  steps = rng.between(3, 30)
+  step = max(1, unit(scale) / 10)
+  for at in 0..rng.between(2, 5) {
+    features.push(Feature.number("f{at}", rng.between(1, 3) * step))
+  }
+
+  if rng.below(2) == 0 { features.push(Feature.category("kind")) }
+
+  // The first feature seldom varies, and the second kind is rare, so few cases pair off for those.
+  for id in 0..1000 {
+    var facts = List<Fact>()
+    for at, feature in features {
+      is_odd = rng.below(6) == 0
+      facts.push(match feature.kind {
+        :category => :category(if is_odd { "rare" } else { "common" })
+        :number(_) if at == 0 and not is_odd => :number(0)
+        :number(_) => :number(rng.between(-steps, steps) * step)
+      })
+    }
+
+    known_value = any_value(edit rng, scale)
+    past.push(Case { id: "{id}", date: day(rng.below(6)), known_value, facts })
+  }
+
+  World { features, subject: past[0].facts, past, options: Options {} }
+}
+
 // Numbers and tolerances go up to about three of these.
 table unit(scale: Scale) -> Int {
   :small   => 1
