@@ -1,7 +1,6 @@
 // Finds the pairs of past cases that show one difference, and little else.
-import fnv
-import splitmix
 import ./cases { Case, Fact, Feature, Number, largest }
+import ./likeness { Likeness, alike_cases_pass, marks_for, marks_touch }
 
 // Something that has a price. `feature` is a position in the list of features.
 pub data Difference { feature: Size, change: Change }
@@ -59,6 +58,7 @@ pub spec fn appearances(pairs: [Pair], case: Frozen<Case>) -> Int {
 pub type Matcher {
   pub readonly features: List<Feature>,
   pub readonly difference: Difference,
+  likeness: Likeness,
   // By group, so that a newcomer isn't compared with all of them. A backtest copies a matcher for
   // each trial, and the copies share the groups that they don't change.
   waiting: Map<Group, Frozen<List<Waiting>>> = Map(),
@@ -67,24 +67,33 @@ pub type Matcher {
   claim every pair in @pairs {
     pair.shows(@features, @difference.feature, @difference.change)
   }
+  claim @likeness.is_for(@features, @difference.feature)
   claim every group, members in @waiting {
     every each in members.value {
-      each.is_placed(@features, @difference) and group_of(@features, @difference, each) == group
+      each.is_placed(@features, @difference, @likeness)
+        and group_of(@likeness, @difference.change, each) == group
     }
   }
 
-type Waiting { case: Frozen<Case>, position: Number }
+// Its position and its marks rule most newcomers out, which is far quicker than reading its facts.
+type Waiting { case: Frozen<Case>, position: Number, marks: u64 }
 
-spec fn Waiting.is_placed(self, features: [Feature], difference: Difference) -> Bool {
+spec fn Waiting.is_placed(
+  self,
+  features: [Feature],
+  difference: Difference,
+  likeness: Likeness,
+) -> Bool {
   difference.feature < features.size
     and @case.facts.size == features.size
     and difference.change.position(@case.facts[difference.feature]) == @position
+    and @marks == marks_for(likeness.measures, @case.facts)
 }
 
 pub fn Matcher.new(features: [Feature], take difference: Difference) -> Matcher {
   require difference.feature < features.size
 
-  Matcher { features, difference }
+  Matcher { features, likeness: Likeness.new(features, difference.feature), difference }
 }
 
 pub fn Matcher.add(edit self, case: Frozen<Case>) {
@@ -101,16 +110,17 @@ pub fn Matcher.add(edit self, case: Frozen<Case>) {
   claim @pairs.size == (old @pairs).size + Int((old self).has_partner_for(case))
 
   position = @difference.change.position(case.facts[@difference.feature]) else return
-  newcomer = Waiting { case, position }
-  group = group_of(@features, @difference, newcomer)
+  newcomer = Waiting { case, position, marks: @likeness.marks(case.facts) }
+  group = group_of(@likeness, @difference.change, newcomer)
   prove every other_group, members in @waiting {
     every each in members.value {
       if differ_only_in(@features, @difference.feature, each.case.facts, case.facts) {
         other_group == partners_group(@difference.change, group)
+          and could_pair(@features, @difference, each, newcomer)
       }
     }
   } by {
-    partner_is_in_that_group(@features, @difference, each, newcomer)
+    partner_is_not_hidden(@features, @difference, @likeness, each, newcomer)
   }
 
   partner = @take_partner(newcomer, partners_group(@difference.change, group)) else {
@@ -129,7 +139,7 @@ fn Matcher.take_partner(edit self, newcomer: Waiting, group: Group) -> Waiting? 
   proved require newcomer.case.facts.size == @features.size
 
   edit members = @waiting.get(group) else return none
-  at = try best_partner(@features, @difference.feature, members.value, newcomer)
+  at = try best_partner(@features, @difference, members.value, newcomer)
   members.edit_value(list => list.remove(at))
 }
 
@@ -220,17 +230,14 @@ fn added(take matcher: Matcher, case: Frozen<Case>) -> Matcher? {
   matcher
 }
 
-// `shared` is a hash of the facts that a partner has to have too. Unlike cases may get the same
-// one, which only costs time. `side` tells a change's two categories apart, and is false for a
-// number.
-data Group { shared: i128, side: Bool }
+// `shared` is a hash of the facts that a partner has to have too. `side` tells a change's two
+// categories apart, and is false for a number.
+data Group { shared: u64, side: Bool }
 
-fn group_of(features: [Feature], difference: Difference, each: Waiting) -> Group {
-  require each.case.facts.size == features.size
-
+fn group_of(likeness: Likeness, change: Change, each: Waiting) -> Group {
   Group {
-    shared: shared_hash(features, difference.feature, each.case.facts),
-    side: difference.change is :between(_, _) and each.position == 1,
+    shared: likeness.hash(each.case.facts),
+    side: change is :between(_, _) and each.position == 1,
   }
 }
 
@@ -239,54 +246,43 @@ fn partners_group(change: Change, group: Group) -> Group {
   if change is :one_more { group } else { Group { ..group, side: not group.side } }
 }
 
-fn shared_hash(features: [Feature], studied: Size, facts: [Fact]) -> i128 {
-  require facts.size == features.size
+// Whether two cases could be a pair, going only by their positions and their marks.
+fn could_pair(features: [Feature], difference: Difference, a: Waiting, b: Waiting) -> Bool {
+  require difference.feature < features.size
 
-  claim result == range_list(0, features.size).sum(at => hash_at(features, studied, facts, at))
-
-  var hash: i128 = 0
-  for at in 0..features.size { hash += hash_at(features, studied, facts, at) }
-  hash
-}
-
-// It's 0 for the studied feature and for a number with a tolerance, since partners may differ
-// there.
-fn hash_at(features: [Feature], studied: Size, facts: [Fact], at: Int) -> u64 {
-  if at == studied { return 0 }
-  seed = splitmix.mix(u64.wrap(at))
-  match (features.get(at)?.kind, facts.get(at)) {
-    (some(:number(0)), some(:number(number))) => splitmix.mix(seed ^ u64.wrap(number))
-    (some(:category), some(:category(name))) => splitmix.mix(fnv.hash_64(name, seed))
-    else => 0
+  marks_touch(a.marks, b.marks) and match (difference.change, features[difference.feature].kind) {
+    (:one_more, :number(tolerance)) => (a.position - b.position).abs() > tolerance
+    else => true
   }
 }
 
-proof fn partner_is_in_that_group(
+proof fn partner_is_not_hidden(
   features: [Feature],
   difference: Difference,
+  likeness: Likeness,
   a: Waiting,
   b: Waiting,
 ) {
-  require a.is_placed(features, difference), b.is_placed(features, difference)
+  require likeness.is_for(features, difference.feature)
+  require a.is_placed(features, difference, likeness), b.is_placed(features, difference, likeness)
   require differ_only_in(features, difference.feature, a.case.facts, b.case.facts)
-  claim group_of(features, difference, a)
-    == partners_group(difference.change, group_of(features, difference, b))
+  claim group_of(likeness, difference.change, a)
+    == partners_group(difference.change, group_of(likeness, difference.change, b))
+  claim could_pair(features, difference, a, b)
 
-  sum_same(
-    range_list(0, features.size),
-    at => hash_at(features, difference.feature, a.case.facts, at),
-    at => hash_at(features, difference.feature, b.case.facts, at),
-  )
+  alike_cases_pass(likeness, features, difference.feature, a.case.facts, b.case.facts)
 }
 
 // The best partner is the one that's closest in the other features. After that it's the furthest in
 // the studied one, where noise in the values matters least, and then the one that came first.
 fn best_partner(
   features: [Feature],
-  studied: Size,
+  difference: Difference,
   waiting: [Waiting],
   newcomer: Waiting,
 ) -> Size? {
+  spec studied = difference.feature
+  require difference.feature < features.size
   proved require newcomer.case.facts.size == features.size
   proved require every other in waiting { other.case.facts.size == features.size }
 
@@ -297,15 +293,20 @@ fn best_partner(
 
   claim if result is none {
     every other in waiting {
-      not differ_only_in(features, studied, other.case.facts, newcomer.case.facts)
+      not could_pair(features, difference, other, newcomer)
+        or not differ_only_in(features, studied, other.case.facts, newcomer.case.facts)
     }
   }
 
   var best: Size? = none, best_rank = (0, 0)
   for at, other in waiting {
-    if not differ_only_in(features, studied, other.case.facts, newcomer.case.facts) { continue }
+    if not could_pair(features, difference, other, newcomer) { continue }
+    if not differ_only_in(features, difference.feature, other.case.facts, newcomer.case.facts) {
+      continue
+    }
+
     gap = (other.position - newcomer.position).abs()
-    rank = (mismatch(features, studied, other.case.facts, newcomer.case.facts), -gap)
+    rank = (mismatch(features, difference.feature, other.case.facts, newcomer.case.facts), -gap)
     if best is none or rank < best_rank {
       best = at
       best_rank = rank
