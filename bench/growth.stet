@@ -7,8 +7,9 @@ import time { Date }
 const start = Date { year: 2020, month: 1, day: 1 }
 const tolerance = 20
 
-// Eight times the cases would take 64 times as long if each were compared with all the others.
-const few = 6000
+// Eight times the cases would take 64 times as long if each were compared with all the others. Much
+// fewer would fit in the processor's cache, and would be too quick to compare with.
+const few = 25_000
 const many = 8 * few
 const max_slowdown = 24
 

@@ -1,6 +1,7 @@
 // Finds the pairs of past cases that show one difference, and little else.
 import ./cases { Case, Fact, Feature, Number, largest }
-import ./likeness { Likeness, alike_cases_pass, marks_for, marks_touch }
+import ./likeness { Likeness, alike_cases_pass, are_near, marks_for, marks_touch }
+import ./splits { Group, Shared, Splits, crowd, near_case_is_found }
 
 // Something that has a price. `feature` is a position in the list of features.
 pub data Difference { feature: Size, change: Change }
@@ -62,21 +63,33 @@ pub type Matcher {
   // By group, so that a newcomer isn't compared with all of them. A backtest copies a matcher for
   // each trial, and the copies share the groups that they don't change.
   waiting: Map<Group, Frozen<List<Waiting>>> = Map(),
+  splits: Splits = Splits.new(),
   pub readonly pairs: List<Pair> = [],
 } where difference.feature < features.size
   claim every pair in @pairs {
     pair.shows(@features, @difference.feature, @difference.change)
   }
-  claim @likeness.is_for(@features, @difference.feature)
+  claim @likeness.is_for(@features, @difference.feature) and @splits.use_only(@likeness.measures)
   claim every group, members in @waiting {
     every each in members.value {
       each.is_placed(@features, @difference, @likeness)
-        and group_of(@likeness, @difference.change, each) == group
+        and @splits.is_route(
+          each.route,
+          top_of(@likeness, @difference.change, each),
+          each.case.facts,
+          group,
+        )
     }
   }
 
 // Its position and its marks rule most newcomers out, which is far quicker than reading its facts.
-type Waiting { case: Frozen<Case>, position: Number, marks: u64 }
+type Waiting {
+  case: Frozen<Case>,
+  position: Number,
+  marks: u64,
+  // The groups that it went through, down to the one that it's in.
+  route: ProofOnly<List<Group>> = proof_only([]),
+}
 
 spec fn Waiting.is_placed(
   self,
@@ -111,22 +124,9 @@ pub fn Matcher.add(edit self, case: Frozen<Case>) {
 
   position = @difference.change.position(case.facts[@difference.feature]) else return
   newcomer = Waiting { case, position, marks: @likeness.marks(case.facts) }
-  group = group_of(@likeness, @difference.change, newcomer)
-  prove every other_group, members in @waiting {
-    every each in members.value {
-      if differ_only_in(@features, @difference.feature, each.case.facts, case.facts) {
-        other_group == partners_group(@difference.change, group)
-          and could_pair(@features, @difference, each, newcomer)
-      }
-    }
-  } by {
-    partner_is_not_hidden(@features, @difference, @likeness, each, newcomer)
-  }
-
-  partner = @take_partner(newcomer, partners_group(@difference.change, group)) else {
-    @waiting
-      .get_or_insert_by(group, () => Frozen.of(List<Waiting>()))
-      .edit_value(members => members.push(newcomer))
+  top = top_of(@likeness, @difference.change, newcomer)
+  partner = @take_partner(newcomer, top) else {
+    @keep_waiting(newcomer, top)
     return
   }
 
@@ -134,13 +134,101 @@ pub fn Matcher.add(edit self, case: Frozen<Case>) {
   @pairs.push(Pair { from: from.case, to: to.case, steps: to.position - from.position })
 }
 
-// Removes and returns the newcomer's best partner in this group.
-fn Matcher.take_partner(edit self, newcomer: Waiting, group: Group) -> Waiting? {
-  proved require newcomer.case.facts.size == @features.size
+fn Matcher.keep_waiting(edit self, newcomer: Waiting, top: Shared) {
+  proved require newcomer.is_placed(@features, @difference, @likeness)
+  proved require top == top_of(@likeness, @difference.change, newcomer)
 
-  edit members = @waiting.get(group) else return none
-  at = try best_partner(@features, @difference, members.value, newcomer)
-  members.edit_value(list => list.remove(at))
+  (group, route) = @splits.home(top, newcomer.case.facts)
+  edit members = @waiting.get_or_insert_by(group, () => Frozen.of(List<Waiting>()))
+  members.edit_value(list => list.push(Waiting { ..newcomer, route }))
+  if members.value.size == crowd {
+    @splits.divide(
+      top,
+      newcomer.case.facts,
+      members.value.map(each => each.case),
+      @likeness.measures,
+    )
+  }
+}
+
+// Removes and returns the newcomer's best partner.
+fn Matcher.take_partner(edit self, newcomer: Waiting, top: Shared) -> Waiting? {
+  proved require newcomer.is_placed(@features, @difference, @likeness)
+  proved require top == top_of(@likeness, @difference.change, newcomer)
+
+  offer = try @best_offer(newcomer, top)
+  edit members = @waiting.get(offer.group) else never
+  members.edit_value(list => list.remove(offer.at))
+}
+
+// A partner, and where it's waiting.
+type Offer { case: Frozen<Case>, rank: Rank, group: Group, at: Size }
+
+fn Matcher.best_offer(self, newcomer: Waiting, top: Shared) -> Offer? {
+  proved require newcomer.is_placed(@features, @difference, @likeness)
+  proved require top == top_of(@likeness, @difference.change, newcomer)
+
+  claim if result is some(offer) { @is_real(offer, newcomer) }
+
+  // The groups hide no partner, and none that's better than the one that's found.
+  claim every _, members in @waiting {
+    every each in members.value {
+      is_no_better(@features, @difference, each, newcomer, result?.rank)
+    }
+  }
+
+  groups = @splits.near(partners_top(@difference.change, top), newcomer.case.facts)
+  prove every group, members in @waiting {
+    every each in members.value {
+      if differ_only_in(@features, @difference.feature, each.case.facts, newcomer.case.facts) {
+        groups.has(group) and could_pair(@features, @difference, each, newcomer)
+      }
+    }
+  } by {
+    partner_is_not_hidden(@features, @difference, @likeness, each, newcomer)
+    near_case_is_found(
+      @splits,
+      @likeness.measures,
+      partners_top(@difference.change, top),
+      each.route,
+      each.case.facts,
+      group,
+      groups,
+      newcomer.case.facts,
+    )
+  }
+
+  var best: Offer? = none
+  for done, group in groups {
+    invariant if best is some(offer) { @is_real(offer, newcomer) }
+    invariant every seen, members in @waiting {
+      if groups[..done].has(seen) {
+        every each in members.value {
+          is_no_better(@features, @difference, each, newcomer, best?.rank)
+        }
+      }
+    }
+
+    members = @waiting.get(group) else continue
+    (at, rank) = best_partner(@features, @difference, members.value, newcomer) else continue
+    offer = Offer { case: members.value[at].case, rank, group, at }
+    if best is some(rival) and not offer.beats(rival) { continue }
+    best = offer
+  }
+
+  best
+}
+
+// Cases come in order of date and then of id, so a tie goes to the one that came first.
+fn Offer.beats(self, other: Offer) -> Bool {
+  if @rank != other.rank { return @rank < other.rank }
+  (@case.date, @case.id[..]) < (other.case.date, other.case.id[..])
+}
+
+spec fn Matcher.is_real(self, offer: Offer, newcomer: Waiting) -> Bool {
+  @waiting.get(offer.group) is some(members)
+    and members.value.get(offer.at) is some(each)
+    and rank_of(@features, @difference, each, newcomer) == offer.rank
 }
 
 spec fn Matcher.has_partner_for(self, case: Frozen<Case>) -> Bool {
@@ -230,20 +318,16 @@ fn added(take matcher: Matcher, case: Frozen<Case>) -> Matcher? {
   matcher
 }
 
-// `shared` is a hash of the facts that a partner has to have too. `side` tells a change's two
-// categories apart, and is false for a number.
-data Group { shared: u64, side: Bool }
-
-fn group_of(likeness: Likeness, change: Change, each: Waiting) -> Group {
-  Group {
-    shared: likeness.hash(each.case.facts),
+fn top_of(likeness: Likeness, change: Change, each: Waiting) -> Shared {
+  Shared {
+    hash: likeness.hash(each.case.facts),
     side: change is :between(_, _) and each.position == 1,
   }
 }
 
-// The only group in which a case from this one can have a partner.
-fn partners_group(change: Change, group: Group) -> Group {
-  if change is :one_more { group } else { Group { ..group, side: not group.side } }
+// The only top group under which a case from this one can have a partner.
+fn partners_top(change: Change, top: Shared) -> Shared {
+  if change is :one_more { top } else { Shared { ..top, side: not top.side } }
 }
 
 // Whether two cases could be a pair, going only by their positions and their marks.
@@ -266,54 +350,70 @@ proof fn partner_is_not_hidden(
   require likeness.is_for(features, difference.feature)
   require a.is_placed(features, difference, likeness), b.is_placed(features, difference, likeness)
   require differ_only_in(features, difference.feature, a.case.facts, b.case.facts)
-  claim group_of(likeness, difference.change, a)
-    == partners_group(difference.change, group_of(likeness, difference.change, b))
+  claim top_of(likeness, difference.change, a)
+    == partners_top(difference.change, top_of(likeness, difference.change, b))
+  claim are_near(likeness.measures, a.case.facts, b.case.facts)
   claim could_pair(features, difference, a, b)
 
   alike_cases_pass(likeness, features, difference.feature, a.case.facts, b.case.facts)
 }
 
-// The best partner is the one that's closest in the other features. After that it's the furthest in
-// the studied one, where noise in the values matters least, and then the one that came first.
+// The place and the rank of the best partner in one group. Of those that tie, it's the first.
 fn best_partner(
   features: [Feature],
   difference: Difference,
   waiting: [Waiting],
   newcomer: Waiting,
-) -> Size? {
-  spec studied = difference.feature
+) -> (Size, Rank)? {
   require difference.feature < features.size
   proved require newcomer.case.facts.size == features.size
   proved require every other in waiting { other.case.facts.size == features.size }
 
-  claim if result is some(at) {
-    at < waiting.size
-      and differ_only_in(features, studied, waiting[at].case.facts, newcomer.case.facts)
+  claim if result is some((at, rank)) {
+    at < waiting.size and rank_of(features, difference, waiting[at], newcomer) == rank
   }
 
-  claim if result is none {
-    every other in waiting {
-      not could_pair(features, difference, other, newcomer)
-        or not differ_only_in(features, studied, other.case.facts, newcomer.case.facts)
+  claim every other in waiting {
+    if could_pair(features, difference, other, newcomer) {
+      is_no_better(features, difference, other, newcomer, result?.1)
     }
   }
 
-  var best: Size? = none, best_rank = (0, 0)
+  var best: (Size, Rank)? = none
   for at, other in waiting {
     if not could_pair(features, difference, other, newcomer) { continue }
-    if not differ_only_in(features, difference.feature, other.case.facts, newcomer.case.facts) {
-      continue
-    }
-
-    gap = (other.position - newcomer.position).abs()
-    rank = (mismatch(features, difference.feature, other.case.facts, newcomer.case.facts), -gap)
-    if best is none or rank < best_rank {
-      best = at
-      best_rank = rank
-    }
+    rank = rank_of(features, difference, other, newcomer) else continue
+    if best is some((_, best_rank)) and best_rank <= rank { continue }
+    best = (at, rank)
   }
 
   best
+}
+
+// The best partner has the lowest rank. It's the one that's closest in the other features, and
+// after that the furthest in the studied one, where noise in the values matters least.
+type Rank = (Int, Int)
+
+// It's none if the two aren't partners.
+fn rank_of(features: [Feature], difference: Difference, a: Waiting, b: Waiting) -> Rank? {
+  require a.case.facts.size == features.size, b.case.facts.size == features.size
+
+  if not differ_only_in(features, difference.feature, a.case.facts, b.case.facts) { return none }
+  gap = (a.position - b.position).abs()
+  (mismatch(features, difference.feature, a.case.facts, b.case.facts), -gap)
+}
+
+// Whether a case isn't a partner, or else one was found that's at least as good.
+spec fn is_no_better(
+  features: [Feature],
+  difference: Difference,
+  other: Waiting,
+  newcomer: Waiting,
+  found: Rank?,
+) -> Bool {
+  if rank_of(features, difference, other, newcomer) is some(rank) {
+    found is some(best) and best <= rank
+  }
 }
 
 fn differ_only_in(features: [Feature], studied: Size, a: [Fact], b: [Fact]) -> Bool {

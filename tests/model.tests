@@ -83,8 +83,7 @@ fn evidence(world: World, known: [Case], studied: Int, from: Fact, to: Fact) -> 
   pairs
 }
 
-fn plain_line(world: World, known: [Case], studied: Int, from: Fact) -> Line fails Obstacle {
-  feature = world.features[studied]
+fn plain_basis(world: World, known: [Case], studied: Int, from: Fact) -> Basis? {
   to = world.subject[studied]
   var pairs = List<Match>()
   for pair in evidence(world, known, studied, from, to) {
@@ -92,10 +91,7 @@ fn plain_line(world: World, known: [Case], studied: Int, from: Fact) -> Line fai
     pairs.insert(place, pair)
   }
 
-  if pairs.size < world.options.min_pairs {
-    if distance(from, to).abs() > tolerance(feature) { fail :no_rate(feature.name) }
-    return Line { feature: feature.name, from, to, amount: 0, basis: none }
-  }
+  if pairs.size < world.options.min_pairs { return none }
 
   var gain = pairs[pairs.size / 2].gain, steps = pairs[pairs.size / 2].steps
   if pairs.size % 2 == 0 {
@@ -112,19 +108,33 @@ fn plain_line(world: World, known: [Case], studied: Int, from: Fact) -> Line fai
   paired = known.filter(case => pairs.any(pair => pair.from == case.id or pair.to == case.id))
   widths = paired.flat_map(a => paired.map(b => distance(a.facts[studied], b.facts[studied])))
   span = if from is :number(_) { widths.max() } else { none }
-  if span is some(widest) and distance(from, to).abs() > widest { fail :beyond_span(feature.name) }
+  Basis { feature: world.features[studied].name, change, gain, steps, span, pairs }
+}
 
-  amount = rounded(i128(distance(from, to)) * gain, steps)
+fn plain_line(feature: Feature, from: Fact, to: Fact, found: Basis?) -> Line fails Obstacle {
+  width = distance(from, to).abs()
+  basis = found else {
+    if width > tolerance(feature) { fail :no_rate(feature.name) }
+    return Line { feature: feature.name, from, to, amount: 0, basis: none }
+  }
+
+  if basis.span is some(span) and width > span { fail :beyond_span(feature.name) }
+  amount = rounded(i128(distance(from, to)) * basis.gain, basis.steps)
   if amount.abs() > largest { fail :too_far }
-  basis = Basis { feature: feature.name, change, gain, steps, span, pairs }
   Line { feature: feature.name, from, to, amount: Int(amount), basis }
 }
 
-fn plain_row(world: World, known: [Case], case: Case) -> Row fails Obstacle {
+// The rates that one estimate has worked out so far, by feature and category. A number has just
+// one.
+type Bases = Map<(Int, Text), Basis?>
+
+fn plain_row(world: World, known: [Case], case: Case, edit bases: Bases) -> Row fails Obstacle {
   var lines = List<Line>(), gap = 0
   for at, fact in case.facts {
     if fact == world.subject[at] { continue }
-    line = plain_line(world, known, at, fact)
+    category: Text = if fact is :category(name) { name } else { "" }
+    basis = bases.get_or_insert_by((at, category), () => plain_basis(world, known, at, fact))
+    line = plain_line(world.features[at], fact, world.subject[at], basis)
     if line.basis is none {
       width = distance(line.from, line.to).abs()
       gap += rounded_up(100 * i128(width), tolerance(world.features[at]))
@@ -146,9 +156,9 @@ fn plain_row(world: World, known: [Case], case: Case) -> Row fails Obstacle {
 
 fn plain_estimate(world: World, on: Date) -> Answer {
   known = world.past.filter(case => case.date <= on).sorted_by(case => (case.date, copy case.id))
-  var close = List<(Case, Row)>(), set_aside = List<(Text, Obstacle)>()
+  var close = List<(Case, Row)>(), set_aside = List<(Text, Obstacle)>(), bases: Bases = Map()
   for case in known {
-    row = plain_row(world, known, case) catch obstacle {
+    row = plain_row(world, known, case, edit bases) catch obstacle {
       set_aside.push((case.id, obstacle))
       continue
     }

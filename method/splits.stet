@@ -1,0 +1,156 @@
+// Splits up a crowded group of waiting cases, so that a newcomer is only compared with those that
+// are near it.
+//
+// A split makes a group for every two bands of one measure, so a case's neighbors are in just two
+// of its groups. Those may be split in turn. A split only directs the cases that come after it, so
+// no case is ever moved.
+import ./cases { Case, Fact }
+import ./likeness { Measure, are_near }
+
+// A group at the top, or a numbered part of the split that has this id.
+pub type Group = top(Shared) | part(Size, Int)
+
+// What the cases under a top group have in common. `hash` is of the facts that a partner has to
+// have too. Unlike cases may get the same one, which only costs time. `side` tells a change's two
+// categories apart, and is false for a number.
+pub data Shared { hash: u64, side: Bool }
+
+pub type Splits { by_group: Map<Group, Split> = Map() }
+
+type Split { id: Size, measure: Measure }
+
+// A group is split once this many are waiting in it. Fewer are quicker to go through than to split.
+pub const crowd = 128
+
+// A split's measure is chosen by this many of the group's members.
+const sample_size = 32
+
+pub fn Splits.new() -> Splits { Splits {} }
+
+fn Split.part_with(self, band: Int) -> Group { :part(@id, band.floor_div(2)) }
+
+// The group where a new case with these facts waits, and the way there.
+pub fn Splits.home(self, top: Shared, facts: [Fact]) -> (Group, ProofOnly<List<Group>>) {
+  claim @is_route(result.1, top, facts, result.0)
+
+  var group = Group.top(top)
+  var route: ProofOnly<List<Group>> = proof_only([group])
+  while @by_group.get(group) is some(split) {
+    invariant @is_route(route, top, facts, group)
+
+    group = split.part_with(split.measure.band(facts))
+    route = proof_only(route + [group])
+  }
+
+  (group, route)
+}
+
+// The groups that could have a case that's near these facts.
+pub fn Splits.near(self, top: Shared, facts: [Fact]) -> List<Group> {
+  claim @are_all_near(result, top, facts)
+
+  var found: List<Group> = [:top(top)], done = 0
+  while done < found.size {
+    invariant found.has(:top(top))
+    invariant every group in found[..done] { @has_near_parts(found, group, facts) }
+
+    if @by_group.get(found[done]) is some(split) {
+      band = split.measure.band(facts)
+      found.extend([split.part_with(band - 1), split.part_with(band + 1)])
+    }
+
+    done += 1
+  }
+
+  found
+}
+
+// Splits the home of these facts, by the measure that best keeps its members apart. If every
+// measure has been used on the way there, it's left as it is.
+pub fn Splits.divide(
+  edit self,
+  top: Shared,
+  facts: [Fact],
+  members: [Frozen<Case>],
+  measures: [Measure],
+) {
+  claim if (old self).use_only(measures) { @use_only(measures) }
+  claim @extends(old self)
+
+  var group = Group.top(top), unused = copy measures
+  while @by_group.get(group) is some(split) {
+    unused.retain(measure => measure != split.measure)
+    group = split.part_with(split.measure.band(facts))
+  }
+
+  sample = members.last_items(sample_size)
+  measure = unused.min_by(each => count_neighbors(each, sample)) else return
+  @by_group[group] = Split { id: @by_group.size, measure }
+}
+
+// How many of these cases are near the one before, in this measure.
+fn count_neighbors(measure: Measure, cases: [Frozen<Case>]) -> Int {
+  found = cases.map(case => measure.band(case.facts))
+  var count = 0
+  for at in 1..found.size {
+    if (found[at] - found[at - 1]).abs() <= 1 { count += 1 }
+  }
+
+  count
+}
+
+// The rest is only for the proofs.
+
+pub spec fn Splits.use_only(self, measures: [Measure]) -> Bool {
+  every _, split in @by_group { measures.has(split.measure) }
+}
+
+// Whether a case with these facts goes through these groups, from the top down to `end`.
+pub spec fn Splits.is_route(self, route: [Group], top: Shared, facts: [Fact], end: Group) -> Bool {
+  route.size >= 1
+    and route[0] == :top(top)
+    and route[route.size - 1] == end
+    and every at in 1..route.size {
+      @by_group.get(route[at - 1]) is some(split)
+        and route[at] == split.part_with(split.measure.band(facts))
+    }
+}
+
+// Whether every earlier split is as it was, so that every route still holds.
+pub spec fn Splits.extends(self, earlier: Splits) -> Bool {
+  every group, split in earlier.by_group { @by_group.get(group) == split }
+}
+
+pub spec fn Splits.are_all_near(self, groups: [Group], top: Shared, facts: [Fact]) -> Bool {
+  groups.has(:top(top)) and every group in groups { @has_near_parts(groups, group, facts) }
+}
+
+spec fn Splits.has_near_parts(self, groups: [Group], group: Group, facts: [Fact]) -> Bool {
+  if @by_group.get(group) is some(split) {
+    groups.has(split.part_with(split.measure.band(facts) - 1))
+      and groups.has(split.part_with(split.measure.band(facts) + 1))
+  }
+}
+
+// Wherever a case is waiting, it's in one of the groups that `near` gives for a case that's near
+// it.
+pub proof fn near_case_is_found(
+  splits: Splits,
+  measures: [Measure],
+  top: Shared,
+  route: [Group],
+  waiting: [Fact],
+  home: Group,
+  groups: [Group],
+  newcomer: [Fact],
+) {
+  require splits.use_only(measures), are_near(measures, waiting, newcomer)
+  require splits.is_route(route, top, waiting, home), splits.are_all_near(groups, top, newcomer)
+  claim groups.has(home)
+  decreases route.size
+
+  if route.size > 1 {
+    (earlier, above) = (route[..route.size - 1], route[route.size - 2])
+    near_case_is_found(splits, measures, top, earlier, waiting, above, groups, newcomer)
+  }
+}
