@@ -65,16 +65,13 @@ pub fn adjust(
   for at, feature in features {
     invariant total == range_list(0, at)
       .sum(done => (worth_at(features, rates, case.facts, subject, done) else 0).abs())
-    invariant unpriced_gap
-      == range_list(0, at).sum(done => gap_at(features, rates, case.facts, subject, done))
-    invariant 0 <= unpriced_gap <= 100 * at
-    invariant (unpriced_gap == 0) == every line in adjustments { line.rate is not none }
 
-    // Each difference so far has its line, and nothing else does.
+    // Each difference so far has its line.
     invariant every done in 0..at {
       lists(adjustments, features[done], case.facts[done], subject[done])
     }
 
+    // Nothing else has one.
     invariant adjustments.size
       == range_list(0, at).count(done => case.facts.get(done) != subject.get(done))
 

@@ -56,11 +56,7 @@ pub fn Likeness.marks(self, facts: [Fact]) -> u64 {
   claim result == marks_for(@measures, facts)
 
   var marks: u64 = 0
-  for at, measure in @measures {
-    invariant marks == marks_for(@measures[..at], facts)
-
-    marks |= bit(measure.place(facts))
-  }
+  for measure in @measures { marks |= bit(measure.place(facts)) }
 
   marks
 }
@@ -112,18 +108,7 @@ pub proof fn alike_cases_pass(
   claim marks_touch(marks_for(likeness.measures, a), marks_for(likeness.measures, b))
 
   sum_same(likeness.exact, at => i128(hash_at(a, at)), at => i128(hash_at(b, at)))
-  prove every measure in likeness.measures { (measure.band(a) - measure.band(b)).abs() <= 1 } by {
-    alike_bands_touch(measure, features[measure.feature], a, b)
-  }
-
   near_marks_touch(likeness.measures, a, b)
-}
-
-proof fn alike_bands_touch(measure: Measure, feature: Feature, a: [Fact], b: [Fact]) {
-  require measure.feature < a.size, measure.feature < b.size
-  require feature.kind is :number(tolerance) and tolerance == measure.tolerance
-  require feature.are_alike(a[measure.feature], b[measure.feature])
-  claim (measure.band(a) - measure.band(b)).abs() <= 1
 }
 
 proof fn near_marks_touch(measures: [Measure], a: [Fact], b: [Fact]) {

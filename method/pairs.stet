@@ -429,6 +429,7 @@ fn mismatch(features: [Feature], studied: Size, a: [Fact], b: [Fact]) -> Int {
 
   var total = 0
   for at, feature in features {
+    // No gap is over 100 percent, so the total can't overflow.
     invariant 0 <= total <= 100 * at
 
     if at != studied { total += feature.percent_apart(a[at], b[at]) }

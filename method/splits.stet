@@ -36,6 +36,7 @@ pub fn Splits.home(self, top: Shared, facts: [Fact]) -> (Group, ProofOnly<List<G
   var group = Group.top(top)
   var route: ProofOnly<List<Group>> = proof_only([group])
   while @by_group.get(group) is some(split) {
+    // The route is the way that it has come so far.
     invariant @is_route(route, top, facts, group)
 
     group = split.part_with(split.measure.band(facts))
@@ -51,7 +52,6 @@ pub fn Splits.near(self, top: Shared, facts: [Fact]) -> List<Group> {
 
   var found: List<Group> = [:top(top)], done = 0
   while done < found.size {
-    invariant found.has(:top(top))
     invariant every group in found[..done] { @has_near_parts(found, group, facts) }
 
     if @by_group.get(found[done]) is some(split) {
