@@ -76,7 +76,7 @@ pub type Matcher {
         and @splits.is_route(
           each.route,
           top_of(@likeness, @difference.change, each),
-          each.case.facts,
+          each.case,
           group,
         )
     }
@@ -100,7 +100,7 @@ spec fn Waiting.is_placed(
   difference.feature < features.size
     and @case.facts.size == features.size
     and difference.change.position(@case.facts[difference.feature]) == @position
-    and @marks == marks_for(likeness.measures, @case.facts)
+    and @marks == marks_for(likeness.measures, @case)
 }
 
 pub fn Matcher.new(features: [Feature], take difference: Difference) -> Matcher {
@@ -123,7 +123,7 @@ pub fn Matcher.add(edit self, case: Frozen<Case>) {
   claim @pairs.size == (old @pairs).size + Int((old self).has_partner_for(case))
 
   position = @difference.change.position(case.facts[@difference.feature]) else return
-  newcomer = Waiting { case, position, marks: @likeness.marks(case.facts) }
+  newcomer = Waiting { case, position, marks: @likeness.marks(case) }
   top = top_of(@likeness, @difference.change, newcomer)
   partner = @take_partner(newcomer, top) else {
     @keep_waiting(newcomer, top)
@@ -138,16 +138,11 @@ fn Matcher.keep_waiting(edit self, newcomer: Waiting, top: Shared) {
   proved require newcomer.is_placed(@features, @difference, @likeness)
   proved require top == top_of(@likeness, @difference.change, newcomer)
 
-  (group, route) = @splits.home(top, newcomer.case.facts)
+  (group, route) = @splits.home(top, newcomer.case)
   edit members = @waiting.get_or_insert_by(group, () => Frozen.of(List<Waiting>()))
   members.edit_value(list => list.push(Waiting { ..newcomer, route }))
   if members.value.size == crowd {
-    @splits.divide(
-      top,
-      newcomer.case.facts,
-      members.value.map(each => each.case),
-      @likeness.measures,
-    )
+    @splits.divide(top, newcomer.case, members.value.map(each => each.case), @likeness.measures)
   }
 }
 
@@ -177,7 +172,7 @@ fn Matcher.best_offer(self, newcomer: Waiting, top: Shared) -> Offer? {
     }
   }
 
-  groups = @splits.near(partners_top(@difference.change, top), newcomer.case.facts)
+  groups = @splits.near(partners_top(@difference.change, top), newcomer.case)
   prove every group, members in @waiting {
     every each in members.value {
       if differ_only_in(@features, @difference.feature, each.case.facts, newcomer.case.facts) {
@@ -191,10 +186,10 @@ fn Matcher.best_offer(self, newcomer: Waiting, top: Shared) -> Offer? {
       @likeness.measures,
       partners_top(@difference.change, top),
       each.route,
-      each.case.facts,
+      each.case,
       group,
       groups,
-      newcomer.case.facts,
+      newcomer.case,
     )
   }
 
@@ -307,6 +302,26 @@ pub proof fn cases_are_used_once(
   }
 }
 
+pub proof fn pairs_are_of_given_cases(
+  features: [Feature],
+  difference: Difference,
+  past: [Frozen<Case>],
+) {
+  claim if matched(features, difference, past) is some(matcher) {
+    every pair in matcher.pairs { past.has(pair.from) and past.has(pair.to) }
+  }
+
+  if matched(features, difference, past) is some(matcher) {
+    prove every pair in matcher.pairs { past.has(pair.from) } by {
+      cases_are_used_once(features, difference, past, pair.from)
+    }
+
+    prove every pair in matcher.pairs { past.has(pair.to) } by {
+      cases_are_used_once(features, difference, past, pair.to)
+    }
+  }
+}
+
 fn started(features: [Feature], difference: Difference) -> Matcher? {
   if difference.feature >= features.size { return none }
   Matcher.new(features, difference)
@@ -319,10 +334,7 @@ fn added(take matcher: Matcher, case: Frozen<Case>) -> Matcher? {
 }
 
 fn top_of(likeness: Likeness, change: Change, each: Waiting) -> Shared {
-  Shared {
-    hash: likeness.hash(each.case.facts),
-    side: change is :between(_, _) and each.position == 1,
-  }
+  Shared { hash: likeness.hash(each.case), side: change is :between(_, _) and each.position == 1 }
 }
 
 // The only top group under which a case from this one can have a partner.
@@ -352,10 +364,10 @@ proof fn partner_is_not_hidden(
   require differ_only_in(features, difference.feature, a.case.facts, b.case.facts)
   claim top_of(likeness, difference.change, a)
     == partners_top(difference.change, top_of(likeness, difference.change, b))
-  claim are_near(likeness.measures, a.case.facts, b.case.facts)
+  claim are_near(likeness.measures, a.case, b.case)
   claim could_pair(features, difference, a, b)
 
-  alike_cases_pass(likeness, features, difference.feature, a.case.facts, b.case.facts)
+  alike_cases_pass(likeness, features, difference.feature, a.case, b.case)
 }
 
 // The place and the rank of the best partner in one group. Of those that tie, it's the first.

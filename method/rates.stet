@@ -270,11 +270,7 @@ proof fn rate_rests_on_its_cases(
       pairs.cases_are_used_once(features, difference, past, case)
     }
 
-    prove every pair in matcher.pairs { past.has(pair.from) and past.has(pair.to) } by {
-      pairs.cases_are_used_once(features, difference, past, pair.from)
-      pairs.cases_are_used_once(features, difference, past, pair.to)
-    }
-
+    pairs.pairs_are_of_given_cases(features, difference, past)
     prove every pair in rate.pairs { pair.shows(features, difference.feature, difference.change) }
     prove features[difference.feature].name == rate.feature
     prove is_span_of(rate.span, matcher.pairs, difference.feature, difference.change)

@@ -4,7 +4,7 @@
 // A split makes a group for every two bands of one measure, so a case's neighbors are in just two
 // of its groups. Those may be split in turn. A split only directs the cases that come after it, so
 // no case is ever moved.
-import ./cases { Case, Fact }
+import ./cases { Case }
 import ./likeness { Measure, are_near }
 
 // A group at the top, or a numbered part of the split that has this id.
@@ -29,33 +29,33 @@ pub fn Splits.new() -> Splits { Splits {} }
 
 fn Split.part_with(self, band: Int) -> Group { :part(@id, band.floor_div(2)) }
 
-// The group where a new case with these facts waits, and the way there.
-pub fn Splits.home(self, top: Shared, facts: [Fact]) -> (Group, ProofOnly<List<Group>>) {
-  claim @is_route(result.1, top, facts, result.0)
+// The group where a new case waits, and the way there.
+pub fn Splits.home(self, top: Shared, case: Case) -> (Group, ProofOnly<List<Group>>) {
+  claim @is_route(result.1, top, case, result.0)
 
   var group = Group.top(top)
   var route: ProofOnly<List<Group>> = proof_only([group])
   while @by_group.get(group) is some(split) {
     // The route is the way that it has come so far.
-    invariant @is_route(route, top, facts, group)
+    invariant @is_route(route, top, case, group)
 
-    group = split.part_with(split.measure.band(facts))
+    group = split.part_with(split.measure.band(case))
     route = proof_only(route + [group])
   }
 
   (group, route)
 }
 
-// The groups that could have a case that's near these facts.
-pub fn Splits.near(self, top: Shared, facts: [Fact]) -> List<Group> {
-  claim @are_all_near(result, top, facts)
+// The groups that could have a case that's near this one.
+pub fn Splits.near(self, top: Shared, case: Case) -> List<Group> {
+  claim @are_all_near(result, top, case)
 
   var found: List<Group> = [:top(top)], done = 0
   while done < found.size {
-    invariant every group in found[..done] { @has_near_parts(found, group, facts) }
+    invariant every group in found[..done] { @has_near_parts(found, group, case) }
 
     if @by_group.get(found[done]) is some(split) {
-      band = split.measure.band(facts)
+      band = split.measure.band(case)
       found.extend([split.part_with(band - 1), split.part_with(band + 1)])
     }
 
@@ -65,12 +65,12 @@ pub fn Splits.near(self, top: Shared, facts: [Fact]) -> List<Group> {
   found
 }
 
-// Splits the home of these facts, by the measure that best keeps its members apart. If every
+// Splits this case's home, by the measure that best keeps its members apart. If every
 // measure has been used on the way there, it's left as it is.
 pub fn Splits.divide(
   edit self,
   top: Shared,
-  facts: [Fact],
+  case: Case,
   members: [Frozen<Case>],
   measures: [Measure],
 ) {
@@ -80,7 +80,7 @@ pub fn Splits.divide(
   var group = Group.top(top), unused = copy measures
   while @by_group.get(group) is some(split) {
     unused.retain(measure => measure != split.measure)
-    group = split.part_with(split.measure.band(facts))
+    group = split.part_with(split.measure.band(case))
   }
 
   sample = members.last_items(sample_size)
@@ -90,7 +90,7 @@ pub fn Splits.divide(
 
 // How many of these cases are near the one before, in this measure.
 fn count_neighbors(measure: Measure, cases: [Frozen<Case>]) -> Int {
-  found = cases.map(case => measure.band(case.facts))
+  found = cases.map(case => measure.band(case))
   var count = 0
   for at in 1..found.size {
     if (found[at] - found[at - 1]).abs() <= 1 { count += 1 }
@@ -105,14 +105,14 @@ pub spec fn Splits.use_only(self, measures: [Measure]) -> Bool {
   every _, split in @by_group { measures.has(split.measure) }
 }
 
-// Whether a case with these facts goes through these groups, from the top down to `end`.
-pub spec fn Splits.is_route(self, route: [Group], top: Shared, facts: [Fact], end: Group) -> Bool {
+// Whether a case goes through these groups, from the top down to `end`.
+pub spec fn Splits.is_route(self, route: [Group], top: Shared, case: Case, end: Group) -> Bool {
   route.size >= 1
     and route[0] == :top(top)
     and route[route.size - 1] == end
     and every at in 1..route.size {
       @by_group.get(route[at - 1]) is some(split)
-        and route[at] == split.part_with(split.measure.band(facts))
+        and route[at] == split.part_with(split.measure.band(case))
     }
 }
 
@@ -121,14 +121,14 @@ pub spec fn Splits.extends(self, earlier: Splits) -> Bool {
   every group, split in earlier.by_group { @by_group.get(group) == split }
 }
 
-pub spec fn Splits.are_all_near(self, groups: [Group], top: Shared, facts: [Fact]) -> Bool {
-  groups.has(:top(top)) and every group in groups { @has_near_parts(groups, group, facts) }
+pub spec fn Splits.are_all_near(self, groups: [Group], top: Shared, case: Case) -> Bool {
+  groups.has(:top(top)) and every group in groups { @has_near_parts(groups, group, case) }
 }
 
-spec fn Splits.has_near_parts(self, groups: [Group], group: Group, facts: [Fact]) -> Bool {
+spec fn Splits.has_near_parts(self, groups: [Group], group: Group, case: Case) -> Bool {
   if @by_group.get(group) is some(split) {
-    groups.has(split.part_with(split.measure.band(facts) - 1))
-      and groups.has(split.part_with(split.measure.band(facts) + 1))
+    groups.has(split.part_with(split.measure.band(case) - 1))
+      and groups.has(split.part_with(split.measure.band(case) + 1))
   }
 }
 
@@ -139,10 +139,10 @@ pub proof fn near_case_is_found(
   measures: [Measure],
   top: Shared,
   route: [Group],
-  waiting: [Fact],
+  waiting: Case,
   home: Group,
   groups: [Group],
-  newcomer: [Fact],
+  newcomer: Case,
 ) {
   require splits.use_only(measures), are_near(measures, waiting, newcomer)
   require splits.is_route(route, top, waiting, home), splits.are_all_near(groups, top, newcomer)
