@@ -16,6 +16,8 @@ pub type Group = top(Shared) | part(Size, Int)
 pub data Shared { hash: u64, side: Bool }
 
 pub type Splits { by_group: Map<Group, Split> = Map() }
+  // A part is split after the split that made it, so no route goes through a split twice.
+  claim every group, split in @by_group { first_id(group) <= split.id < @by_group.size }
 
 type Split { id: Size, measure: Measure }
 
@@ -35,10 +37,11 @@ pub fn Splits.home(self, top: Shared, case: Case) -> (Group, ProofOnly<List<Grou
 
   var group = Group.top(top)
   var route: ProofOnly<List<Group>> = proof_only([group])
-  while @by_group.get(group) is some(split) {
+  for _ in 0..@by_group.size {
     // The route is the way that it has come so far.
     invariant @is_route(route, top, case, group)
 
+    split = @by_group.get(group) else break
     group = split.part_with(split.measure.band(case))
     route = proof_only(route + [group])
   }
@@ -51,15 +54,25 @@ pub fn Splits.near(self, top: Shared, case: Case) -> List<Group> {
   claim @are_all_near(result, top, case)
 
   var found: List<Group> = [:top(top)], done = 0
-  while done < found.size {
+  for level in 0..@by_group.size {
+    // The groups that are done have had their near parts added, and the rest are a level down.
+    invariant done <= found.size and found.has(:top(top))
     invariant every group in found[..done] { @has_near_parts(found, group, case) }
+    invariant every group in found[done..] { level <= first_id(group) }
 
-    if @by_group.get(found[done]) is some(split) {
+    end = found.size
+    if done == end { break }
+    for at in done..end {
+      invariant every group in found[..at] { @has_near_parts(found, group, case) }
+      invariant every group in found[at..end] { level <= first_id(group) }
+      invariant every group in found[end..] { level < first_id(group) }
+
+      split = @by_group.get(found[at]) else continue
       band = split.measure.band(case)
       found.extend([split.part_with(band - 1), split.part_with(band + 1)])
     }
 
-    done += 1
+    done = end
   }
 
   found
@@ -78,7 +91,10 @@ pub fn Splits.divide(
   claim @extends(old self)
 
   var group = Group.top(top), unused = copy measures
-  while @by_group.get(group) is some(split) {
+  for level in 0..@by_group.size {
+    invariant level <= first_id(group) <= @by_group.size
+
+    split = @by_group.get(group) else break
     unused.retain(measure => measure != split.measure)
     group = split.part_with(split.measure.band(case))
   }
@@ -100,6 +116,11 @@ fn count_neighbors(measure: Measure, cases: [Frozen<Case>]) -> Int {
 }
 
 // The rest is only for the proofs.
+
+// The lowest id that a split of this group could have.
+spec fn first_id(group: Group) -> Int {
+  if group is :part(id, _) { id + 1 } else { 0 }
+}
 
 pub spec fn Splits.use_only(self, measures: [Measure]) -> Bool {
   every _, split in @by_group { measures.has(split.measure) }
