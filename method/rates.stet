@@ -272,8 +272,6 @@ proof fn rate_rests_on_its_cases(
 
     pairs.pairs_are_of_given_cases(features, difference, past)
     prove every pair in rate.pairs { pair.shows(features, difference.feature, difference.change) }
-    prove features[difference.feature].name == rate.feature
-    prove is_span_of(rate.span, matcher.pairs, difference.feature, difference.change)
     order_keeps_span(rate.span, matcher.pairs, rate.pairs, difference)
   }
 }

@@ -55,17 +55,18 @@ pub fn Splits.near(self, top: Shared, case: Case) -> List<Group> {
 
   var found: List<Group> = [:top(top)], done = 0
   for level in 0..@by_group.size {
-    // The groups that are done have had their near parts added, and the rest are a level down.
     invariant done <= found.size and found.has(:top(top))
+
+    // The groups that are done have had their near parts added.
     invariant every group in found[..done] { @has_near_parts(found, group, case) }
+
+    // The rest are a level further down each time, so the last pass leaves none that's split.
     invariant every group in found[done..] { level <= first_id(group) }
 
     end = found.size
     if done == end { break }
     for at in done..end {
       invariant every group in found[..at] { @has_near_parts(found, group, case) }
-      invariant every group in found[at..end] { level <= first_id(group) }
-      invariant every group in found[end..] { level < first_id(group) }
 
       split = @by_group.get(found[at]) else continue
       band = split.measure.band(case)
