@@ -2,23 +2,8 @@
 
 ## Open questions about the spec
 - **Should an exact match also beat a difference that's priced at 0?** It doesn't. Only a difference
-  with no rate adds to the unpriced gap, so where a rate is 0, or an amount rounds to 0, a newer case
-  ties with an exact match and comes first. Five such cases can leave the match out of the table.
-- **Should it find the most pairs that it can?** It pairs oldest first, and never undoes a pair. With
-  a tolerance of 100, sales of open 500, closed 600, closed 500 and open 700, in that order, give one
-  pair for the cab where two could be made, so an estimate can be declined for want of a rate. To
-  find the most would change today's estimates, and a backtest would have to pair afresh each time.
-- **Should a bad option be a failure, and not a panic?** `Options { max_cases: n }` panics if n is
-  under 3 and `min_cases` is left out. So does `miss_within(0)`, though 0 is a valid `Percent`.
-- **How many cases must it handle?** The spec doesn't say. README.md has the times, and the kinds of
-  large history that are slow.
-- **What should the range mean?** It runs from the lowest adjusted value to the highest, so each end
-  is a case that can be pointed at. It isn't a confidence interval. The backtest counts how often it
-  held the real value.
-- **May a case that's left out be estimated from later ones?** No. That trial is an estimate on the
-  case's own date, so the rule about later cases covers it, and the earliest cases are declined.
-- **How close is "close", and how few is "too few"?** The caller says. By default a case's total
-  adjustment may be 25% of its value, an estimate needs 3 cases, and a rate needs 3 pairs.
+  with no rate adds to the unpriced gap. So where a rate is 0, or an amount rounds to 0, a case with
+  that difference ties with an exact match, and five newer ones leave the match out of the table.
 
 ## Rules that must always hold
 1. The table adds up: a case's value plus its listed adjustments is exactly its adjusted value.
@@ -38,7 +23,9 @@
 11. A case that matches my subject exactly is never passed over for one with an unpriced difference.
 
 ## Other rules that a user would notice
+- It's meant for estimates from up to 100,000 cases, and backtests of up to 10,000.
 - Cases dated on the estimate's own day are used.
+- A trial is an estimate on its case's own date, so a backtest declines the earliest cases.
 - The order in which cases are given has no effect. They're taken by date, and then by id as text.
 - Each case, oldest first, is paired with the unpaired earlier case that's closest in the other
   features. Each of those gaps is rounded up to a whole percent of its tolerance, and they're added.
@@ -56,4 +43,5 @@
   has no rate where it needs one, is wider than its span, or is priced over 10^18 decides, and the
   last of those counts as too far. Within a feature, the span comes before the price. If no feature
   decides, it's too far.
+- `Options { max_cases: 2 }` by itself is the caller's mistake, since `min_cases` is still 3.
 - A refusal's text counts the cases that are wider than a span only if there are any.
