@@ -103,15 +103,22 @@ The date itself isn't adjusted for. If prices drift, add a number feature for th
 
 ## Speed
 With four features, an estimate takes about 2 ms from 1,000 cases, and half a second from 100,000. A
-backtest takes a third of a second for 1,000 cases, and 45 s for 10,000, or three to four times that
-if they're all on one day. [bench/main.stet](bench/main.stet) times both.
+backtest takes a third of a second for 1,000 cases, and about a minute for 10,000, or three to four
+times that if they're all on one day. [bench/main.stet](bench/main.stet) times both.
 
-Two kinds of large history are slower:
-- Partners are looked up by their categories, and their numbers that have no tolerance. If those
-  leave many unpaired cases together, the time grows with the square of their number. With four
-  numbers that all have narrow tolerances, an estimate from 30,000 cases takes 20 s.
-- The cases of the subject's category are paired again for each other category. If 9,000 of 100,000
-  cases have it, and there are 2,000 others, an estimate takes about 4 s.
+If all four are measurements with narrow tolerances, an estimate takes a quarter of a second from
+30,000 cases, and a second from 100,000. Twice the cases take two to three times as long.
+
+Some kinds of large history are slower. In the first two, the time grows with nearly the square of
+the number of cases.
+- **Many cases are alike in every feature.** They can't pair with each other, so each is tried
+  against all the rest. If 30,000 cases are all within the tolerance of each other in four numbers,
+  an estimate takes 6 s, and 100,000 take a minute.
+- **There are many numbers, and their tolerances are wide.** No few of them tell the cases apart, and
+  yet few cases are alike in all of them. With 40 numbers that each range over three tolerances, an
+  estimate from 10,000 cases takes 20 s. If they range over 100, one from 60,000 takes 7 s.
+- **There are thousands of categories.** The cases of the subject's are paired again for each of the
+  others. If 9,000 of 100,000 cases have it, and there are 2,000 others, an estimate takes about 4 s.
 
 ## What's proved
 These hold for every call that returns. The claims are on `History`'s calls, on the types that they
@@ -156,7 +163,8 @@ compared with a separate plain version, on generated histories whose numbers go 
 Examples test whether facts fit their features, which `Invalid` is given, a backtest's counts and
 misses, and all printed text. Accuracy is tested on a made-up market whose true prices are known, and
 [bench/shapes.stet](bench/shapes.stet) checks that shared dates, exact numbers, and many or lopsided
-categories don't make it ten times as slow.
+categories don't make it ten times as slow. [bench/growth.stet](bench/growth.stet) checks that eight
+times as many measured cases take no more than 24 times as long.
 
 ## What's checked at run time
 It's a panic in your own code to give a number that's outside its type's range, a `min_cases` that's
