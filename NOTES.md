@@ -1,32 +1,36 @@
 # Notes
 
 ## Open questions about the spec
-- **Should an exact match also beat a difference that's priced at 0?** It doesn't. Only a difference
-  with no rate adds to the unpriced gap. So where a rate is 0, or an amount rounds to 0, a case with
-  that difference ties with an exact match, and five newer ones leave the match out of the table.
+- **Should a difference that's within the tolerance, and wider than its guide's span, set a case
+  aside?** It doesn't, as in the ticket's case 5. So if a day feature's tolerance is wider than its
+  guide's span, the oldest cases aren't adjusted for drift at all, and look closer than newer ones.
+  README.md says to make the span as wide as the tolerance.
 
 ## Rules that must always hold
 1. The table adds up: a case's value plus its listed adjustments is exactly its adjusted value.
-2. Nothing dated after my estimate affects it, either as a comparable or through a rate.
+2. Nothing dated after my estimate affects it, as a comparable, through a rate or as a guide. The
+   same goes for a trial.
 3. I get the cases that need the least total adjustment, and +500 with -500 counts as 1,000.
 4. With too few close cases I'm told so, and get no number. With enough, I get one.
 5. Every difference from my subject is listed, and is only priced from pairs that differ in little
-   else. A rate lists those pairs. There are enough of them, no case is in two, and the rate is the
-   middle one's.
+   else, or by a guide that its line cites. A rate lists those pairs. There are enough of them, no
+   case is in two, and the rate is the middle one's.
 6. My estimate is inside its range, and is never negative.
 7. A case that's left out to test the method has no part in its own estimate.
 8. Each case that's known on my date is accounted for once: used, a runner-up, or set aside for a
    true reason.
-9. No values or numbers within the limits cause an overflow or a panic.
-10. No adjustment in my table is for a wider difference than its rate's pairs span, and no case is
-    set aside for that reason untruly.
+9. No values, numbers or guides within the limits cause an overflow or a panic.
+10. No adjustment in my table is for a wider difference than its rate's pairs span, or than its
+    guide's span, and no case is set aside for that reason untruly.
 11. A case that matches my subject exactly is never passed over for one with an unpriced difference.
+12. A guide never replaces a learned rate that could price the difference.
 
 ## Other rules that a user would notice
 - It's meant for estimates from up to 100,000 cases, and backtests of up to 10,000.
-- Cases dated on the estimate's own day are used.
+- Cases and guides dated on the estimate's own day are used.
 - A trial is an estimate on its case's own date, so a backtest declines the earliest cases.
-- The order in which cases are given has no effect. They're taken by date, and then by id as text.
+- The order in which cases or guides are given has no effect. Cases are taken by date, and then by
+  id as text.
 - Each case, oldest first, is paired with the unpaired earlier case that's closest in the other
   features. Each of those gaps is rounded up to a whole percent of its tolerance, and they're added.
   So with a tolerance of 1,000, gaps of 1 and 10 tie, and 0 beats both. Ties go to the widest gap in
@@ -36,12 +40,21 @@
 - In the weights, h is rounded down, and is at least 1.
 - Of cases that need the same total adjustment and have the same unpriced gap, the newer comes
   first, and then the lower id. Runners-up are in the same order.
+- A difference that's priced at 0 adds no unpriced gap, so it ties with an exact match.
 - Categories are compared exactly as they're spelled. A change between two is priced only from pairs
-  of those two, and never by way of a third.
+  of those two, or by a guide for those two, and never by way of a third.
 - There's no way to say that a fact is unknown. Leave out the case, or the feature.
 - A case that's set aside is given one reason, though it may have several. The first feature that
-  has no rate where it needs one, is wider than its span, or is priced over 10^18 decides, and the
-  last of those counts as too far. Within a feature, the span comes before the price. If no feature
-  decides, it's too far.
+  has no rate where it needs one, is wider than every span it has, or is priced over 10^18 decides,
+  and the last of those counts as too far. Within a feature, the span comes before the price. If no
+  feature decides, it's too far.
 - `Options { max_cases: 2 }` by itself is the caller's mistake, since `min_cases` is still 3.
 - A refusal's text counts the cases that are wider than a span only if there are any.
+- Only the latest edition of a guide is in force. If it's too narrow, an older one isn't tried.
+- A learned price that's too large isn't replaced by a guide's.
+- A bad guide is named by its index in the list that was given. The first bad one is reported, after
+  any fault in the features or the cases. A source that's only spaces isn't empty.
+- A note gives a number's guide as it was written, as it does a learned rate, whichever way the line
+  goes. Only a category's is signed for the line's direction.
+- A refusal lacks a rate for a difference that's wider than every span it has, and not for one
+  that's priced too high.
