@@ -11,6 +11,7 @@ import ./method/adjusting
 import ./method/backtesting
 import ./method/cases
 import ./method/estimating
+import ./method/guides { are_valid_guides, by_date, check_guides }
 import ./method/pairs
 import ./method/rates
 import ./method/weighing
@@ -20,6 +21,9 @@ pub type Feature = cases.Feature
 pub type Kind = cases.Kind
 pub type Fact = cases.Fact
 pub type Case = cases.Case
+pub type Guide = guides.Guide
+pub type Gain = guides.Gain
+pub type Scope = guides.Scope
 pub type Options = estimating.Options
 
 // What comes out.
@@ -41,6 +45,7 @@ pub type Figures = backtesting.Figures
 // The failures.
 pub type Declined = estimating.Declined
 pub type Invalid = cases.Invalid
+pub type Flaw = guides.Flaw
 
 // The ranges of their numbers.
 pub type Value = cases.Value
@@ -50,27 +55,40 @@ pub type Tolerance = cases.Tolerance
 pub type Count = rates.Count
 pub type Percent = adjusting.Percent
 pub type Steps = pairs.Steps
+pub type GuideSteps = guides.GuideSteps
+pub type BasisPoints = guides.BasisPoints
 pub type Weight = weighing.Weight
 
-// The past cases, in order of date and then of id, so that the order they came in has no effect.
-pub type History { pub readonly features: List<Feature>, pub readonly cases: List<Frozen<Case>> }
+// The past cases, in order of date and then of id, and the guides, in order of date and then of
+// what they price. So the order that they came in has no effect.
+pub type History {
+  pub readonly features: List<Feature>,
+  pub readonly cases: List<Frozen<Case>>,
+  pub readonly guides: List<Frozen<Guide>>,
+}
   claim every case in @cases { cases.fits(@features, case.facts) }
   claim cases.is_oldest_first(@cases)
   claim @features.all_distinct(feature => feature.name)
   claim @cases.all_distinct(case => case.id)
 
-pub fn History.new(features: [Feature], past: [Case]) -> History fails Invalid {
-  claim succeeds == cases.are_valid(features, past)
+pub fn History.new(features: [Feature], past: [Case], guides: [Guide] = []) -> History
+    fails Invalid {
+  claim succeeds == (cases.are_valid(features, past) and are_valid_guides(features, guides))
 
-  // No case is lost, changed or made up.
+  // No case or guide is lost, changed or made up.
   claim if succeeds {
     result.features == features and is_permutation(result.cases, past.map(case => Frozen.of(case)))
   }
 
+  claim if succeeds {
+    is_permutation(result.guides, guides.map(guide => Frozen.of(guide)))
+  }
+
   cases.check(features, past)
+  check_guides(features, guides)
   var shared = past.map(case => Frozen.of(case))
   shared.sort_by(case => (case.date, case.id[..]))
-  History { features, cases: shared }
+  History { features, cases: shared, guides: by_date(guides) }
 }
 
 // Estimates the value on a date of something with these facts. Cases dated that day are used, and

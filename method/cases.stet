@@ -1,5 +1,6 @@
 // What the caller tells us: the features that matter, and the past cases.
 import time { Date }
+import ./guides { Flaw }
 
 // This leaves room in an Int for the sum of two differences.
 pub const largest = 1_000_000_000_000_000_000
@@ -35,7 +36,13 @@ pub spec fn is_oldest_first(cases: [Frozen<Case>]) -> Bool {
   }
 }
 
-pub type Invalid = repeated_feature(Text) | repeated_id(Text) | case_facts(Text) | subject_facts
+// A guide is named by its index in the list that was given.
+pub type Invalid =
+  | repeated_feature(Text)
+  | repeated_id(Text)
+  | case_facts(Text)
+  | subject_facts
+  | guide(Size, Flaw)
 
 Invalid is Shown {
   fn text(self) -> Text {
@@ -45,6 +52,7 @@ Invalid is Shown {
       :repeated_id(id) => "two cases have the id {id}"
       :case_facts(id) => "case {id} needs {expected}"
       :subject_facts => "the subject needs {expected}"
+      :guide(at, flaw) => "the guide at index {at} {flaw}"
     }
   }
 }

@@ -1,5 +1,5 @@
-import comparables { Case, Feature, History }
-import ./samples { day, machine_features, sale }
+import comparables { Case, Feature, Flaw, Guide, History }
+import ./samples { blue_book, day, dealer, machine_features, sale, short_history }
 
 test "cases are put in order of date, and then of id" {
   history = History.new(machine_features(), [
@@ -29,4 +29,45 @@ test "a case needs one fact of the right kind for each feature" {
 
   case.facts = [:number(10), :category("open"), :number(3)]
   expect History.new(machine_features(), [case]) fails :case_facts("a")
+}
+
+test "a history says which guide is invalid, and why" {
+  flawed: List<(Guide, Flaw, Text)> = [
+    (Guide { ..dealer, feature: "colour" }, :unknown_feature, "is for an unknown feature"),
+    (Guide { ..blue_book, feature: "cab" }, :wrong_kind, "is of the wrong kind for its feature"),
+    (Guide { ..dealer, feature: "hours" }, :wrong_kind, "is of the wrong kind for its feature"),
+    (Guide { ..dealer, source: "", date: day(1) }, :empty_source, "has an empty source"),
+    (
+      Guide { ..dealer, scope: :category("open", "open") },
+      :same_category,
+      "has the same category twice",
+    ),
+    (
+      Guide { ..dealer, scope: :category("closed", "open") },
+      :same_date_as(1),
+      "prices the same thing as the one at index 1, on the same date",
+    ),
+    (
+      Guide { ..blue_book, source: "Auction", scope: :number(1, 1) },
+      :same_date_as(0),
+      "prices the same thing as the one at index 0, on the same date",
+    ),
+  ]
+
+  (guide, flaw, text) = flawed[each(0..7)]
+  _ = short_history([blue_book, dealer, guide]) catch why {
+    expect why == :guide(2, flaw)
+    expect "{why}" == "the guide at index 2 {text}"
+    return
+  }
+
+  panic("it should be invalid")
+}
+
+test "guides may share a date or a thing, and the order that they came in is forgotten" {
+  way_back = Guide { ..dealer, scope: :category("closed", "open"), date: day(1) }
+  canopy = Guide { ..dealer, scope: :category("open", "canopy") }
+  history = short_history([way_back, blue_book, dealer, canopy])
+  expect history.guides.map(guide => guide.value) == [canopy, dealer, blue_book, way_back]
+  expect short_history([canopy, blue_book, way_back, dealer]).guides == history.guides
 }

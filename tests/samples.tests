@@ -1,5 +1,5 @@
 // Cases that several test files use.
-import comparables { Case, Fact, Feature, History, Number, Value }
+import comparables { Case, Fact, Feature, Guide, History, Number, Value }
 import time { Date }
 
 pub fn day(number: Int) -> Date {
@@ -32,13 +32,41 @@ pub fn exact_sales() -> List<Case> {
 
 pub const april_first = Date { year: 2026, month: 4, day: 1 }
 
+pub const new_year = Date { year: 2026, month: 1, day: 1 }
+
+pub fn march(day_of_month: Int) -> Date { Date { year: 2026, month: 3, day: day_of_month } }
+
 // Sales with just their hours, each given as (id, value, hours), a day apart from March 1st.
-pub fn hours_history(tolerance: Int, sales: [(Text, Int, Int)]) -> History {
+pub fn hours_history(tolerance: Int, sales: [(Text, Int, Int)], guides: [Guide] = []) -> History {
   past = List.filled_by(sales.size, at => {
     (id, known_value, hours) = sales[at]
-    date = Date { year: 2026, month: 3, day: 1 + at }
-    Case { id, date, known_value, facts: [:number(hours)] }
+    Case { id, date: march(1 + at), known_value, facts: [:number(hours)] }
   })
 
-  History.new([Feature.number("hours", tolerance)], past)
+  History.new([Feature.number("hours", tolerance)], past, guides)
 }
+
+// These are too few to learn any rate from.
+pub fn short_sales() -> List<Case> {
+  [
+    Case { id: "A", date: march(1), known_value: 9000, facts: machine(1000, "open") },
+    Case { id: "B", date: march(2), known_value: 10_000, facts: machine(1500, "closed") },
+    Case { id: "C", date: march(3), known_value: 8000, facts: machine(2000, "open") },
+  ]
+}
+
+pub fn short_history(guides: [Guide]) -> History {
+  History.new(machine_features(), short_sales(), guides)
+}
+
+pub const blue_book =
+  Guide.number("hours", :units(-500), per: 1000, span: 2000, source: "Blue Book", date: new_year)
+
+pub const dealer = Guide.category(
+  "cab",
+  :basis_points(800),
+  from: "open",
+  to: "closed",
+  source: "Dealer",
+  date: new_year,
+)

@@ -1,0 +1,106 @@
+// Rates that the caller takes from a price guide, for differences that the past cases can't price.
+import time { Date }
+import ./cases { Feature, Invalid, Number }
+
+// What a source said, as of a date, that a difference in one feature is worth.
+pub data Guide { feature: Text, source: Text, date: Date, gain: Gain, scope: Scope }
+
+// Whole units, or hundredths of a percent of the past case's own known value.
+pub type Gain = units(Number) | basis_points(BasisPoints)
+pub type BasisPoints = Int where -whole_value <= it <= whole_value
+const whole_value = 10_000
+
+// What the gain is for: so many steps more of a number, in differences up to a span, or a change
+// from the first category to the second.
+pub type Scope = number(GuideSteps, GuideSteps) | category(Text, Text)
+pub type GuideSteps = Int where 1 <= it <= 1_000_000_000_000_000
+
+// A guide that gives this gain for `per` more of a number, and prices no difference that's wider
+// than its span.
+pub fn Guide.number(
+  feature: Str,
+  gain: Gain,
+  per: GuideSteps,
+  span: GuideSteps,
+  source: Str,
+  date: Date,
+) -> Guide {
+  Guide { feature, source, date, gain, scope: :number(per, span) }
+}
+
+// A guide that gives this gain for a change of category, and the opposite for the way back.
+pub fn Guide.category(
+  feature: Str,
+  gain: Gain,
+  from: Str,
+  to: Str,
+  source: Str,
+  date: Date,
+) -> Guide {
+  Guide { feature, source, date, gain, scope: :category(from, to) }
+}
+
+// The thing that a guide prices: a number, or two categories of a feature. They're in order, so
+// that a change and its way back are the same topic.
+internal data Topic { feature: Text, categories: List<Text> }
+
+Topic is Ordered
+
+internal fn Guide.topic(self) -> Topic {
+  match @scope {
+    :number(_, _) => Topic { feature: @feature, categories: [] }
+    :category(from, to) => change_topic(@feature, from, to)
+  }
+}
+
+fn change_topic(feature: Str, a: Str, b: Str) -> Topic {
+  Topic { feature, categories: if a <= b { [a, b] } else { [b, a] } }
+}
+
+// Oldest first, and then by topic.
+pub fn by_date(guides: [Guide]) -> List<Frozen<Guide>> {
+  var shared = guides.map(guide => Frozen.of(guide))
+  shared.sort_by(guide => (guide.date, guide.topic()))
+  shared
+}
+
+// What's wrong with a guide. `same_date_as` holds the index of an earlier one for the same thing.
+pub type Flaw = unknown_feature | wrong_kind | empty_source | same_category | same_date_as(Size)
+
+Flaw is Shown {
+  fn text(self) -> Text {
+    match self {
+      :unknown_feature => "is for an unknown feature"
+      :wrong_kind => "is of the wrong kind for its feature"
+      :empty_source => "has an empty source"
+      :same_category => "has the same category twice"
+      :same_date_as(other) => "prices the same thing as the one at index {other}, on the same date"
+    }
+  }
+}
+
+pub fn check_guides(features: [Feature], guides: [Guide]) fails Invalid {
+  claim succeeds == are_valid_guides(features, guides)
+
+  // With two editions on one date, only their order could say which is in force.
+  var editions = Map<(Date, Topic), Size>()
+  for at, guide in guides {
+    if flaw_in(guide, features) is some(flaw) { fail :guide(at, flaw) }
+    edition = (guide.date, guide.topic())
+    if editions.get(edition) is some(other) { fail :guide(at, :same_date_as(other)) }
+    editions[edition] = at
+  }
+}
+
+fn flaw_in(guide: Guide, features: [Feature]) -> Flaw? {
+  feature = features.first_where(each => each.name == guide.feature) else return :unknown_feature
+  if (guide.scope is :category(_, _)) != (feature.kind is :category) { return :wrong_kind }
+  if guide.source.is_empty() { return :empty_source }
+  if guide.scope is :category(from, to) and from == to { return :same_category }
+  none
+}
+
+pub spec fn are_valid_guides(features: [Feature], guides: [Guide]) -> Bool {
+  guides.all_distinct(guide => (guide.date, guide.topic()))
+    and every guide in guides { flaw_in(guide, features) is none }
+}
