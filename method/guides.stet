@@ -1,6 +1,6 @@
 // Rates that the caller takes from a price guide, for differences that the past cases can't price.
 import time { Date }
-import ./cases { Feature, Invalid, Number }
+import ./cases { Fact, Feature, Invalid, Number }
 
 // What a source said, as of a date, that a difference in one feature is worth.
 pub data Guide { feature: Text, source: Text, date: Date, gain: Gain, scope: Scope }
@@ -50,6 +50,15 @@ internal fn Guide.topic(self) -> Topic {
   match @scope {
     :number(_, _) => Topic { feature: @feature, categories: [] }
     :category(from, to) => change_topic(@feature, from, to)
+  }
+}
+
+// The topic of the guides for going from one fact to another. It's none if they differ in kind.
+internal fn topic_of(feature: Str, from: Fact, to: Fact) -> Topic? {
+  match (from, to) {
+    (:number(_), :number(_)) => Topic { feature, categories: [] }
+    (:category(start), :category(end)) => change_topic(feature, start, end)
+    else => none
   }
 }
 
