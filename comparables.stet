@@ -10,6 +10,7 @@ import time { Date }
 import ./method/adjusting
 import ./method/backtesting
 import ./method/cases
+import ./method/editions { InForce }
 import ./method/estimating
 import ./method/guides { are_valid_guides, by_date, check_guides }
 import ./method/pairs
@@ -91,11 +92,12 @@ pub fn History.new(features: [Feature], past: [Case], guides: [Guide] = []) -> H
   History { features, cases: shared, guides: by_date(guides) }
 }
 
-// Estimates the value on a date of something with these facts. Cases dated that day are used, and
-// later ones aren't.
+// Estimates the value on a date of something with these facts. Cases and guides dated that day are
+// used, and later ones aren't.
 pub fn History.estimate(self, subject: [Fact], on: Date, options: Options = Options {}) -> Estimate
     fails Declined | Invalid {
   spec dated = @cases.filter(case => case.date <= on)
+  spec published = @guides.filter(guide => guide.date <= on)
 
   claim (fails Invalid) == not cases.fits(@features, subject)
   claim if succeeds {
@@ -132,25 +134,27 @@ pub fn History.estimate(self, subject: [Fact], on: Date, options: Options = Opti
 
   // At the rates that the known cases give, it takes the closest, or declines if too few are close.
   claim if cases.fits(@features, subject) {
-    if rates.learn(@features, dated, subject, options.min_pairs) returns learned {
+    if rates.learn(@features, dated, subject, options.min_pairs) returns learned
+        and InForce.of(published) returns in_force {
       percent = options.max_adjustment_percent
-      close_count =
-        dated.count(case => adjusting.is_close(@features, learned, case, subject, percent))
+      close_count = dated.count(
+        case => adjusting.is_close(@features, learned, in_force, case, subject, percent)
+      )
       (every rate in learned { rate.rests_on(@features, dated, options.min_pairs) })
         and (fails Declined) == (close_count < options.min_cases)
         and (if fails Declined(why) {
           why.close == close_count
             and estimating.lists_the_rest(
-              why.set_aside, @features, dated, learned, subject, percent,
+              why.set_aside, @features, dated, learned, in_force, subject, percent,
             )
         })
         and if succeeds {
           result.comparables.size == min(close_count, options.max_cases)
             and estimating.lists_the_rest(
-              result.set_aside, @features, dated, learned, subject, percent,
+              result.set_aside, @features, dated, learned, in_force, subject, percent,
             )
             and every each in result.close() {
-              estimating.is_adjusted(each, @features, learned, subject, percent)
+              estimating.is_adjusted(each, @features, learned, in_force, subject, percent)
             }
         }
     }
@@ -161,7 +165,8 @@ pub fn History.estimate(self, subject: [Fact], on: Date, options: Options = Opti
   known = @known_on(on)
   learned = rates.learn(@features, known, subject, options.min_pairs)
   prove every rate in learned { rate.rests_on(@features, dated, options.min_pairs) }
-  estimating.estimate(@features, known, learned, subject, options)
+  guides = InForce.of(@guides.filter(guide => guide.date <= on))
+  estimating.estimate(@features, known, learned, guides, subject, options)
 }
 
 // Estimates each case that's known on a date from the others, as of the case's own date, to show
@@ -169,7 +174,13 @@ pub fn History.estimate(self, subject: [Fact], on: Date, options: Options = Opti
 pub fn History.backtest(self, on: Date, options: Options = Options {}) -> Backtest {
   claim result.trials.map(trial => trial.case) == @cases.filter(case => case.date <= on)
   claim every trial in result.trials {
-    backtesting.comes_from(trial, @features, backtesting.known_without(@cases, trial.case), options)
+    backtesting.comes_from(
+      trial,
+      @features,
+      backtesting.known_without(@cases, trial.case),
+      @guides,
+      options,
+    )
   }
 
   known = @known_on(on)
@@ -179,7 +190,7 @@ pub fn History.backtest(self, on: Date, options: Options = Options {}) -> Backte
     backtesting.known_without_ignores_later(@cases, case, on)
   }
 
-  backtesting.run(@features, known, options)
+  backtesting.run(@features, known, @guides, options)
 }
 
 fn History.known_on(self, date: Date) -> List<Frozen<Case>> {

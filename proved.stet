@@ -1,12 +1,13 @@
 // This file is only here for its proofs, which compare two calls. Users can't import it.
 import time { Date }
-import ./comparables { Case, Estimate, Fact, Figures, History, Options, Outcome, Trial }
+import ./comparables { Case, Estimate, Fact, Figures, Guide, History, Options, Outcome, Trial }
 import ./method/backtesting { comes_from, known_without }
 import ./method/cases { fits }
 
 // Two histories that agree up to a date give the same estimate on that date, whatever
-// either holds after it. So a later case can't get in through a rate either.
-pub proof fn later_cases_change_nothing(
+// either holds after it. So a later case can't get in through a rate either, and a later guide
+// can't affect it.
+pub proof fn later_cases_and_guides_change_nothing(
   a: History,
   b: History,
   subject: [Fact],
@@ -18,12 +19,16 @@ pub proof fn later_cases_change_nothing(
     a.cases.filter(case => case.date <= on),
     b.cases.filter(case => case.date <= on),
   )
+  require identical(
+    a.guides.filter(guide => guide.date <= on),
+    b.guides.filter(guide => guide.date <= on),
+  )
 
   claim identical(attempt(a, subject, on, options), attempt(b, subject, on, options))
 }
 
 // A trial gives just what its case's facts would get, on its date, from a history that never had
-// that case. So its own value has no part in it.
+// that case. So its own value has no part in it, and nor has a guide that came after it.
 pub proof fn a_trial_is_an_estimate_without_its_case(
   history: History,
   rest: History,
@@ -33,6 +38,10 @@ pub proof fn a_trial_is_an_estimate_without_its_case(
 ) {
   require identical(rest.features, history.features)
   require identical(rest.cases, history.cases.filter(case => case.id != trial.case.id))
+  require identical(
+    rest.guides.filter(guide => guide.date <= trial.case.date),
+    history.guides.filter(guide => guide.date <= trial.case.date),
+  )
 
   claim if history.backtest(on, options) returns backtest {
     if outcome(rest, trial.case.facts, trial.case.date, options) returns expected {
@@ -41,13 +50,19 @@ pub proof fn a_trial_is_an_estimate_without_its_case(
   }
 
   filters_combine(history.cases, trial.case)
-  trial_matches(rest, trial, options)
+  trial_matches(rest, history.guides, trial, options)
 }
 
-proof fn trial_matches(rest: History, trial: Trial, options: Options) {
+proof fn trial_matches(rest: History, guides: [Frozen<Guide>], trial: Trial, options: Options) {
+  require identical(
+    rest.guides.filter(guide => guide.date <= trial.case.date),
+    guides.filter(guide => guide.date <= trial.case.date),
+  )
+
   spec known = rest.cases.filter(case => case.date <= trial.case.date)
   claim if outcome(rest, trial.case.facts, trial.case.date, options) returns expected {
-    if fits(rest.features, trial.case.facts) and comes_from(trial, rest.features, known, options) {
+    if fits(rest.features, trial.case.facts)
+        and comes_from(trial, rest.features, known, guides, options) {
       trial.outcome == expected
     }
   }

@@ -1,5 +1,7 @@
 // Adjusts one past case to the subject, and judges whether it's close.
-import ./cases { Case, Fact, Feature, Value, largest }
+import ./cases { Case, Fact, Feature, Number, Value, largest }
+import ./editions { InForce }
+import ./guides { Guide }
 import ./rates { Rate, reach_across }
 
 // One line of the table: the case has `from`, the subject has `to`, and that's worth `amount`.
@@ -8,9 +10,13 @@ pub data Adjustment {
   from: Fact,
   to: Fact,
   amount: Int where -largest <= it <= largest,
-  // It's none if the two numbers are alike and no rate was learned. The amount is then 0.
+  // The amount comes from a learned rate or from a guide, and never from both. A line has neither
+  // if its two numbers are alike and nothing prices them. The amount is then 0.
   rate: Frozen<Rate>?,
+  guide: Frozen<Guide>? = none,
 }
+
+pub fn Adjustment.is_priced(self) -> Bool { @rate is not none or @guide is not none }
 
 // A case's adjustments can at most double its value.
 pub type AdjustedValue = Int where 0 <= it <= 2 * largest
@@ -22,16 +28,17 @@ pub type Comparable {
   pub readonly adjusted_value: AdjustedValue,
   // How far the case is from the subject. Opposite adjustments don't cancel here.
   pub readonly total_adjustment: Value,
-  // The differences that have no rate, each as a whole percent of its tolerance, added up.
+  // The differences that have no price, each as a whole percent of its tolerance, added up.
   pub readonly unpriced_gap: Int where it >= 0,
 }
   claim @case.known_value + @adjustments.sum(line => line.amount) == @adjusted_value
   claim @total_adjustment == @adjustments.sum(line => line.amount.abs())
-  claim every line in @adjustments { is_priced_as_listed(line) }
-  claim (@unpriced_gap == 0) == every line in @adjustments { line.rate is not none }
+  claim every line in @adjustments { is_priced_as_listed(line, @case.known_value) }
+  claim (@unpriced_gap == 0) == every line in @adjustments { line.is_priced() }
 
 // Why a case can't be used: it differs in this feature and nothing says what that's worth, it
-// differs in this one by more than the rate's span, or it needs more adjustment than is allowed.
+// differs in this one by more than the span of any rate or guide for it, or it needs more
+// adjustment than is allowed.
 pub type Obstacle = no_rate(Text) | beyond_span(Text) | too_far
 
 // Over 100, a case could be adjusted to less than nothing.
@@ -40,31 +47,32 @@ pub type Percent = Int where 0 <= it <= 100
 pub fn adjust(
   features: [Feature],
   rates: [Frozen<Rate>],
+  guides: InForce,
   case: Frozen<Case>,
   subject: [Fact],
   max_percent: Percent,
 ) -> Comparable fails Obstacle {
   require case.facts.size == features.size, subject.size == features.size
 
-  claim succeeds == is_close(features, rates, case, subject, max_percent)
+  claim succeeds == is_close(features, rates, guides, case, subject, max_percent)
   claim if succeeds {
     identical(result.case, case)
-      and result.total_adjustment == total_needed(features, rates, case.facts, subject)
-      and result.unpriced_gap == gap_left(features, rates, case.facts, subject)
+      and result.total_adjustment == total_needed(features, rates, guides, case, subject)
+      and result.unpriced_gap == gap_left(features, rates, guides, case, subject)
   }
 
   claim if succeeds {
-    result.lists_differences(features, subject) and result.uses_only(rates)
+    result.lists_differences(features, subject) and result.uses_only(rates, guides)
   }
 
   claim if fails obstacle {
-    is_true_of(obstacle, features, rates, case, subject, max_percent)
+    is_true_of(obstacle, features, rates, guides, case, subject, max_percent)
   }
 
   var adjustments = List<Adjustment>(), net: i128 = 0, total: i128 = 0, unpriced_gap = 0
   for at, feature in features {
     invariant total == range_list(0, at)
-      .sum(done => (worth_at(features, rates, case.facts, subject, done) else 0).abs())
+      .sum(done => (worth_at(features, rates, guides, case, subject, done) else 0).abs())
 
     // Each difference so far has its line.
     invariant every done in 0..at {
@@ -76,10 +84,10 @@ pub fn adjust(
       == range_list(0, at).count(done => case.facts.get(done) != subject.get(done))
 
     if case.facts[at] == subject[at] { continue }
-    line = adjustment(feature, rates, case.facts[at], subject[at])
+    line = adjustment(feature, rates, guides, case.facts[at], subject[at], case.known_value)
     net += line.amount
     total += line.amount.abs()
-    if line.rate is none { unpriced_gap += feature.percent_apart(line.from, line.to) }
+    if not line.is_priced() { unpriced_gap += feature.percent_apart(line.from, line.to) }
     adjustments.push(line)
   }
 
@@ -93,67 +101,103 @@ pub fn adjust(
   }
 }
 
-fn adjustment(feature: Feature, rates: [Frozen<Rate>], from: Fact, to: Fact) -> Adjustment
-    fails Obstacle {
+fn adjustment(
+  feature: Feature,
+  rates: [Frozen<Rate>],
+  guides: InForce,
+  from: Fact,
+  to: Fact,
+  known_value: Value,
+) -> Adjustment fails Obstacle {
   claim succeeds
-    == (not is_beyond_span(feature, rates, from, to)
-      and worth(feature, rates, from, to) is some(amount)
+    == (worth(feature, rates, guides, from, to, known_value) is some(amount)
       and amount.abs() <= largest)
-  claim if succeeds { worth(feature, rates, from, to) == result.amount }
+  claim if succeeds {
+    worth(feature, rates, guides, from, to, known_value) == result.amount
+  }
+
   claim if succeeds {
     result.feature == feature.name and result.from == from and result.to == to
   }
 
-  claim if succeeds { is_priced_as_listed(result) }
   claim if succeeds {
-    (result.rate is none) == (rate_for(feature, rates, from, to) is none)
+    is_priced_as_listed(result, known_value) and comes_from(result, rates, guides)
   }
 
   claim if succeeds {
-    match result.rate {
-      some(rate) => rates.has(rate)
-      none => feature.are_alike(from, to)
-    }
+    result.is_priced() == (price_of(feature, rates, guides, from, to, known_value) is not none)
   }
 
+  claim if succeeds { result.is_priced() or feature.are_alike(from, to) }
   claim if fails obstacle {
+    is_worth_known = worth(feature, rates, guides, from, to, known_value) is not none
     match obstacle {
-      :no_rate(name) => name == feature.name and worth(feature, rates, from, to) is none
-      :beyond_span(name) => name == feature.name and is_beyond_span(feature, rates, from, to)
-      :too_far => worth(feature, rates, from, to) is not none
+      :no_rate(name) => name == feature.name
+        and not is_worth_known
+        and not has_any_rate(feature, rates, guides, from, to)
+      :beyond_span(name) => name == feature.name
+        and not is_worth_known
+        and has_any_rate(feature, rates, guides, from, to)
+      :too_far => is_worth_known
     }
   }
 
+  var is_beyond_span = false
   for rate in rates {
     if rate.feature != feature.name { continue }
     price = rate.price(from, to) else continue
-    if not rate.covers(from, to) { fail :beyond_span(feature.name) }
+    if not rate.covers(from, to) {
+      is_beyond_span = true
+      break
+    }
 
-    // That's more than any case is worth, so it's over any limit.
-    if price.abs() > largest { fail :too_far }
-    return Adjustment { feature: feature.name, from, to, amount: Int(price), rate }
+    return Adjustment { feature: feature.name, from, to, amount: amount_of(price), rate }
+  }
+
+  guide = guides.guide_for(feature.name, from, to)
+  if guide?.price(from, to, known_value) is some(price) {
+    return Adjustment {
+      feature: feature.name,
+      from,
+      to,
+      amount: amount_of(price),
+      rate: none,
+      guide,
+    }
+  }
+
+  if is_beyond_span { fail :beyond_span(feature.name) }
+  if feature.are_alike(from, to) {
+    return Adjustment { feature: feature.name, from, to, amount: 0, rate: none }
   }
 
   // To leave a real difference unpriced would make the case look closer than it is.
-  if not feature.are_alike(from, to) { fail :no_rate(feature.name) }
-  Adjustment { feature: feature.name, from, to, amount: 0, rate: none }
+  if guide is none { fail :no_rate(feature.name) }
+  fail :beyond_span(feature.name)
+}
+
+fn amount_of(price: i128) -> Number fails Obstacle {
+  // That's more than any case is worth, so it's over any limit.
+  if price.abs() > largest { fail :too_far }
+  Int(price)
 }
 
 // The claims here and in estimating.stet are written in terms of these definitions.
 
-// Whether each of a case's differences has a price and is within its rate's span, and their total
-// is within the limit.
+// Whether each of a case's differences has a price or needs none, and their total is within the
+// limit.
 pub spec fn is_close(
   features: [Feature],
   rates: [Frozen<Rate>],
+  guides: InForce,
   case: Frozen<Case>,
   subject: [Fact],
   max_percent: Int,
 ) -> Bool {
   (every at in 0..features.size {
-    worth_at(features, rates, case.facts, subject, at) is not none
-      and not is_beyond_span_at(features, rates, case.facts, subject, at)
-  }) and 100 * total_needed(features, rates, case.facts, subject) <= max_percent * case.known_value
+    worth_at(features, rates, guides, case, subject, at) is not none
+  })
+    and 100 * total_needed(features, rates, guides, case, subject) <= max_percent * case.known_value
 }
 
 // Whether an obstacle is a real reason for setting this case aside.
@@ -161,19 +205,24 @@ pub spec fn is_true_of(
   obstacle: Obstacle,
   features: [Feature],
   rates: [Frozen<Rate>],
+  guides: InForce,
   case: Frozen<Case>,
   subject: [Fact],
   max_percent: Int,
 ) -> Bool {
   match obstacle {
     :no_rate(name) => any at, feature in features {
-      feature.name == name and worth_at(features, rates, case.facts, subject, at) is none
+      feature.name == name
+        and worth_at(features, rates, guides, case, subject, at) is none
+        and not has_any_rate_at(features, rates, guides, case, subject, at)
     }
     :beyond_span(name) => any at, feature in features {
-      feature.name == name and is_beyond_span_at(features, rates, case.facts, subject, at)
+      feature.name == name
+        and worth_at(features, rates, guides, case, subject, at) is none
+        and has_any_rate_at(features, rates, guides, case, subject, at)
     }
     :too_far =>
-      100 * total_needed(features, rates, case.facts, subject) > max_percent * case.known_value
+      100 * total_needed(features, rates, guides, case, subject) > max_percent * case.known_value
   }
 }
 
@@ -188,10 +237,17 @@ pub spec fn Comparable.lists_differences(self, features: [Feature], subject: [Fa
       == range_list(0, features.size).count(at => @case.facts.get(at) != subject.get(at))
 }
 
-pub spec fn Comparable.uses_only(self, rates: [Frozen<Rate>]) -> Bool {
-  every line in @adjustments {
-    if line.rate is some(rate) { rates.has(rate) }
-  }
+internal spec fn Comparable.uses_only(self, rates: [Frozen<Rate>], guides: InForce) -> Bool {
+  every line in @adjustments { comes_from(line, rates, guides) }
+}
+
+// Whether a line's rate is one of these, or its guide is the one in force and was needed.
+spec fn comes_from(line: Adjustment, rates: [Frozen<Rate>], guides: InForce) -> Bool {
+  (if line.rate is some(rate) { rates.has(rate) })
+    and if line.guide is some(guide) {
+      guides.guide_for(line.feature, line.from, line.to) == some(guide)
+        and learned_price(line.feature, rates, line.from, line.to) is none
+    }
 }
 
 // Whether no line is for a wider difference than the pairs that it lists span.
@@ -205,94 +261,141 @@ pub spec fn Comparable.is_within_evidence(self, features: [Feature]) -> Bool {
   }
 }
 
-// Whether a line's amount is the price that its own rate gives, within that rate's span, or is 0 if
-// it has none.
-spec fn is_priced_as_listed(line: Adjustment) -> Bool {
-  match line.rate {
-    some(rate) => rate.feature == line.feature
+// Whether a line's amount is the price that its own rate or guide gives, within that one's span, or
+// is 0 if it has neither.
+spec fn is_priced_as_listed(line: Adjustment, known_value: Int) -> Bool {
+  match (line.rate, line.guide) {
+    (some(rate), none) => rate.feature == line.feature
       and rate.price(line.from, line.to) is some(price)
       and price == line.amount
       and not is_wider(rate, line.from, line.to)
-    none => line.amount == 0
+    (none, some(guide)) =>
+      guide.feature == line.feature and guide.gives(line.amount, line.from, line.to, known_value)
+    (none, none) => line.amount == 0
+    (some(_), some(_)) => false
   }
 }
 
 pub spec fn total_needed(
   features: [Feature],
   rates: [Frozen<Rate>],
-  facts: [Fact],
+  guides: InForce,
+  case: Frozen<Case>,
   subject: [Fact],
 ) -> Int {
   claim every at in 0..features.size {
-    (worth_at(features, rates, facts, subject, at) else 0).abs() <= result
+    (worth_at(features, rates, guides, case, subject, at) else 0).abs() <= result
   }
 
   range_list(0, features.size)
-    .sum(at => (worth_at(features, rates, facts, subject, at) else 0).abs())
+    .sum(at => (worth_at(features, rates, guides, case, subject, at) else 0).abs())
 }
 
-// A case's unpriced gap: its differences that are within the tolerance and have no rate.
+// A case's unpriced gap: its differences that are within the tolerance and have no price.
 pub spec fn gap_left(
   features: [Feature],
   rates: [Frozen<Rate>],
-  facts: [Fact],
+  guides: InForce,
+  case: Frozen<Case>,
   subject: [Fact],
 ) -> Int {
-  range_list(0, features.size).sum(at => gap_at(features, rates, facts, subject, at))
+  range_list(0, features.size).sum(at => gap_at(features, rates, guides, case, subject, at))
 }
 
 spec fn gap_at(
   features: [Feature],
   rates: [Frozen<Rate>],
-  facts: [Fact],
+  guides: InForce,
+  case: Frozen<Case>,
   subject: [Fact],
   at: Int,
 ) -> Int {
   (some(feature), some(from), some(to)) =
-    (features.get(at), facts.get(at), subject.get(at)) else return 0
-  is_unpriced = feature.are_alike(from, to) and rate_for(feature, rates, from, to) is none
+    (features.get(at), case.facts.get(at), subject.get(at)) else return 0
+  is_unpriced = feature.are_alike(from, to)
+    and price_of(feature, rates, guides, from, to, case.known_value) is none
   if is_unpriced { feature.percent_apart(from, to) } else { 0 }
 }
 
 spec fn worth_at(
   features: [Feature],
   rates: [Frozen<Rate>],
-  facts: [Fact],
+  guides: InForce,
+  case: Frozen<Case>,
   subject: [Fact],
   at: Int,
 ) -> Int? {
-  from = try facts.get(at)
+  from = try case.facts.get(at)
   to = try subject.get(at)
-  if from == to { 0 } else { worth(try features.get(at), rates, from, to) }
+  if from == to {
+    0
+  } else {
+    worth(try features.get(at), rates, guides, from, to, case.known_value)
+  }
 }
 
-spec fn worth(feature: Feature, rates: [Frozen<Rate>], from: Fact, to: Fact) -> Int? {
-  if rate_for(feature, rates, from, to) is some(rate) {
-    rate.price(from, to)
-  } else if feature.are_alike(from, to) {
+// A difference's price, or 0 if it has none and is small enough to do without.
+spec fn worth(
+  feature: Feature,
+  rates: [Frozen<Rate>],
+  guides: InForce,
+  from: Fact,
+  to: Fact,
+  known_value: Value,
+) -> Int? {
+  if price_of(feature, rates, guides, from, to, known_value) is some(price) {
+    price
+  } else if feature.are_alike(from, to) and rate_for(feature.name, rates, from, to) is none {
     0
   } else {
     none
   }
 }
 
-spec fn rate_for(feature: Feature, rates: [Frozen<Rate>], from: Fact, to: Fact) -> Frozen<Rate>? {
-  rates.first_where(rate => rate.feature == feature.name and rate.price(from, to) is not none)
+spec fn price_of(
+  feature: Feature,
+  rates: [Frozen<Rate>],
+  guides: InForce,
+  from: Fact,
+  to: Fact,
+  known_value: Value,
+) -> Int? {
+  if learned_price(feature.name, rates, from, to) is some(price) { return price }
+  guide = try guides.guide_for(feature.name, from, to)
+  guide.price(from, to, known_value)
 }
 
-spec fn is_beyond_span_at(
+spec fn learned_price(feature: Str, rates: [Frozen<Rate>], from: Fact, to: Fact) -> Int? {
+  rate = try rate_for(feature, rates, from, to)
+  if is_wider(rate, from, to) { none } else { rate.price(from, to) }
+}
+
+spec fn rate_for(feature: Str, rates: [Frozen<Rate>], from: Fact, to: Fact) -> Frozen<Rate>? {
+  rates.first_where(rate => rate.feature == feature and rate.price(from, to) is not none)
+}
+
+spec fn has_any_rate_at(
   features: [Feature],
   rates: [Frozen<Rate>],
-  facts: [Fact],
+  guides: InForce,
+  case: Frozen<Case>,
   subject: [Fact],
   at: Int,
 ) -> Bool {
-  (features.get(at), facts.get(at), subject.get(at)) is (some(feature), some(from), some(to))
-    and is_beyond_span(feature, rates, from, to)
+  (features.get(at), case.facts.get(at), subject.get(at)) is (some(feature), some(from), some(to))
+    and has_any_rate(feature, rates, guides, from, to)
 }
 
-spec fn is_beyond_span(feature: Feature, rates: [Frozen<Rate>], from: Fact, to: Fact) -> Bool {
-  rate_for(feature, rates, from, to) is some(rate) and is_wider(rate, from, to)
+// Whether a rate was learned or a guide is in force for a difference, however narrow its span.
+spec fn has_any_rate(
+  feature: Feature,
+  rates: [Frozen<Rate>],
+  guides: InForce,
+  from: Fact,
+  to: Fact,
+) -> Bool {
+  rate_for(feature.name, rates, from, to) is not none
+    or guides.guide_for(feature.name, from, to) is not none
 }
 
 spec fn is_wider(rate: Rate, from: Fact, to: Fact) -> Bool {
@@ -300,25 +403,26 @@ spec fn is_wider(rate: Rate, from: Fact, to: Fact) -> Bool {
     and (end > start + span or end < start - span)
 }
 
-// Whether a difference has a line, which has a rate unless the two facts are alike.
+// Whether a difference has a line, which has a price unless the two facts are alike.
 spec fn lists(lines: [Adjustment], feature: Feature, from: Fact, to: Fact) -> Bool {
   from == to or any line in lines {
     line.feature == feature.name
       and line.from == from
       and line.to == to
-      and (line.rate is not none or feature.are_alike(from, to))
+      and (line.is_priced() or feature.are_alike(from, to))
   }
 }
 
 pub proof fn a_match_needs_nothing(
   features: [Feature],
   rates: [Frozen<Rate>],
+  guides: InForce,
   case: Frozen<Case>,
   subject: [Fact],
   max_percent: Percent,
 ) {
   require case.facts == subject, subject.size == features.size
-  claim total_needed(features, rates, case.facts, subject) == 0
-  claim gap_left(features, rates, case.facts, subject) == 0
-  claim is_close(features, rates, case, subject, max_percent)
+  claim total_needed(features, rates, guides, case, subject) == 0
+  claim gap_left(features, rates, guides, case, subject) == 0
+  claim is_close(features, rates, guides, case, subject, max_percent)
 }

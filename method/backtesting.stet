@@ -2,7 +2,9 @@
 import time { Date }
 import ./adjusting { AdjustedValue, Percent }
 import ./cases { Case, Fact, Feature, all_fit, is_oldest_first }
+import ./editions { InForce }
 import ./estimating { Options }
+import ./guides { Guide }
 import ./rates { Rate }
 
 // One case, and what the others said that it was worth on its date.
@@ -24,31 +26,46 @@ pub fn Trial.is_in_range(self) -> Bool {
 // A trial for each case, oldest first.
 pub type Backtest { pub readonly trials: List<Trial> }
 
-pub fn run(features: [Feature], past: [Frozen<Case>], options: Options) -> Backtest {
+pub fn run(
+  features: [Feature],
+  past: [Frozen<Case>],
+  guides: [Frozen<Guide>],
+  options: Options,
+) -> Backtest {
   proved require all_fit(features, past), is_oldest_first(past), past.all_distinct(case => case.id)
 
   claim result.trials.map(trial => trial.case) == past
   claim every trial in result.trials {
-    comes_from(trial, features, known_without(past, trial.case), options)
+    comes_from(trial, features, known_without(past, trial.case), guides, options)
   }
 
   var trials = List<Trial>(), learner = rates.Learner.new(features)
+  var in_force = InForce.of([]), published = 0
   for at, case in past {
     invariant identical(learner.features, features) and identical(learner.settled.cases, past[..at])
     invariant trials.map(trial => trial.case) == past[..at]
 
     // The learner's memory makes no difference to any trial so far.
     invariant every trial in trials {
-      comes_from(trial, features, known_without(past, trial.case), options)
+      comes_from(trial, features, known_without(past, trial.case), guides, options)
     }
 
     same_day = past[at + 1..].filter(other => other.date <= case.date)
     others = past[..at] + same_day
     proof others_are_known(past, at)
 
+    // The trials go forward in time, so each guide is only read once.
+    due = guides.partition_point(guide => guide.date <= case.date)
+    in_force.add_all(guides[published..due])
+    published = due
+
     // The rates leave the case out too, or its own value would reach its estimate through them.
     learned = learner.learn(same_day, case.facts, options.min_pairs)
-    trials.push(Trial { case, outcome: outcome(features, others, learned, case.facts, options) })
+    trials.push(Trial {
+      case,
+      outcome: outcome(features, others, learned, in_force, case.facts, options),
+    })
+
     learner.settle(case)
   }
 
@@ -60,11 +77,13 @@ pub spec fn known_without(past: [Frozen<Case>], case: Frozen<Case>) -> [Frozen<C
   past.filter(other => other.id != case.id and other.date <= case.date)
 }
 
-// Whether a trial's outcome is what these cases give, at rates that are learned afresh from them.
+// Whether a trial's outcome is what these cases give, at rates that are learned afresh from them,
+// and with the guides that were in force on its date.
 pub spec fn comes_from(
   trial: Trial,
   features: [Feature],
   known: [Frozen<Case>],
+  guides: [Frozen<Guide>],
   options: Options,
 ) -> Bool {
   opaque
@@ -72,8 +91,10 @@ pub spec fn comes_from(
   subject = trial.case.facts
   if not all_fit(features, known) or not cases.fits(features, subject) { return false }
   if rates.learn(features, known, subject, options.min_pairs) returns learned {
-    outcome(features, known, learned, subject, options) returns _
-      and trial.outcome == outcome(features, known, learned, subject, options)
+    if InForce.of(guides.filter(guide => guide.date <= trial.case.date)) returns in_force {
+      outcome(features, known, learned, in_force, subject, options) returns _
+        and trial.outcome == outcome(features, known, learned, in_force, subject, options)
+    }
   }
 }
 
@@ -105,12 +126,13 @@ fn outcome(
   features: [Feature],
   others: [Frozen<Case>],
   learned: [Frozen<Rate>],
+  guides: InForce,
   subject: [Fact],
   options: Options,
 ) -> Outcome {
   proved require all_fit(features, others), cases.fits(features, subject)
 
-  found = estimating.estimate(features, others, learned, subject, options) catch _ {
+  found = estimating.estimate(features, others, learned, guides, subject, options) catch _ {
     return :declined
   }
 

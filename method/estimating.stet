@@ -3,6 +3,7 @@ import ./adjusting {
   Comparable, Obstacle, Percent, adjust, gap_left, is_close, is_true_of, total_needed,
 }
 import ./cases { Case, Fact, Feature, all_fit, fits }
+import ./editions { InForce }
 import ./rates { Count, Rate }
 import ./report
 import ./weighing { Weight }
@@ -60,10 +61,10 @@ pub spec fn Estimate.uses(self, case: Frozen<Case>) -> Bool {
   any used in @comparables { used.case == case }
 }
 
-// Whether every line of the table has a rate.
+// Whether every line of the table has a rate or a guide.
 pub spec fn Estimate.is_fully_priced(self) -> Bool {
   every used in @comparables {
-    every line in used.adjustments { line.rate is not none }
+    every line in used.adjustments { line.is_priced() }
   }
 }
 
@@ -94,18 +95,19 @@ Declined is Shown {
   }
 }
 
-// Estimates from all of these cases, at these rates.
+// Estimates from all of these cases, at these rates and guides.
 pub fn estimate(
   features: [Feature],
   past: [Frozen<Case>],
   rates: [Frozen<Rate>],
+  guides: InForce,
   subject: [Fact],
   options: Options,
 ) -> Estimate fails Declined {
   proved require all_fit(features, past), fits(features, subject)
 
   spec percent = options.max_adjustment_percent
-  spec close_count = past.count(case => is_close(features, rates, case, subject, percent))
+  spec close_count = past.count(case => is_close(features, rates, guides, case, subject, percent))
 
   claim fails == (close_count < options.min_cases)
   claim if succeeds {
@@ -115,17 +117,17 @@ pub fn estimate(
   // Only close cases are used, and only from those that were given.
   claim if succeeds {
     every used in result.comparables {
-      past.has(used.case) and is_close(features, rates, used.case, subject, percent)
+      past.has(used.case) and is_close(features, rates, guides, used.case, subject, percent)
     }
   }
 
   // No close case is passed over for one that needs more adjustment.
   claim if succeeds {
     every case in past {
-      not is_close(features, rates, case, subject, percent)
+      not is_close(features, rates, guides, case, subject, percent)
         or (any used in result.comparables { used.case == case })
         or every used in result.comparables {
-          used.total_adjustment <= total_needed(features, rates, case.facts, subject)
+          used.total_adjustment <= total_needed(features, rates, guides, case, subject)
         }
     }
   }
@@ -139,20 +141,21 @@ pub fn estimate(
   // Each case is in just one of the three lists, and it's the right one.
   claim if succeeds { is_permutation(result.considered(), past) }
   claim if succeeds {
-    every each in result.close() { is_adjusted(each, features, rates, subject, percent) }
+    every each in result.close() { is_adjusted(each, features, rates, guides, subject, percent) }
   }
 
   claim if succeeds {
-    lists_the_rest(result.set_aside, features, past, rates, subject, percent)
+    lists_the_rest(result.set_aside, features, past, rates, guides, subject, percent)
   }
 
   claim if fails why {
     why.close == close_count
       and why.needed == options.min_cases
-      and lists_the_rest(why.set_aside, features, past, rates, subject, percent)
+      and lists_the_rest(why.set_aside, features, past, rates, guides, subject, percent)
   }
 
-  var (close, set_aside) = screen(features, past, rates, subject, options.max_adjustment_percent)
+  var (close, set_aside) =
+    screen(features, past, rates, guides, subject, options.max_adjustment_percent)
   if close.size < options.min_cases {
     fail Declined { close: close.size, needed: options.min_cases, set_aside }
   }
@@ -161,7 +164,7 @@ pub fn estimate(
   close.sort_by(each => (each.total_adjustment, each.unpriced_gap, -each.case.date.day_number()))
   spec sorted = close
   prove every case in past {
-    not is_close(features, rates, case, subject, percent)
+    not is_close(features, rates, guides, case, subject, percent)
       or any each in sorted { each.case == case }
   }
 
@@ -172,7 +175,7 @@ pub fn estimate(
   }
 
   prove every other in runners_up {
-    other.total_adjustment == total_needed(features, rates, other.case.facts, subject)
+    other.total_adjustment == total_needed(features, rates, guides, other.case, subject)
   }
 
   prove every case in past {
@@ -182,7 +185,7 @@ pub fn estimate(
       }
     }
   } by {
-    adjusting.a_match_needs_nothing(features, rates, case, subject, percent)
+    adjusting.a_match_needs_nothing(features, rates, guides, case, subject, percent)
   }
 
   weights = weighing.weights(close)
@@ -203,19 +206,20 @@ fn screen(
   features: [Feature],
   past: [Frozen<Case>],
   rates: [Frozen<Rate>],
+  guides: InForce,
   subject: [Fact],
   percent: Percent,
 ) -> (List<Comparable>, List<SetAside>) {
   proved require all_fit(features, past), fits(features, subject)
 
   claim result.0.map(each => each.case)
-    == past.filter(case => is_close(features, rates, case, subject, percent))
-  claim every each in result.0 { is_adjusted(each, features, rates, subject, percent) }
-  claim lists_the_rest(result.1, features, past, rates, subject, percent)
+    == past.filter(case => is_close(features, rates, guides, case, subject, percent))
+  claim every each in result.0 { is_adjusted(each, features, rates, guides, subject, percent) }
+  claim lists_the_rest(result.1, features, past, rates, guides, subject, percent)
 
   var close = List<Comparable>(), set_aside = List<SetAside>()
   for case in past {
-    comparable = adjust(features, rates, case, subject, percent) catch obstacle {
+    comparable = adjust(features, rates, guides, case, subject, percent) catch obstacle {
       set_aside.push(SetAside { case, obstacle })
       continue
     }
@@ -231,14 +235,15 @@ pub spec fn is_adjusted(
   each: Comparable,
   features: [Feature],
   rates: [Frozen<Rate>],
+  guides: InForce,
   subject: [Fact],
   percent: Int,
 ) -> Bool {
-  is_close(features, rates, each.case, subject, percent)
-    and each.total_adjustment == total_needed(features, rates, each.case.facts, subject)
-    and each.unpriced_gap == gap_left(features, rates, each.case.facts, subject)
+  is_close(features, rates, guides, each.case, subject, percent)
+    and each.total_adjustment == total_needed(features, rates, guides, each.case, subject)
+    and each.unpriced_gap == gap_left(features, rates, guides, each.case, subject)
     and each.lists_differences(features, subject)
-    and each.uses_only(rates)
+    and each.uses_only(rates, guides)
 }
 
 // Whether these are just the cases that aren't close, each with a true reason.
@@ -247,12 +252,13 @@ pub spec fn lists_the_rest(
   features: [Feature],
   past: [Frozen<Case>],
   rates: [Frozen<Rate>],
+  guides: InForce,
   subject: [Fact],
   percent: Int,
 ) -> Bool {
   set_aside.map(each => each.case)
-      == past.filter(case => not is_close(features, rates, case, subject, percent))
+      == past.filter(case => not is_close(features, rates, guides, case, subject, percent))
     and every each in set_aside {
-      is_true_of(each.obstacle, features, rates, each.case, subject, percent)
+      is_true_of(each.obstacle, features, rates, guides, each.case, subject, percent)
     }
 }

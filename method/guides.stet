@@ -1,6 +1,7 @@
 // Rates that the caller takes from a price guide, for differences that the past cases can't price.
 import time { Date }
-import ./cases { Fact, Feature, Invalid, Number }
+import ./cases { Fact, Feature, Invalid, Number, Value }
+import ./rates { is_nearest }
 
 // What a source said, as of a date, that a difference in one feature is worth.
 pub data Guide { feature: Text, source: Text, date: Date, gain: Gain, scope: Scope }
@@ -38,6 +39,30 @@ pub fn Guide.category(
   date: Date,
 ) -> Guide {
   Guide { feature, source, date, gain, scope: :category(from, to) }
+}
+
+// What it's worth to go from one fact to another in a case of this value, to the nearest whole
+// unit, with halves going away from zero. It's none if the guide isn't for that change, or if the
+// difference is wider than its span.
+pub fn Guide.price(self, from: Fact, to: Fact, known_value: Value) -> i128? {
+  claim (result is none) == (steps_covered(@scope, from, to) is none)
+  claim if result is some(price) { @gives(price, from, to, known_value) }
+
+  (count, per): (Int, Int) = match (@scope, from, to) {
+    (:number(steps, span), :number(start), :number(end)) if (end - start).abs() <= span =>
+      (end - start, steps)
+    (:category(a, b), :category(start), :category(end)) if start == a and end == b => (1, 1)
+    (:category(a, b), :category(start), :category(end)) if start == b and end == a => (-1, 1)
+    else => return none
+  }
+
+  // The span keeps these products within 10^37.
+  (top, bottom) = match @gain {
+    :units(gain) => (i128(count) * gain, i128(per))
+    :basis_points(gain) => (i128(count) * gain * known_value, i128(per) * whole_value)
+  }
+
+  top.div_round(bottom, :half_up)
 }
 
 // The thing that a guide prices: a number, or two categories of a feature. They're in order, so
@@ -109,7 +134,29 @@ fn flaw_in(guide: Guide, features: [Feature]) -> Flaw? {
   none
 }
 
+// The rest is only for the proofs.
+
 pub spec fn are_valid_guides(features: [Feature], guides: [Guide]) -> Bool {
   guides.all_distinct(guide => (guide.date, guide.topic()))
     and every guide in guides { flaw_in(guide, features) is none }
+}
+
+// Whether a difference is within the guide's scope, and this amount is its price, rounded once.
+pub spec fn Guide.gives(self, amount: Int, from: Fact, to: Fact, known_value: Int) -> Bool {
+  count = steps_covered(@scope, from, to) else return false
+  per = if @scope is :number(steps, _) { steps } else { 1 }
+  match @gain {
+    :units(gain) => is_nearest(amount, count * gain, per)
+    :basis_points(gain) => is_nearest(amount, count * gain * known_value, per * 10_000)
+  }
+}
+
+spec fn steps_covered(scope: Scope, from: Fact, to: Fact) -> Int? {
+  match (scope, from, to) {
+    (:number(_, span), :number(start), :number(end)) if start - span <= end <= start + span =>
+      end - start
+    (:category(a, b), :category(start), :category(end)) if (start, end) == (a, b) => 1
+    (:category(a, b), :category(start), :category(end)) if (end, start) == (a, b) => -1
+    else => none
+  }
 }

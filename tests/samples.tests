@@ -1,5 +1,5 @@
 // Cases that several test files use.
-import comparables { Case, Fact, Feature, Guide, History, Number, Value }
+import comparables { Case, Declined, Fact, Feature, Guide, History, Number, Value }
 import time { Date }
 
 pub fn day(number: Int) -> Date {
@@ -70,3 +70,8 @@ pub const dealer = Guide.category(
   source: "Dealer",
   date: new_year,
 )
+
+pub fn refusal(history: History, subject: [Fact], on: Date = april_first) -> Declined {
+  found = history.estimate(subject, on) catch Declined(why) { return why }
+  panic("it should decline, and gave {found.value}")
+}

@@ -1,6 +1,6 @@
 // A number's rate only prices differences as wide as its pairs span.
-import comparables { Case, Declined, Fact, Feature, History, Obstacle }
-import ./samples { april_first, hours_history }
+import comparables { Case, Feature, History, Obstacle }
+import ./samples { april_first, hours_history, refusal }
 import ./worlds { largest }
 
 // Its rate is 0, from three pairs, with a span of 1,000.
@@ -12,11 +12,6 @@ const flat: List<(Text, Int, Int)> = [
   ("E", 9000, 900),
   ("F", 9000, 1100),
 ]
-
-fn refusal(history: History, subject: [Fact]) -> Declined {
-  found = history.estimate(subject, april_first) catch Declined(why) { return why }
-  panic("it should decline, and gave {found.value}")
-}
 
 test "it declines a subject that's far outside a rate's evidence" {
   why = refusal(hours_history(100, flat), [:number(1_000_000)])

@@ -1,0 +1,120 @@
+// A guide prices the differences that the past cases can't.
+import comparables { Case, Estimate, Feature, Figures, Gain, Guide, History, Obstacle, Options }
+import time { Date }
+import ./samples {
+  april_first, blue_book, dealer, hours_history, machine, machine_features, march, new_year,
+  refusal, short_history, short_sales,
+}
+import ./worlds { largest }
+
+const most_steps = 1_000_000_000_000_000
+
+// Each comparable's id, and its amounts.
+fn amounts(found: Estimate) -> List<(Text, List<Int>)> {
+  found.comparables.map(each => (each.case.id, each.adjustments.map(line => Int(line.amount))))
+}
+
+test "guides give an estimate from cases that are too few to pair" {
+  found = short_history([blue_book, dealer]).estimate(machine(1200, "closed"), april_first)
+  expect (found.low, found.value, found.high) == (9040, 9773, 10_150)
+  expect amounts(found) == [("B", [150]), ("A", [-100, 720]), ("C", [400, 640])]
+  expect found.weights == [75, 36, 31]
+  expect found.comparables[1].adjustments.map(line => line.guide?.value) == [blue_book, dealer]
+  expect found.comparables[1].adjustments.all(line => line.rate is none)
+}
+
+test "the way back has the opposite sign" {
+  found = short_history([blue_book, dealer]).estimate(machine(1200, "open"), april_first)
+  expect (found.low, found.value, found.high) == (8400, 8831, 9350)
+  expect amounts(found) == [("A", [-100]), ("C", [400]), ("B", [150, -800])]
+}
+
+test "a new edition is in force from its own date, even if it's narrower" {
+  april_second = Date { year: 2026, month: 4, day: 2 }
+  spring = Guide.number("hours", :units(-600), 1000, 799, "Spring", april_second)
+  history = short_history([spring, blue_book, dealer])
+  expect history.estimate(machine(1200, "closed"), april_first).value == 9773
+
+  why = refusal(history, machine(1200, "closed"), april_second)
+  expect (why.close, why.needed) == (2, 3)
+  expect why.set_aside.map(each => (each.case.id, each.obstacle)) == [("C", :beyond_span("hours"))]
+
+  wider = short_history([blue_book, dealer, Guide { ..spring, scope: :number(1000, 800) }])
+  found = wider.estimate(machine(1200, "closed"), april_second)
+  expect (found.low, found.value, found.high) == (9120, 9805, 10_180)
+}
+
+test "a new edition may be written the other way round" {
+  date = Date { year: 2026, month: 1, day: 2 }
+  newer = Guide.category("cab", :units(-300), "closed", "open", "Auction", date)
+  found = short_history([blue_book, dealer, newer]).estimate(machine(1200, "closed"), april_first)
+  expect amounts(found) == [("B", [150]), ("A", [-100, 300]), ("C", [400, 300])]
+}
+
+test "a learned rate comes first, and a guide prices the whole of a difference beyond its span" {
+  hours = [("A", 500), ("B", 1500), ("C", 700), ("D", 1300), ("E", 900), ("F", 1100)]
+  guide = Guide { ..blue_book, scope: :number(1000, 1500) }
+  history = hours_history(100, hours.map(((id, number)) => (id, 9000, number)), [guide])
+  near = history.estimate([:number(1000)], april_first)
+  expect near.value == 9000
+  expect (near.comparables + near.runners_up).all(each => each.adjustments[0].guide is none)
+
+  far = history.estimate([:number(2101)], april_first)
+  expect (far.low, far.value, far.high) == (8299, 8765, 9000)
+  expect amounts(far) == [("D", [0]), ("B", [0]), ("F", [-501]), ("E", [-601]), ("C", [-701])]
+  expect far.comparables.map(each => each.adjustments[0].rate is none)
+    == [false, false, true, true, true]
+  expect far.set_aside.map(each => (each.case.id, each.obstacle)) == [("A", :beyond_span("hours"))]
+}
+
+test "a difference within the tolerance is priced if it's within the span, and is a gap if not" {
+  hours = [("P", 500), ("Q", 550), ("R", 450), ("S", 601)]
+  guide = Guide.number("hours", :basis_points(-100), 1000, 100, "Dealer", new_year)
+  history = hours_history(1000, hours.map(((id, number)) => (id, 9000, number)), [guide])
+  found = history.estimate([:number(500)], april_first)
+  expect (found.low, found.value, found.high) == (8995, 9000, 9005)
+  expect amounts(found) == [("P", []), ("S", [0]), ("R", [-5]), ("Q", [5])]
+  expect found.comparables.map(each => Int(each.unpriced_gap)) == [0, 11, 0, 0]
+  expect not found.comparables[1].adjustments[0].is_priced()
+}
+
+test "a trial goes by the guides that were in force on its own date" {
+  past = short_sales()
+    + [Case { id: "D", date: march(4), known_value: 9900, facts: machine(1200, "closed") }]
+  (date, is_in_time) = each((new_year, true), (march(4), true), (march(5), false))
+  history = History.new(machine_features(), past, [blue_book, Guide { ..dealer, date }])
+  trials = history.backtest(april_first).trials
+  expect trials.size == 4 and trials[..3].all(trial => trial.outcome is :declined)
+  expect trials[3].outcome
+    == if is_in_time {
+      :estimated(Figures { value: 9773, low: 9040, high: 10_150 })
+    } else {
+      :declined
+    }
+}
+
+test "the largest guides are exact, and don't overflow" {
+  past = [("X", 1), ("Y", 2), ("Z", 3)].map(((id, on)) => Case {
+    id,
+    date: march(on),
+    known_value: largest,
+    facts: [:number(0)],
+  })
+
+  quarter = Guide.number("size", :basis_points(2500), most_steps, most_steps, "Dealer", new_year)
+  history = History.new([Feature.number("size")], past, [quarter])
+  expect history.estimate([:number(most_steps)], april_first).value == 1_250_000_000_000_000_000
+
+  gain =
+    each<Gain>(:basis_points(10_000), :basis_points(-10_000), :units(largest), :units(-largest))
+  steep = Guide { ..quarter, gain, scope: :number(1, most_steps) }
+  why = refusal(History.new([Feature.number("size")], past, [steep]), [:number(most_steps)])
+  expect why.set_aside.map(each => each.obstacle) == List.filled(3, Obstacle.too_far)
+}
+
+test "a percentage is rounded only once" {
+  // A step is worth 0.49, so to round it first would give nothing.
+  guide = Guide.number("hours", :basis_points(1), 1, 100, "Dealer", new_year)
+  history = hours_history(0, [("A", 4900, 0)], [guide])
+  expect history.estimate([:number(100)], april_first, Options { min_cases: 1 }).value == 4949
+}
