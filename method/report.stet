@@ -2,11 +2,12 @@
 import unicode
 import ./adjusting { Adjustment, Comparable }
 import ./cases { Fact }
+import ./guides { BasisPoints, Gain, Guide }
 import ./rates { Rate }
 import ./weighing { Weight }
 
-// Returns a table with a line for each adjustment. `format_table` keeps a line break in an id or a
-// category from forging a line of its own.
+// Returns a table with a line for each adjustment. `format_table` keeps a line break in an id, a
+// category or a source from forging a line of its own.
 pub fn adjustment_table(comparables: [Comparable], weights: [Weight]) -> Text {
   require weights.size == comparables.size
 
@@ -26,7 +27,12 @@ pub fn adjustment_table(comparables: [Comparable], weights: [Weight]) -> Text {
 }
 
 fn adjustment_row(line: Adjustment) -> List<Text> {
-  basis = if line.rate is some(rate) { describe_rate(rate) } else { "within tolerance, no rate" }
+  basis = match (line.rate, line.guide) {
+    (some(rate), _) => describe_rate(rate)
+    (none, some(guide)) => describe_guide(guide, line.from)
+    (none, none) => "within tolerance, no rate"
+  }
+
   [
     "  {line.feature}: {describe_fact(line.from)} to {describe_fact(line.to)}",
     signed(line.amount),
@@ -47,6 +53,27 @@ fn describe_rate(rate: Rate) -> Text {
     :one_more => "{signed(rate.gain)} per {rate.steps.with_commas()}, {evidence}"
     :between(_, _) => evidence
   }
+}
+
+fn describe_guide(guide: Guide, from: Fact) -> Text {
+  rate = match guide.scope {
+    :number(steps, _) => "{describe_gain(guide.gain, false)} per {steps.with_commas()}"
+    :category(_, end) => describe_gain(guide.gain, from is :category(name) and name == end)
+  }
+
+  "guide: {rate} ({guide.source}, {guide.date})"
+}
+
+fn describe_gain(gain: Gain, is_way_back: Bool) -> Text {
+  match gain {
+    :units(units) => signed(if is_way_back { -units } else { units })
+    :basis_points(points) => signed_percent(if is_way_back { -points } else { points })
+  }
+}
+
+fn signed_percent(points: BasisPoints) -> Text {
+  sign = if points > 0 { "+" } else if points < 0 { "-" } else { "" }
+  "{sign}{points.abs() / 100}.{(points.abs() % 100).zero_pad(2)}%"
 }
 
 fn signed(amount: Int) -> Text {
