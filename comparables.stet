@@ -13,6 +13,7 @@ import ./method/cases
 import ./method/editions { InForce }
 import ./method/estimating
 import ./method/guides { are_valid_guides, by_date, check_guides }
+import ./method/missing { missing_rates }
 import ./method/pairs
 import ./method/rates
 import ./method/weighing
@@ -45,6 +46,7 @@ pub type Figures = backtesting.Figures
 
 // The failures.
 pub type Declined = estimating.Declined
+pub type MissingRate = missing.MissingRate
 pub type Invalid = cases.Invalid
 pub type Flaw = guides.Flaw
 
@@ -166,7 +168,9 @@ pub fn History.estimate(self, subject: [Fact], on: Date, options: Options = Opti
   learned = rates.learn(@features, known, subject, options.min_pairs)
   prove every rate in learned { rate.rests_on(@features, dated, options.min_pairs) }
   guides = InForce.of(@guides.filter(guide => guide.date <= on))
-  estimating.estimate(@features, known, learned, guides, subject, options)
+  estimating.estimate(@features, known, learned, guides, subject, options) catch why {
+    fail Declined { ..why, missing: missing_rates(@features, known, learned, guides, subject) }
+  }
 }
 
 // Estimates each case that's known on a date from the others, as of the case's own date, to show

@@ -182,6 +182,27 @@ fn amount_of(price: i128) -> Number fails Obstacle {
   Int(price)
 }
 
+// Whether a difference is outside the tolerance, and no rate or guide prices it.
+pub fn lacks_rate(
+  feature: Feature,
+  rates: [Frozen<Rate>],
+  guides: InForce,
+  from: Fact,
+  to: Fact,
+  known_value: Value,
+) -> Bool {
+  claim result
+    == (not feature.are_alike(from, to)
+      and price_of(feature, rates, guides, from, to, known_value) is none)
+
+  if feature.are_alike(from, to) { return false }
+  _ = adjustment(feature, rates, guides, from, to, known_value) catch obstacle {
+    return obstacle is not :too_far
+  }
+
+  false
+}
+
 // The claims here and in estimating.stet are written in terms of these definitions.
 
 // Whether each of a case's differences has a price or needs none, and their total is within the

@@ -1,9 +1,11 @@
 // Chooses the closest cases and makes the estimate, or declines to.
+import unicode
 import ./adjusting {
   Comparable, Obstacle, Percent, adjust, gap_left, is_close, is_true_of, total_needed,
 }
 import ./cases { Case, Fact, Feature, all_fit, fits }
 import ./editions { InForce }
+import ./missing { MissingRate }
 import ./rates { Count, Rate }
 import ./report
 import ./weighing { Weight }
@@ -78,8 +80,16 @@ Estimate is Shown {
 
 pub data SetAside { case: Frozen<Case>, obstacle: Obstacle }
 
-// There were too few close cases. `set_aside` says what was wrong with each of the others.
-pub data Declined { close: Size, needed: Count, set_aside: List<SetAside> }
+// There were too few close cases. `set_aside` says what was wrong with each of the others, and
+// `missing` lists the rates that they lacked, with the one that most cases need first.
+pub data Declined {
+  close: Size,
+  needed: Count,
+  set_aside: List<SetAside>,
+  missing: List<MissingRate> = [],
+}
+
+const max_missing_shown = 5
 
 Declined is Shown {
   fn text(self) -> Text {
@@ -91,11 +101,17 @@ Declined is Shown {
       reasons.add(", {beyond_span} with a difference wider than its rate's span")
     }
 
-    "too few close cases: {@close} of the {@needed} needed ({reasons})"
+    // `format_table` keeps a line break in a name from forging a line of its own.
+    var rows: List<List<Text>> = [
+      ["too few close cases: {@close} of the {@needed} needed ({reasons})"],
+    ]
+    for rate in @missing.first_items(max_missing_shown) { rows.push(["  {rate}"]) }
+    unicode.format_table(rows, []).trim_end()
   }
 }
 
-// Estimates from all of these cases, at these rates and guides.
+// Estimates from all of these cases, at these rates and guides. A refusal's `missing` is left for
+// the caller to fill in, since a backtest has no use for it.
 pub fn estimate(
   features: [Feature],
   past: [Frozen<Case>],

@@ -48,7 +48,12 @@ test "a refusal names the first feature that has no rate, for each case" {
   _ = history.estimate(machine(1200, "closed"), day(30)) catch Declined(why) {
     expect why.set_aside.map(each => (each.case.id, each.obstacle))
       == [("cab", :no_rate("cab")), ("both", :no_rate("hours"))]
-    expect "{why}".ends_with("(0 too far, 2 with a difference that has no rate)")
+    expect "{why}" == """
+      too few close cases: 0 of the 3 needed (0 too far, 2 with a difference that has no rate)
+        needs a rate for hours (1 case)
+        needs a rate for cab: canopy to closed (1 case)
+        needs a rate for cab: open to closed (1 case)
+      """
     return
   }
 

@@ -1,5 +1,7 @@
 // A guide prices the differences that the past cases can't.
-import comparables { Case, Estimate, Feature, Figures, Gain, Guide, History, Obstacle, Options }
+import comparables {
+  Case, Estimate, Feature, Figures, Gain, Guide, History, MissingRate, Obstacle, Options,
+}
 import time { Date }
 import ./samples {
   april_first, blue_book, dealer, hours_history, machine, machine_features, march, new_year,
@@ -38,6 +40,7 @@ test "a new edition is in force from its own date, even if it's narrower" {
   why = refusal(history, machine(1200, "closed"), april_second)
   expect (why.close, why.needed) == (2, 3)
   expect why.set_aside.map(each => (each.case.id, each.obstacle)) == [("C", :beyond_span("hours"))]
+  expect why.missing == [MissingRate { feature: "hours", change: :one_more, case_count: 1 }]
 
   wider = short_history([blue_book, dealer, Guide { ..spring, scope: :number(1000, 800) }])
   found = wider.estimate(machine(1200, "closed"), april_second)
@@ -110,6 +113,7 @@ test "the largest guides are exact, and don't overflow" {
   steep = Guide { ..quarter, gain, scope: :number(1, most_steps) }
   why = refusal(History.new([Feature.number("size")], past, [steep]), [:number(most_steps)])
   expect why.set_aside.map(each => each.obstacle) == List.filled(3, Obstacle.too_far)
+  expect why.missing.is_empty()
 }
 
 test "a percentage is rounded only once" {

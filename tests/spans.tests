@@ -18,7 +18,7 @@ test "it declines a subject that's far outside a rate's evidence" {
   expect why.set_aside.map(each => each.obstacle) == List.filled(6, :beyond_span("hours"))
   expect "{why}"
     == "too few close cases: 0 of the 3 needed (0 too far, 0 with a difference that has no rate, "
-      + "6 with a difference wider than its rate's span)"
+      + "6 with a difference wider than its rate's span)\n  needs a rate for hours (6 cases)"
 }
 
 test "a rate prices a difference as wide as its span, and not one unit wider" {
@@ -74,6 +74,7 @@ test "the first feature that rules a case out gives its reason" {
   expect unpriced.set_aside.map(each => each.obstacle) == List.filled(6, :no_rate("cab"))
   expect "{unpriced}"
     == "too few close cases: 0 of the 3 needed (0 too far, 6 with a difference that has no rate)"
+      + "\n  needs a rate for cab: open to closed (6 cases)\n  needs a rate for hours (6 cases)"
 }
 
 test "the span comes before a price that's over the largest value" {
@@ -92,6 +93,6 @@ test "the span comes before a price that's over the largest value" {
     == List.filled(3, Obstacle.beyond_span("hours")) + List.filled(3, Obstacle.too_far)
   expect "{why}".ends_with(
     "(3 too far, 0 with a difference that has no rate, "
-      + "3 with a difference wider than its rate's span)"
+      + "3 with a difference wider than its rate's span)\n  needs a rate for hours (3 cases)"
   )
 }

@@ -1,0 +1,53 @@
+// Says which rates a refusal lacked, so that the caller knows what to look up.
+import ./adjusting { lacks_rate }
+import ./cases { Case, Fact, Feature, all_fit, fits }
+import ./editions { InForce }
+import ./pairs { Change }
+import ./rates { Rate }
+
+// A number, or a change to the subject's category, and how many known cases have a difference there
+// that's outside the tolerance and has no price.
+pub data MissingRate { feature: Text, change: Change, case_count: Int }
+
+MissingRate is Shown {
+  fn text(self) -> Text {
+    change = if @change is :between(from, to) { ": {from} to {to}" } else { "" }
+    "needs a rate for {@feature}{change} ({@case_count.with_noun("case")})"
+  }
+}
+
+// The largest count comes first. Ties go by the features' order, and then by the case's category.
+pub fn missing_rates(
+  features: [Feature],
+  past: [Frozen<Case>],
+  rates: [Frozen<Rate>],
+  guides: InForce,
+  subject: [Fact],
+) -> List<MissingRate> {
+  proved require all_fit(features, past), fits(features, subject)
+
+  var missing = List<MissingRate>()
+  for at, feature in features {
+    // These are by the case's category. A number has just one count, under no name.
+    var counts = Map<Text, Int>()
+    for case in past {
+      if lacks_rate(feature, rates, guides, case.facts[at], subject[at], case.known_value) {
+        counts.increment(if case.facts[at] is :category(name) { name } else { "" })
+      }
+    }
+
+    for count in counts.entry_list().sorted_by(entry => entry.key[..]) {
+      change: Change = if subject[at] is :category(to) {
+        :between(count.key, to)
+      } else {
+        :one_more
+      }
+
+      missing.push(MissingRate { feature: feature.name, change, case_count: count.value })
+    }
+  }
+
+  // The sort is stable, so ties stay in the order above.
+  missing.sort_with((a, b) => a.case_count > b.case_count)
+  missing
+}
