@@ -7,9 +7,7 @@ import ./samples {
   april_first, blue_book, dealer, hours_history, machine, machine_features, march, new_year,
   refusal, short_history, short_sales,
 }
-import ./worlds { largest }
-
-const most_steps = 1_000_000_000_000_000
+import ./worlds { largest, most_steps }
 
 // Each comparable's id, and its amounts.
 fn amounts(found: Estimate) -> List<(Text, List<Int>)> {

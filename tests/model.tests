@@ -1,12 +1,13 @@
 // Compares the package with a slow, plain version of the method that shares none of its code.
 import comparables {
-  Case, Change, Comparable, Declined, Fact, Feature, Figures, History, Obstacle, Options, Rate,
+  Case, Change, Comparable, Declined, Fact, Feature, Figures, Gain, Guide, GuideSteps, History,
+  Obstacle, Options, Rate, Trial,
 }
 import random
 import time { Date }
 import ../method/pairs { Difference, Matcher }
 import ./samples { day }
-import ./worlds { Scale, World, any_world, crowded_world, largest }
+import ./worlds { Scale, World, any_world, crowded_world, guided_world, largest }
 
 fn tolerance(feature: Feature) -> Int {
   if feature.kind is :number(allowed) { allowed } else { 0 }
@@ -25,7 +26,13 @@ fn rounded_up(top: i128, bottom: i128) -> Int { Int((top + bottom - 1) / bottom)
 
 // All that a caller can read in an estimate or a refusal, with ids in place of cases.
 type Answer = estimated(Working) | declined(Refusal)
-data Refusal { close: Int, needed: Int, set_aside: List<(Text, Obstacle)> }
+
+data Refusal {
+  close: Int,
+  needed: Int,
+  set_aside: List<(Text, Obstacle)>,
+  missing: List<(Text, Change, Int)>,
+}
 
 data Working {
   figures: Figures,
@@ -36,7 +43,7 @@ data Working {
 }
 
 data Row { id: Text, lines: List<Line>, adjusted: Int, total: Int, gap: Int }
-data Line { feature: Text, from: Fact, to: Fact, amount: Int, basis: Basis? }
+data Line { feature: Text, from: Fact, to: Fact, amount: Int, basis: Basis?, guide: Guide? = none }
 data Basis { feature: Text, change: Change, gain: Int, steps: Int, span: Int?, pairs: List<Match> }
 data Match { from: Text, to: Text, gain: Int, steps: Int }
 
@@ -111,31 +118,72 @@ fn plain_basis(world: World, known: [Case], studied: Int, from: Fact) -> Basis? 
   Basis { feature: world.features[studied].name, change, gain, steps, span, pairs }
 }
 
-fn plain_line(feature: Feature, from: Fact, to: Fact, found: Basis?) -> Line fails Obstacle {
-  width = distance(from, to).abs()
-  basis = found else {
-    if width > tolerance(feature) { fail :no_rate(feature.name) }
-    return Line { feature: feature.name, from, to, amount: 0, basis: none }
+fn guide_in_force(world: World, on: Date, feature: Feature, from: Fact, to: Fact) -> Guide? {
+  editions = world.guides.filter(
+    guide => guide.feature == feature.name and guide.date <= on and match guide.scope {
+      :number(_, _) => true
+      :category(a, b) => [from, to].has(:category(a)) and [from, to].has(:category(b))
+    }
+  )
+
+  editions.max_by(guide => guide.date)
+}
+
+fn guide_amount(guide: Guide, case: Case, from: Fact, to: Fact) -> i128? {
+  (gain, parts) = match guide.gain {
+    :units(units) => (i128(units), i128(1))
+    :basis_points(points) => (i128(points) * case.known_value, i128(10_000))
   }
 
-  if basis.span is some(span) and width > span { fail :beyond_span(feature.name) }
-  amount = rounded(i128(distance(from, to)) * basis.gain, basis.steps)
-  if amount.abs() > largest { fail :too_far }
-  Line { feature: feature.name, from, to, amount: Int(amount), basis }
+  match guide.scope {
+    :number(_, span) if distance(from, to).abs() > span => none
+    :number(steps, _) => rounded(gain * distance(from, to), parts * steps)
+    :category(start, _) => rounded(if from == :category(start) { gain } else { -gain }, parts)
+  }
+}
+
+fn plain_line(world: World, on: Date, case: Case, at: Int, found: Basis?) -> Line fails Obstacle {
+  (feature, from, to) = (world.features[at], case.facts[at], world.subject[at])
+  width = distance(from, to).abs()
+  if found is some(basis) and width <= (basis.span else width) {
+    amount = rounded(i128(distance(from, to)) * basis.gain, basis.steps)
+    if amount.abs() > largest { fail :too_far }
+    return Line { feature: feature.name, from, to, amount: Int(amount), basis }
+  }
+
+  in_force = guide_in_force(world, on, feature, from, to)
+  if in_force is some(guide) and guide_amount(guide, case, from, to) is some(amount) {
+    if amount.abs() > largest { fail :too_far }
+    return Line { feature: feature.name, from, to, amount: Int(amount), basis: none, guide }
+  }
+
+  if found is not none { fail :beyond_span(feature.name) }
+  if width > tolerance(feature) {
+    fail if in_force is none { :no_rate(feature.name) } else { :beyond_span(feature.name) }
+  }
+
+  Line { feature: feature.name, from, to, amount: 0, basis: none }
 }
 
 // The rates that one estimate has worked out so far, by feature and category. A number has just
 // one.
 type Bases = Map<(Int, Text), Basis?>
 
-fn plain_row(world: World, known: [Case], case: Case, edit bases: Bases) -> Row fails Obstacle {
+fn basis_for(world: World, known: [Case], at: Int, fact: Fact, edit bases: Bases) -> Basis? {
+  bases.get_or_insert_by((at, category_of(fact)), () => plain_basis(world, known, at, fact))
+}
+
+fn category_of(fact: Fact) -> Text {
+  if fact is :category(name) { name } else { "" }
+}
+
+fn plain_row(world: World, on: Date, known: [Case], case: Case, edit bases: Bases) -> Row
+    fails Obstacle {
   var lines = List<Line>(), gap = 0
   for at, fact in case.facts {
     if fact == world.subject[at] { continue }
-    category: Text = if fact is :category(name) { name } else { "" }
-    basis = bases.get_or_insert_by((at, category), () => plain_basis(world, known, at, fact))
-    line = plain_line(world.features[at], fact, world.subject[at], basis)
-    if line.basis is none {
+    line = plain_line(world, on, case, at, basis_for(world, known, at, fact, edit bases))
+    if line.basis is none and line.guide is none {
       width = distance(line.from, line.to).abs()
       gap += rounded_up(100 * i128(width), tolerance(world.features[at]))
     }
@@ -154,11 +202,35 @@ fn plain_row(world: World, known: [Case], case: Case, edit bases: Bases) -> Row 
   }
 }
 
+fn plain_missing(
+  world: World,
+  on: Date,
+  known: [Case],
+  edit bases: Bases,
+) -> List<(Text, Change, Int)> {
+  var lacking = List<(Int, Text)>()
+  for case in known {
+    for at, fact in case.facts {
+      if fact == world.subject[at] { continue }
+      _ = plain_line(world, on, case, at, basis_for(world, known, at, fact, edit bases)) catch why {
+        if why != :too_far { lacking.push((at, category_of(fact))) }
+      }
+    }
+  }
+
+  ranked =
+    Set.of(lacking).map(key => (-lacking.count(other => other == key), key.0, key.1)).sorted()
+  ranked.map(((rank, at, from)) => {
+    change: Change = if world.subject[at] is :category(to) { :between(from, to) } else { :one_more }
+    (world.features[at].name, change, -rank)
+  })
+}
+
 fn plain_estimate(world: World, on: Date) -> Answer {
   known = world.past.filter(case => case.date <= on).sorted_by(case => (case.date, copy case.id))
   var close = List<(Case, Row)>(), set_aside = List<(Text, Obstacle)>(), bases: Bases = Map()
   for case in known {
-    row = plain_row(world, known, case, edit bases) catch obstacle {
+    row = plain_row(world, on, known, case, edit bases) catch obstacle {
       set_aside.push((case.id, obstacle))
       continue
     }
@@ -168,7 +240,8 @@ fn plain_estimate(world: World, on: Date) -> Answer {
 
   needed = world.options.min_cases
   if close.size < needed {
-    return :declined(Refusal { close: close.size, needed, set_aside })
+    missing = plain_missing(world, on, known, edit bases)
+    return :declined(Refusal { close: close.size, needed, set_aside, missing })
   }
 
   close.sort_by(((case, row)) => (row.total, row.gap, -case.date.day_number(), copy case.id))
@@ -192,10 +265,11 @@ fn plain_estimate(world: World, on: Date) -> Answer {
 }
 
 fn real_estimate(world: World, on: Date) -> Answer {
-  history = History.new(world.features, world.past)
+  history = History.new(world.features, world.past, world.guides)
   found = history.estimate(world.subject, on, world.options) catch Declined(why) {
     set_aside = why.set_aside.map(each => (each.case.id, each.obstacle))
-    return :declined(Refusal { close: why.close, needed: why.needed, set_aside })
+    missing = why.missing.map(rate => (rate.feature, rate.change, rate.case_count))
+    return :declined(Refusal { close: why.close, needed: why.needed, set_aside, missing })
   }
 
   :estimated(Working {
@@ -216,6 +290,7 @@ fn real_row(comparable: Comparable) -> Row {
       to: line.to,
       amount: line.amount,
       basis: line.rate.map(rate => real_basis(rate)),
+      guide: line.guide?.value,
     }),
     adjusted: comparable.adjusted_value,
     total: comparable.total_adjustment,
@@ -285,8 +360,12 @@ test "the pairs are the plain version's, though hundreds of cases are waiting fo
   }
 }
 
+fn real_trials(world: World, on: Date) -> List<Trial> {
+  History.new(world.features, world.past, world.guides).backtest(on, world.options).trials
+}
+
 fn expect_plain_trials(world: World) {
-  trials = History.new(world.features, world.past).backtest(day(4), world.options).trials
+  trials = real_trials(world, day(4))
   expect trials.size == world.past.count(case => case.date <= day(4))
   for trial in trials {
     others = world.past.filter(case => case.id != trial.case.id)
@@ -346,4 +425,56 @@ test "any values and numbers that the types allow give the plain version's figur
       expect 0 <= figures.low <= figures.value <= figures.high
     }
   }
+}
+
+test "with guides, an estimate and a trial are the plain version's" (seed: u64, scale: Scale) {
+  world = guided_world(seed, scale)
+  expect real_estimate(world, day(4)) == plain_estimate(world, day(4))
+  expect_plain_trials(world)
+}
+
+test "they agree in 300 guided worlds of each scale, which mix guides with learned rates" {
+  scale = each(Scale.all)
+  var guided = 0, mixed = 0, lacking = 0
+  for seed in 0..300 {
+    world = guided_world(u64(seed), scale)
+    answer = real_estimate(world, day(4))
+    expect answer == plain_estimate(world, day(4))
+    match answer {
+      :declined(why) => if why.missing.size > 1 { lacking += 1 }
+      :estimated(found) => {
+        lines = (found.rows + found.runners_up).flat_map(row => row.lines)
+        if not lines.any(line => line.guide is not none) { continue }
+        guided += 1
+        if lines.any(line => line.basis is not none) { mixed += 1 }
+      }
+    }
+  }
+
+  expect guided >= 30 and mixed >= 10 and lacking >= 10
+}
+
+test "neither later guides nor the order of the guides change anything" (seed: u64, scale: Scale) {
+  world = guided_world(seed, scale)
+  fewer = World { ..world, guides: world.guides.filter(guide => guide.date <= day(3)).reversed() }
+  expect real_estimate(fewer, day(3)) == real_estimate(world, day(3))
+  expect real_trials(fewer, day(3)) == real_trials(world, day(3))
+}
+
+test "any guide that the types allow gives the plain version's figures" (
+  known_value: comparables.Value,
+  gain: Gain,
+  steps: GuideSteps,
+  span: GuideSteps,
+  width: GuideSteps,
+) {
+  world = World {
+    features: [Feature.number("a")],
+    past: [Case { id: "x", date: day(0), known_value, facts: [:number(0)] }],
+    subject: [:number(each(width, -width, span, -span - 1))],
+    options: Options { min_cases: 1, max_adjustment_percent: 100 },
+    guides: [Guide.number("a", gain, steps, span, "Dealer", day(0))],
+  }
+
+  expect real_estimate(world, day(0)) == plain_estimate(world, day(0))
 }

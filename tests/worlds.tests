@@ -1,11 +1,18 @@
 // Makes up histories, subjects and options for the generated tests.
-import comparables { Case, Fact, Feature, Options }
+import comparables { Case, Fact, Feature, Gain, Guide, Options, Scope }
 import random
 import ./samples { day }
 
 pub const largest = 1_000_000_000_000_000_000
+pub const most_steps = 1_000_000_000_000_000
 
-pub data World { features: List<Feature>, past: List<Case>, subject: List<Fact>, options: Options }
+pub data World {
+  features: List<Feature>,
+  past: List<Case>,
+  subject: List<Fact>,
+  options: Options,
+  guides: List<Guide> = [],
+}
 
 // A small world has few choices of everything, so that ties and near misses are common. A wide one
 // has tolerances over 100, where shares of them are rounded. An extreme one reaches the limits.
@@ -42,6 +49,73 @@ pub fn any_world(seed: u64, scale: Scale) -> World {
   }
 
   World { subject: any_facts(edit rng, features, scale), features, past, options }
+}
+
+// A world with a few editions of guides for most things, in no order. Some are dated after the
+// estimates.
+pub fn guided_world(seed: u64, scale: Scale) -> World {
+  var world = any_world(seed, scale), rng = random.new(~seed), guides = List<Guide>()
+  for feature in world.features {
+    for on in 0..6 {
+      for scope in any_scopes(edit rng, feature, scale) {
+        if rng.below(4) > 0 { continue }
+        gain = any_gain(edit rng, scale)
+        guides.push(Guide {
+          feature: feature.name,
+          source: "g{guides.size}",
+          date: day(on),
+          gain,
+          scope,
+        })
+      }
+    }
+  }
+
+  // Extreme numbers are mostly further apart than any guide's span can be.
+  if scale is :extreme and rng.below(4) > 0 {
+    world.subject = world.subject.map(within_reach)
+    for edit case in world.past { case.facts = case.facts.map(within_reach) }
+    for edit feature in world.features {
+      if feature.kind is :number(tolerance) { feature.kind = :number(tolerance / 1000) }
+    }
+  }
+
+  rng.shuffle(edit guides)
+  World { ..world, guides }
+}
+
+fn within_reach(fact: Fact) -> Fact {
+  if fact is :number(number) { :number(number / 1000) } else { fact }
+}
+
+// One for each thing that the feature has to price.
+fn any_scopes(edit rng: random.Rng, feature: Feature, scale: Scale) -> List<Scope> {
+  if feature.kind is :number(_) {
+    widest = min(6 * unit(scale), most_steps)
+    steps = if rng.below(8) == 0 { 1 } else { rng.between(1, widest) }
+    return [:number(steps, rng.between(1, widest))]
+  }
+
+  [("c0", "c1"), ("c0", "c2"), ("c1", "c2")].map(((a, b)) => if rng.below(2) == 0 {
+    Scope.category(a, b)
+  } else {
+    Scope.category(b, a)
+  })
+}
+
+fn any_gain(edit rng: random.Rng, scale: Scale) -> Gain {
+  (units, points) = match scale {
+    :small => (10, 1000)
+    :wide => (10_000, 1000)
+    // The largest gains leave few cases close.
+    :extreme => if rng.below(4) == 0 { (largest, 10_000) } else { (largest / 10, 1000) }
+  }
+
+  if rng.below(2) == 0 {
+    :units(rng.between(-units, units))
+  } else {
+    :basis_points(rng.between(-points, points))
+  }
 }
 
 // Hundreds of cases that are mostly told apart by their measurements, so that many are waiting for
