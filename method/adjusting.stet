@@ -196,11 +196,9 @@ pub fn lacks_rate(
       and price_of(feature, rates, guides, from, to, known_value) is none)
 
   if feature.are_alike(from, to) { return false }
-  _ = adjustment(feature, rates, guides, from, to, known_value) catch obstacle {
-    return obstacle is not :too_far
-  }
-
-  false
+  learned = rates.first_where(rate => rate.feature == feature.name and rate.is_for(from, to))
+  if learned is some(rate) and rate.covers(from, to) { return false }
+  guides.guide_for(feature.name, from, to)?.price(from, to, known_value) is none
 }
 
 // The claims here and in estimating.stet are written in terms of these definitions.

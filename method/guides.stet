@@ -62,7 +62,10 @@ pub fn Guide.price(self, from: Fact, to: Fact, known_value: Value) -> i128? {
     :basis_points(gain) => (i128(count) * gain * known_value, i128(per) * whole_value)
   }
 
-  top.div_round(bottom, :half_up)
+  // A second use of `div_round` would stop it from being inlined for learned rates, which slows a
+  // backtest even if it has no guides.
+  size = (top.abs() + bottom / 2) / bottom
+  if top < 0 { -size } else { size }
 }
 
 // The thing that a guide prices: a number, or two categories of a feature. They're in order, so

@@ -345,6 +345,13 @@ pub fn Rate.price(self, from: Fact, to: Fact) -> i128? {
   (i128(distance) * @gain).div_round(@steps, :half_up)
 }
 
+// Whether this rate is for the change from one fact to another.
+internal fn Rate.is_for(self, from: Fact, to: Fact) -> Bool {
+  claim result == (@price(from, to) is not none)
+
+  @change.position(from) is not none and @change.position(to) is not none
+}
+
 // Whether a difference is no wider than the span, in either direction.
 pub fn Rate.covers(self, from: Fact, to: Fact) -> Bool {
   (some(span), :number(start), :number(end)) = (@span, from, to) else return true
