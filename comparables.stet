@@ -12,7 +12,9 @@ import ./method/backtesting
 import ./method/cases
 import ./method/editions { InForce }
 import ./method/estimating
-import ./method/guides { are_valid_guides, by_date, check_guides }
+import ./method/guides {
+  are_oldest_first, are_valid_guides, by_date, check_guides, published_stay_in_order,
+}
 import ./method/missing { missing_rates }
 import ./method/pairs
 import ./method/rates
@@ -73,6 +75,7 @@ pub type History {
   claim cases.is_oldest_first(@cases)
   claim @features.all_distinct(feature => feature.name)
   claim @cases.all_distinct(case => case.id)
+  claim are_oldest_first(@guides)
 
 pub fn History.new(features: [Feature], past: [Case], guides: [Guide] = []) -> History
     fails Invalid {
@@ -127,6 +130,11 @@ pub fn History.estimate(self, subject: [Fact], on: Date, options: Options = Opti
     every each in result.close() { each.is_within_evidence(@features) }
   }
 
+  // A line only cites the guide that's in force on the date, and never a later one.
+  claim if succeeds {
+    every each in result.close() { each.cites_latest_of(published) }
+  }
+
   // An exact match is never passed over for a case with an unpriced difference.
   claim if succeeds {
     every case in dated {
@@ -134,7 +142,8 @@ pub fn History.estimate(self, subject: [Fact], on: Date, options: Options = Opti
     }
   }
 
-  // At the rates that the known cases give, it takes the closest, or declines if too few are close.
+  // At the rates that the known cases give, and then the guides in force, it takes the closest, or
+  // declines if too few are close.
   claim if cases.fits(@features, subject) {
     if rates.learn(@features, dated, subject, options.min_pairs) returns learned
         and InForce.of(published) returns in_force {
@@ -143,6 +152,7 @@ pub fn History.estimate(self, subject: [Fact], on: Date, options: Options = Opti
         case => adjusting.is_close(@features, learned, in_force, case, subject, percent)
       )
       (every rate in learned { rate.rests_on(@features, dated, options.min_pairs) })
+        and in_force.has_latest_of(published)
         and (fails Declined) == (close_count < options.min_cases)
         and (if fails Declined(why) {
           why.close == close_count
@@ -167,7 +177,19 @@ pub fn History.estimate(self, subject: [Fact], on: Date, options: Options = Opti
   known = @known_on(on)
   learned = rates.learn(@features, known, subject, options.min_pairs)
   prove every rate in learned { rate.rests_on(@features, dated, options.min_pairs) }
+  proof published_stay_in_order(@guides, on)
   guides = InForce.of(@guides.filter(guide => guide.date <= on))
+  prove guides.has_latest_of(published)
+  prove every each: Comparable {
+    if estimating.is_adjusted(
+      each, @features, learned, guides, subject, options.max_adjustment_percent,
+    ) {
+      each.cites_latest_of(published)
+    }
+  } by {
+    adjusting.cited_guides_are_latest(each, learned, guides, published)
+  }
+
   estimating.estimate(@features, known, learned, guides, subject, options) catch why {
     fail Declined { ..why, missing: missing_rates(@features, known, learned, guides, subject) }
   }

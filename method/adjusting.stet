@@ -1,6 +1,6 @@
 // Adjusts one past case to the subject, and judges whether it's close.
 import ./cases { Case, Fact, Feature, Number, Value, largest }
-import ./editions { InForce }
+import ./editions { InForce, is_latest }
 import ./guides { Guide }
 import ./rates { Rate, reach_across }
 
@@ -178,7 +178,7 @@ fn adjustment(
 
 fn amount_of(price: i128) -> Number fails Obstacle {
   // That's more than any case is worth, so it's over any limit.
-  if price.abs() > largest { fail :too_far }
+  if price < -largest or price > largest { fail :too_far }
   Int(price)
 }
 
@@ -267,6 +267,15 @@ spec fn comes_from(line: Adjustment, rates: [Frozen<Rate>], guides: InForce) -> 
       guides.guide_for(line.feature, line.from, line.to) == some(guide)
         and learned_price(line.feature, rates, line.from, line.to) is none
     }
+}
+
+// Whether each guide that's cited is the latest of these for its line's difference.
+pub spec fn Comparable.cites_latest_of(self, guides: [Frozen<Guide>]) -> Bool {
+  opaque
+
+  every line in @adjustments {
+    if line.guide is some(guide) { is_latest(guide, guides, line.feature, line.from, line.to) }
+  }
 }
 
 // Whether no line is for a wider difference than the pairs that it lists span.
@@ -430,6 +439,16 @@ spec fn lists(lines: [Adjustment], feature: Feature, from: Fact, to: Fact) -> Bo
       and line.to == to
       and (line.is_priced() or feature.are_alike(from, to))
   }
+}
+
+pub proof fn cited_guides_are_latest(
+  each: Comparable,
+  rates: [Frozen<Rate>],
+  in_force: InForce,
+  guides: [Frozen<Guide>],
+) {
+  require in_force.has_latest_of(guides)
+  claim if each.uses_only(rates, in_force) { each.cites_latest_of(guides) }
 }
 
 pub proof fn a_match_needs_nothing(

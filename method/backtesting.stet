@@ -4,7 +4,7 @@ import ./adjusting { AdjustedValue, Percent }
 import ./cases { Case, Fact, Feature, all_fit, is_oldest_first }
 import ./editions { InForce }
 import ./estimating { Options }
-import ./guides { Guide }
+import ./guides { Guide, are_oldest_first }
 import ./rates { Rate }
 
 // One case, and what the others said that it was worth on its date.
@@ -33,6 +33,7 @@ pub fn run(
   options: Options,
 ) -> Backtest {
   proved require all_fit(features, past), is_oldest_first(past), past.all_distinct(case => case.id)
+  proved require are_oldest_first(guides)
 
   claim result.trials.map(trial => trial.case) == past
   claim every trial in result.trials {
@@ -44,6 +45,11 @@ pub fn run(
   for at, case in past {
     invariant identical(learner.features, features) and identical(learner.settled.cases, past[..at])
     invariant trials.map(trial => trial.case) == past[..at]
+    invariant 0 <= published <= guides.size
+      and identical(editions.after(guides[..published]), some(in_force))
+    invariant every guide in guides[..published] {
+      every later in past[at..] { guide.date <= later.date }
+    }
 
     // The learner's memory makes no difference to any trial so far.
     invariant every trial in trials {
@@ -56,8 +62,9 @@ pub fn run(
 
     // The trials go forward in time, so each guide is only read once.
     due = guides.partition_point(guide => guide.date <= case.date)
-    in_force.add_all(guides[published..due])
+    in_force.add_all(guides[published..due], proof_only(guides[..published]))
     published = due
+    prove identical(guides[..due], guides.filter(guide => guide.date <= case.date))
 
     // The rates leave the case out too, or its own value would reach its estimate through them.
     learned = learner.learn(same_day, case.facts, options.min_pairs)

@@ -83,6 +83,10 @@ internal fn Guide.topic(self) -> Topic {
 
 // The topic of the guides for going from one fact to another. It's none if they differ in kind.
 internal fn topic_of(feature: Str, from: Fact, to: Fact) -> Topic? {
+  claim every guide: Guide {
+    (result == some(guide.topic())) == guide.is_about(feature, from, to)
+  }
+
   match (from, to) {
     (:number(_), :number(_)) => Topic { feature, categories: [] }
     (:category(start), :category(end)) => change_topic(feature, start, end)
@@ -96,6 +100,8 @@ fn change_topic(feature: Str, a: Str, b: Str) -> Topic {
 
 // Oldest first, and then by topic.
 pub fn by_date(guides: [Guide]) -> List<Frozen<Guide>> {
+  claim are_oldest_first(result) and is_permutation(result, guides.map(guide => Frozen.of(guide)))
+
   var shared = guides.map(guide => Frozen.of(guide))
   shared.sort_by(guide => (guide.date, guide.topic()))
   shared
@@ -122,6 +128,12 @@ pub fn check_guides(features: [Feature], guides: [Guide]) fails Invalid {
   // With two editions on one date, only their order could say which is in force.
   var editions = Map<(Date, Topic), Size>()
   for at, guide in guides {
+    invariant every key: (Date, Topic) {
+      editions.has(key) == any earlier in guides[..at] { (earlier.date, earlier.topic()) == key }
+    }
+
+    invariant are_valid_guides(features, guides[..at])
+
     if flaw_in(guide, features) is some(flaw) { fail :guide(at, flaw) }
     edition = (guide.date, guide.topic())
     if editions.get(edition) is some(other) { fail :guide(at, :same_date_as(other)) }
@@ -138,6 +150,29 @@ fn flaw_in(guide: Guide, features: [Feature]) -> Flaw? {
 }
 
 // The rest is only for the proofs.
+
+pub spec fn are_oldest_first(guides: [Frozen<Guide>]) -> Bool {
+  every later in 0..guides.size {
+    every earlier in 0..later { guides[earlier].date <= guides[later].date }
+  }
+}
+
+pub proof fn published_stay_in_order(guides: [Frozen<Guide>], on: Date) {
+  require are_oldest_first(guides)
+  claim are_oldest_first(guides.filter(guide => guide.date <= on))
+
+  if not guides.is_empty() { published_stay_in_order(guides[..guides.size - 1], on) }
+}
+
+// Whether a guide is for this feature and this change, in either direction, whatever its span.
+pub spec fn Guide.is_about(self, feature: Str, from: Fact, to: Fact) -> Bool {
+  @feature == feature and match (@scope, from, to) {
+    (:number(_, _), :number(_), :number(_)) => true
+    (:category(a, b), :category(start), :category(end)) =>
+      (start == a and end == b) or (start == b and end == a)
+    else => false
+  }
+}
 
 pub spec fn are_valid_guides(features: [Feature], guides: [Guide]) -> Bool {
   guides.all_distinct(guide => (guide.date, guide.topic()))
