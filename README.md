@@ -1,8 +1,9 @@
 # comparables
 Estimates a value, such as a used machine's price or a job's hours, from a few similar past cases.
 It learns what each difference is worth from pairs of cases that differ in little else, adjusts the
-closest cases to your subject, and gives an estimate, a range and a table of every adjustment. With
-too few close cases, it declines.
+closest cases to your subject, and gives an estimate, a range and a table of every adjustment. Where
+there are too few pairs, it takes the rate from a [price guide](#guide-rates) that you give it. With
+too few close cases, it declines, and says which rates it lacked.
 
 Add it to your program with `stet add PATH/TO/THIS/FOLDER local/comparables`.
 
@@ -52,13 +53,78 @@ F, 2026-03-19           8,100
 [demo/main.stet](demo/main.stet) is a fuller program, which reads its cases from CSV and runs a
 backtest.
 
+## Guide rates
+A short history has too few pairs to learn from. With just three sales, the estimate above is
+declined, and the refusal says what to look up:
+```stet
+past = [
+  sale("A", 1, 9000, 1000, "open"),
+  sale("B", 2, 10_000, 1500, "closed"),
+  sale("C", 3, 8000, 2000, "open"),
+]
+```
+```text
+No estimate: too few close cases: 0 of the 3 needed (0 too far, 3 with a difference that has no rate)
+  needs a rate for hours (3 cases)
+  needs a rate for cab: open to closed (2 cases)
+```
+Import `Guide` too, and give the history those rates, each with its source and date:
+```stet
+edition = Date { year: 2026, month: 1, day: 1 }
+history = History.new(features, past, [
+  Guide.number("hours", :units(-500), per: 1000, span: 2000, source: "Blue Book", date: edition),
+  Guide.category("cab", :basis_points(800), "open", "closed", source: "Dealer", date: edition),
+])
+```
+```text
+Estimate: 9,773 (range 9,040 to 10,150)
+
+B, 2026-03-02          10,000
+  hours: 1500 to 1200    +150  guide: -500 per 1,000 (Blue Book, 2026-01-01)
+  adjusted value       10,150  total adjustment 150, weight 75
+
+A, 2026-03-01           9,000
+  hours: 1000 to 1200    -100  guide: -500 per 1,000 (Blue Book, 2026-01-01)
+  cab: open to closed    +720  guide: +8.00% (Dealer, 2026-01-01)
+  adjusted value        9,620  total adjustment 820, weight 36
+
+(and one more case)
+```
+- A gain is `:units(n)`, or `:basis_points(n)`, which are hundredths of a percent of the past case's
+  own value. A category's way back has the opposite sign, and no change goes by way of a third.
+- Your own cases come first. A guide only prices a difference that has no learned rate, or that's
+  wider than that rate's span. It then prices all of it, if that's within the guide's own span.
+- You can give several editions. For each thing priced, only the latest that's dated on or before the
+  estimate is in force. A backtest's trial goes by its own date, so a guide that's dated today does
+  nothing for the trials before it.
+- A line's `guide` is the one that priced it. It's none if the line has a learned `rate`.
+
+### Drifting prices
+The date itself isn't adjusted for. If prices drift, add a number feature for the day, whose fact is
+`:number(date.day_number())`. Give it a very wide tolerance, so that it never stops two cases from
+pairing, and a guide such as this one for 4% a year:
+```stet
+Feature.number("day", tolerance: 36_500)
+Guide.number("day", :basis_points(400), per: 365, span: 36_500, source: "Index", date: edition)
+```
+A sale for 9,000 two years ago then gets this line:
+```text
+  day: 19814 to 20544    +720  guide: +4.00% per 365 (Index, 2026-01-01)
+```
+**Make the span as wide as the tolerance.** A case that's older than the span, but within the
+tolerance, is used with no adjustment for its age. The drift isn't compounded, and it isn't taken
+out of the pairs that other rates are learned from. [demo/guides.stet](demo/guides.stet) is the whole
+program. With many cases, you can have the drift learned instead, with a tolerance such as 90.
+
 ## The calls
 | Call | What it does |
 |-|-|
 | `Feature.number(name, tolerance)` | A feature that's priced by the unit. Numbers within the tolerance, which is 0 by default, count as alike when pairs are matched. |
 | `Feature.category(name)` | A feature such as a make. Each change from one category to another has its own rate. |
-| `History.new(features, cases)` | Checks and keeps the cases. Each has a fact for every feature, in the features' order. It fails with `Invalid` if they don't fit, or if an id or a feature's name is repeated. |
-| `history.estimate(facts, date, options)` | Returns an `Estimate`, with `value`, `low`, `high`, `comparables`, `weights`, and the cases that weren't used, as `runners_up` and `set_aside`. It fails with `Declined`, or with `Invalid` if the facts don't fit. |
+| `Guide.number(feature, gain, per, span, source, date)` | A guide that gives this gain for `per` more of a number, in differences up to `span`. |
+| `Guide.category(feature, gain, from, to, source, date)` | A guide that gives this gain for a change of category. |
+| `History.new(features, cases, guides)` | Checks and keeps the cases, and the guides, which can be left out. Each case has a fact for every feature, in the features' order. It fails with `Invalid` if they don't fit, or if an id or a feature's name is repeated. `:guide(index, flaw)` names a guide that has an unknown feature, the wrong kind, an empty source or the same category twice, or that prices the same thing as another on the same date. |
+| `history.estimate(facts, date, options)` | Returns an `Estimate`, with `value`, `low`, `high`, `comparables`, `weights`, and the cases that weren't used, as `runners_up` and `set_aside`. It fails with `Declined`, or with `Invalid` if the facts don't fit. A refusal's `missing` lists each rate that it lacked, with its `case_count`, largest first, and its text shows the first five. |
 | `history.backtest(date, options)` | Leaves out each case up to that date in turn, and estimates it from the others, as of its own date. The result has `trials`, `estimated()`, `in_range()` and `miss_within(percent)` for 1 to 100, and prints as a summary. |
 
 The options can be left out. Pass, say, `Options { min_pairs: 2 }` to change one.
@@ -68,10 +134,12 @@ The options can be left out. Pass, say, `Options { min_pairs: 2 }` to change one
 | `min_cases` | 3 | With fewer close cases, it declines. It can't be more than `max_cases`. |
 | `max_cases` | 5 | No more than this many are used. |
 | `max_adjustment_percent` | 25 | A case is close if its total adjustment is at most this much of its value. It's at most 100. |
-| `min_pairs` | 3 | With fewer pairs, a difference has no rate. |
+| `min_pairs` | 3 | With fewer pairs, no rate is learned for a difference. |
 
 Values are whole units from 0 to 10^18, and numbers are whole and within ±10^18, so use cents or
 tenths where you need them. `Value.of(n)` and `Number.of(n)` check a number that comes from outside.
+A guide's units are a `Number`, its `BasisPoints` are within ±10,000, and its `per` and `span` are
+`GuideSteps`, from 1 to 10^15.
 
 ## The method
 1. **Pair.** Two cases make a pair for a feature if they differ in it by more than its tolerance, and
@@ -79,13 +147,14 @@ tenths where you need them. `Value.of(n)` and `Number.of(n)` check a number that
    and a pair is never undone, so there may be fewer pairs than you could make by hand.
 2. **Learn.** The rate is the middle pair's. Each adjustment has its `rate`, which lists its `pairs`.
    A number's rate has a `span`, which is the highest number in those pairs, less the lowest.
-3. **Adjust.** Each difference from the subject is priced, and rounded to a whole unit. A case that
-   has a difference with no rate is set aside (`:no_rate`), unless the difference is within the
-   tolerance. So is one with a difference that's wider than its rate's span (`:beyond_span`), or
-   that needs too much adjustment (`:too_far`). The first two reasons name the feature.
+3. **Adjust.** Each difference from the subject is priced by its learned rate, or failing that by the
+   guide in force, and rounded to a whole unit. If neither prices it, the case is set aside, unless
+   the difference is within the tolerance. The reason is `:beyond_span` if there's a rate or a guide
+   that's too narrow, and otherwise `:no_rate`. Both name the feature. A case that needs too much
+   adjustment is set aside as `:too_far`.
 4. **Choose.** The close cases with the least total adjustment are taken. +500 and -500 total 1,000.
    Ties go to the least `unpriced_gap`. For that, each difference that's within the tolerance and has
-   no rate is rounded up to a whole percent of its tolerance, and they're added.
+   no price is rounded up to a whole percent of its tolerance, and they're added.
 5. **Weigh.** A case's weight is 100 × h / (h + its total adjustment), rounded up, where h is a
    twentieth of the chosen cases' mean value. The estimate is their weighted mean.
 
@@ -96,15 +165,13 @@ how large the misses are.
 **Closeness is judged only by the size of the adjustments.** A rate is a straight line, which prices
 any difference up to its span, even between numbers that are outside its pairs' own. So if a rate is
 0, such a difference doesn't count against a case at all. One that's within the tolerance and has no
-rate only breaks ties, and doesn't lower a case's weight.
-
-The date itself isn't adjusted for. If prices drift, add a number feature for the day, as
-`:number(date.day_number())`, with a tolerance such as 90.
+price only breaks ties, and doesn't lower a case's weight.
 
 ## Speed
 With four features, an estimate takes about 2 ms from 1,000 cases, and half a second from 100,000. A
 backtest takes a third of a second for 1,000 cases, and about a minute for 10,000, or three to four
-times that if they're all on one day. [bench/main.stet](bench/main.stet) times both.
+times that if they're all on one day. [bench/main.stet](bench/main.stet) times both. A
+thousand guides add about a tenth to a backtest of 1,500 cases, or less.
 
 If all four are measurements with narrow tolerances, an estimate takes a quarter of a second from
 30,000 cases, and a second from 100,000. Twice the cases take two to three times as long.
@@ -123,29 +190,32 @@ the number of cases.
 ## What's proved
 These hold for every call that returns. The claims are on `History`'s calls, on the types that they
 return, and in proved.stet.
-- **The cases.** A history has just the cases that it was given, and no id or feature's name twice.
-  Each case that's known on an estimate's date is in just one of `comparables`, `runners_up` and
-  `set_aside`, and no later case is in any. Two histories that agree up to that date give the same
-  estimate.
+- **The cases.** A history has just the cases and guides that it was given, and no id or feature's
+  name twice. Each case that's known on an estimate's date is in just one of `comparables`,
+  `runners_up` and `set_aside`, and no later case is in any. Two histories whose cases and guides
+  agree up to that date give the same estimate.
 - **The table.** A case's value plus its listed adjustments is exactly its adjusted value. Its total
   adjustment is the sum of their sizes, so they don't cancel. There's one line for each difference
-  from the subject. Its amount is what its own listed rate gives, to the nearest whole unit. A line
-  with no rate is within the tolerance, and its amount is 0. No line is for a wider difference than
-  its rate's pairs span.
+  from the subject. Its amount is what its own listed rate or guide gives, to the nearest whole
+  unit. A line with neither is within the tolerance, and its amount is 0. No line is for a wider
+  difference than its rate's pairs span, or than its guide's span.
+- **The guides.** A line's guide is one of the history's, is for that feature and that change, and is
+  the latest such that's dated on or before the estimate. It's used just when no learned rate can
+  price the difference and it can.
 - **The evidence.** A listed rate has at least `min_pairs` pairs. Each is two cases that were known
   on the date, which show that change, by more than the tolerance, and are alike in every other
   feature. No case is in two of them. They're in order, and the rate is the middle one's, or the two
   middle ones' pooled. A number's `span` is the highest in those pairs, less the lowest.
-- **The choice.** At the rates that were learned from the known cases, it declines exactly when too
-  few of those cases are close. Otherwise it uses as many close ones as `max_cases` allows, and never
-  passes one over for another that needs more adjustment, or the same with a larger unpriced gap. So
-  an exact match is never passed over for a case with an unpriced difference. Just the cases that
-  aren't close are set aside, each for a true reason.
+- **The choice.** At the rates that were learned from the known cases, and with the guides in force,
+  it declines exactly when too few of those cases are close. Otherwise it uses as many close ones as
+  `max_cases` allows, and never passes one over for another that needs more adjustment, or the same
+  with a larger unpriced gap. So an exact match is never passed over for a case with an unpriced
+  difference. Just the cases that aren't close are set aside, each for a true reason.
 - **The figures.** The weights follow the formula above, and the estimate is the weighted mean, to
   the nearest whole unit. It's inside its range and isn't negative. The range's ends are the lowest
   and the highest adjusted values.
 - **The backtest.** Each case up to the date has one trial. That gives just what the case's facts
-  would get, on its date, from a history that never had it.
+  would get, on its date, from a history that never had it, or any later guide.
 
 It's also proved that nothing in the package overflows or panics, short of running out of memory or
 one of the caller's mistakes that are listed at the end. That proof uses the package's claims, and a
@@ -159,12 +229,16 @@ compared with a separate plain version, on generated histories whose numbers go 
 - which partner a case is paired with
 - the order of the lists, how ties are broken after the unpriced gap, and which reason is given if
   there are several
+- the rates that a refusal lists as missing, their counts and their order
+- that the order in which guides are given has no effect
 
-Examples test whether facts fit their features, which `Invalid` is given, a backtest's counts and
-misses, and all printed text. Accuracy is tested on a made-up market whose true prices are known, and
-[bench/shapes.stet](bench/shapes.stet) checks that shared dates, exact numbers, and many or lopsided
-categories don't make it ten times as slow. [bench/growth.stet](bench/growth.stet) checks that eight
-times as many measured cases take no more than 24 times as long.
+Examples test whether facts fit their features, which guides are refused, which `Invalid` is given, a
+backtest's counts and misses, and all printed text. Accuracy is tested on a made-up market whose true
+prices are known, and [bench/shapes.stet](bench/shapes.stet) checks that shared dates, exact numbers,
+and many or lopsided categories don't make it ten times as slow.
+[bench/growth.stet](bench/growth.stet) checks that eight times as many measured cases take no more
+than 24 times as long, and [bench/guides.stet](bench/guides.stet) that a thousand guides don't
+double a backtest's time.
 
 ## What's checked at run time
 It's a panic in your own code to give a number that's outside its type's range, a `min_cases` that's

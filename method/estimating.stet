@@ -17,7 +17,7 @@ pub data Options {
   max_cases: Count = 5,
   // A case is close if its total adjustment is at most this much of its own value.
   max_adjustment_percent: Percent = 25,
-  // With fewer pairs than this, a difference has no rate.
+  // With fewer pairs than this, no rate is learned for a difference.
   min_pairs: Count = 3,
 } where min_cases <= max_cases
 
