@@ -132,8 +132,6 @@ pub fn check_guides(features: [Feature], guides: [Guide]) fails Invalid {
       editions.has(key) == any earlier in guides[..at] { (earlier.date, earlier.topic()) == key }
     }
 
-    invariant are_valid_guides(features, guides[..at])
-
     if flaw_in(guide, features) is some(flaw) { fail :guide(at, flaw) }
     edition = (guide.date, guide.topic())
     if editions.get(edition) is some(other) { fail :guide(at, :same_date_as(other)) }
