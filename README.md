@@ -200,8 +200,8 @@ return, and in proved.stet.
   unit. A line with neither is within the tolerance, and its amount is 0. No line is for a wider
   difference than its rate's pairs span, or than its guide's span.
 - **The guides.** A line's guide is one of the history's, is for that feature and that change, and is
-  the latest such that's dated on or before the estimate. It's used just when no learned rate can
-  price the difference and it can.
+  the latest such that's dated on or before the estimate. It never prices a difference that a
+  learned rate could.
 - **The evidence.** A listed rate has at least `min_pairs` pairs. Each is two cases that were known
   on the date, which show that change, by more than the tolerance, and are alike in every other
   feature. No case is in two of them. They're in order, and the rate is the middle one's, or the two
