@@ -1,6 +1,7 @@
 #!/bin/sh
 # Adds the package to a new program, as a user would. That program's proof goes over the package's
-# claims again, and can fail where the package's own proof passes.
+# claims again, and can fail where the package's own proof passes. It takes a few minutes, so
+# the gate doesn't run it. Run it from the project's top after any change to a proof.
 set -eu
 
 package=$PWD
