@@ -1,10 +1,13 @@
 # Notes
 
 ## Open questions about the spec
-- **Should a difference that's within the tolerance, and wider than its guide's span, set a case
-  aside?** It doesn't, as in the ticket's case 5. So if a day feature's tolerance is wider than its
-  guide's span, the oldest cases aren't adjusted for drift at all, and look closer than newer ones.
-  README.md says to make the span as wide as the tolerance.
+- **What should be quoted when the nearest multiple of the step is outside the range?** The ticket
+  asks for the nearest multiple, but rule 6 keeps an estimate inside its range, and the ticket
+  changes neither that rule nor the range. So the estimate is then the nearest multiple that's
+  inside the range: 8,340 (range 8,010 to 9,000) goes to 9,000 with a step of 1,000, and not to
+  8,000. If there's none, it stays unrounded, as when every sale was for 8,649 and the step is 100.
+  The second printed line says which happened. To always get the nearest multiple, either rule 6
+  has to be about the unrounded figure, or the range has to stretch past the adjusted values.
 
 ## Rules that must always hold
 1. The table adds up: a case's value plus its listed adjustments is exactly its adjusted value.
@@ -24,6 +27,10 @@
     guide's span, and no case is set aside for that reason untruly.
 11. A case that matches my subject exactly is never passed over for one with an unpriced difference.
 12. A guide never replaces a learned rate that could price the difference.
+13. My estimate can be checked by hand: the table gives the unrounded figure and the range, and the
+    step gives the rest.
+14. Rounding never changes the table, or whether I get an estimate.
+15. No case in my table has a difference that's unpriced because its guide is too narrow.
 
 ## Other rules that a user would notice
 - It's meant for estimates from up to 100,000 cases, and backtests of up to 10,000.
@@ -36,7 +43,10 @@
   So with a tolerance of 1,000, gaps of 1 and 10 tie, and 0 beats both. Ties go to the widest gap in
   the feature being priced, and then to the earliest case.
 - With an even number of pairs, the two middle ones are pooled: their gains over their steps.
-- Adjustments and estimates go to the nearest whole unit, with halves going away from zero.
+- Adjustments and the unrounded figure go to the nearest whole unit, with halves going away from
+  zero. It's that whole figure that's rounded to the step, so a mean of 8,649.67 goes to 8,650, and
+  then to 8,700 with a step of 100.
+- The range isn't rounded, so the step doesn't change how often a backtest's ranges held the value.
 - In the weights, h is rounded down, and is at least 1.
 - Of cases that need the same total adjustment and have the same unpriced gap, the newer comes
   first, and then the lower id. Runners-up are in the same order.
@@ -56,5 +66,5 @@
   any fault in the features or the cases. A source that's only spaces isn't empty.
 - A note gives a number's guide as it was written, as it does a learned rate, whichever way the line
   goes. Only a category's is signed for the line's direction.
-- A refusal lacks a rate for a difference that's wider than every span it has, and not for one
-  that's priced too high.
+- A refusal lacks a rate for a difference that's wider than every span it has, even within the
+  tolerance, and not for one that's priced too high.
