@@ -93,7 +93,8 @@ A, 2026-03-01           9,000
 - A gain is `:units(n)`, or `:basis_points(n)`, which are hundredths of a percent of the past case's
   own value. A category's way back has the opposite sign, and no change goes by way of a third.
 - Your own cases come first. A guide only prices a difference that has no learned rate, or that's
-  wider than that rate's span. It then prices all of it, if that's within the guide's own span.
+  wider than that rate's span. It then prices all of it, if that's within the guide's own span. If it
+  isn't, the case is set aside, even if the difference is within the tolerance.
 - You can give several editions. For each thing priced, only the latest that's dated on or before the
   estimate is in force. A backtest's trial goes by its own date, so a guide that's dated today does
   nothing for the trials before it.
@@ -111,10 +112,10 @@ A sale for 9,000 two years ago then gets this line:
 ```text
   day: 19814 to 20544    +720  guide: +4.00% per 365 (Index, 2026-01-01)
 ```
-**Make the span as wide as the tolerance.** A case that's older than the span, but within the
-tolerance, is used with no adjustment for its age. The drift isn't compounded, and it isn't taken
-out of the pairs that other rates are learned from. [demo/guides.stet](demo/guides.stet) is the whole
-program. With many cases, you can have the drift learned instead, with a tolerance such as 90.
+A case that's older than the span is set aside, so make the span as long as you trust the guide for.
+The drift isn't compounded, and it isn't taken out of the pairs that other rates are learned from.
+[demo/guides.stet](demo/guides.stet) is the whole program. With many cases, you can have the drift
+learned instead, with a tolerance such as 90.
 
 ## The calls
 | Call | What it does |
@@ -148,10 +149,10 @@ A guide's units are a `Number`, its `BasisPoints` are within ±10,000, and its `
 2. **Learn.** The rate is the middle pair's. Each adjustment has its `rate`, which lists its `pairs`.
    A number's rate has a `span`, which is the highest number in those pairs, less the lowest.
 3. **Adjust.** Each difference from the subject is priced by its learned rate, or failing that by the
-   guide in force, and rounded to a whole unit. If neither prices it, the case is set aside, unless
-   the difference is within the tolerance. The reason is `:beyond_span` if there's a rate or a guide
-   that's too narrow, and otherwise `:no_rate`. Both name the feature. A case that needs too much
-   adjustment is set aside as `:too_far`.
+   guide in force, and rounded to a whole unit. If neither prices it, and there's a rate or a guide
+   that's too narrow, the case is set aside as `:beyond_span`. If there's no rate or guide at all,
+   it's set aside as `:no_rate`, unless the difference is within the tolerance. Both name the
+   feature. A case that needs too much adjustment is set aside as `:too_far`.
 4. **Choose.** The close cases with the least total adjustment are taken. +500 and -500 total 1,000.
    Ties go to the least `unpriced_gap`. For that, each difference that's within the tolerance and has
    no price is rounded up to a whole percent of its tolerance, and they're added.

@@ -19,7 +19,7 @@ const today = Date { year: 2026, month: 4, day: 1 }
 const guides: List<Guide> = [
   Guide.number("hours", :units(-500), per: 1000, span: 2000, source: "Blue Book", date: edition),
   Guide.category("cab", :basis_points(800), "open", "closed", source: "Dealer", date: edition),
-  // Prices rise by 4% a year. The span is as wide as the tolerance, so no case goes unadjusted.
+  // Prices rise by 4% a year. A sale that's older than the span would be set aside.
   Guide.number("day", :basis_points(400), per: 365, span: century, source: "Index", date: edition),
 ]
 

@@ -11,7 +11,7 @@ pub data Adjustment {
   to: Fact,
   amount: Int where -largest <= it <= largest,
   // The amount comes from a learned rate or from a guide, and never from both. A line has neither
-  // if its two numbers are alike and nothing prices them. The amount is then 0.
+  // if its two numbers are alike, and there's no rate or guide for them. The amount is then 0.
   rate: Frozen<Rate>?,
   guide: Frozen<Guide>? = none,
 }
@@ -166,14 +166,14 @@ fn adjustment(
     }
   }
 
-  if is_beyond_span { fail :beyond_span(feature.name) }
+  // This holds within the tolerance too, or the widest differences would look like the smallest.
+  if is_beyond_span or guide is not none { fail :beyond_span(feature.name) }
   if feature.are_alike(from, to) {
     return Adjustment { feature: feature.name, from, to, amount: 0, rate: none }
   }
 
   // To leave a real difference unpriced would make the case look closer than it is.
-  if guide is none { fail :no_rate(feature.name) }
-  fail :beyond_span(feature.name)
+  fail :no_rate(feature.name)
 }
 
 fn amount_of(price: i128) -> Number fails Obstacle {
@@ -182,7 +182,8 @@ fn amount_of(price: i128) -> Number fails Obstacle {
   Int(price)
 }
 
-// Whether a difference is outside the tolerance, and no rate or guide prices it.
+// Whether no rate or guide prices a difference, and it's outside the tolerance or wider than a
+// span.
 pub fn lacks_rate(
   feature: Feature,
   rates: [Frozen<Rate>],
@@ -191,14 +192,16 @@ pub fn lacks_rate(
   to: Fact,
   known_value: Value,
 ) -> Bool {
-  claim result
-    == (not feature.are_alike(from, to)
-      and price_of(feature, rates, guides, from, to, known_value) is none)
+  claim result == (from != to and worth(feature, rates, guides, from, to, known_value) is none)
 
-  if feature.are_alike(from, to) { return false }
+  if from == to { return false }
   learned = rates.first_where(rate => rate.feature == feature.name and rate.is_for(from, to))
   if learned is some(rate) and rate.covers(from, to) { return false }
-  guides.guide_for(feature.name, from, to)?.price(from, to, known_value) is none
+  if guides.guide_for(feature.name, from, to) is some(guide) {
+    return guide.price(from, to, known_value) is none
+  }
+
+  learned is not none or not feature.are_alike(from, to)
 }
 
 // The claims here and in estimating.stet are written in terms of these definitions.
@@ -362,7 +365,7 @@ spec fn worth_at(
   }
 }
 
-// A difference's price, or 0 if it has none and is small enough to do without.
+// A difference's price, or 0 if it has no rate or guide and is small enough to do without.
 spec fn worth(
   feature: Feature,
   rates: [Frozen<Rate>],
@@ -373,7 +376,7 @@ spec fn worth(
 ) -> Int? {
   if price_of(feature, rates, guides, from, to, known_value) is some(price) {
     price
-  } else if feature.are_alike(from, to) and rate_for(feature.name, rates, from, to) is none {
+  } else if feature.are_alike(from, to) and not has_any_rate(feature, rates, guides, from, to) {
     0
   } else {
     none

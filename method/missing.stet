@@ -6,7 +6,7 @@ import ./pairs { Change }
 import ./rates { Rate }
 
 // A number, or a change to the subject's category, and how many known cases have a difference there
-// that's outside the tolerance and has no price.
+// that has no price, and is outside the tolerance or wider than a guide's span.
 pub data MissingRate { feature: Text, change: Change, case_count: Int }
 
 MissingRate is Shown {

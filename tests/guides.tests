@@ -68,15 +68,49 @@ test "a learned rate comes first, and a guide prices the whole of a difference b
   expect far.set_aside.map(each => (each.case.id, each.obstacle)) == [("A", :beyond_span("hours"))]
 }
 
-test "a difference within the tolerance is priced if it's within the span, and is a gap if not" {
-  hours = [("P", 500), ("Q", 550), ("R", 450), ("S", 601)]
-  guide = Guide.number("hours", :basis_points(-100), 1000, 100, "Dealer", new_year)
-  history = hours_history(1000, hours.map(((id, number)) => (id, 9000, number)), [guide])
+// These sales are all within the tolerance of 500 hours, and S is just beyond the guide's span.
+fn narrowly_guided(ids: [Text], date: Date) -> History {
+  sales: List<(Text, Int, Int)> = [
+    ("P", 9000, 500),
+    ("Q", 9000, 550),
+    ("R", 9000, 450),
+    ("S", 9000, 601),
+  ]
+  guide = Guide.number("hours", :basis_points(-100), 1000, 100, "Dealer", date)
+  hours_history(1000, sales.filter(sale => ids.has(sale.0)), [guide])
+}
+
+test "a difference that's wider than its guide's span sets a case aside, even within tolerance" {
+  history = narrowly_guided(["P", "Q", "R", "S"], new_year)
   found = history.estimate([:number(500)], april_first)
   expect (found.low, found.value, found.high) == (8995, 9000, 9005)
-  expect amounts(found) == [("P", []), ("S", [0]), ("R", [-5]), ("Q", [5])]
-  expect found.comparables.map(each => Int(each.unpriced_gap)) == [0, 11, 0, 0]
-  expect not found.comparables[1].adjustments[0].is_priced()
+  expect amounts(found) == [("P", []), ("R", [-5]), ("Q", [5])]
+  expect found.comparables.all(each => each.unpriced_gap == 0)
+  expect found.set_aside.map(each => (each.case.id, each.obstacle))
+    == [("S", :beyond_span("hours"))]
+  expect history.estimate([:number(501)], april_first).set_aside.is_empty()
+}
+
+test "until that guide is in force, a difference within the tolerance is only a gap" {
+  history = narrowly_guided(["P", "Q", "R", "S"], Date { year: 2026, month: 4, day: 2 })
+  found = history.estimate([:number(500)], april_first)
+  expect amounts(found) == [("P", []), ("R", [0]), ("Q", [0]), ("S", [0])]
+  expect found.comparables.map(each => Int(each.unpriced_gap)) == [0, 5, 5, 11]
+  expect found.comparables.all(each => each.adjustments.all(line => not line.is_priced()))
+}
+
+test "a refusal lacks a rate for a difference that's within the tolerance and beyond the span" {
+  expect "{refusal(narrowly_guided(["P", "Q", "S"], new_year), [:number(500)])}" == """
+    too few close cases: 2 of the 3 needed (0 too far, 0 with a difference that has no rate, 1 with a difference wider than its rate's span)
+      needs a rate for hours (1 case)
+    """
+}
+
+test "a guide that's too narrow sets nothing aside that a learned rate prices" {
+  hours = [("A", 500), ("B", 1500), ("C", 700), ("D", 1300), ("E", 900), ("F", 1100)]
+  guide = Guide { ..blue_book, scope: :number(1000, 1) }
+  history = hours_history(100, hours.map(((id, number)) => (id, 9000, number)), [guide])
+  expect history.estimate([:number(1050)], april_first).set_aside.is_empty()
 }
 
 test "a trial goes by the guides that were in force on its own date" {

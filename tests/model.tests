@@ -157,11 +157,8 @@ fn plain_line(world: World, on: Date, case: Case, at: Int, found: Basis?) -> Lin
     return Line { feature: feature.name, from, to, amount: Int(amount), basis: none, guide }
   }
 
-  if found is not none { fail :beyond_span(feature.name) }
-  if width > tolerance(feature) {
-    fail if in_force is none { :no_rate(feature.name) } else { :beyond_span(feature.name) }
-  }
-
+  if found is not none or in_force is not none { fail :beyond_span(feature.name) }
+  if width > tolerance(feature) { fail :no_rate(feature.name) }
   Line { feature: feature.name, from, to, amount: 0, basis: none }
 }
 
