@@ -18,6 +18,7 @@ import ./method/guides {
 import ./method/missing { missing_rates }
 import ./method/pairs
 import ./method/rates
+import ./method/rounding
 import ./method/weighing
 
 // What goes in.
@@ -62,6 +63,7 @@ pub type Percent = adjusting.Percent
 pub type Steps = pairs.Steps
 pub type GuideSteps = guides.GuideSteps
 pub type BasisPoints = guides.BasisPoints
+pub type RoundingStep = rounding.RoundingStep
 pub type Weight = weighing.Weight
 
 // The past cases, in order of date and then of id, and the guides, in order of date and then of

@@ -8,6 +8,7 @@ import ./editions { InForce }
 import ./missing { MissingRate }
 import ./rates { Count, Rate }
 import ./report
+import ./rounding { RoundingStep, round_within }
 import ./weighing { Weight }
 
 pub data Options {
@@ -19,11 +20,17 @@ pub data Options {
   max_adjustment_percent: Percent = 25,
   // With fewer pairs than this, no rate is learned for a difference.
   min_pairs: Count = 3,
+  // The estimate is rounded to a multiple of this, without leaving its range.
+  rounding_step: RoundingStep = 1,
 } where min_cases <= max_cases
 
 pub type Estimate {
-  // The weighted mean of the comparables' adjusted values.
+  // The figure to quote: `unrounded`, to the nearest multiple of the step that's inside the range.
+  // If there's no such multiple, it's just `unrounded`.
   pub readonly value: Int,
+  pub readonly rounding_step: RoundingStep,
+  // The weighted mean of the comparables' adjusted values.
+  pub readonly unrounded: Int,
   // The lowest and the highest of those values.
   pub readonly low: Int,
   pub readonly high: Int,
@@ -35,6 +42,7 @@ pub type Estimate {
   pub readonly set_aside: List<SetAside>,
 }
   claim 0 <= @low <= @value <= @high
+  claim @low <= @unrounded <= @high
   claim every each in @comparables { @low <= each.adjusted_value <= @high }
   claim any each in @comparables { each.adjusted_value == @low }
   claim any each in @comparables { each.adjusted_value == @high }
@@ -43,7 +51,7 @@ pub type Estimate {
   }
 
   claim weighing.are_weights_of(@weights, @comparables)
-  claim weighing.is_mean_of(@value, @comparables, @weights)
+  claim weighing.is_mean_of(@unrounded, @comparables, @weights)
 
 // Whether a case needs less adjustment than another, or the same with no more of an unpriced gap.
 spec fn is_as_close(a: Comparable, b: Comparable) -> Bool {
@@ -206,10 +214,15 @@ pub fn estimate(
 
   weights = weighing.weights(close)
   values = close.map(each => Int(each.adjusted_value))
+  low = values.min() else never
+  high = values.max() else never
+  unrounded = weighing.weighted_mean(close, weights)
   Estimate {
-    value: weighing.weighted_mean(close, weights),
-    low: values.min() else never,
-    high: values.max() else never,
+    value: round_within(unrounded, options.rounding_step, low, high),
+    rounding_step: options.rounding_step,
+    unrounded,
+    low,
+    high,
     comparables: close,
     weights,
     runners_up,
