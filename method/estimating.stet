@@ -8,7 +8,7 @@ import ./editions { InForce }
 import ./missing { MissingRate }
 import ./rates { Count, Rate }
 import ./report
-import ./rounding { RoundingStep, round_within }
+import ./rounding { RoundingStep, nearest_multiple, round_within }
 import ./weighing { Weight }
 
 pub data Options {
@@ -78,12 +78,25 @@ pub spec fn Estimate.is_fully_priced(self) -> Bool {
   }
 }
 
-// The estimate, its range and the table of every adjustment.
+// The estimate, its range, how it was rounded and the table of every adjustment.
 Estimate is Shown {
   fn text(self) -> Text {
-    "Estimate: {@value.with_commas()} (range {@low.with_commas()} to {@high.with_commas()})\n\n"
-      + report.adjustment_table(@comparables, @weights).trim_end()
+    var heading =
+      "Estimate: {@value.with_commas()} (range {@low.with_commas()} to {@high.with_commas()})"
+    if @rounding_step > 1 { heading.add("\n{@describe_rounding()}") }
+    "{heading}\n\n{report.adjustment_table(@comparables, @weights).trim_end()}"
   }
+}
+
+fn Estimate.describe_rounding(self) -> Text {
+  step = @rounding_step.with_commas()
+  if @value % @rounding_step != 0 {
+    return "Not rounded, since no multiple of {step} is inside the range"
+  }
+
+  is_plain = @value == nearest_multiple(@unrounded, @rounding_step)
+  limit = if is_plain { "" } else { " inside the range" }
+  "Rounded from {@unrounded.with_commas()} to the nearest {step}{limit}"
 }
 
 pub data SetAside { case: Frozen<Case>, obstacle: Obstacle }

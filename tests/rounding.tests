@@ -80,3 +80,27 @@ test "a backtest's misses are those of the round figures" {
   expect found.trials[3].outcome == :estimated(Figures { value, low: 9040, high: 10_150 })
   expect found.miss_within(100) == -miss
 }
+
+fn second_line(found: Estimate) -> Text { "{found}".lines()[1] }
+
+test "a step over 1 adds a line to the text, and leaves the table as it was" {
+  (rounded, plain) = ("{short_estimate(100)}", "{short_estimate(1)}")
+  expect rounded.lines()[..2]
+    == ["Estimate: 9,800 (range 9,040 to 10,150)", "Rounded from 9,773 to the nearest 100"]
+  expect plain.lines()[..2] == ["Estimate: 9,773 (range 9,040 to 10,150)", ""]
+  expect rounded.lines()[2..] == plain.lines()[1..]
+  expect second_line(short_estimate(1000)) == "Rounded from 9,773 to the nearest 1,000"
+  expect second_line(short_estimate(2)) == "Rounded from 9,773 to the nearest 2"
+}
+
+test "that line is there even if rounding changed nothing" {
+  expect second_line(estimate_from([8000, 8500, 9000], 100))
+    == "Rounded from 8,500 to the nearest 100"
+}
+
+test "that line says when the range got in the way" {
+  expect second_line(estimate_from([8010, 8010, 9000], 1000))
+    == "Rounded from 8,340 to the nearest 1,000 inside the range"
+  expect second_line(short_estimate(3000))
+    == "Not rounded, since no multiple of 3,000 is inside the range"
+}
