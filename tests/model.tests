@@ -7,7 +7,7 @@ import random
 import time { Date }
 import ../method/pairs { Difference, Matcher }
 import ./samples { day }
-import ./worlds { Scale, World, any_world, crowded_world, guided_world, largest }
+import ./worlds { Scale, World, any_world, crowded_world, guided_world, largest, rounded_world }
 
 fn tolerance(feature: Feature) -> Int {
   if feature.kind is :number(allowed) { allowed } else { 0 }
@@ -36,6 +36,7 @@ data Refusal {
 
 data Working {
   figures: Figures,
+  unrounded: Int,
   rows: List<Row>,
   weights: List<Int>,
   runners_up: List<Row>,
@@ -223,6 +224,13 @@ fn plain_missing(
   })
 }
 
+// It tries the multiples on both sides of the figure. The higher wins a tie.
+fn plain_quote(figure: Int, step: Int, low: Int, high: Int) -> Int {
+  multiples = [2, 1, 0, -1].map(offset => (figure / step + offset) * step)
+  inside = multiples.filter(multiple => low <= multiple <= high)
+  inside.min_by(multiple => ((multiple - figure).abs(), -multiple)) else figure
+}
+
 fn plain_estimate(world: World, on: Date) -> Answer {
   known = world.past.filter(case => case.date <= on).sorted_by(case => (case.date, copy case.id))
   var close = List<(Case, Row)>(), set_aside = List<(Text, Obstacle)>(), bases: Bases = Map()
@@ -247,13 +255,16 @@ fn plain_estimate(world: World, on: Date) -> Answer {
   rows = chosen.map(((_, row)) => row)
   half_point = max(1, chosen.sum(((case, _)) => i128(case.known_value)) / (20 * chosen.size))
   weights = rows.map(row => rounded_up(100 * half_point, half_point + row.total))
-  value = rounded(
+  mean = rounded(
     List.filled_by(rows.size, at => i128(weights[at]) * rows[at].adjusted).sum(),
     weights.sum(),
   )
   values = rows.map(row => row.adjusted).sorted()
+  (unrounded, low, high) = (Int(mean), values[0], values[values.size - 1])
+  value = plain_quote(unrounded, world.options.rounding_step, low, high)
   :estimated(Working {
-    figures: Figures { value: Int(value), low: values[0], high: values[values.size - 1] },
+    figures: Figures { value, low, high },
+    unrounded,
     rows,
     weights,
     runners_up: close[chosen.size..].map(((_, row)) => row),
@@ -271,6 +282,7 @@ fn real_estimate(world: World, on: Date) -> Answer {
 
   :estimated(Working {
     figures: Figures { value: found.value, low: found.low, high: found.high },
+    unrounded: found.unrounded,
     rows: found.comparables.map(real_row),
     weights: found.weights.map(weight => Int(weight)),
     runners_up: found.runners_up.map(real_row),
@@ -474,4 +486,37 @@ test "any guide that the types allow gives the plain version's figures" (
   }
 
   expect real_estimate(world, day(0)) == plain_estimate(world, day(0))
+}
+
+test "with a step, an estimate and a trial are the plain version's" (seed: u64, scale: Scale) {
+  world = rounded_world(seed, scale)
+  expect real_estimate(world, day(4)) == plain_estimate(world, day(4))
+  expect_plain_trials(world)
+}
+
+test "they agree in 1,500 rounded worlds, where the range often gets in the way" {
+  scale = each<Scale>(:small, :wide)
+  var nearest = 0, next_nearest = 0, unrounded = 0
+  for seed in 0..1500 {
+    world = rounded_world(u64(seed), scale)
+    answer = real_estimate(world, day(4))
+    expect answer == plain_estimate(world, day(4))
+    :estimated(found) = answer else continue
+    (value, step) = (found.figures.value, world.options.rounding_step)
+    if value % step != 0 {
+      unrounded += 1
+    } else if 2 * (value - found.unrounded).abs() > step {
+      next_nearest += 1
+    } else {
+      nearest += 1
+    }
+  }
+
+  expect nearest >= 30 and next_nearest >= 5 and unrounded >= 30
+}
+
+test "the step changes nothing but the figure that's quoted" (seed: u64, scale: Scale) {
+  var answer = real_estimate(rounded_world(seed, scale), day(4))
+  if edit answer is :estimated(found) { found.figures.value = found.unrounded }
+  expect answer == real_estimate(guided_world(seed, scale), day(4))
 }

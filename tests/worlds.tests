@@ -84,6 +84,14 @@ pub fn guided_world(seed: u64, scale: Scale) -> World {
   World { ..world, guides }
 }
 
+// A guided world whose step is sometimes much finer than its ranges, and sometimes coarser.
+pub fn rounded_world(seed: u64, scale: Scale) -> World {
+  var world = guided_world(seed, scale), rng = random.new(seed +% 1)
+  world.options.rounding_step =
+    rng.between(2, if scale is :extreme { most_steps } else { 40 * unit(scale) })
+  world
+}
+
 fn within_reach(fact: Fact) -> Fact {
   if fact is :number(number) { :number(number / 1000) } else { fact }
 }
