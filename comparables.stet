@@ -115,6 +115,8 @@ pub fn History.estimate(self, subject: [Fact], on: Date, options: Options = Opti
     options.min_cases <= result.comparables.size <= options.max_cases
   }
 
+  claim if succeeds { result.rounding_step == options.rounding_step }
+
   // Each case that's known on the date is in just one of the three lists, and no other case is.
   claim if succeeds { is_permutation(result.considered(), dated) }
 
@@ -132,7 +134,8 @@ pub fn History.estimate(self, subject: [Fact], on: Date, options: Options = Opti
     every each in result.close() { each.is_within_evidence(@features) }
   }
 
-  // A line only cites the guide that's in force on the date, and never a later one.
+  // A line only cites the guide that's in force on the date, and never a later one. It's never left
+  // unpriced if there's a guide for it, however narrow.
   claim if succeeds {
     every each in result.close() { each.cites_latest_of(published) }
   }

@@ -263,21 +263,28 @@ internal spec fn Comparable.uses_only(self, rates: [Frozen<Rate>], guides: InFor
   every line in @adjustments { comes_from(line, rates, guides) }
 }
 
-// Whether a line's rate is one of these, or its guide is the one in force and was needed.
+// Whether a line's rate is one of these, or its guide is the one in force and was needed, or it has
+// neither and no guide is in force.
 spec fn comes_from(line: Adjustment, rates: [Frozen<Rate>], guides: InForce) -> Bool {
   (if line.rate is some(rate) { rates.has(rate) })
+    and (line.is_priced() or guides.guide_for(line.feature, line.from, line.to) is none)
     and if line.guide is some(guide) {
       guides.guide_for(line.feature, line.from, line.to) == some(guide)
         and learned_price(line.feature, rates, line.from, line.to) is none
     }
 }
 
-// Whether each guide that's cited is the latest of these for its line's difference.
+// Whether each guide that's cited is the latest of these for its line's difference, and none of
+// them is about a line that has no price.
 pub spec fn Comparable.cites_latest_of(self, guides: [Frozen<Guide>]) -> Bool {
   opaque
 
   every line in @adjustments {
-    if line.guide is some(guide) { is_latest(guide, guides, line.feature, line.from, line.to) }
+    if line.guide is some(guide) {
+      is_latest(guide, guides, line.feature, line.from, line.to)
+    } else if line.rate is none {
+      every guide in guides { not guide.is_about(line.feature, line.from, line.to) }
+    }
   }
 }
 

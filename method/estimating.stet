@@ -52,6 +52,10 @@ pub type Estimate {
 
   claim weighing.are_weights_of(@weights, @comparables)
   claim weighing.is_mean_of(@unrounded, @comparables, @weights)
+  claim rounding.is_rounded(@value, @unrounded, @rounding_step, @low, @high)
+
+  // Rounding never moves an estimate by a whole step, so a step of 1 rounds nothing.
+  claim (@value - @unrounded).abs() < @rounding_step
 
 // Whether a case needs less adjustment than another, or the same with no more of an unpriced gap.
 spec fn is_as_close(a: Comparable, b: Comparable) -> Bool {
@@ -150,6 +154,8 @@ pub fn estimate(
   claim if succeeds {
     result.comparables.size == min(close_count, options.max_cases)
   }
+
+  claim if succeeds { result.rounding_step == options.rounding_step }
 
   // Only close cases are used, and only from those that were given.
   claim if succeeds {

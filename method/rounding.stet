@@ -13,6 +13,9 @@ pub fn round_within(
 ) -> AdjustedValue {
   require low <= figure <= high
 
+  claim low <= result <= high
+  claim is_rounded(result, figure, step, low, high)
+
   nearest = nearest_multiple(figure, step)
   if low <= nearest <= high { return nearest }
   next_nearest = if nearest < figure { nearest + step } else { nearest - step }
@@ -21,5 +24,18 @@ pub fn round_within(
 
 // Halves go up.
 pub fn nearest_multiple(figure: AdjustedValue, step: RoundingStep) -> Int {
+  claim result % step == 0 and -step < 2 * (result - figure) <= step
+
   (figure + step / 2) / step * step
+}
+
+// Whether a quote is the nearest to a figure of the multiples in a range, and the higher of two
+// that tie, or is the figure itself because there are none.
+pub spec fn is_rounded(quote: Int, figure: Int, step: RoundingStep, low: Int, high: Int) -> Bool {
+  (quote % step == 0 or quote == figure) and every other in low..=high {
+    if other % step == 0 {
+      (miss, other_miss) = ((quote - figure).abs(), (other - figure).abs())
+      quote % step == 0 and (miss < other_miss or (miss == other_miss and quote >= other))
+    }
+  }
 }
