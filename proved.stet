@@ -1,6 +1,8 @@
 // This file is only here for its proofs, which compare two calls. Users can't import it.
 import time { Date }
-import ./comparables { Case, Estimate, Fact, Figures, Guide, History, Options, Outcome, Trial }
+import ./comparables {
+  Case, Estimate, Fact, Figures, Guide, History, Options, Outcome, RoundingStep, Trial,
+}
 import ./method/backtesting { comes_from, known_without }
 import ./method/cases { fits }
 
@@ -25,6 +27,28 @@ pub proof fn later_cases_and_guides_change_nothing(
   )
 
   claim identical(attempt(a, subject, on, options), attempt(b, subject, on, options))
+}
+
+// The step has no effect on whether there's an estimate, or on anything in it but the quote.
+pub proof fn the_step_only_changes_the_quote(
+  history: History,
+  subject: [Fact],
+  on: Date,
+  options: Options,
+  rounding_step: RoundingStep,
+) {
+  claim match (
+    attempt(history, subject, on, options),
+    attempt(history, subject, on, Options { ..options, rounding_step }),
+  ) {
+    (some(a), some(b)) => identical(a.comparables, b.comparables)
+      and identical(a.weights, b.weights)
+      and identical(a.runners_up, b.runners_up)
+      and identical(a.set_aside, b.set_aside)
+      and (a.unrounded, a.low, a.high) == (b.unrounded, b.low, b.high)
+    (none, none) => true
+    else => false
+  }
 }
 
 // A trial gives just what its case's facts would get, on its date, from a history that never had
