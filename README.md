@@ -2,8 +2,9 @@
 Estimates a value, such as a used machine's price or a job's hours, from a few similar past cases.
 It learns what each difference is worth from pairs of cases that differ in little else, adjusts the
 closest cases to your subject, and gives an estimate, a range and a table of every adjustment. Where
-there are too few pairs, it takes the rate from a [price guide](#guide-rates) that you give it. With
-too few close cases, it declines, and says which rates it lacked.
+there are too few pairs, it takes the rate from a [price guide](#guide-rates) that you give it. It
+can quote a [round figure](#round-figures). With too few close cases, it declines, and says which
+rates it lacked.
 
 Add it to your program with `stet add PATH/TO/THIS/FOLDER local/comparables`.
 
@@ -50,8 +51,8 @@ F, 2026-03-19           8,100
 
 (and three more cases)
 ```
-[demo/main.stet](demo/main.stet) is a fuller program, which reads its cases from CSV and runs a
-backtest.
+[demo/main.stet](demo/main.stet) is a fuller program, which reads its cases from CSV, quotes round
+figures and runs a backtest.
 
 ## Guide rates
 A short history has too few pairs to learn from. With just three sales, the estimate above is
@@ -117,6 +118,30 @@ The drift isn't compounded, and it isn't taken out of the pairs that other rates
 [demo/guides.stet](demo/guides.stet) is the whole program. With many cases, you can have the drift
 learned instead, with a tolerance such as 90.
 
+## Round figures
+Three sales can't price a machine at exactly 9,773. Import `Options`, and give a rounding step:
+```stet
+found = history.estimate(subject, today, Options { rounding_step: 100 })
+```
+```text
+Estimate: 9,800 (range 9,040 to 10,150)
+Rounded from 9,773 to the nearest 100
+```
+`found.value` is then the nearest multiple of the step, with halves going up, and `found.unrounded`
+is the figure that the table gives. The table, the range and any refusal stay as they were. Give a
+backtest the same options, and its misses are those of the figures that you'd have quoted.
+
+**An estimate never leaves its range.** If the nearest multiple is outside it, you get the nearest
+one inside. If there's none, as when the cases agree closely, the estimate isn't rounded:
+```text
+Estimate: 9,000 (range 8,010 to 9,000)
+Rounded from 8,340 to the nearest 1,000 inside the range
+```
+```text
+Estimate: 9,773 (range 9,040 to 10,150)
+Not rounded, since no multiple of 3,000 is inside the range
+```
+
 ## The calls
 | Call | What it does |
 |-|-|
@@ -125,7 +150,7 @@ learned instead, with a tolerance such as 90.
 | `Guide.number(feature, gain, per, span, source, date)` | A guide that gives this gain for `per` more of a number, in differences up to `span`. |
 | `Guide.category(feature, gain, from, to, source, date)` | A guide that gives this gain for a change of category. |
 | `History.new(features, cases, guides)` | Checks and keeps the cases, and the guides, which can be left out. Each case has a fact for every feature, in the features' order. It fails with `Invalid` if they don't fit, or if an id or a feature's name is repeated. `:guide(index, flaw)` names a guide that has an unknown feature, the wrong kind, an empty source or the same category twice, or that prices the same thing as another on the same date. |
-| `history.estimate(facts, date, options)` | Returns an `Estimate`, with `value`, `low`, `high`, `comparables`, `weights`, and the cases that weren't used, as `runners_up` and `set_aside`. It fails with `Declined`, or with `Invalid` if the facts don't fit. A refusal's `missing` lists each rate that it lacked, with its `case_count`, largest first, and its text shows the first five. |
+| `history.estimate(facts, date, options)` | Returns an `Estimate`, with `value`, `unrounded`, `rounding_step`, `low`, `high`, `comparables`, `weights`, and the cases that weren't used, as `runners_up` and `set_aside`. It fails with `Declined`, or with `Invalid` if the facts don't fit. A refusal's `missing` lists each rate that it lacked, with its `case_count`, largest first, and its text shows the first five. |
 | `history.backtest(date, options)` | Leaves out each case up to that date in turn, and estimates it from the others, as of its own date. The result has `trials`, `estimated()`, `in_range()` and `miss_within(percent)` for 1 to 100, and prints as a summary. |
 
 The options can be left out. Pass, say, `Options { min_pairs: 2 }` to change one.
@@ -136,6 +161,7 @@ The options can be left out. Pass, say, `Options { min_pairs: 2 }` to change one
 | `max_cases` | 5 | No more than this many are used. |
 | `max_adjustment_percent` | 25 | A case is close if its total adjustment is at most this much of its value. It's at most 100. |
 | `min_pairs` | 3 | With fewer pairs, no rate is learned for a difference. |
+| `rounding_step` | 1 | The estimate is [rounded](#round-figures) to a multiple of this. It's a `RoundingStep`, from 1 to 10^15, and 1 rounds nothing. |
 
 Values are whole units from 0 to 10^18, and numbers are whole and within ±10^18, so use cents or
 tenths where you need them. `Value.of(n)` and `Number.of(n)` check a number that comes from outside.
@@ -157,7 +183,10 @@ A guide's units are a `Number`, its `BasisPoints` are within ±10,000, and its `
    Ties go to the least `unpriced_gap`. For that, each difference that's within the tolerance and has
    no price is rounded up to a whole percent of its tolerance, and they're added.
 5. **Weigh.** A case's weight is 100 × h / (h + its total adjustment), rounded up, where h is a
-   twentieth of the chosen cases' mean value. The estimate is their weighted mean.
+   twentieth of the chosen cases' mean value. The unrounded figure is their weighted mean, to the
+   nearest whole unit.
+6. **Round.** The estimate is the nearest multiple of the step that's inside the range, or the
+   unrounded figure if there's none.
 
 The range runs from the lowest adjusted value to the highest. **It isn't a confidence interval:** in
 the demo's backtest it holds the real price 19 times in 30. Run a backtest on your own cases to see
@@ -202,7 +231,7 @@ return, and in proved.stet.
   difference than its rate's pairs span, or than its guide's span.
 - **The guides.** A line's guide is one of the history's, is for that feature and that change, and is
   the latest such that's dated on or before the estimate. It never prices a difference that a
-  learned rate could.
+  learned rate could. No line is left unpriced if a guide for it is dated on or before the estimate.
 - **The evidence.** A listed rate has at least `min_pairs` pairs. Each is two cases that were known
   on the date, which show that change, by more than the tolerance, and are alike in every other
   feature. No case is in two of them. They're in order, and the rate is the middle one's, or the two
@@ -212,9 +241,13 @@ return, and in proved.stet.
   `max_cases` allows, and never passes one over for another that needs more adjustment, or the same
   with a larger unpriced gap. So an exact match is never passed over for a case with an unpriced
   difference. Just the cases that aren't close are set aside, each for a true reason.
-- **The figures.** The weights follow the formula above, and the estimate is the weighted mean, to
-  the nearest whole unit. It's inside its range and isn't negative. The range's ends are the lowest
-  and the highest adjusted values.
+- **The figures.** The weights follow the formula above, and the unrounded figure is the weighted
+  mean, to the nearest whole unit. Both it and the estimate are inside the range, and aren't
+  negative. The range's ends are the lowest and the highest adjusted values.
+- **The rounding.** Of the multiples of your step that are inside the range, the estimate is the
+  nearest to the unrounded figure, and the higher of two that tie. If there are none, it's that
+  figure. The two are less than a step apart. The step has no effect on whether there's an estimate,
+  or on its lists of cases, their lines, the weights, the range or the unrounded figure.
 - **The backtest.** Each case up to the date has one trial. That gives just what the case's facts
   would get, on its date, from a history that never had it, or any later guide.
 
@@ -232,6 +265,7 @@ compared with a separate plain version, on generated histories whose numbers go 
   there are several
 - the rates that a refusal lists as missing, their counts and their order
 - that the order in which guides are given has no effect
+- that the step has no effect on what a refusal says
 
 Examples test whether facts fit their features, which guides are refused, which `Invalid` is given, a
 backtest's counts and misses, and all printed text. Accuracy is tested on a made-up market whose true

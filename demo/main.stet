@@ -1,5 +1,5 @@
 // Prices a used mini excavator from a year of made-up auction results.
-import comparables { Case, Declined, Fact, Feature, History, Number, Value }
+import comparables { Case, Declined, Fact, Feature, History, Number, Options, Value }
 import csv
 import time { Date }
 
@@ -15,13 +15,16 @@ const features: List<Feature> = [
   Feature.category("cab"),
 ]
 
+// Estimates are quoted to the nearest 100, and the backtest measures those round figures.
+const options = Options { rounding_step: 100 }
+
 // The cases and the subjects all get their facts here, so they're always in the features' order.
 fn facts(year: Number, hours: Number, cab: Str) -> List<Fact> {
   [:number(year), :number(hours), :category(cab)]
 }
 
 fn print_estimate(history: History, subject: [Fact], on: Date) {
-  found = history.estimate(subject, on) catch Declined(declined) {
+  found = history.estimate(subject, on, options) catch Declined(declined) {
     Console.print("No estimate: {declined}")
     return
   }
@@ -46,5 +49,5 @@ fn main() {
   Console.print("\nA 2014 machine with 7,000 hours and a canopy")
   print_estimate(history, facts(2014, 7000, "canopy"), today)
 
-  Console.print("\n{history.backtest(today)}")
+  Console.print("\n{history.backtest(today, options)}")
 }

@@ -16,4 +16,4 @@ stet add "$package" local/comparables
 sed 's|^import comparables |import local/comparables |' "$package/demo/main.stet" > src/main.stet
 cp "$package/demo/sales.csv" src/
 stet prove --thorough
-stet run src/main.stet | grep -F 'Estimate: 25,513 (range 24,582 to 25,871)'
+stet run src/main.stet | grep -F 'Estimate: 25,500 (range 24,582 to 25,871)'
