@@ -121,7 +121,8 @@ learned instead, with a tolerance such as 90.
 ## Round figures
 Three sales can't price a machine at exactly 9,773. Import `Options`, and give a rounding step:
 ```stet
-found = history.estimate(subject, today, Options { rounding_step: 100 })
+options = Options { rounding_step: 100 }
+found = history.estimate([:number(1200), :category("closed")], today, options)
 ```
 ```text
 Estimate: 9,800 (range 9,040 to 10,150)
