@@ -195,6 +195,17 @@ pub fn History.estimate(self, subject: [Fact], on: Date, options: Options = Opti
     adjusting.cited_guides_are_latest(each, learned, guides, published)
   }
 
+  // Without this step, the claim about each line's pairs takes a long search.
+  prove every each: Comparable {
+    if estimating.is_adjusted(
+      each, @features, learned, guides, subject, options.max_adjustment_percent,
+    ) {
+      every line in each.adjustments {
+        if line.rate is some(rate) { rate.rests_on(@features, dated, options.min_pairs) }
+      }
+    }
+  }
+
   estimating.estimate(@features, known, learned, guides, subject, options) catch why {
     fail Declined { ..why, missing: missing_rates(@features, known, learned, guides, subject) }
   }
