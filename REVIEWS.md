@@ -1,0 +1,51 @@
+# Reviews
+
+## 2027-01-09, at 4a92993
+I found one bug, which is about speed, and no answer that breaks README.md or NOTES.md.
+
+### What I tried
+- A separate model, written from README.md, NOTES.md and the tickets, against 5,070 generated
+  histories of up to 2,000 cases: 15,210 estimates and 5,020 backtests. They had shuffled cases, many
+  ties, values of 0 and near 10^18, several editions of guides, and steps up to 10^15. Every figure,
+  line, order, reason and missing rate agreed.
+- Markets with known prices, with the drift priced by a guide and with it learned.
+- Line breaks, tabs, direction overrides and empty text in names, and a history with no features.
+- Estimates from 100,000 cases and backtests of 10,000, in a dozen shapes.
+- README.md's first example, in a program that adds the package.
+
+### Bug: a backtest of 10,000 cases from one day can take over 28 minutes
+- **Input.** Four category features. Case i, for i from 0 to 9,999, has i as its id. Its four facts
+  are "yes" if i is a multiple of 7, 11, 13 and 17 in turn, and otherwise "no". Its value is 10,000,
+  plus 500 for each "yes". All have one date, as an undated list of jobs with four yes/no extras
+  would. Run a backtest with the default options.
+- **The right answer** is a result within a few minutes. The package is meant for backtests of 10,000,
+  and README.md gives three to four minutes for four features on one day. The same cases take 29 s if
+  case i is dated on day i mod 1,000.
+- **What it did.** I stopped it after 28 minutes. The first 2,500 cases took 35 s, and the first 5,000
+  took 229 s. README.md does warn of many cases that are alike, but it times only an estimate, and
+  says that the time grows with the square. Here it's nearer the cube. With just one category, split
+  80 to 20, 10,000 cases took 440 s on one day, and 22 s when spread out.
+
+### For the owner to decide
+README.md or NOTES.md allows each of these, but each could hurt a user.
+1. **The estimate isn't always the nearest multiple, as the ticket asks.** This is the open question
+   in NOTES.md. The rule that overrides the ticket, rule 6, isn't in SPEC.md or in any ticket.
+   - Exact matches at 9,750, 9,773 and 9,796, with a step of 100, give 9,773 and not 9,800.
+   - Four at 8,010 and one at 9,000, with a step of 1,000, take 8,208 up to 9,000, and not to 8,000.
+     That's the highest sale, and 10% over the table's figure.
+   - In a backtest of 2,000 machines worth about 45,000, with a step of 1,000, 81 of 1,953 estimates
+     stayed unrounded and 27 went to the further multiple. With a step of 100, none did.
+2. **Drift can be learned as another feature's rate.** Follow README.md's recipe for drifting prices,
+   with a day guide of +4 per 1. Six machines sold for 20,000 + 4 × day: open cabs on days 0, 30 and
+   60, and closed ones on days 1,400, 1,430 and 1,460. The cab is worth nothing, so an open one is
+   worth 25,840 on day 1,460. It learns 5,600 for the cab, and gives 20,240 (range 20,240 to 20,240),
+   which is 22% low. Any feature that's commoner in newer sales is at risk. Should a guide's drift be
+   taken out of the pairs?
+3. **One mistyped number can undo a rate's span.** With a tolerance of 100, eight machines sold for
+   9,000, a day apart, with 500, 1,500, 700, 1,300, 900, 1,100, 1,000 and 1,200,000 hours. The last
+   gets into a pair, so a machine with 1,000,000 hours is valued at 9,000, with every case at full
+   weight. That's the answer that spans were added to stop.
+4. **Among many ties, the ids choose the cases.** Forty exact matches on one day, with ids 00 to 39,
+   sold for 9,000, 9,100 and so on up to 12,900. Their mean is 10,950, but the estimate is 9,200
+   (range 9,000 to 9,400), from the five lowest ids. The text doesn't say that 35 more were as close.
+   A list that was numbered in order of price will always be off in this way.
