@@ -219,59 +219,65 @@ the number of cases.
   others. If 9,000 of 100,000 cases have it, and there are 2,000 others, an estimate takes about 4 s.
 
 ## What's proved
-These hold for every call that returns. The claims are on `History`'s calls, on the types that they
-return, and in proved.stet.
-- **The cases.** A history has just the cases and guides that it was given, and no id or feature's
-  name twice. Each case that's known on an estimate's date is in just one of `comparables`,
-  `runners_up` and `set_aside`, and no later case is in any. Two histories whose cases and guides
-  agree up to that date give the same estimate.
+These rules are proved of the values that a call gives you, and their printed text is only tested.
+A case is "known" if it's dated on or before the estimate. Finding every pair is only tested, so
+"learned rate" and "close" here go by the rates that the package did find.
+- **The cases.** A history has exactly the cases and guides that it was given, and no id or feature's
+  name twice. Each known case is in exactly one of `comparables`, `runners_up` and `set_aside`, and
+  no later case is in any. Later cases and guides never change an estimate, or whether you get one.
 - **The table.** A case's value plus its listed adjustments is exactly its adjusted value. Its total
   adjustment is the sum of their sizes, so they don't cancel. There's one line for each difference
-  from the subject. Its amount is what its own listed rate or guide gives, to the nearest whole
-  unit. A line with neither is within the tolerance, and its amount is 0. No line is for a wider
-  difference than its rate's pairs span, or than its guide's span.
-- **The guides.** A line's guide is one of the history's, is for that feature and that change, and is
-  the latest such that's dated on or before the estimate. It never prices a difference that a
-  learned rate could. No line is left unpriced if a guide for it is dated on or before the estimate.
-- **The evidence.** A listed rate has at least `min_pairs` pairs. Each is two cases that were known
-  on the date, which show that change, by more than the tolerance, and are alike in every other
-  feature. No case is in two of them. They're in order, and the rate is the middle one's, or the two
-  middle ones' pooled. A number's `span` is the highest in those pairs, less the lowest.
-- **The choice.** At the rates that were learned from the known cases, and with the guides in force,
-  it declines exactly when too few of those cases are close. Otherwise it uses as many close ones as
-  `max_cases` allows, and never passes one over for another that needs more adjustment, or the same
-  with a larger unpriced gap. So an exact match is never passed over for a case with an unpriced
-  difference. Just the cases that aren't close are set aside, each for a true reason.
+  from the subject. A line's amount is what its listed rate or guide gives, to the nearest whole
+  unit, and its difference is never wider than that rate's or guide's span. A line with no rate or
+  guide is within the tolerance, and its amount is 0.
+- **The guides.** A line only cites the guide in force: the latest of your guides for that feature
+  and change that's dated on or before the estimate. A guide never prices a difference that a
+  learned rate could. No line is left unpriced while a guide for it is in force.
+- **The evidence.** A listed rate has at least `min_pairs` pairs, and no case is in two of them. Each
+  pair is two known cases that differ in the thing being priced, by more than any tolerance that it
+  has, and are alike in every other feature. The pairs run from the lowest rate to the highest, and
+  the middle one gives the rate. If there are two in the middle, their gains and steps are added. A
+  number's `span` is the highest number in those pairs, less the lowest.
+- **The choice.** It declines exactly when fewer than `min_cases` known cases are close. Otherwise it
+  uses as many close ones as `max_cases` allows. It never passes one over for another that needs
+  more adjustment, or that needs the same and has a larger unpriced gap. So an exact match is never
+  passed over for a case with an unpriced difference. A known case is set aside exactly when it
+  isn't close, and the reason given is true.
 - **The figures.** The weights follow the formula above, and the unrounded figure is the weighted
-  mean, to the nearest whole unit. Both it and the estimate are inside the range, and aren't
-  negative. The range's ends are the lowest and the highest adjusted values.
+  mean, to the nearest whole unit. The range runs from the lowest adjusted value of the cases used to
+  the highest. The unrounded figure and the estimate are both inside it, and aren't negative.
 - **The rounding.** Of the multiples of your step that are inside the range, the estimate is the
-  nearest to the unrounded figure, and the higher of two that tie. If there are none, it's that
-  figure. The two are less than a step apart. The step has no effect on whether there's an estimate,
-  or on its lists of cases, their lines, the weights, the range or the unrounded figure.
-- **The backtest.** Each case up to the date has one trial. That gives just what the case's facts
-  would get, on its date, from a history that never had it, or any later guide.
+  nearest to the unrounded figure, and the higher of two that tie. If there are none, it's the
+  unrounded figure itself. Rounding always moves it by less than a step. The step has no effect on
+  whether there's an estimate, or on its lists of cases, their lines, the weights, the range or the
+  unrounded figure.
+- **The backtest.** Each case up to the backtest's date has one trial. Its result is what you'd get by
+  estimating that case on its own date, from a history without it. Later cases and guides play no
+  part.
+- **No crashes.** Nothing in the package overflows or panics, unless it runs out of memory or you make
+  one of the mistakes that are [listed at the end](#whats-checked-at-run-time). But if your own
+  program says `must not panic`, Stet won't accept its calls to this package. Write
+  `must only panic explicitly` there instead.
 
-It's also proved that nothing in the package overflows or panics, short of running out of memory or
-one of the caller's mistakes that are listed at the end. That proof uses the package's claims, and a
-program that says `must not panic` itself doesn't get the benefit of them, so use
-`must only panic explicitly` there.
+The claims are on `History`'s calls, on the types that they return, and in proved.stet.
 
 ## What's only tested
-The proofs say that the pairs which were found are sound, and not that none was missed. So these are
-compared with a separate plain version, on generated histories whose numbers go up to 10^18:
+The proofs say that the pairs which were found are sound, and not that none was missed. These things
+are compared with a separate plain version, on generated histories whose numbers go up to 10^18:
 - that it finds every pair and rate that pairing oldest first gives
 - which partner a case is paired with
 - the order of the lists, how ties are broken after the unpriced gap, and which reason is given if
   there are several
 - the rates that a refusal lists as missing, their counts and their order
-- that the order in which guides are given has no effect
+- that cases and guides with the same date are always put in the same order, however they're given.
+  The proved rules about later cases and guides, and about trials, rely on that.
 - that the step has no effect on what a refusal says
 
 Examples test whether facts fit their features, which guides are refused, which `Invalid` is given, a
 backtest's counts and misses, and all printed text. Accuracy is tested on a made-up market whose true
-prices are known, and [bench/shapes.stet](bench/shapes.stet) checks that shared dates, exact numbers,
-and many or lopsided categories don't make it ten times as slow.
+prices are known. [bench/shapes.stet](bench/shapes.stet) checks that shared dates, exact numbers,
+and many or lopsided categories don't make it ten times as slow, but only for one market with two
+numbers and two categories. With categories alone, a shared date can slow a backtest far more.
 [bench/growth.stet](bench/growth.stet) checks that eight times as many measured cases take no more
 than 24 times as long, and [bench/guides.stet](bench/guides.stet) that a thousand guides don't
 double a backtest's time.
