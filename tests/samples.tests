@@ -1,5 +1,5 @@
 // Cases that several test files use.
-import comparables { Case, Declined, Fact, Feature, Guide, History, Number, Value }
+import comparables { Case, Comparable, Declined, Fact, Feature, Guide, History, Number, Value }
 import time { Date }
 
 pub fn day(number: Int) -> Date {
@@ -70,6 +70,8 @@ pub const dealer = Guide.category(
   source: "Dealer",
   date: new_year,
 )
+
+pub fn ids(cases: [Comparable]) -> List<Text> { cases.map(each => each.case.id) }
 
 pub fn refusal(history: History, subject: [Fact], on: Date = april_first) -> Declined {
   found = history.estimate(subject, on) catch Declined(why) { return why }

@@ -1,6 +1,6 @@
 // Of cases that need the same adjustment, the one with the least unpriced gap comes first.
-import comparables { Case, Comparable, Feature, Figures, History, Options }
-import ./samples { april_first, day, hours_history }
+import comparables { Case, Feature, Figures, History, Options }
+import ./samples { april_first, day, hours_history, ids }
 
 // No two differ by more than a tolerance of 1,000, so there's no rate.
 const one_match: List<(Text, Int, Int)> = [
@@ -11,8 +11,6 @@ const one_match: List<(Text, Int, Int)> = [
   ("E", 7800, 1100),
   ("F", 7800, 1100),
 ]
-
-fn ids(cases: [Comparable]) -> List<Text> { cases.map(each => each.case.id) }
 
 test "an exact match comes before newer cases with an unpriced difference" {
   found = hours_history(1000, one_match).estimate([:number(500)], april_first)

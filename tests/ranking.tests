@@ -1,0 +1,60 @@
+// Which of the close cases are chosen, and in what order.
+import comparables { Case, Fact, Feature, Guide, History }
+import ./samples { april_first, day, ids, new_year }
+
+// Sales that are each given as (id, value, facts), from 2025-01-01 on.
+fn sold(sales: [(Text, Int, List<Fact>)], days_apart: Int = 1) -> List<Case> {
+  List.filled_by(sales.size, at => {
+    (id, known_value, facts) = sales[at]
+    Case { id, date: day(days_apart * at - 365), known_value, facts }
+  })
+}
+
+// Only neighbors are paired, and most of those have the same round price, so the rate is 0.
+fn in_order_of_hours(days_apart: Int) -> History {
+  sales = List.filled_by(200, i => {
+    facts: List<Fact> = [:number(25 * i)]
+    (i.zero_pad(3), (20_000 - 50 * i + 250) / 500 * 500, facts)
+  })
+
+  History.new([Feature.number("hours")], sold(sales, days_apart))
+}
+
+test "an exact match comes before newer cases whose differences are priced at 0" {
+  found = in_order_of_hours(days_apart: 1).estimate([:number(500)], april_first)
+  expect (found.low, found.value, found.high) == (19_000, 19_000, 19_000)
+  expect ids(found.comparables) == ["020", "021", "019", "023", "022"]
+  rate = found.comparables[1].adjustments[0].rate else panic("it has a rate")
+  expect rate.gain == 0 and rate.span == 4975
+}
+
+test "an exact match comes before lower ids whose differences are priced at 0" {
+  found = in_order_of_hours(days_apart: 0).estimate([:number(4500)], april_first)
+  expect found.value == 11_000
+  expect ids(found.comparables) == ["180", "179", "181", "177", "178"]
+}
+
+fn used(hours: Int, cab: Str, age: Int) -> List<Fact> {
+  [:number(hours), :category(cab), :number(age)]
+}
+
+test "differences that a guide prices at 0 go by their width, and come before unpriced ones" {
+  features = [Feature.number("hours"), Feature.category("cab"), Feature.number("age", 10)]
+  past = sold([
+    ("P", 9000, used(500, "open", 5)),
+    ("Q", 9000, used(501, "open", 5)),
+    ("R", 9000, used(510, "open", 5)),
+    ("S", 9000, used(511, "open", 5)),
+    ("T", 9000, used(500, "closed", 5)),
+    ("U", 9000, used(500, "open", 6)),
+  ])
+
+  history = History.new(features, past, [
+    Guide.number("hours", :units(0), per: 1, span: 1000, source: "Book", date: new_year),
+    Guide.category("cab", :units(0), "open", "closed", source: "Book", date: new_year),
+  ])
+
+  found = history.estimate(used(500, "open", 5), april_first)
+  expect ids(found.comparables) == ["P", "R", "Q", "S", "T"]
+  expect found.runners_up.map(each => (each.case.id, Int(each.unpriced_gap))) == [("U", 10)]
+}
