@@ -25,7 +25,7 @@
 9. No values, numbers or guides within the limits cause an overflow or a panic.
 10. No adjustment in my table is for a wider difference than its rate's pairs span, or than its
     guide's span, and no case is set aside for that reason untruly.
-11. A case that matches my subject exactly is never passed over for one with an unpriced difference.
+11. A case that matches my subject exactly is never passed over for one that differs from it.
 12. A guide never replaces a learned rate that could price the difference.
 13. My estimate can be checked by hand: the table gives the unrounded figure and the range, and the
     step gives the rest.

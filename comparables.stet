@@ -140,10 +140,10 @@ pub fn History.estimate(self, subject: [Fact], on: Date, options: Options = Opti
     every each in result.close() { each.cites_latest_of(published) }
   }
 
-  // An exact match is never passed over for a case with an unpriced difference.
+  // An exact match is never passed over for a case that differs from the subject.
   claim if succeeds {
     every case in dated {
-      if case.facts == subject { result.uses(case) or result.is_fully_priced() }
+      if case.facts == subject { result.uses(case) or result.uses_only_matches(subject) }
     }
   }
 

@@ -75,11 +75,8 @@ pub spec fn Estimate.uses(self, case: Frozen<Case>) -> Bool {
   any used in @comparables { used.case == case }
 }
 
-// Whether every line of the table has a rate or a guide.
-pub spec fn Estimate.is_fully_priced(self) -> Bool {
-  every used in @comparables {
-    every line in used.adjustments { line.is_priced() }
-  }
+pub spec fn Estimate.uses_only_matches(self, subject: [Fact]) -> Bool {
+  every used in @comparables { used.case.facts == subject }
 }
 
 // The estimate, its range, how it was rounded and the table of every adjustment.
@@ -177,7 +174,7 @@ pub fn estimate(
 
   claim if succeeds {
     every case in past {
-      if case.facts == subject { result.uses(case) or result.is_fully_priced() }
+      if case.facts == subject { result.uses(case) or result.uses_only_matches(subject) }
     }
   }
 
