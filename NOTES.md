@@ -48,9 +48,9 @@
   then to 8,700 with a step of 100.
 - The range isn't rounded, so the step doesn't change how often a backtest's ranges held the value.
 - In the weights, h is rounded down, and is at least 1.
-- Of cases that need the same total adjustment and have the same unpriced gap, the newer comes
-  first, and then the lower id. Runners-up are in the same order.
-- A difference that's priced at 0 adds no unpriced gap, so it ties with an exact match.
+- Of cases that need the same total adjustment and have the same unpriced gap, the least zero gap
+  comes first, then the newer, and then the lower id. Runners-up are in the same order.
+- A line that only rounds to 0 adds to the zero gap, just as one whose rate is 0 does.
 - Categories are compared exactly as they're spelled. A change between two is priced only from pairs
   of those two, or by a guide for those two, and never by way of a third.
 - There's no way to say that a fact is unknown. Leave out the case, or the feature.

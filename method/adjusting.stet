@@ -18,6 +18,14 @@ pub data Adjustment {
 
 pub fn Adjustment.is_priced(self) -> Bool { @rate is not none or @guide is not none }
 
+// How wide a priced difference is, rounded up to a whole percent of its rate's or its guide's span.
+// A change of category has no span, and counts in full.
+fn Adjustment.percent_of_span(self) -> Percent {
+  span: Int? = if @guide?.scope is some(:number(_, width)) { width } else { @rate?.span }
+  (some(widest), :number(from), :number(to)) = (span, @from, @to) else return 100
+  (to - from).abs().mul_div(100, widest, :ceiling) else never
+}
+
 // A case's adjustments can at most double its value.
 pub type AdjustedValue = Int where 0 <= it <= 2 * largest
 
@@ -30,6 +38,8 @@ pub type Comparable {
   pub readonly total_adjustment: Value,
   // The differences that have no price, each as a whole percent of its tolerance, added up.
   pub readonly unpriced_gap: Int where it >= 0,
+  // The differences that are priced at 0, each as a whole percent of its span, added up.
+  pub readonly zero_gap: Int where it >= 0,
 }
   claim @case.known_value + @adjustments.sum(line => line.amount) == @adjusted_value
   claim @total_adjustment == @adjustments.sum(line => line.amount.abs())
@@ -69,7 +79,8 @@ pub fn adjust(
     is_true_of(obstacle, features, rates, guides, case, subject, max_percent)
   }
 
-  var adjustments = List<Adjustment>(), net: i128 = 0, total: i128 = 0, unpriced_gap = 0
+  var adjustments = List<Adjustment>(), net: i128 = 0, total: i128 = 0
+  var unpriced_gap = 0, zero_gap = 0
   for at, feature in features {
     invariant total == range_list(0, at)
       .sum(done => (worth_at(features, rates, guides, case, subject, done) else 0).abs())
@@ -88,6 +99,7 @@ pub fn adjust(
     net += line.amount
     total += line.amount.abs()
     if not line.is_priced() { unpriced_gap += feature.percent_apart(line.from, line.to) }
+    if line.is_priced() and line.amount == 0 { zero_gap += line.percent_of_span() }
     adjustments.push(line)
   }
 
@@ -98,6 +110,7 @@ pub fn adjust(
     adjusted_value: case.known_value + Int(net),
     total_adjustment: Int(total),
     unpriced_gap,
+    zero_gap,
   }
 }
 

@@ -201,7 +201,9 @@ pub fn estimate(
   }
 
   // The sort is stable, so of two that tie, the newer comes first, and then the lower id.
-  close.sort_by(each => (each.total_adjustment, each.unpriced_gap, -each.case.date.day_number()))
+  close.sort_by(
+    each => (each.total_adjustment, each.unpriced_gap, each.zero_gap, -each.case.date.day_number())
+  )
   spec sorted = close
   prove every case in past {
     not is_close(features, rates, guides, case, subject, percent)

@@ -62,7 +62,7 @@ test "a learned rate comes first, and a guide prices the whole of a difference b
 
   far = history.estimate([:number(2101)], april_first)
   expect (far.low, far.value, far.high) == (8299, 8765, 9000)
-  expect amounts(far) == [("D", [0]), ("B", [0]), ("F", [-501]), ("E", [-601]), ("C", [-701])]
+  expect amounts(far) == [("B", [0]), ("D", [0]), ("F", [-501]), ("E", [-601]), ("C", [-701])]
   expect far.comparables.map(each => each.adjustments[0].rate is none)
     == [false, false, true, true, true]
   expect far.set_aside.map(each => (each.case.id, each.obstacle)) == [("A", :beyond_span("hours"))]

@@ -43,7 +43,7 @@ data Working {
   set_aside: List<(Text, Obstacle)>,
 }
 
-data Row { id: Text, lines: List<Line>, adjusted: Int, total: Int, gap: Int }
+data Row { id: Text, lines: List<Line>, adjusted: Int, total: Int, gap: Int, zero_gap: Int }
 data Line { feature: Text, from: Fact, to: Fact, amount: Int, basis: Basis?, guide: Guide? = none }
 data Basis { feature: Text, change: Change, gain: Int, steps: Int, span: Int?, pairs: List<Match> }
 data Match { from: Text, to: Text, gain: Int, steps: Int }
@@ -177,13 +177,15 @@ fn category_of(fact: Fact) -> Text {
 
 fn plain_row(world: World, on: Date, known: [Case], case: Case, edit bases: Bases) -> Row
     fails Obstacle {
-  var lines = List<Line>(), gap = 0
+  var lines = List<Line>(), gap = 0, zero_gap = 0
   for at, fact in case.facts {
     if fact == world.subject[at] { continue }
     line = plain_line(world, on, case, at, basis_for(world, known, at, fact, edit bases))
     if line.basis is none and line.guide is none {
       width = distance(line.from, line.to).abs()
       gap += rounded_up(100 * i128(width), tolerance(world.features[at]))
+    } else if line.amount == 0 {
+      zero_gap += plain_zero_gap(line)
     }
 
     lines.push(line)
@@ -197,7 +199,18 @@ fn plain_row(world: World, on: Date, known: [Case], case: Case, edit bases: Base
     adjusted: case.known_value + lines.sum(line => line.amount),
     total: Int(total),
     gap,
+    zero_gap,
   }
+}
+
+fn plain_zero_gap(line: Line) -> Int {
+  if line.from is :category(_) { return 100 }
+  span = match line.guide?.scope {
+    some(:number(_, width)) => Int(width)
+    else => line.basis?.span else panic("a number's rate has a span")
+  }
+
+  rounded_up(100 * i128(distance(line.from, line.to).abs()), span)
 }
 
 fn plain_missing(
@@ -249,7 +262,9 @@ fn plain_estimate(world: World, on: Date) -> Answer {
     return :declined(Refusal { close: close.size, needed, set_aside, missing })
   }
 
-  close.sort_by(((case, row)) => (row.total, row.gap, -case.date.day_number(), copy case.id))
+  close.sort_by(
+    ((case, row)) => (row.total, row.gap, row.zero_gap, -case.date.day_number(), copy case.id)
+  )
   chosen = close.first_items(world.options.max_cases)
 
   rows = chosen.map(((_, row)) => row)
@@ -304,6 +319,7 @@ fn real_row(comparable: Comparable) -> Row {
     adjusted: comparable.adjusted_value,
     total: comparable.total_adjustment,
     gap: comparable.unpriced_gap,
+    zero_gap: comparable.zero_gap,
   }
 }
 

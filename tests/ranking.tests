@@ -24,6 +24,7 @@ test "an exact match comes before newer cases whose differences are priced at 0"
   found = in_order_of_hours(days_apart: 1).estimate([:number(500)], april_first)
   expect (found.low, found.value, found.high) == (19_000, 19_000, 19_000)
   expect ids(found.comparables) == ["020", "021", "019", "023", "022"]
+  expect found.comparables.map(each => Int(each.zero_gap)) == [0, 1, 1, 2, 2]
   rate = found.comparables[1].adjustments[0].rate else panic("it has a rate")
   expect rate.gain == 0 and rate.span == 4975
 }
@@ -56,5 +57,6 @@ test "differences that a guide prices at 0 go by their width, and come before un
 
   found = history.estimate(used(500, "open", 5), april_first)
   expect ids(found.comparables) == ["P", "R", "Q", "S", "T"]
+  expect found.comparables.map(each => Int(each.zero_gap)) == [0, 1, 1, 2, 100]
   expect found.runners_up.map(each => (each.case.id, Int(each.unpriced_gap))) == [("U", 10)]
 }

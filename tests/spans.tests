@@ -25,7 +25,7 @@ test "a rate prices a difference as wide as its span, and not one unit wider" {
   history = hours_history(100, flat)
   found = history.estimate([:number(2100)], april_first)
   expect found.value == 9000
-  expect found.comparables.map(each => each.case.id) == ["F", "D", "B"]
+  expect found.comparables.map(each => each.case.id) == ["B", "D", "F"]
   expect found.set_aside.map(each => each.case.id) == ["A", "C", "E"]
 
   why = refusal(history, [:number(2101)])
@@ -50,7 +50,7 @@ test "a case that's in no pair doesn't widen the span, in an estimate or in a tr
 test "the span is as wide downward as upward" {
   history = hours_history(100, flat)
   found = history.estimate([:number(-100)], april_first)
-  expect found.comparables.map(each => each.case.id) == ["E", "C", "A"]
+  expect found.comparables.map(each => each.case.id) == ["A", "C", "E"]
   expect refusal(history, [:number(-101)]).close == 2
 }
 
