@@ -1,6 +1,7 @@
 // Which of the close cases are chosen, and in what order.
-import comparables { Case, Fact, Feature, Guide, History }
-import ./samples { april_first, day, ids, new_year }
+import comparables { Case, Fact, Feature, Guide, History, Options }
+import ./samples { april_first, blue_book, day, dealer, ids, machine, machine_features, new_year }
+import ./worlds { largest, most_steps }
 
 // Sales that are each given as (id, value, facts), from 2025-01-01 on.
 fn sold(sales: [(Text, Int, List<Fact>)], days_apart: Int = 1) -> List<Case> {
@@ -59,4 +60,53 @@ test "differences that a guide prices at 0 go by their width, and come before un
   expect ids(found.comparables) == ["P", "R", "Q", "S", "T"]
   expect found.comparables.map(each => Int(each.zero_gap)) == [0, 1, 1, 2, 100]
   expect found.runners_up.map(each => (each.case.id, Int(each.unpriced_gap))) == [("U", 10)]
+}
+
+fn open_cabs() -> List<Case> {
+  facts: List<Fact> = [:category("open")]
+  sold(List.filled_by(41, i => (i.zero_pad(2), 8000 + 100 * (17 * i % 41), facts)))
+}
+
+test "a percentage guide doesn't choose the cheapest of sales that are alike" {
+  history = History.new([Feature.category("cab")], open_cabs(), [dealer])
+  found = history.estimate([:category("closed")], april_first)
+  expect (found.low, found.value, found.high) == (9396, 11_024, 12_744)
+  expect ids(found.comparables) == ["40", "39", "38", "37", "36"]
+  expect found.comparables.map(each => Int(each.total_adjustment)) == [832, 696, 888, 752, 944]
+  expect found.weights == [39, 43, 37, 41, 36]
+}
+
+test "percentages are compared with units at the middle value of the close cases" {
+  past = sold([
+    ("A", 12_000, machine(1000, "open")),
+    ("B", 8000, machine(1100, "open")),
+    ("C", 9000, machine(2500, "closed")),
+    ("D", 10_000, machine(2400, "closed")),
+    ("E", 1000, machine(2000, "closed")),
+  ])
+
+  history = History.new(machine_features(), past, [dealer, blue_book])
+  found = history.estimate(machine(1000, "closed"), april_first, Options { max_cases: 3 })
+  expect (found.low, found.value, found.high) == (9750, 11_037, 12_960)
+  expect ids(found.comparables) == ["D", "A", "C"]
+  expect found.weights == [43, 35, 41]
+  expect found.comparables[1].adjustments.map(line => Int(line.amount)) == [960]
+  expect found.runners_up.map(each => (each.case.id, Int(each.total_adjustment))) == [("B", 690)]
+  expect found.set_aside.map(each => (each.case.id, each.obstacle)) == [("E", :too_far)]
+}
+
+test "a case that's worth nothing isn't the closest, however large its percentage" {
+  past = sold([
+    ("X", largest, [:number(most_steps)]),
+    ("Y", largest, [:number(most_steps)]),
+    ("Z", 0, [:number(0)]),
+    ("W", largest, [:number(most_steps)]),
+  ])
+
+  guide = Guide.number("size", :basis_points(10_000), 1, most_steps, "Book", new_year)
+  history = History.new([Feature.number("size")], past, [guide])
+  found = history.estimate([:number(most_steps)], april_first, Options { max_cases: 3 })
+  expect found.value == largest
+  expect ids(found.comparables) == ["W", "Y", "X"]
+  expect found.runners_up.map(each => (each.case.id, Int(each.total_adjustment))) == [("Z", 0)]
 }
