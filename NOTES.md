@@ -31,6 +31,7 @@
     step gives the rest.
 14. Rounding never changes the table, or whether I get an estimate.
 15. No case in my table has a difference that's unpriced because its guide is too narrow.
+16. Of two close cases with the same facts, price never decides which is chosen.
 
 ## Other rules that a user would notice
 - It's meant for estimates from up to 100,000 cases, and backtests of up to 10,000.

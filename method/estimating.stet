@@ -50,6 +50,13 @@ pub type Estimate {
     every other in @runners_up { is_as_close(used, other) }
   }
 
+  // Of two close cases with the same facts, price never decides which is chosen.
+  claim every used in @comparables {
+    every other in @runners_up {
+      if used.case.facts == other.case.facts { wins_a_tie(used.case, other.case) }
+    }
+  }
+
   claim weighing.are_weights_of(@weights, @comparables)
   claim weighing.is_mean_of(@unrounded, @comparables, @weights)
   claim rounding.is_rounded(@value, @unrounded, @rounding_step, @low, @high)
@@ -61,6 +68,11 @@ pub type Estimate {
 spec fn is_as_close(a: Comparable, b: Comparable) -> Bool {
   a.total_adjustment < b.total_adjustment
     or (a.total_adjustment == b.total_adjustment and a.unpriced_gap <= b.unpriced_gap)
+}
+
+// Whether a case is newer than another, or has the same date and no higher an id.
+spec fn wins_a_tie(a: Case, b: Case) -> Bool {
+  a.date > b.date or (a.date == b.date and a.id <= b.id)
 }
 
 // The close cases, whether or not they were used.
