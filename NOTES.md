@@ -13,7 +13,7 @@
 1. The table adds up: a case's value plus its listed adjustments is exactly its adjusted value.
 2. Nothing dated after my estimate affects it, as a comparable, through a rate or as a guide. The
    same goes for a trial.
-3. I get the cases that need the least total adjustment, and +500 with -500 counts as 1,000.
+3. I get the close cases with the least ranking total, and +500 with -500 counts as 1,000.
 4. With too few close cases I'm told so, and get no number. With enough, I get one.
 5. Every difference from my subject is listed, and is only priced from pairs that differ in little
    else, or by a guide that its line cites. A rate lists those pairs. There are enough of them, no
@@ -49,8 +49,6 @@
   then to 8,700 with a step of 100.
 - The range isn't rounded, so the step doesn't change how often a backtest's ranges held the value.
 - In the weights, h is rounded down, and is at least 1.
-- Of cases that need the same total adjustment and have the same unpriced gap, the least zero gap
-  comes first, then the newer, and then the lower id. Runners-up are in the same order.
 - A line that only rounds to 0 adds to the zero gap, just as one whose rate is 0 does.
 - Categories are compared exactly as they're spelled. A change between two is priced only from pairs
   of those two, or by a guide for those two, and never by way of a third.

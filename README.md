@@ -151,7 +151,7 @@ Not rounded, since no multiple of 3,000 is inside the range
 | `Guide.number(feature, gain, per, span, source, date)` | A guide that gives this gain for `per` more of a number, in differences up to `span`. |
 | `Guide.category(feature, gain, from, to, source, date)` | A guide that gives this gain for a change of category. |
 | `History.new(features, cases, guides)` | Checks and keeps the cases, and the guides, which can be left out. Each case has a fact for every feature, in the features' order. It fails with `Invalid` if they don't fit, or if an id or a feature's name is repeated. `:guide(index, flaw)` names a guide that has an unknown feature, the wrong kind, an empty source or the same category twice, or that prices the same thing as another on the same date. |
-| `history.estimate(facts, date, options)` | Returns an `Estimate`, with `value`, `unrounded`, `rounding_step`, `low`, `high`, `comparables`, `weights`, and the cases that weren't used, as `runners_up` and `set_aside`. It fails with `Declined`, or with `Invalid` if the facts don't fit. A refusal's `missing` lists each rate that it lacked, with its `case_count`, largest first, and its text shows the first five. |
+| `history.estimate(facts, date, options)` | Returns an `Estimate`, with `value`, `unrounded`, `rounding_step`, `low`, `high`, `common_value`, `comparables`, `weights`, and the cases that weren't used, as `runners_up` and `set_aside`. It fails with `Declined`, or with `Invalid` if the facts don't fit. A refusal's `missing` lists each rate that it lacked, with its `case_count`, largest first, and its text shows the first five. |
 | `history.backtest(date, options)` | Leaves out each case up to that date in turn, and estimates it from the others, as of its own date. The result has `trials`, `estimated()`, `in_range()` and `miss_within(percent)` for 1 to 100, and prints as a summary. |
 
 The options can be left out. Pass, say, `Options { min_pairs: 2 }` to change one.
@@ -180,9 +180,18 @@ A guide's units are a `Number`, its `BasisPoints` are within ±10,000, and its `
    that's too narrow, the case is set aside as `:beyond_span`. If there's no rate or guide at all,
    it's set aside as `:no_rate`, unless the difference is within the tolerance. Both name the
    feature. A case that needs too much adjustment is set aside as `:too_far`.
-4. **Choose.** The close cases with the least total adjustment are taken. +500 and -500 total 1,000.
-   Ties go to the least `unpriced_gap`. For that, each difference that's within the tolerance and has
-   no price is rounded up to a whole percent of its tolerance, and they're added.
+4. **Choose.** The close cases with the least `ranking_total` are taken. That's the total adjustment,
+   in which +500 and -500 make 1,000, but with each percentage worked out on the estimate's
+   `common_value`, so that cheap cases don't look closer. That value is the middle one of the close
+   cases' own, or the lower of two in the middle. A total over 10^18 counts as 10^18. Ties go, in
+   turn, to:
+   - the least `unpriced_gap`. Each difference that's within the tolerance and has no price is rounded
+     up to a whole percent of its tolerance, and they're added.
+   - the least `zero_gap`. Each priced difference that adds 0 to the ranking total is rounded up to a
+     whole percent of its rate's or guide's span, or is 100 for a category, and they're added.
+   - the newer case, and then the lower id.
+
+   Runners-up are in the same order. These figures only decide the order, and not the lines or weights.
 5. **Weigh.** A case's weight is 100 × h / (h + its total adjustment), rounded up, where h is a
    twentieth of the chosen cases' mean value. The unrounded figure is their weighted mean, to the
    nearest whole unit.
@@ -194,9 +203,9 @@ the demo's backtest it holds the real price 19 times in 30. Run a backtest on yo
 how large the misses are.
 
 **Closeness is judged only by the size of the adjustments.** A rate is a straight line, which prices
-any difference up to its span, even between numbers that are outside its pairs' own. So if a rate is
-0, such a difference doesn't count against a case at all. One that's within the tolerance and has no
-price only breaks ties, and doesn't lower a case's weight.
+any difference up to its span, even between numbers that are outside its pairs' own. A difference
+that's priced at 0, or that's within the tolerance and has no price, only breaks ties, and doesn't
+lower a case's weight.
 
 ## Speed
 With four features, an estimate takes about 2 ms from 1,000 cases, and half a second from 100,000. A

@@ -18,6 +18,13 @@ pub data Adjustment {
 
 pub fn Adjustment.is_priced(self) -> Bool { @rate is not none or @guide is not none }
 
+// What the line would be worth in a case of this value, which only matters to a percentage.
+fn Adjustment.amount_on(self, value: Value) -> i128 {
+  guide = @guide else return @amount
+  if guide.gain is :units(_) { return @amount }
+  guide.price(@from, @to, value) else never
+}
+
 // How wide a priced difference is, rounded up to a whole percent of its rate's or its guide's span.
 // A change of category has no span, and counts in full.
 fn Adjustment.percent_of_span(self) -> Percent {
@@ -38,13 +45,29 @@ pub type Comparable {
   pub readonly total_adjustment: Value,
   // The differences that have no price, each as a whole percent of its tolerance, added up.
   pub readonly unpriced_gap: Int where it >= 0,
-  // The differences that are priced at 0, each as a whole percent of its span, added up.
-  pub readonly zero_gap: Int where it >= 0,
+  // The total adjustment with each percentage worked out on the estimate's common value, so that a
+  // low price can't make a case look close. It stops at the largest value.
+  pub readonly ranking_total: Value = 0,
+  // The priced differences that add 0 to that, each as a whole percent of its span, added up.
+  pub readonly zero_gap: Int where it >= 0 = 0,
 }
   claim @case.known_value + @adjustments.sum(line => line.amount) == @adjusted_value
   claim @total_adjustment == @adjustments.sum(line => line.amount.abs())
   claim every line in @adjustments { is_priced_as_listed(line, @case.known_value) }
   claim (@unpriced_gap == 0) == every line in @adjustments { line.is_priced() }
+
+// Fills in the ranking total and the zero gap, which have to wait until every close case is known.
+internal fn Comparable.rank_on(edit self, common_value: Value) {
+  var total: Value = 0, zero_gap = 0
+  for line in @adjustments {
+    amount = line.amount_on(common_value)
+    total = Int(min(total + amount.abs(), largest))
+    if amount == 0 and line.is_priced() { zero_gap += line.percent_of_span() }
+  }
+
+  @ranking_total = total
+  @zero_gap = zero_gap
+}
 
 // Why a case can't be used: it differs in this feature and nothing says what that's worth, it
 // differs in this one by more than the span of any rate or guide for it, or it needs more
@@ -79,8 +102,7 @@ pub fn adjust(
     is_true_of(obstacle, features, rates, guides, case, subject, max_percent)
   }
 
-  var adjustments = List<Adjustment>(), net: i128 = 0, total: i128 = 0
-  var unpriced_gap = 0, zero_gap = 0
+  var adjustments = List<Adjustment>(), net: i128 = 0, total: i128 = 0, unpriced_gap = 0
   for at, feature in features {
     invariant total == range_list(0, at)
       .sum(done => (worth_at(features, rates, guides, case, subject, done) else 0).abs())
@@ -99,7 +121,6 @@ pub fn adjust(
     net += line.amount
     total += line.amount.abs()
     if not line.is_priced() { unpriced_gap += feature.percent_apart(line.from, line.to) }
-    if line.is_priced() and line.amount == 0 { zero_gap += line.percent_of_span() }
     adjustments.push(line)
   }
 
@@ -110,7 +131,6 @@ pub fn adjust(
     adjusted_value: case.known_value + Int(net),
     total_adjustment: Int(total),
     unpriced_gap,
-    zero_gap,
   }
 }
 

@@ -3,9 +3,10 @@ import unicode
 import ./adjusting {
   Comparable, Obstacle, Percent, adjust, gap_left, is_close, is_true_of, total_needed,
 }
-import ./cases { Case, Fact, Feature, all_fit, fits }
+import ./cases { Case, Fact, Feature, Value, all_fit, fits }
 import ./editions { InForce }
 import ./missing { MissingRate }
+import ./ranking
 import ./rates { Count, Rate }
 import ./report
 import ./rounding { RoundingStep, nearest_multiple, round_within }
@@ -34,6 +35,8 @@ pub type Estimate {
   // The lowest and the highest of those values.
   pub readonly low: Int,
   pub readonly high: Int,
+  // The middle one of the close cases' own values, which their ranking totals are worked out on.
+  pub readonly common_value: Value,
   // The cases that were used, closest first, and the weight of each.
   pub readonly comparables: List<Comparable>,
   pub readonly weights: List<Weight>,
@@ -64,10 +67,11 @@ pub type Estimate {
   // Rounding never moves an estimate by a whole step, so a step of 1 rounds nothing.
   claim (@value - @unrounded).abs() < @rounding_step
 
-// Whether a case needs less adjustment than another, or the same with no more of an unpriced gap.
+// Whether a case has a lower ranking total than another, or the same with no more of an unpriced
+// gap.
 spec fn is_as_close(a: Comparable, b: Comparable) -> Bool {
-  a.total_adjustment < b.total_adjustment
-    or (a.total_adjustment == b.total_adjustment and a.unpriced_gap <= b.unpriced_gap)
+  a.ranking_total < b.ranking_total
+    or (a.ranking_total == b.ranking_total and a.unpriced_gap <= b.unpriced_gap)
 }
 
 // Whether a case is newer than another, or has the same date and no higher an id.
@@ -173,17 +177,6 @@ pub fn estimate(
     }
   }
 
-  // No close case is passed over for one that needs more adjustment.
-  claim if succeeds {
-    every case in past {
-      not is_close(features, rates, guides, case, subject, percent)
-        or (any used in result.comparables { used.case == case })
-        or every used in result.comparables {
-          used.total_adjustment <= total_needed(features, rates, guides, case, subject)
-        }
-    }
-  }
-
   claim if succeeds {
     every case in past {
       if case.facts == subject { result.uses(case) or result.uses_only_matches(subject) }
@@ -212,10 +205,8 @@ pub fn estimate(
     fail Declined { close: close.size, needed: options.min_cases, set_aside }
   }
 
-  // The sort is stable, so of two that tie, the newer comes first, and then the lower id.
-  close.sort_by(
-    each => (each.total_adjustment, each.unpriced_gap, each.zero_gap, -each.case.date.day_number())
-  )
+  common_value = ranking.common_value_of(close)
+  ranking.rank(edit close, common_value)
   spec sorted = close
   prove every case in past {
     not is_close(features, rates, guides, case, subject, percent)
@@ -226,10 +217,6 @@ pub fn estimate(
   prove identical(close + runners_up, sorted)
   prove every used in close {
     every other in runners_up { is_as_close(used, other) }
-  }
-
-  prove every other in runners_up {
-    other.total_adjustment == total_needed(features, rates, guides, other.case, subject)
   }
 
   prove every case in past {
@@ -253,6 +240,7 @@ pub fn estimate(
     unrounded,
     low,
     high,
+    common_value,
     comparables: close,
     weights,
     runners_up,

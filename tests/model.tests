@@ -37,13 +37,23 @@ data Refusal {
 data Working {
   figures: Figures,
   unrounded: Int,
+  common_value: Int,
   rows: List<Row>,
   weights: List<Int>,
   runners_up: List<Row>,
   set_aside: List<(Text, Obstacle)>,
 }
 
-data Row { id: Text, lines: List<Line>, adjusted: Int, total: Int, gap: Int, zero_gap: Int }
+data Row {
+  id: Text,
+  lines: List<Line>,
+  adjusted: Int,
+  total: Int,
+  gap: Int,
+  ranking_total: Int = 0,
+  zero_gap: Int = 0,
+}
+
 data Line { feature: Text, from: Fact, to: Fact, amount: Int, basis: Basis?, guide: Guide? = none }
 data Basis { feature: Text, change: Change, gain: Int, steps: Int, span: Int?, pairs: List<Match> }
 data Match { from: Text, to: Text, gain: Int, steps: Int }
@@ -177,15 +187,13 @@ fn category_of(fact: Fact) -> Text {
 
 fn plain_row(world: World, on: Date, known: [Case], case: Case, edit bases: Bases) -> Row
     fails Obstacle {
-  var lines = List<Line>(), gap = 0, zero_gap = 0
+  var lines = List<Line>(), gap = 0
   for at, fact in case.facts {
     if fact == world.subject[at] { continue }
     line = plain_line(world, on, case, at, basis_for(world, known, at, fact, edit bases))
     if line.basis is none and line.guide is none {
       width = distance(line.from, line.to).abs()
       gap += rounded_up(100 * i128(width), tolerance(world.features[at]))
-    } else if line.amount == 0 {
-      zero_gap += plain_zero_gap(line)
     }
 
     lines.push(line)
@@ -199,8 +207,26 @@ fn plain_row(world: World, on: Date, known: [Case], case: Case, edit bases: Base
     adjusted: case.known_value + lines.sum(line => line.amount),
     total: Int(total),
     gap,
-    zero_gap,
   }
+}
+
+fn plain_ranked(case: Case, row: Row, common_value: Int) -> Row {
+  var total: i128 = 0, zero_gap = 0
+  for line in row.lines {
+    amount = if line.guide is some(guide) {
+      guide_amount(guide, Case { ..case, known_value: common_value }, line.from, line.to)
+        else panic("it priced this line")
+    } else {
+      i128(line.amount)
+    }
+
+    total += amount.abs()
+    if amount == 0 and (line.basis is not none or line.guide is not none) {
+      zero_gap += plain_zero_gap(line)
+    }
+  }
+
+  Row { ..row, ranking_total: if total > largest { largest } else { Int(total) }, zero_gap }
 }
 
 fn plain_zero_gap(line: Line) -> Int {
@@ -262,9 +288,13 @@ fn plain_estimate(world: World, on: Date) -> Answer {
     return :declined(Refusal { close: close.size, needed, set_aside, missing })
   }
 
-  close.sort_by(
-    ((case, row)) => (row.total, row.gap, row.zero_gap, -case.date.day_number(), copy case.id)
-  )
+  prices = close.map(((case, _)) => Int(case.known_value)).sorted()
+  common_value = prices[if prices.size % 2 == 1 { prices.size / 2 } else { prices.size / 2 - 1 }]
+  close = close.map(((case, row)) => (case, plain_ranked(case, row, common_value)))
+  close.sort_by(((case, row)) => {
+    (row.ranking_total, row.gap, row.zero_gap, -case.date.day_number(), copy case.id)
+  })
+
   chosen = close.first_items(world.options.max_cases)
 
   rows = chosen.map(((_, row)) => row)
@@ -280,6 +310,7 @@ fn plain_estimate(world: World, on: Date) -> Answer {
   :estimated(Working {
     figures: Figures { value, low, high },
     unrounded,
+    common_value,
     rows,
     weights,
     runners_up: close[chosen.size..].map(((_, row)) => row),
@@ -298,6 +329,7 @@ fn real_estimate(world: World, on: Date) -> Answer {
   :estimated(Working {
     figures: Figures { value: found.value, low: found.low, high: found.high },
     unrounded: found.unrounded,
+    common_value: found.common_value,
     rows: found.comparables.map(real_row),
     weights: found.weights.map(weight => Int(weight)),
     runners_up: found.runners_up.map(real_row),
@@ -319,6 +351,7 @@ fn real_row(comparable: Comparable) -> Row {
     adjusted: comparable.adjusted_value,
     total: comparable.total_adjustment,
     gap: comparable.unpriced_gap,
+    ranking_total: comparable.ranking_total,
     zero_gap: comparable.zero_gap,
   }
 }

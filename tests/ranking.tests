@@ -73,6 +73,8 @@ test "a percentage guide doesn't choose the cheapest of sales that are alike" {
   expect (found.low, found.value, found.high) == (9396, 11_024, 12_744)
   expect ids(found.comparables) == ["40", "39", "38", "37", "36"]
   expect found.comparables.map(each => Int(each.total_adjustment)) == [832, 696, 888, 752, 944]
+  expect found.common_value == 10_000
+  expect (found.comparables + found.runners_up).all(each => each.ranking_total == 800)
   expect found.weights == [39, 43, 37, 41, 36]
 }
 
@@ -89,6 +91,9 @@ test "percentages are compared with units at the middle value of the close cases
   found = history.estimate(machine(1000, "closed"), april_first, Options { max_cases: 3 })
   expect (found.low, found.value, found.high) == (9750, 11_037, 12_960)
   expect ids(found.comparables) == ["D", "A", "C"]
+  expect found.common_value == 9000
+  expect (found.comparables + found.runners_up).map(each => Int(each.ranking_total))
+    == [700, 720, 750, 770]
   expect found.weights == [43, 35, 41]
   expect found.comparables[1].adjustments.map(line => Int(line.amount)) == [960]
   expect found.runners_up.map(each => (each.case.id, Int(each.total_adjustment))) == [("B", 690)]
@@ -109,4 +114,5 @@ test "a case that's worth nothing isn't the closest, however large its percentag
   expect found.value == largest
   expect ids(found.comparables) == ["W", "Y", "X"]
   expect found.runners_up.map(each => (each.case.id, Int(each.total_adjustment))) == [("Z", 0)]
+  expect found.runners_up[0].ranking_total == largest
 }
