@@ -1,5 +1,5 @@
 // Which of the close cases are chosen, and in what order.
-import comparables { Case, Fact, Feature, Guide, History, Options }
+import comparables { Case, Estimate, Fact, Feature, Guide, History, Options }
 import ./samples { april_first, blue_book, day, dealer, ids, machine, machine_features, new_year }
 import ./worlds { largest, most_steps }
 
@@ -115,4 +115,42 @@ test "a case that's worth nothing isn't the closest, however large its percentag
   expect ids(found.comparables) == ["W", "Y", "X"]
   expect found.runners_up.map(each => (each.case.id, Int(each.total_adjustment))) == [("Z", 0)]
   expect found.runners_up[0].ranking_total == largest
+}
+
+// They all match the subject, and are numbered in order of price.
+fn numbered_by_price(count: Size, options: Options = Options {}, days_apart: Int = 0) -> Estimate {
+  facts = machine(500, "open")
+  past = sold(List.filled_by(count, i => (i.zero_pad(2), 9000 + 100 * i, facts)), days_apart)
+  History.new(machine_features(), past).estimate(facts, april_first, options)
+}
+
+// The lines above the blank one and the table.
+fn heading(found: Estimate) -> Text { "{found}".cut_text("\n\n").0 }
+
+test "it says how many cases only their ids left out" {
+  rounded = numbered_by_price(40, Options { rounding_step: 100 })
+  expect heading(rounded) == """
+    Estimate: 9,200 (range 9,000 to 9,400)
+    Rounded from 9,200 to the nearest 100
+    Left out by id: 35 cases as close as the last one used
+    """
+
+  expect "{numbered_by_price(40)}".starts_with(
+    "Estimate: 9,200 (range 9,000 to 9,400)\n"
+      + "Left out by id: 35 cases as close as the last one used\n\n00, 2025-01-01"
+  )
+
+  expect heading(numbered_by_price(40, Options { max_cases: 39 }))
+    .ends_with("\nLeft out by id: 1 case as close as the last one used")
+  expect heading(numbered_by_price(1005))
+    .ends_with("\nLeft out by id: 1,000 cases as close as the last one used")
+}
+
+test "it says nothing of ids if every case is used, or if dates decide" {
+  expect heading(numbered_by_price(40, Options { max_cases: 40 }))
+    == "Estimate: 10,950 (range 9,000 to 12,900)"
+
+  found = numbered_by_price(40, days_apart: 1)
+  expect heading(found) == "Estimate: 12,700 (range 12,500 to 12,900)"
+  expect ids(found.comparables) == ["39", "38", "37", "36", "35"]
 }
