@@ -1,7 +1,7 @@
 // Which of the close cases are chosen, and in what order.
-import comparables { Case, Estimate, Fact, Feature, Guide, History, Options }
+import comparables { Case, Declined, Estimate, Fact, Feature, Guide, History, Options }
 import ./samples { april_first, blue_book, day, dealer, ids, machine, machine_features, new_year }
-import ./worlds { largest, most_steps }
+import ./worlds { Scale, World, guided_world, largest, most_steps }
 
 // Sales that are each given as (id, value, facts), from 2025-01-01 on.
 fn sold(sales: [(Text, Int, List<Fact>)], days_apart: Int = 1) -> List<Case> {
@@ -153,4 +153,30 @@ test "it says nothing of ids if every case is used, or if dates decide" {
   found = numbered_by_price(40, days_apart: 1)
   expect heading(found) == "Estimate: 12,700 (range 12,500 to 12,900)"
   expect ids(found.comparables) == ["39", "38", "37", "36", "35"]
+}
+
+// The places in the world's list of the cases that are used, if they're given these ids, and the
+// estimate's heading.
+fn chosen_with(world: World, names: [Text]) -> (List<Int>, Text) {
+  past = List.filled_by(world.past.size, at => Case { ..world.past[at], id: names[at] })
+
+  // Ids also set the order of pairing within a date, so only the guides are used here.
+  options = Options { ..world.options, min_pairs: past.size + 1 }
+  found = History.new(world.features, past, world.guides).estimate(world.subject, day(4), options)
+  (ids(found.comparables).filter_map(id => names.find(id)).sorted(), heading(found))
+}
+
+test "it mentions ids exactly when numbering the cases the other way would choose others" {
+  scale = each(Scale.all)
+  var changed = 0, unchanged = 0
+  for seed in 0..300 {
+    world = guided_world(u64(seed), scale)
+    names = List.filled_by(world.past.size, at => at.zero_pad(2))
+    (chosen, text) = chosen_with(world, names) catch Declined(_) { continue }
+    is_changed = chosen_with(world, names.reversed()).0 != chosen
+    expect text.contains("Left out by id") == is_changed
+    if is_changed { changed += 1 } else { unchanged += 1 }
+  }
+
+  expect changed >= 20 and unchanged >= 20
 }
