@@ -50,6 +50,8 @@
 - The range isn't rounded, so the step doesn't change how often a backtest's ranges held the value.
 - In the weights, h is rounded down, and is at least 1.
 - A line that only rounds to 0 adds to the zero gap, just as one whose rate is 0 does.
+- Ids also set the order in which one date's cases are paired, so they can affect a rate. The count of
+  cases that are left out by id doesn't cover that.
 - Categories are compared exactly as they're spelled. A change between two is priced only from pairs
   of those two, or by a guide for those two, and never by way of a third.
 - There's no way to say that a fact is unknown. Leave out the case, or the feature.

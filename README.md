@@ -189,7 +189,9 @@ A guide's units are a `Number`, its `BasisPoints` are within ±10,000, and its `
      up to a whole percent of its tolerance, and they're added.
    - the least `zero_gap`. Each priced difference that adds 0 to the ranking total is rounded up to a
      whole percent of its rate's or guide's span, or is 100 for a category, and they're added.
-   - the newer case, and then the lower id.
+   - the newer case, and then the lower id. If runners-up tie with the last case used in all but
+     their ids, `left_out_by_id()` counts them, and the text has a line such as
+     `Left out by id: 35 cases as close as the last one used`. Raise `max_cases` to use them too.
 
    Runners-up are in the same order. These figures only decide the order, and not the lines or weights.
 5. **Weigh.** A case's weight is 100 × h / (h + its total adjustment), rounded up, where h is a

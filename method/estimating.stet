@@ -6,7 +6,7 @@ import ./adjusting {
 import ./cases { Case, Fact, Feature, Value, all_fit, fits }
 import ./editions { InForce }
 import ./missing { MissingRate }
-import ./ranking
+import ./ranking { closeness }
 import ./rates { Count, Rate }
 import ./report
 import ./rounding { RoundingStep, nearest_multiple, round_within }
@@ -95,12 +95,24 @@ pub spec fn Estimate.uses_only_matches(self, subject: [Fact]) -> Bool {
   every used in @comparables { used.case.facts == subject }
 }
 
-// The estimate, its range, how it was rounded and the table of every adjustment.
+// How many runners-up tie with the last case that was used in everything but their ids.
+pub fn Estimate.left_out_by_id(self) -> Size {
+  last = closeness(@comparables.last() else never)
+  @runners_up.count(other => closeness(other) == last)
+}
+
+// The estimate, its range, how it was rounded, whether ids chose its cases, and the table of every
+// adjustment.
 Estimate is Shown {
   fn text(self) -> Text {
     var heading =
       "Estimate: {@value.with_commas()} (range {@low.with_commas()} to {@high.with_commas()})"
     if @rounding_step > 1 { heading.add("\n{@describe_rounding()}") }
+    tied = @left_out_by_id()
+    if tied > 0 {
+      heading.add("\nLeft out by id: {tied.with_noun("case")} as close as the last one used")
+    }
+
     "{heading}\n\n{report.adjustment_table(@comparables, @weights).trim_end()}"
   }
 }

@@ -19,6 +19,6 @@ pub fn rank(edit close: List<Comparable>, common_value: Value) {
 }
 
 // All that decides a case's place but its id. The least comes first.
-fn closeness(each: Comparable) -> (Int, Int, Int, Int) {
+pub fn closeness(each: Comparable) -> (Int, Int, Int, Int) {
   (each.ranking_total, each.unpriced_gap, each.zero_gap, -each.case.date.day_number())
 }

@@ -41,6 +41,7 @@ data Working {
   rows: List<Row>,
   weights: List<Int>,
   runners_up: List<Row>,
+  left_out_by_id: Int,
   set_aside: List<(Text, Obstacle)>,
 }
 
@@ -296,6 +297,7 @@ fn plain_estimate(world: World, on: Date) -> Answer {
   })
 
   chosen = close.first_items(world.options.max_cases)
+  (last_case, last_row) = chosen[chosen.size - 1]
 
   rows = chosen.map(((_, row)) => row)
   half_point = max(1, chosen.sum(((case, _)) => i128(case.known_value)) / (20 * chosen.size))
@@ -314,6 +316,11 @@ fn plain_estimate(world: World, on: Date) -> Answer {
     rows,
     weights,
     runners_up: close[chosen.size..].map(((_, row)) => row),
+    left_out_by_id: close[chosen.size..].count(((case, row)) => {
+      case.date == last_case.date
+        and (row.ranking_total, row.gap, row.zero_gap)
+          == (last_row.ranking_total, last_row.gap, last_row.zero_gap)
+    }),
     set_aside,
   })
 }
@@ -333,6 +340,7 @@ fn real_estimate(world: World, on: Date) -> Answer {
     rows: found.comparables.map(real_row),
     weights: found.weights.map(weight => Int(weight)),
     runners_up: found.runners_up.map(real_row),
+    left_out_by_id: found.left_out_by_id(),
     set_aside: found.set_aside.map(each => (each.case.id, each.obstacle)),
   })
 }

@@ -34,6 +34,7 @@ test "an exact match comes before lower ids whose differences are priced at 0" {
   found = in_order_of_hours(days_apart: 0).estimate([:number(4500)], april_first)
   expect found.value == 11_000
   expect ids(found.comparables) == ["180", "179", "181", "177", "178"]
+  expect found.left_out_by_id() == 2
 }
 
 fn used(hours: Int, cab: Str, age: Int) -> List<Fact> {
@@ -129,6 +130,7 @@ fn heading(found: Estimate) -> Text { "{found}".cut_text("\n\n").0 }
 
 test "it says how many cases only their ids left out" {
   rounded = numbered_by_price(40, Options { rounding_step: 100 })
+  expect rounded.left_out_by_id() == 35
   expect heading(rounded) == """
     Estimate: 9,200 (range 9,000 to 9,400)
     Rounded from 9,200 to the nearest 100
