@@ -19,6 +19,17 @@ pub fn Change.position(self, fact: Fact) -> Number? {
   }
 }
 
+fn Difference.position(self, case: Case) -> Number? {
+  @change.position(try case.facts.get(@feature))
+}
+
+// The two cases as a pair, whichever came first. It's none unless they differ in this way.
+pub fn Difference.pair_of(self, a: Frozen<Case>, b: Frozen<Case>) -> Pair? {
+  steps = (try @position(b)) - (try @position(a))
+  if steps == 0 { return none }
+  if steps > 0 { Pair { from: a, to: b, steps } } else { Pair { from: b, to: a, steps: -steps } }
+}
+
 // Whether a case could be in a pair for this difference. For a number, any could.
 pub spec fn Difference.concerns(self, case: Frozen<Case>) -> Bool {
   :between(from, to) = @change else return true
@@ -109,7 +120,8 @@ pub fn Matcher.new(features: [Feature], take difference: Difference) -> Matcher 
   Matcher { features, likeness: Likeness.new(features, difference.feature), difference }
 }
 
-pub fn Matcher.add(edit self, case: Frozen<Case>) {
+// Returns the waiting case that this one was paired with, if any.
+pub fn Matcher.add(edit self, case: Frozen<Case>) -> Frozen<Case>? {
   require case.facts.size == @features.size
 
   claim identical(@features, old @features) and @difference == old @difference
@@ -122,16 +134,28 @@ pub fn Matcher.add(edit self, case: Frozen<Case>) {
   // The groups never hide a partner: a case is paired if any that's waiting will do.
   claim @pairs.size == (old @pairs).size + Int((old self).has_partner_for(case))
 
-  position = @difference.change.position(case.facts[@difference.feature]) else return
-  newcomer = Waiting { case, position, marks: @likeness.marks(case) }
+  newcomer = try @placed(case)
   top = top_of(@likeness, @difference.change, newcomer)
   partner = @take_partner(newcomer, top) else {
     @keep_waiting(newcomer, top)
-    return
+    return none
   }
 
-  (from, to) = if partner.position < position { (partner, newcomer) } else { (newcomer, partner) }
-  @pairs.push(Pair { from: from.case, to: to.case, steps: to.position - from.position })
+  @pairs.push(@difference.pair_of(partner.case, case) else never)
+  partner.case
+}
+
+// The waiting case that this one would be paired with, if it were added.
+pub fn Matcher.partner_for(self, case: Frozen<Case>) -> Frozen<Case>? {
+  require case.facts.size == @features.size
+
+  newcomer = try @placed(case)
+  @best_offer(newcomer, top_of(@likeness, @difference.change, newcomer))?.case
+}
+
+// It's none if the difference doesn't concern this case.
+fn Matcher.placed(self, case: Frozen<Case>) -> Waiting? {
+  Waiting { case, position: try @difference.position(case), marks: @likeness.marks(case) }
 }
 
 fn Matcher.keep_waiting(edit self, newcomer: Waiting, top: Shared) {
@@ -206,24 +230,18 @@ fn Matcher.best_offer(self, newcomer: Waiting, top: Shared) -> Offer? {
 
     members = @waiting.get(group) else continue
     (at, rank) = best_partner(@features, @difference, members.value, newcomer) else continue
-    offer = Offer { case: members.value[at].case, rank, group, at }
-    if best is some(rival) and not offer.beats(rival) { continue }
-    best = offer
+    case = members.value[at].case
+    if best is some(rival) and not beats(rank, case, rival.rank, rival.case) { continue }
+    best = Offer { case, rank, group, at }
   }
 
   best
 }
 
-// Cases come in order of date and then of id, so a tie goes to the one that came first.
-fn Offer.beats(self, other: Offer) -> Bool {
-  if @rank != other.rank { return @rank < other.rank }
-  (@case.date, @case.id[..]) < (other.case.date, other.case.id[..])
-}
-
 spec fn Matcher.is_real(self, offer: Offer, newcomer: Waiting) -> Bool {
   @waiting.get(offer.group) is some(members)
     and members.value.get(offer.at) is some(each)
-    and rank_of(@features, @difference, each, newcomer) == offer.rank
+    and rank_of(@features, @difference.feature, each.case, newcomer.case) == offer.rank
 }
 
 spec fn Matcher.has_partner_for(self, case: Frozen<Case>) -> Bool {
@@ -251,7 +269,7 @@ pub fn Matcher.add_all(edit self, newer: [Frozen<Case>], earlier: ProofOnly<List
   for at, case in newer {
     invariant identical(matched(old @features, old @difference, earlier + newer[..at]), some(self))
 
-    @add(case)
+    _ = @add(case)
   }
 }
 
@@ -329,7 +347,7 @@ fn started(features: [Feature], difference: Difference) -> Matcher? {
 
 fn added(take matcher: Matcher, case: Frozen<Case>) -> Matcher? {
   if case.facts.size != matcher.features.size { return none }
-  matcher.add(case)
+  _ = matcher.add(case)
   matcher
 }
 
@@ -370,7 +388,7 @@ proof fn partner_is_not_hidden(
   alike_cases_pass(likeness, features, difference.feature, a.case, b.case)
 }
 
-// The place and the rank of the best partner in one group. Of those that tie, it's the first.
+// The place and the rank of the best partner in one group.
 fn best_partner(
   features: [Feature],
   difference: Difference,
@@ -382,7 +400,8 @@ fn best_partner(
   proved require every other in waiting { other.case.facts.size == features.size }
 
   claim if result is some((at, rank)) {
-    at < waiting.size and rank_of(features, difference, waiting[at], newcomer) == rank
+    at < waiting.size
+      and rank_of(features, difference.feature, waiting[at].case, newcomer.case) == rank
   }
 
   claim every other in waiting {
@@ -394,8 +413,12 @@ fn best_partner(
   var best: (Size, Rank)? = none
   for at, other in waiting {
     if not could_pair(features, difference, other, newcomer) { continue }
-    rank = rank_of(features, difference, other, newcomer) else continue
-    if best is some((_, best_rank)) and best_rank <= rank { continue }
+    rank = rank_of(features, difference.feature, other.case, newcomer.case) else continue
+    if best is some((rival, its_rank))
+        and not beats(rank, other.case, its_rank, waiting[rival].case) {
+      continue
+    }
+
     best = (at, rank)
   }
 
@@ -406,13 +429,39 @@ fn best_partner(
 // after that the furthest in the studied one, where noise in the values matters least.
 type Rank = (Int, Int)
 
-// It's none if the two aren't partners.
-fn rank_of(features: [Feature], difference: Difference, a: Waiting, b: Waiting) -> Rank? {
-  require a.case.facts.size == features.size, b.case.facts.size == features.size
+// Cases come in order of date and then of id, so a tie goes to the one that came first.
+fn beats(rank: Rank, case: Case, rival_rank: Rank, rival: Case) -> Bool {
+  if rank != rival_rank { return rank < rival_rank }
+  (case.date, case.id[..]) < (rival.date, rival.id[..])
+}
 
-  if not differ_only_in(features, difference.feature, a.case.facts, b.case.facts) { return none }
-  gap = (a.position - b.position).abs()
-  (mismatch(features, difference.feature, a.case.facts, b.case.facts), -gap)
+// It's none unless the two differ in the studied feature, and in no other.
+fn rank_of(features: [Feature], studied: Size, a: Case, b: Case) -> Rank? {
+  require studied < features.size, a.facts.size == features.size, b.facts.size == features.size
+
+  if not differ_only_in(features, studied, a.facts, b.facts) { return none }
+  gap = if (a.facts[studied], b.facts[studied]) is (:number(x), :number(y)) {
+    (x - y).abs()
+  } else {
+    1
+  }
+
+  (mismatch(features, studied, a.facts, b.facts), -gap)
+}
+
+// Whether a newcomer would take a case that's waiting, and not its rival, if it has one.
+pub fn is_preferred(
+  features: [Feature],
+  difference: Difference,
+  newcomer: Case,
+  case: Case,
+  rival: Frozen<Case>?,
+) -> Bool {
+  if difference.position(newcomer) is none { return false }
+  rank = rank_of(features, difference.feature, case, newcomer) else return false
+  other = rival else return true
+  other_rank = rank_of(features, difference.feature, other, newcomer) else return true
+  beats(rank, case, other_rank, other)
 }
 
 // Whether a case isn't a partner, or else one was found that's at least as good.
@@ -423,7 +472,7 @@ spec fn is_no_better(
   newcomer: Waiting,
   found: Rank?,
 ) -> Bool {
-  if rank_of(features, difference, other, newcomer) is some(rank) {
+  if rank_of(features, difference.feature, other.case, newcomer.case) is some(rank) {
     found is some(best) and best <= rank
   }
 }

@@ -2,7 +2,7 @@ import ../tests/samples { day, machine_features, sale }
 
 fn paired(features: [Feature], difference: Difference, past: [Case]) -> List<Text> {
   var matcher = Matcher.new(features, difference)
-  for case in past { matcher.add(Frozen.of(case)) }
+  for case in past { _ = matcher.add(Frozen.of(case)) }
   matcher.pairs.map(pair => "{pair.from.id} to {pair.to.id}: {pair.gain()} for {pair.steps}")
 }
 

@@ -420,7 +420,7 @@ test "the pairs are the plain version's, though hundreds of cases are waiting fo
     }
 
     var matcher = Matcher.new(world.features, Difference { feature: at, change })
-    for case in known { matcher.add(Frozen.of(case)) }
+    for case in known { _ = matcher.add(Frozen.of(case)) }
     expect matcher.pairs.map(pair => (pair.from.id, pair.to.id))
       == evidence(world, known, at, from, to).map(pair => (pair.from, pair.to))
   }
