@@ -219,7 +219,7 @@ pub fn History.backtest(self, on: Date, options: Options = Options {}) -> Backte
     backtesting.comes_from(
       trial,
       @features,
-      backtesting.known_without(@cases, trial.case),
+      cases.known_without(@cases, trial.case),
       @guides,
       options,
     )
@@ -227,7 +227,7 @@ pub fn History.backtest(self, on: Date, options: Options = Options {}) -> Backte
 
   known = @known_on(on)
   prove every case in known {
-    identical(backtesting.known_without(known, case), backtesting.known_without(@cases, case))
+    identical(cases.known_without(known, case), cases.known_without(@cases, case))
   } by {
     backtesting.known_without_ignores_later(@cases, case, on)
   }

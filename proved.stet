@@ -3,8 +3,8 @@ import time { Date }
 import ./comparables {
   Case, Estimate, Fact, Figures, Guide, History, Options, Outcome, RoundingStep, Trial,
 }
-import ./method/backtesting { comes_from, known_without }
-import ./method/cases { fits }
+import ./method/backtesting { comes_from }
+import ./method/cases { fits, known_without }
 
 // Two histories that agree up to a date give the same estimate on that date, whatever
 // either holds after it. So a later case can't get in through a rate either, and a later guide

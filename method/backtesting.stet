@@ -1,10 +1,11 @@
 // Tests the method by leaving out each past case in turn.
 import time { Date }
 import ./adjusting { AdjustedValue, Percent }
-import ./cases { Case, Fact, Feature, all_fit, is_oldest_first }
+import ./cases { Case, Fact, Feature, all_fit, is_oldest_first, known_without }
 import ./editions { InForce }
 import ./estimating { Options }
 import ./guides { Guide, are_oldest_first }
+import ./learner { Learner }
 import ./rates { Rate }
 
 // One case, and what the others said that it was worth on its date.
@@ -40,10 +41,10 @@ pub fn run(
     comes_from(trial, features, known_without(past, trial.case), guides, options)
   }
 
-  var trials = List<Trial>(), learner = rates.Learner.new(features)
+  var trials = List<Trial>(), learner = Learner.new(features, past)
   var in_force = InForce.of([]), published = 0
   for at, case in past {
-    invariant identical(learner.features, features) and identical(learner.settled.cases, past[..at])
+    invariant identical(learner.features, features) and identical(learner.past.cases, past)
     invariant trials.map(trial => trial.case) == past[..at]
     invariant 0 <= published <= guides.size
       and identical(editions.after(guides[..published]), some(in_force))
@@ -56,9 +57,9 @@ pub fn run(
       comes_from(trial, features, known_without(past, trial.case), guides, options)
     }
 
-    same_day = past[at + 1..].filter(other => other.date <= case.date)
-    others = past[..at] + same_day
-    proof others_are_known(past, at)
+    end = past.partition_point(other => other.date <= case.date)
+    proof others_are_known(past, at, end)
+    others = past[..at] + past[at + 1..end]
 
     // The trials go forward in time, so each guide is only read once.
     due = guides.partition_point(guide => guide.date <= case.date)
@@ -67,21 +68,14 @@ pub fn run(
     prove identical(guides[..due], guides.filter(guide => guide.date <= case.date))
 
     // The rates leave the case out too, or its own value would reach its estimate through them.
-    learned = learner.learn(same_day, case.facts, options.min_pairs)
+    learned = learner.learn_without(at, others, options.min_pairs)
     trials.push(Trial {
       case,
       outcome: outcome(features, others, learned, in_force, case.facts, options),
     })
-
-    learner.settle(case)
   }
 
   Backtest { trials }
-}
-
-// The other cases that were known on this one's date.
-pub spec fn known_without(past: [Frozen<Case>], case: Frozen<Case>) -> [Frozen<Case>] {
-  past.filter(other => other.id != case.id and other.date <= case.date)
 }
 
 // Whether a trial's outcome is what these cases give, at rates that are learned afresh from them,
@@ -113,20 +107,14 @@ pub proof fn known_without_ignores_later(past: [Frozen<Case>], case: Frozen<Case
   )
 }
 
-proof fn others_are_known(past: [Frozen<Case>], at: Int) {
-  require 0 <= at < past.size, is_oldest_first(past), past.all_distinct(case => case.id)
-  claim identical(
-    known_without(past, past[at]),
-    past[..at] + past[at + 1..].filter(other => other.date <= past[at].date),
-  )
+proof fn others_are_known(past: [Frozen<Case>], at: Int, end: Int) {
+  require 0 <= at < end <= past.size, past.all_distinct(case => case.id)
+  require every place, case in past { (place < end) == (case.date <= past[at].date) }
+  claim identical(known_without(past, past[at]), past[..at] + past[at + 1..end])
 
   case = past[at]
   filter_all(past[..at], other => other.id != case.id and other.date <= case.date)
-  filter_same(
-    past[at + 1..],
-    other => other.id != case.id and other.date <= case.date,
-    other => other.date <= case.date,
-  )
+  filter_all(past[at + 1..end], other => other.id != case.id and other.date <= case.date)
 }
 
 fn outcome(

@@ -36,6 +36,11 @@ pub spec fn is_oldest_first(cases: [Frozen<Case>]) -> Bool {
   }
 }
 
+// The other cases that were known on this one's date.
+pub spec fn known_without(past: [Frozen<Case>], case: Frozen<Case>) -> [Frozen<Case>] {
+  past.filter(other => other.id != case.id and other.date <= case.date)
+}
+
 // A guide is named by its index in the list that was given.
 pub type Invalid =
   | repeated_feature(Text)

@@ -46,36 +46,38 @@ pub fn Catalog.add(edit self, case: Frozen<Case>) {
   @cases.push(case)
 }
 
-// The cases from `start` on that could be in a pair for this difference, in their order.
-pub fn Catalog.bearing_on(self, difference: Difference, start: Size) -> List<Frozen<Case>> {
-  require start <= @cases.size
+// The cases that could be in a pair for this difference, in their order.
+pub fn Catalog.bearing_on(self, difference: Difference) -> List<Frozen<Case>> {
+  claim identical(result, @cases.filter(case => difference.concerns(case)))
 
-  claim identical(result, @cases[start..].filter(case => difference.concerns(case)))
-
-  :between(from, to) = difference.change else return copy @cases[start..]
+  :between(from, to) = difference.change else return copy @cases
   (first, second) = (
     Category { feature: difference.feature, name: from },
     Category { feature: difference.feature, name: to },
   )
-  var found = @places_from(start, first)
-  if to != from { found.append(@places_from(start, second)) }
+  var found = @places_of(first)
+  if to != from { found.append(@places_of(second)) }
 
-  spec wanted = places_for(@cases, difference, start, @cases.size)
+  spec wanted = places_for(@cases, difference, @cases.size)
   prove is_permutation(found, wanted) by {
-    places_combine(@cases, difference, first, second, start, @cases.size)
+    places_combine(@cases, difference, first, second, @cases.size)
   }
 
   found.sort()
   prove found == wanted by { permutation_sorted(found, wanted, (a, b) => a < b) }
-  proof places_give_cases(@cases, difference, start, @cases.size)
+  proof places_give_cases(@cases, difference, @cases.size)
   found.map(at => @cases[at])
 }
 
-fn Catalog.places_from(self, start: Size, category: Category) -> List<Size> {
-  claim result == places_in(@cases, category).filter(at => at >= start)
+fn Catalog.places_of(self, category: Category) -> List<Size> {
+  claim result == places_in(@cases, category)
 
-  places = @places.get(category) else return []
-  places.filter(at => at >= start)
+  @places.get(category) else []
+}
+
+// How many cases have this category.
+pub fn Catalog.count(self, feature: Size, name: Str) -> Size {
+  @places.get(Category { feature, name })?.size else 0
 }
 
 // The rest is only for the proofs.
@@ -88,13 +90,13 @@ spec fn places_in(cases: [Frozen<Case>], category: Category) -> [Int] {
   range_list(0, cases.size).filter(at => cases.get(at) is some(case) and is_in(case, category))
 }
 
-// The places from `start` up to `end` of the cases that a difference concerns.
-spec fn places_for(cases: [Frozen<Case>], difference: Difference, start: Int, end: Int) -> [Int] {
-  claim every at in result { start <= at < end and 0 <= at < cases.size }
+// The places before `end` of the cases that a difference concerns.
+spec fn places_for(cases: [Frozen<Case>], difference: Difference, end: Int) -> [Int] {
+  claim every at in result { 0 <= at < end and at < cases.size }
   claim every i in 1..result.size { result[i - 1] < result[i] }
 
-  if end <= start or end <= 0 { return [] }
-  places_for(cases, difference, start, end - 1)
+  if end <= 0 { return [] }
+  places_for(cases, difference, end - 1)
     + if cases.get(end - 1) is some(case) and difference.concerns(case) { [end - 1] } else { [] }
 }
 
@@ -114,35 +116,30 @@ proof fn places_combine(
   difference: Difference,
   first: Category,
   second: Category,
-  start: Int,
   end: Int,
 ) {
   require 0 <= end <= cases.size
   require difference.change is :between(from, to) and from == first.name and to == second.name
   require first.feature == difference.feature, second.feature == difference.feature
   claim is_permutation(
-    places_in(cases[..end], first).filter(at => at >= start)
-      + if first == second {
-        []
-      } else {
-        places_in(cases[..end], second).filter(at => at >= start)
-      },
-    places_for(cases, difference, start, end),
+    places_in(cases[..end], first)
+      + if first == second { [] } else { places_in(cases[..end], second) },
+    places_for(cases, difference, end),
   )
 
   if end > 0 {
-    places_combine(cases, difference, first, second, start, end - 1)
+    places_combine(cases, difference, first, second, end - 1)
     one_more_place(cases[..end - 1], cases[end - 1], first)
     one_more_place(cases[..end - 1], cases[end - 1], second)
   }
 }
 
-proof fn places_give_cases(cases: [Frozen<Case>], difference: Difference, start: Int, end: Int) {
-  require 0 <= start <= end <= cases.size
+proof fn places_give_cases(cases: [Frozen<Case>], difference: Difference, end: Int) {
+  require 0 <= end <= cases.size
   claim identical(
-    places_for(cases, difference, start, end).map(at => cases[at]),
-    cases[start..end].filter(case => difference.concerns(case)),
+    places_for(cases, difference, end).map(at => cases[at]),
+    cases[..end].filter(case => difference.concerns(case)),
   )
 
-  if end > start { places_give_cases(cases, difference, start, end - 1) }
+  if end > 0 { places_give_cases(cases, difference, end - 1) }
 }

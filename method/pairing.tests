@@ -1,8 +1,8 @@
 import ../tests/worlds { Scale, World, any_world, crowded_world }
-import ./pairs { Change }
+import ./pairs { Change, pairs_among }
 
-// Leaves out every `stride`th case in turn, for each feature. Returns how often that changed a pair
-// that the case wasn't in.
+// Leaves out every `stride`th case in turn, for each feature. Returns how often that made a new
+// pair.
 fn expect_same_as_pairing_again(world: World, change_of_category: Change, stride: Size) -> Int {
   past = world.past.sorted_by(case => (case.date, copy case.id)).map(case => Frozen.of(case))
   var knock_ons = 0
@@ -12,10 +12,9 @@ fn expect_same_as_pairing_again(world: World, change_of_category: Change, stride
     pairing = Pairing.of(world.features, difference, past)
     for left_out in 0..past.size by stride {
       end = past.partition_point(case => case.date <= past[left_out].date)
-      var matcher = Matcher.new(world.features, difference)
-      for case in past[..left_out] + past[left_out + 1..end] { _ = matcher.add(case) }
-      expect pairing.without(world.features, past, left_out, end) == matcher.pairs
-      if matcher.pairs.any(pair => not pairing.choices.any(choice => choice.pair == pair)) {
+      expected = pairs_among(world.features, difference, past[..left_out] + past[left_out + 1..end])
+      expect pairing.without(world.features, past, left_out, end) == expected
+      if expected.any(pair => not pairing.choices.any(choice => choice.pair == pair)) {
         knock_ons += 1
       }
     }

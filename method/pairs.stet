@@ -71,9 +71,8 @@ pub type Matcher {
   pub readonly features: List<Feature>,
   pub readonly difference: Difference,
   likeness: Likeness,
-  // By group, so that a newcomer isn't compared with all of them. A backtest copies a matcher for
-  // each trial, and the copies share the groups that they don't change.
-  waiting: Map<Group, Frozen<List<Waiting>>> = Map(),
+  // By group, so that a newcomer isn't compared with all of them.
+  waiting: Map<Group, List<Waiting>> = Map(),
   splits: Splits = Splits.new(),
   pub readonly pairs: List<Pair> = [],
 } where difference.feature < features.size
@@ -82,7 +81,7 @@ pub type Matcher {
   }
   claim @likeness.is_for(@features, @difference.feature) and @splits.use_only(@likeness.measures)
   claim every group, members in @waiting {
-    every each in members.value {
+    every each in members {
       each.is_placed(@features, @difference, @likeness)
         and @splits.is_route(
           each.route,
@@ -163,10 +162,10 @@ fn Matcher.keep_waiting(edit self, newcomer: Waiting, top: Shared) {
   proved require top == top_of(@likeness, @difference.change, newcomer)
 
   (group, route) = @splits.home(top, newcomer.case)
-  edit members = @waiting.get_or_insert_by(group, () => Frozen.of(List<Waiting>()))
-  members.edit_value(list => list.push(Waiting { ..newcomer, route }))
-  if members.value.size == crowd {
-    @splits.divide(top, newcomer.case, members.value.map(each => each.case), @likeness.measures)
+  edit members = @waiting.get_or_insert(group, [])
+  members.push(Waiting { ..newcomer, route })
+  if members.size == crowd {
+    @splits.divide(top, newcomer.case, members.map(each => each.case), @likeness.measures)
   }
 }
 
@@ -177,7 +176,7 @@ fn Matcher.take_partner(edit self, newcomer: Waiting, top: Shared) -> Waiting? {
 
   offer = try @best_offer(newcomer, top)
   edit members = @waiting.get(offer.group) else never
-  members.edit_value(list => list.remove(offer.at))
+  members.remove(offer.at)
 }
 
 // A partner, and where it's waiting.
@@ -191,14 +190,14 @@ fn Matcher.best_offer(self, newcomer: Waiting, top: Shared) -> Offer? {
 
   // The groups hide no partner, and none that's better than the one that's found.
   claim every _, members in @waiting {
-    every each in members.value {
+    every each in members {
       is_no_better(@features, @difference, each, newcomer, result?.rank)
     }
   }
 
   groups = @splits.near(partners_top(@difference.change, top), newcomer.case)
   prove every group, members in @waiting {
-    every each in members.value {
+    every each in members {
       if differ_only_in(@features, @difference.feature, each.case.facts, newcomer.case.facts) {
         groups.has(group) and could_pair(@features, @difference, each, newcomer)
       }
@@ -222,15 +221,15 @@ fn Matcher.best_offer(self, newcomer: Waiting, top: Shared) -> Offer? {
     invariant if best is some(offer) { @is_real(offer, newcomer) }
     invariant every seen, members in @waiting {
       if groups[..done].has(seen) {
-        every each in members.value {
+        every each in members {
           is_no_better(@features, @difference, each, newcomer, best?.rank)
         }
       }
     }
 
     members = @waiting.get(group) else continue
-    (at, rank) = best_partner(@features, @difference, members.value, newcomer) else continue
-    case = members.value[at].case
+    (at, rank) = best_partner(@features, @difference, members, newcomer) else continue
+    case = members[at].case
     if best is some(rival) and not beats(rank, case, rival.rank, rival.case) { continue }
     best = Offer { case, rank, group, at }
   }
@@ -240,7 +239,7 @@ fn Matcher.best_offer(self, newcomer: Waiting, top: Shared) -> Offer? {
 
 spec fn Matcher.is_real(self, offer: Offer, newcomer: Waiting) -> Bool {
   @waiting.get(offer.group) is some(members)
-    and members.value.get(offer.at) is some(each)
+    and members.get(offer.at) is some(each)
     and rank_of(@features, @difference.feature, each.case, newcomer.case) == offer.rank
 }
 
@@ -248,7 +247,7 @@ spec fn Matcher.has_partner_for(self, case: Frozen<Case>) -> Bool {
   case.facts.size == @features.size
     and @difference.change.position(case.facts[@difference.feature]) is not none
     and any _, members in @waiting {
-      any each in members.value {
+      any each in members {
         differ_only_in(@features, @difference.feature, each.case.facts, case.facts)
       }
     }
@@ -257,20 +256,27 @@ spec fn Matcher.has_partner_for(self, case: Frozen<Case>) -> Bool {
 // How many times a case is here, in a pair or waiting.
 spec fn Matcher.holds(self, case: Frozen<Case>) -> Int {
   appearances(@pairs, case)
-    + @waiting.values().sum(members => members.value.count(each => each.case == case))
+    + @waiting.values().sum(members => members.count(each => each.case == case))
 }
 
-pub fn Matcher.add_all(edit self, newer: [Frozen<Case>], earlier: ProofOnly<List<Frozen<Case>>>) {
-  proved require identical(matched(@features, @difference, earlier), some(self))
-  proved require cases.all_fit(@features, newer)
+// The pairs that these cases make, taken in turn.
+pub fn pairs_among(
+  features: [Feature],
+  difference: Difference,
+  past: [Frozen<Case>],
+) -> List<Pair> {
+  proved require difference.feature < features.size, cases.all_fit(features, past)
 
-  claim identical(matched(old @features, old @difference, earlier + newer), some(self))
+  claim matched(features, difference, past) is some(matcher) and identical(result, matcher.pairs)
 
-  for at, case in newer {
-    invariant identical(matched(old @features, old @difference, earlier + newer[..at]), some(self))
+  var matcher = Matcher.new(features, difference)
+  for at, case in past {
+    invariant identical(matched(features, difference, past[..at]), some(matcher))
 
-    _ = @add(case)
+    _ = matcher.add(case)
   }
+
+  matcher.pairs
 }
 
 // A new matcher, once it has been given these cases in turn. It's none if they don't fit.
@@ -289,17 +295,16 @@ pub spec fn matched(features: [Feature], difference: Difference, past: [Frozen<C
 pub proof fn other_cases_change_nothing(
   features: [Feature],
   difference: Difference,
-  earlier: [Frozen<Case>],
-  newer: [Frozen<Case>],
+  past: [Frozen<Case>],
 ) {
-  require cases.all_fit(features, newer)
+  require cases.all_fit(features, past)
   claim identical(
-    matched(features, difference, earlier + newer.filter(case => difference.concerns(case))),
-    matched(features, difference, earlier + newer),
+    matched(features, difference, past.filter(case => difference.concerns(case))),
+    matched(features, difference, past),
   )
 
-  if not newer.is_empty() {
-    other_cases_change_nothing(features, difference, earlier, newer[..newer.size - 1])
+  if not past.is_empty() {
+    other_cases_change_nothing(features, difference, past[..past.size - 1])
   }
 }
 

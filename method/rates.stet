@@ -1,7 +1,7 @@
 // Learns what each difference is worth.
 import ./cases { Case, Fact, Feature, Number, all_fit, fits, largest }
 import ./catalog { Catalog }
-import ./pairs { Change, Difference, Matcher, Pair, Steps, appearances, matched }
+import ./pairs { Change, Difference, Pair, Steps, appearances, matched, pairs_among }
 
 // `steps` more of a number, or that many changes of category, add `gain` to a case's value. It's
 // kept as a fraction so that each adjustment is rounded only once.
@@ -105,115 +105,37 @@ pub fn learn(
   prove every difference: Difference {
     if past.all_distinct(case => case.id)
         and matched(features, difference, past) is some(matcher)
-        and rate_from(matcher, min_pairs) is some(rate) {
+        and rate_from(features, difference, matcher.pairs, min_pairs) is some(rate) {
       rate.rests_on(features, past, min_pairs)
     }
   } by {
     rate_rests_on_its_cases(features, past, difference, min_pairs)
   }
 
-  var learner = Learner.new(features)
-  learner.learn(past, subject, min_pairs)
-}
-
-// Learns rates for one subject after another, without pairing the same early cases each time. It
-// keeps those cases itself, so that a caller can't swap them for others between calls.
-pub type Learner {
-  pub readonly features: List<Feature>,
-  pub readonly settled: Catalog,
-  progress: Map<Difference, Progress> = Map(),
-}
-  claim all_fit(@features, @settled.cases)
-  claim every difference, progress in @progress {
-    progress.seen <= @settled.cases.size
-      and identical(
-        matched(@features, difference, @settled.cases[..progress.seen]),
-        some(progress.matcher),
-      )
-  }
-
-// A matcher that has been given the first `seen` of the settled cases.
-type Progress { matcher: Matcher, seen: Size = 0 }
-
-// A matcher is saved once that would spare this many cases from being paired again. To save them
-// all would keep one for every two categories, which can be millions.
-const worth_saving = 100
-
-pub fn Learner.new(features: [Feature]) -> Learner { Learner { features, settled: Catalog.of([]) } }
-
-// Adds a case that every later call of `learn` is to start with.
-pub fn Learner.settle(edit self, case: Frozen<Case>) {
-  proved require fits(@features, case.facts)
-
-  @settled.add(case)
-}
-
-// Returns what `learn` would for the settled cases, followed by these.
-pub fn Learner.learn(
-  edit self,
-  recent: [Frozen<Case>],
-  subject: [Fact],
-  min_pairs: Count,
-) -> List<Frozen<Rate>> {
-  proved require all_fit(@features, recent), fits(@features, subject)
-
-  claim identical(
-    result,
-    rates_for(
-      @features,
-      @settled.cases + recent,
-      differences(@settled.cases + recent, subject),
-      min_pairs,
-    ),
-  )
-  claim identical(@features, old @features) and identical(@settled.cases, old @settled.cases)
-
   var rates = List<Frozen<Rate>>()
-  recent_catalog = Catalog.of(recent)
-  needed = differences(@settled.cases + recent, subject)
+  catalog = Catalog.of(past)
+  needed = differences(past, subject)
   for at, difference in needed {
-    invariant identical(
-      rates,
-      rates_for(@features, @settled.cases + recent, needed[..at], min_pairs),
-    )
+    invariant identical(rates, rates_for(features, past, needed[..at], min_pairs))
 
-    var matcher = @settled_matcher(difference)
-    proof pairs.other_cases_change_nothing(@features, difference, @settled.cases, recent)
-    matcher.add_all(recent_catalog.bearing_on(difference, 0), proof_only(@settled.cases))
-    if rate_from(matcher, min_pairs) is some(rate) { rates.push(rate) }
+    proof pairs.other_cases_change_nothing(features, difference, past)
+    found = pairs_among(features, difference, catalog.bearing_on(difference))
+    if rate_from(features, difference, found, min_pairs) is some(rate) { rates.push(rate) }
   }
 
   rates
 }
 
-// Returns a matcher that has been given all of the settled cases.
-fn Learner.settled_matcher(edit self, difference: Difference) -> Matcher {
-  require difference.feature < @features.size
-
-  claim identical(matched(@features, difference, @settled.cases), some(result))
-  claim identical(@features, old @features) and identical(@settled.cases, old @settled.cases)
-
-  var progress = @progress.get(difference)
-    else Progress { matcher: Matcher.new(@features, difference) }
-  unseen = @settled.bearing_on(difference, progress.seen)
-  proof pairs.other_cases_change_nothing(
-    @features,
-    difference,
-    @settled.cases[..progress.seen],
-    @settled.cases[progress.seen..],
-  )
-  progress.matcher.add_all(unseen, proof_only(@settled.cases[..progress.seen]))
-  progress.seen = @settled.cases.size
-
-  if unseen.size >= worth_saving { @progress[difference] = progress }
-  progress.matcher
-}
-
-fn rate_from(take matcher: Matcher, min_pairs: Count) -> Frozen<Rate>? {
-  if matcher.pairs.size < min_pairs { return none }
-  Difference { feature, change } = matcher.difference
-  span: Steps? = if change is :one_more { span_of(matcher.pairs, feature) } else { none }
-  Frozen.of(median_rate(matcher.features[feature].name, change, span, matcher.pairs))
+internal fn rate_from(
+  features: [Feature],
+  difference: Difference,
+  take pairs: List<Pair>,
+  min_pairs: Count,
+) -> Frozen<Rate>? {
+  if pairs.size < min_pairs { return none }
+  Difference { feature, change } = difference
+  span: Steps? = if change is :one_more { span_of(pairs, feature) } else { none }
+  Frozen.of(median_rate(features[feature].name, change, span, pairs))
 }
 
 // A pair runs from the lower number to the higher.
@@ -241,13 +163,20 @@ fn number_of(case: Frozen<Case>, feature: Size) -> Number {
 }
 
 // The rates for these differences, each from a new matcher, so that nothing is remembered.
-spec fn rates_for(
+internal spec fn rates_for(
   features: [Feature],
   past: [Frozen<Case>],
   needed: [Difference],
   min_pairs: Count,
 ) -> [Frozen<Rate>] {
-  needed.filter_map(difference => rate_from(try matched(features, difference, past), min_pairs))
+  needed.filter_map(
+    difference => rate_from(
+      features,
+      difference,
+      (try matched(features, difference, past)).pairs,
+      min_pairs,
+    )
+  )
 }
 
 proof fn rate_rests_on_its_cases(
@@ -258,12 +187,12 @@ proof fn rate_rests_on_its_cases(
 ) {
   require past.all_distinct(case => case.id)
   claim if matched(features, difference, past) is some(matcher)
-      and rate_from(matcher, min_pairs) is some(rate) {
+      and rate_from(features, difference, matcher.pairs, min_pairs) is some(rate) {
     rate.rests_on(features, past, min_pairs)
   }
 
   if matched(features, difference, past) is some(matcher)
-      and rate_from(matcher, min_pairs) is some(rate) {
+      and rate_from(features, difference, matcher.pairs, min_pairs) is some(rate) {
     prove is_permutation(rate.pairs, matcher.pairs)
     prove every case in past { past.count_of(case) <= 1 }
     prove every case in past { appearances(rate.pairs, case) <= 1 } by {
@@ -283,7 +212,7 @@ proof fn order_keeps_span(span: Steps?, pairs: [Pair], sorted: [Pair], differenc
 }
 
 // Each number, and each change from a category that some case has to the subject's.
-fn differences(past: [Frozen<Case>], subject: [Fact]) -> List<Difference> {
+internal fn differences(past: [Frozen<Case>], subject: [Fact]) -> List<Difference> {
   proved require every case in past { case.facts.size == subject.size }
 
   claim every difference in result { difference.feature < subject.size }

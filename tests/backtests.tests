@@ -1,4 +1,5 @@
-import comparables { Backtest, Case, Figures, History, Options }
+import comparables { Backtest, Case, Declined, Figures, History, Options, Trial }
+import random
 import ./samples { day, exact_sales, machine_features, sale }
 
 fn backtest(past: [Case], on: Int = 30, options: Options = Options {}) -> Backtest {
@@ -53,4 +54,29 @@ test "the largest misses are exact" {
 test "a backtest with no estimates reports no misses" {
   expect backtest([]).miss_within(50) is none
   expect "{backtest(exact_sales(), on: 1)}" == "Left out 1 case in turn: 0 estimated, 1 declined."
+}
+
+test "a trial is an estimate without its case, for common sellers and for rare ones" {
+  set_time_limit(120s)
+  days = each(1, 20)
+
+  // Each rare seller has four of the 400 sales, which is as many as it can have and still be rare.
+  var rng = random.new(1), past = List<Case>()
+  for at in 0..400 {
+    seller = if at < 300 { "common {at % 2}" } else { "rare {at / 4}" }
+    past.push(sale("{at}", rng.below(days), rng.between(9000, 9500), 50 * rng.below(6), seller))
+  }
+
+  options = Options { max_cases: 400, min_pairs: 2 }
+  trials = backtest(past, options: options).trials
+  for at in 0..trials.size by 7 {
+    Trial { case, outcome } = trials[at]
+    rest = History.new(machine_features(), past.filter(other => other.id != case.id))
+    found = rest.estimate(case.facts, case.date, options) catch Declined(_) {
+      expect outcome == :declined
+      continue
+    }
+
+    expect outcome == :estimated(Figures { value: found.value, low: found.low, high: found.high })
+  }
 }

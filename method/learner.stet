@@ -1,0 +1,69 @@
+// Learns the rates for each of a backtest's trials, without pairing the same cases each time.
+import ./cases { Case, Feature, all_fit, known_without }
+import ./catalog { Catalog }
+import ./pairing { Pairing }
+import ./pairs { Difference, Pair, matched, pairs_among }
+import ./rates { Count, Rate, differences, rate_from, rates_for }
+
+// It keeps the history itself, so that a caller can't swap it for another between calls.
+pub type Learner {
+  pub readonly features: List<Feature>,
+  pub readonly past: Catalog,
+  saved: Map<Difference, Pairing> = Map(),
+}
+  claim all_fit(@features, @past.cases)
+
+// A category is common if more than one case in this many has it.
+const rarity = 100
+
+pub fn Learner.new(features: [Feature], past: [Frozen<Case>]) -> Learner {
+  proved require all_fit(features, past)
+
+  Learner { features, past: Catalog.of(past) }
+}
+
+// Returns what `rates.learn` would for one case's facts, from the others that were known on its
+// date.
+pub fn Learner.learn_without(
+  edit self,
+  left_out: Size,
+  others: [Frozen<Case>],
+  min_pairs: Count,
+) -> List<Frozen<Rate>> {
+  var rates = List<Frozen<Rate>>()
+  for difference in differences(others, @past.cases[left_out].facts) {
+    found = @pairs_without(difference, left_out, others.size + 1)
+    if rate_from(@features, difference, found, min_pairs) is some(rate) { rates.push(rate) }
+  }
+
+  rates
+}
+
+fn Learner.pairs_without(
+  edit self,
+  difference: Difference,
+  left_out: Size,
+  end: Size,
+) -> List<Pair> {
+  if not @is_worth_saving(difference) {
+    case = @past.cases[left_out]
+    known =
+      @past.bearing_on(difference).filter(other => other.id != case.id and other.date <= case.date)
+    return pairs_among(@features, difference, known)
+  }
+
+  if not @saved.has(difference) {
+    @saved[difference] = Pairing.of(@features, difference, @past.cases)
+  }
+
+  @saved[difference].without(@features, @past.cases, left_out, end)
+}
+
+// A change between two rare categories has few cases to pair again, and there can be millions of
+// those changes. A feature has only so many common categories, and the changes to one of them have
+// no more pairs in all than there are cases. So what's saved grows no faster than the history.
+fn Learner.is_worth_saving(self, difference: Difference) -> Bool {
+  :between(from, to) = difference.change else return true
+  most = max(@past.count(difference.feature, from), @past.count(difference.feature, to))
+  most > @past.cases.size / rarity
+}
