@@ -94,8 +94,12 @@ pub fn History.new(features: [Feature], past: [Case], guides: [Guide] = []) -> H
 
   cases.check(features, past)
   check_guides(features, guides)
-  var shared = past.map(case => Frozen.of(case))
-  shared.sort_by(case => (case.date, case.id[..]))
+
+  // The cases are copied in their final order, since a large history is far quicker to go through
+  // if it's in that order in memory.
+  var order = List.filled_by(past.size, at => at)
+  order.sort_by(at => (past[at].date, past[at].id[..]))
+  shared = order.map(at => Frozen.of(past[at]))
   History { features, cases: shared, guides: by_date(guides) }
 }
 

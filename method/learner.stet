@@ -31,7 +31,7 @@ pub fn Learner.learn_without(
   min_pairs: Count,
 ) -> List<Frozen<Rate>> {
   var rates = List<Frozen<Rate>>()
-  for difference in differences(others, @past.cases[left_out].facts) {
+  for difference in differences(others, @past.cases[left_out].facts, min_pairs) {
     found = @pairs_without(difference, left_out, others.size + 1)
     if rate_from(@features, difference, found, min_pairs) is some(rate) { rates.push(rate) }
   }

@@ -24,7 +24,7 @@ fn Difference.position(self, case: Case) -> Number? {
 }
 
 // The two cases as a pair, whichever came first. It's none unless they differ in this way.
-pub fn Difference.pair_of(self, a: Frozen<Case>, b: Frozen<Case>) -> Pair? {
+pub inline fn Difference.pair_of(self, a: Frozen<Case>, b: Frozen<Case>) -> Pair? {
   steps = (try @position(b)) - (try @position(a))
   if steps == 0 { return none }
   if steps > 0 { Pair { from: a, to: b, steps } } else { Pair { from: b, to: a, steps: -steps } }
@@ -153,7 +153,7 @@ pub fn Matcher.partner_for(self, case: Frozen<Case>) -> Frozen<Case>? {
 }
 
 // It's none if the difference doesn't concern this case.
-fn Matcher.placed(self, case: Frozen<Case>) -> Waiting? {
+inline fn Matcher.placed(self, case: Frozen<Case>) -> Waiting? {
   Waiting { case, position: try @difference.position(case), marks: @likeness.marks(case) }
 }
 
@@ -418,9 +418,16 @@ fn best_partner(
   var best: (Size, Rank)? = none
   for at, other in waiting {
     if not could_pair(features, difference, other, newcomer) { continue }
+
+    // After a perfect match in the other features, most cases lose without their facts being read.
+    if best is some((rival, (0, widest))) {
+      gap = (other.position - newcomer.position).abs()
+      if not beats((0, -gap), other.case, (0, widest), waiting[rival].case) { continue }
+    }
+
     rank = rank_of(features, difference.feature, other.case, newcomer.case) else continue
-    if best is some((rival, its_rank))
-        and not beats(rank, other.case, its_rank, waiting[rival].case) {
+    if best is some((rival, best_rank))
+        and not beats(rank, other.case, best_rank, waiting[rival].case) {
       continue
     }
 
@@ -435,13 +442,13 @@ fn best_partner(
 type Rank = (Int, Int)
 
 // Cases come in order of date and then of id, so a tie goes to the one that came first.
-fn beats(rank: Rank, case: Case, rival_rank: Rank, rival: Case) -> Bool {
+inline fn beats(rank: Rank, case: Case, rival_rank: Rank, rival: Case) -> Bool {
   if rank != rival_rank { return rank < rival_rank }
   (case.date, case.id[..]) < (rival.date, rival.id[..])
 }
 
 // It's none unless the two differ in the studied feature, and in no other.
-fn rank_of(features: [Feature], studied: Size, a: Case, b: Case) -> Rank? {
+inline fn rank_of(features: [Feature], studied: Size, a: Case, b: Case) -> Rank? {
   require studied < features.size, a.facts.size == features.size, b.facts.size == features.size
 
   if not differ_only_in(features, studied, a.facts, b.facts) { return none }

@@ -15,7 +15,13 @@ pub fn common_value_of(close: [Comparable]) -> Value {
 
 pub fn rank(edit close: List<Comparable>, common_value: Value) {
   for edit each in close { each.rank_on(common_value) }
-  close.sort_by(each => (closeness(each), each.case.id[..]))
+  close.sort_with(comes_before)
+}
+
+inline fn comes_before(a: Comparable, b: Comparable) -> Bool {
+  // This settles most comparisons, without reading the cases.
+  if a.ranking_total != b.ranking_total { return a.ranking_total < b.ranking_total }
+  (closeness(a), a.case.id[..]) < (closeness(b), b.case.id[..])
 }
 
 // All that decides a case's place but its id. The least comes first.

@@ -97,7 +97,10 @@ pub fn learn(
 ) -> List<Frozen<Rate>> {
   proved require all_fit(features, past), fits(features, subject)
 
-  claim identical(result, rates_for(features, past, differences(past, subject), min_pairs))
+  claim identical(
+    result,
+    rates_for(features, past, differences(past, subject, min_pairs), min_pairs),
+  )
   claim if past.all_distinct(case => case.id) {
     every rate in result { rate.rests_on(features, past, min_pairs) }
   }
@@ -114,7 +117,7 @@ pub fn learn(
 
   var rates = List<Frozen<Rate>>()
   catalog = Catalog.of(past)
-  needed = differences(past, subject)
+  needed = differences(past, subject, min_pairs)
   for at, difference in needed {
     invariant identical(rates, rates_for(features, past, needed[..at], min_pairs))
 
@@ -211,8 +214,12 @@ proof fn order_keeps_span(span: Steps?, pairs: [Pair], sorted: [Pair], differenc
   claim is_span_of(span, sorted, difference.feature, difference.change)
 }
 
-// Each number, and each change from a category that some case has to the subject's.
-internal fn differences(past: [Frozen<Case>], subject: [Fact]) -> List<Difference> {
+// Each number, and each change from a category that enough cases have to the subject's.
+internal fn differences(
+  past: [Frozen<Case>],
+  subject: [Fact],
+  min_pairs: Count,
+) -> List<Difference> {
   proved require every case in past { case.facts.size == subject.size }
 
   claim every difference in result { difference.feature < subject.size }
@@ -221,7 +228,7 @@ internal fn differences(past: [Frozen<Case>], subject: [Fact]) -> List<Differenc
   for feature, fact in subject {
     match fact {
       :number(_) => found.push(Difference { feature, change: :one_more })
-      :category(to) => for from in other_categories(past, feature, to) {
+      :category(to) => for from in other_categories(past, feature, to, min_pairs) {
         found.push(Difference { feature, change: :between(from, to) })
       }
     }
@@ -230,17 +237,18 @@ internal fn differences(past: [Frozen<Case>], subject: [Fact]) -> List<Differenc
   found
 }
 
-fn other_categories(past: [Frozen<Case>], feature: Size, own: Str) -> Set<Text> {
+// No case is in two pairs, so a change can only have a rate if both categories have `min_pairs`
+// cases. With thousands of sellers, few do.
+fn other_categories(past: [Frozen<Case>], feature: Size, own: Str, min_pairs: Count) -> List<Text> {
   proved require every case in past { feature < case.facts.size }
 
-  var names = Set<Text>()
+  var counts = Map<Text, Int>()
   for case in past {
-    if case.facts[feature] is :category(name) and name != own and not names.has(name) {
-      names.add(name)
-    }
+    if case.facts[feature] is :category(name) { counts.increment(name) }
   }
 
-  names
+  if (counts.get(own) else 0) < min_pairs { return [] }
+  counts.filter_map((name, count) => if name != own and count >= min_pairs { name } else { none })
 }
 
 // The rate of the middle pair, which a few odd pairs can't drag far. Two middle pairs are pooled,
@@ -253,7 +261,10 @@ fn median_rate(feature: Str, change: Change, span: Steps?, take pairs: List<Pair
     and result.span == span
     and is_permutation(result.pairs, old pairs)
 
-  pairs.sort_with((a, b) => i128(a.gain()) * b.steps < i128(b.gain()) * a.steps)
+  // Each gain is read from its cases once, and not in each comparison.
+  var order = List.filled_by(pairs.size, at => (pairs[at].gain(), pairs[at].steps, at))
+  order.sort_with((a, b) => i128(a.0) * b.1 < i128(b.0) * a.1)
+  pairs = order.map(each => pairs[each.2])
   middle = pairs[(pairs.size - 1) / 2..pairs.size / 2 + 1]
   prove 1 <= middle.size <= 2
   gain = middle.sum(pair => pair.gain())
