@@ -2,6 +2,7 @@
 import ./cases { Case, Fact, Feature, Number, Value, largest }
 import ./editions { InForce, is_latest }
 import ./guides { Guide }
+import ./rate_index { RateIndex }
 import ./rates { Rate, reach_across }
 
 // One line of the table: the case has `from`, the subject has `to`, and that's worth `amount`.
@@ -79,13 +80,15 @@ pub type Percent = Int where 0 <= it <= 100
 
 pub fn adjust(
   features: [Feature],
-  rates: [Frozen<Rate>],
+  index: RateIndex,
   guides: InForce,
   case: Frozen<Case>,
   subject: [Fact],
   max_percent: Percent,
 ) -> Comparable fails Obstacle {
   require case.facts.size == features.size, subject.size == features.size
+
+  spec rates = index.rates
 
   claim succeeds == is_close(features, rates, guides, case, subject, max_percent)
   claim if succeeds {
@@ -117,7 +120,7 @@ pub fn adjust(
       == range_list(0, at).count(done => case.facts.get(done) != subject.get(done))
 
     if case.facts[at] == subject[at] { continue }
-    line = adjustment(feature, rates, guides, case.facts[at], subject[at], case.known_value)
+    line = adjustment(feature, index, guides, case.facts[at], subject[at], case.known_value)
     net += line.amount
     total += line.amount.abs()
     if not line.is_priced() { unpriced_gap += feature.percent_apart(line.from, line.to) }
@@ -136,12 +139,16 @@ pub fn adjust(
 
 fn adjustment(
   feature: Feature,
-  rates: [Frozen<Rate>],
+  index: RateIndex,
   guides: InForce,
   from: Fact,
   to: Fact,
   known_value: Value,
 ) -> Adjustment fails Obstacle {
+  proved require from != to
+
+  spec rates = index.rates
+
   claim succeeds
     == (worth(feature, rates, guides, from, to, known_value) is some(amount)
       and amount.abs() <= largest)
@@ -175,15 +182,9 @@ fn adjustment(
     }
   }
 
-  var is_beyond_span = false
-  for rate in rates {
-    if rate.feature != feature.name { continue }
-    price = rate.price(from, to) else continue
-    if not rate.covers(from, to) {
-      is_beyond_span = true
-      break
-    }
-
+  learned = index.rate_for(feature.name, from, to)
+  if learned is some(rate) and rate.covers(from, to) {
+    price = rate.price(from, to) else never
     return Adjustment { feature: feature.name, from, to, amount: amount_of(price), rate }
   }
 
@@ -200,7 +201,7 @@ fn adjustment(
   }
 
   // This holds within the tolerance too, or the widest differences would look like the smallest.
-  if is_beyond_span or guide is not none { fail :beyond_span(feature.name) }
+  if learned is not none or guide is not none { fail :beyond_span(feature.name) }
   if feature.are_alike(from, to) {
     return Adjustment { feature: feature.name, from, to, amount: 0, rate: none }
   }

@@ -10,7 +10,14 @@ fn adjusted(case: Case, subject: [Fact], max_percent: Percent = 25) -> Comparabl
   ].map(each => Frozen.of(each))
 
   learned = learn(machine_features(), past, subject, 1)
-  adjust(machine_features(), learned, InForce.of([]), Frozen.of(case), subject, max_percent)
+  adjust(
+    machine_features(),
+    RateIndex.of(learned),
+    InForce.of([]),
+    Frozen.of(case),
+    subject,
+    max_percent,
+  )
 }
 
 fn lines(comparable: Comparable) -> List<(Text, Int)> {
@@ -44,14 +51,15 @@ test "a difference with no rate rules a case out, unless it's within the toleran
   case = Frozen.of(sale("x", 4, 8000, 1000, "open"))
   expect adjust(
     machine_features(),
-    [],
+    RateIndex.of([]),
     InForce.of([]),
     case,
     machine(1101, "open"),
     25,
   ) fails :no_rate("hours")
 
-  comparable = adjust(machine_features(), [], InForce.of([]), case, machine(1100, "open"), 25)
+  comparable =
+    adjust(machine_features(), RateIndex.of([]), InForce.of([]), case, machine(1100, "open"), 25)
   expect lines(comparable) == [("hours", 0)] and comparable.adjustments[0].rate is none
 }
 
@@ -75,5 +83,12 @@ test "an enormous adjustment is too far, and doesn't overflow" {
   subject = machine(largest, "open")
   learned = learn(machine_features(), past, subject, 1)
   case = Frozen.of(sale("x", 5, largest, -largest, "open"))
-  expect adjust(machine_features(), learned, InForce.of([]), case, subject, 100) fails :too_far
+  expect adjust(
+    machine_features(),
+    RateIndex.of(learned),
+    InForce.of([]),
+    case,
+    subject,
+    100,
+  ) fails :too_far
 }

@@ -7,6 +7,7 @@ import ./cases { Case, Fact, Feature, Value, all_fit, fits }
 import ./editions { InForce }
 import ./missing { MissingRate }
 import ./ranking { closeness }
+import ./rate_index { RateIndex }
 import ./rates { Count, Rate }
 import ./report
 import ./rounding { RoundingStep, nearest_multiple, round_within }
@@ -277,8 +278,9 @@ fn screen(
   claim lists_the_rest(result.1, features, past, rates, guides, subject, percent)
 
   var close = List<Comparable>(), set_aside = List<SetAside>()
+  index = RateIndex.of(rates)
   for case in past {
-    comparable = adjust(features, rates, guides, case, subject, percent) catch obstacle {
+    comparable = adjust(features, index, guides, case, subject, percent) catch obstacle {
       set_aside.push(SetAside { case, obstacle })
       continue
     }

@@ -94,7 +94,7 @@ internal fn topic_of(feature: Str, from: Fact, to: Fact) -> Topic? {
   }
 }
 
-fn change_topic(feature: Str, a: Str, b: Str) -> Topic {
+internal fn change_topic(feature: Str, a: Str, b: Str) -> Topic {
   Topic { feature, categories: if a <= b { [a, b] } else { [b, a] } }
 }
 
