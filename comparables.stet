@@ -98,8 +98,11 @@ pub fn History.new(features: [Feature], past: [Case], guides: [Guide] = []) -> H
   // The cases are copied in their final order, since a large history is far quicker to go through
   // if it's in that order in memory.
   var order = List.filled_by(past.size, at => at)
+  spec given = order
   order.sort_by(at => (past[at].date, past[at].id[..]))
   shared = order.map(at => Frozen.of(past[at]))
+  proof permutation_map(order, given, at => Frozen.of(past[at]))
+  prove given.map(at => Frozen.of(past[at])) == past.map(case => Frozen.of(case))
   History { features, cases: shared, guides: by_date(guides) }
 }
 

@@ -3,7 +3,7 @@ import ./cases { Case, Feature, all_fit, known_without }
 import ./catalog { Catalog }
 import ./pairing { Pairing }
 import ./pairs { Difference, Pair, matched, pairs_among }
-import ./rates { Count, Rate, differences, rate_from, rates_for }
+import ./rates { Count, Rate, can_be_paired, differences, rate_from, rates_for }
 
 // It keeps the history itself, so that a caller can't swap it for another between calls.
 pub type Learner {
@@ -11,13 +11,18 @@ pub type Learner {
   pub readonly past: Catalog,
   saved: Map<Difference, Pairing> = Map(),
 }
-  claim all_fit(@features, @past.cases)
+  claim all_fit(@features, @past.cases) and @past.cases.all_distinct(case => case.id)
+  claim every difference, pairing in @saved {
+    pairing.difference == difference and pairing.is_of(@features, @past.cases)
+  }
 
 // A category is common if more than one case in this many has it.
 const rarity = 100
 
 pub fn Learner.new(features: [Feature], past: [Frozen<Case>]) -> Learner {
-  proved require all_fit(features, past)
+  proved require all_fit(features, past), past.all_distinct(case => case.id)
+
+  claim identical(result.features, features) and identical(result.past.cases, past)
 
   Learner { features, past: Catalog.of(past) }
 }
@@ -30,9 +35,23 @@ pub fn Learner.learn_without(
   others: [Frozen<Case>],
   min_pairs: Count,
 ) -> List<Frozen<Rate>> {
+  proved require @are_others(others, left_out)
+
+  spec needed = differences(others, (old @past).cases[left_out].facts, min_pairs)
+  claim identical(@features, old @features) and identical(@past.cases, old @past.cases)
+  claim if can_be_paired(@features, others, needed) {
+    identical(result, rates_for(@features, others, needed, min_pairs))
+  }
+
   var rates = List<Frozen<Rate>>()
-  for difference in differences(others, @past.cases[left_out].facts, min_pairs) {
-    found = @pairs_without(difference, left_out, others.size + 1)
+  wanted = differences(others, @past.cases[left_out].facts, min_pairs)
+  for at, difference in wanted {
+    invariant identical(@features, old @features) and identical(@past.cases, old @past.cases)
+    invariant if can_be_paired(@features, others, wanted) {
+      identical(rates, rates_for(@features, others, wanted[..at], min_pairs))
+    }
+
+    found = @pairs_without(difference, left_out, others)
     if rate_from(@features, difference, found, min_pairs) is some(rate) { rates.push(rate) }
   }
 
@@ -43,12 +62,20 @@ fn Learner.pairs_without(
   edit self,
   difference: Difference,
   left_out: Size,
-  end: Size,
+  others: [Frozen<Case>],
 ) -> List<Pair> {
+  proved require difference.feature < @features.size, @are_others(others, left_out)
+
+  claim identical(@features, old @features) and identical(@past.cases, old @past.cases)
+  claim every pair in result { pair.shows(@features, difference.feature, difference.change) }
+  claim if matched(@features, difference, others) is some(matcher) { result == matcher.pairs }
+
   if not @is_worth_saving(difference) {
     case = @past.cases[left_out]
     known =
       @past.bearing_on(difference).filter(other => other.id != case.id and other.date <= case.date)
+    proof filters_swap(@past.cases, difference, case)
+    proof pairs.other_cases_change_nothing(@features, difference, others)
     return pairs_among(@features, difference, known)
   }
 
@@ -56,7 +83,7 @@ fn Learner.pairs_without(
     @saved[difference] = Pairing.of(@features, difference, @past.cases)
   }
 
-  @saved[difference].without(@features, @past.cases, left_out, end)
+  @saved[difference].without(@features, @past.cases, left_out, others.size + 1)
 }
 
 // A change between two rare categories has few cases to pair again, and there can be millions of
@@ -66,4 +93,20 @@ fn Learner.is_worth_saving(self, difference: Difference) -> Bool {
   :between(from, to) = difference.change else return true
   most = max(@past.count(difference.feature, from), @past.count(difference.feature, to))
   most > @past.cases.size / rarity
+}
+
+// Whether these are the other cases that were known on one's date, and come first in the history.
+pub spec fn Learner.are_others(self, others: [Frozen<Case>], left_out: Int) -> Bool {
+  0 <= left_out <= others.size < @past.cases.size
+    and identical(others, known_without(@past.cases, @past.cases[left_out]))
+    and identical(others, @past.cases[..left_out] + @past.cases[left_out + 1..others.size + 1])
+}
+
+proof fn filters_swap(past: [Frozen<Case>], difference: Difference, case: Frozen<Case>) {
+  claim identical(
+    known_without(past.filter(other => difference.concerns(other)), case),
+    known_without(past, case).filter(other => difference.concerns(other)),
+  )
+
+  if not past.is_empty() { filters_swap(past[..past.size - 1], difference, case) }
 }

@@ -3,12 +3,14 @@
 // Each case takes the best partner that's waiting. So if one case is left out, the waiting cases
 // are always those of the whole history, but for one that's missing or one that's extra. Whoever
 // wanted a missing case takes its next best, which is then the one that's missing, and so on.
-import ./cases { Case, Feature }
-import ./pairs { Difference, Matcher, Pair, is_preferred }
+import ./cases { Case, Feature, all_fit }
+import ./pairs { Difference, Matcher, Pair, matched, prefers }
+
+part proofs/pairing
 
 // How a whole history was paired for one difference. It only holds the pairs, in the order that
 // they were made, and not the cases that went unpaired.
-pub type Pairing { difference: Difference, choices: List<Choice> }
+pub type Pairing { pub readonly difference: Difference, choices: List<Choice> }
 
 // The case at this place in the history took a partner, and would otherwise have taken `next_best`.
 type Choice { place: Size, partner: Frozen<Case>, next_best: Frozen<Case>?, pair: Pair }
@@ -17,8 +19,22 @@ type Choice { place: Size, partner: Frozen<Case>, next_best: Frozen<Case>?, pair
 type Odd = missing(Frozen<Case>) | extra(Frozen<Case>)
 
 pub fn Pairing.of(features: [Feature], difference: Difference, past: [Frozen<Case>]) -> Pairing {
+  proved require difference.feature < features.size, all_fit(features, past)
+
+  claim result.difference == difference and result.is_of(features, past)
+
   var matcher = Matcher.new(features, difference), choices = List<Choice>()
   for place, case in past {
+    invariant identical(matched(features, difference, past[..place]), some(matcher))
+    invariant matcher.pairs == choices.map(choice => choice.pair)
+    invariant are_in_order(choices) and every choice in choices { choice.place < place }
+    invariant every choice in choices { was_made(features, difference, past, choice.place, choice) }
+
+    invariant every done in 0..place {
+      choices.any(choice => choice.place == done)
+        or was_made(features, difference, past, done, none)
+    }
+
     partner = matcher.add(case) else continue
     pair = matcher.pairs.last() else never
     choices.push(Choice { place, partner, next_best: matcher.partner_for(case), pair })
@@ -35,31 +51,60 @@ pub fn Pairing.without(
   left_out: Size,
   end: Size,
 ) -> List<Pair> {
-  require left_out < end <= past.size
+  proved require left_out < end <= past.size, @is_of(features, past)
+  proved require past.all_distinct(case => case.id)
+
+  claim every pair in result {
+    pair.shows(features, @difference.feature, @difference.change)
+  }
+
+  claim if matched(features, @difference, past[..left_out] + past[left_out + 1..end])
+      is some(rest) {
+    result == rest.pairs
+  }
 
   known = @choices[..@choices.partition_point(choice => choice.place < end)]
   var next = known.partition_point(choice => choice.place < left_out)
   case = past[left_out]
+  prove is_next(@choices, next, left_out) and is_next(@choices, known.size, end)
+  proof every_choice_shows(self, features, past)
 
   // A case that was never paired made no difference to the others.
   if not known[next..].any(choice => choice.place == left_out or choice.partner == case) {
+    proof unpaired_case_changes_nothing(self, features, past, left_out, end)
+    proof follows_the_history(self, features, past, known.size, end)
     return known.map(choice => choice.pair)
   }
 
   var found = known[..next].map(choice => choice.pair), odd = Odd.missing(case)
+  proof follows_the_history(self, features, past, next, left_out)
+  proof choices_were_made(self, features, past, left_out)
+  proof starts_in_step(features, @difference, past, left_out, @choice_at(left_out))
   if known[next].place == left_out {
     odd = :extra(known[next].partner)
     next += 1
   }
 
   for place in left_out + 1..end {
+    invariant is_next(@choices, next, place)
+    invariant is_in_step(features, @difference, past, left_out, place, odd, found)
+    invariant every pair in found {
+      pair.shows(features, @difference.feature, @difference.change)
+    }
+
+    proof choices_were_made(self, features, past, place)
     choice = if known.get(next) is some(made) and made.place == place { made } else { none }
     if choice is not none { next += 1 }
+    spec was_odd = odd
     (partner, still_odd) = choose_again(features, @difference, past[place], choice, odd)
+    prove choice == @choice_at(place)
+    proof stays_in_step(
+      features, @difference, past, left_out, place, choice, was_odd, found, partner, still_odd,
+    )
     odd = still_odd
-    if partner is some(taken) {
-      found.push(@difference.pair_of(taken, past[place]) else never)
-    }
+    taken = partner else continue
+    proof pairs.partners_make_a_pair(features, @difference, past[place], taken)
+    found.push(@difference.pair_of(taken, past[place]) else never)
   }
 
   found
@@ -74,13 +119,57 @@ fn choose_again(
   choice: Choice?,
   take odd: Odd,
 ) -> (Frozen<Case>?, Odd) {
+  claim never panics
+  claim terminates
+
   match odd {
     :missing(case) if choice is some(made) and made.partner == case => (
       made.next_best,
       if made.next_best is some(other) { :missing(other) } else { :extra(newcomer) },
     )
-    :extra(case) if is_preferred(features, difference, newcomer, case, choice?.partner) =>
+    :extra(case) if prefers(features, difference, newcomer, case, choice?.partner) =>
       (case, if choice is some(made) { :extra(made.partner) } else { :missing(newcomer) })
     else => (choice?.partner, odd)
   }
+}
+
+// The rest is only for the proofs.
+
+// Whether these are the choices that were made in this history, and no others were.
+pub spec fn Pairing.is_of(self, features: [Feature], past: [Frozen<Case>]) -> Bool {
+  opaque
+
+  are_in_order(@choices)
+    and (every choice in @choices { was_made(features, @difference, past, choice.place, choice) })
+    and every place in 0..past.size {
+      @choices.any(choice => choice.place == place)
+        or was_made(features, @difference, past, place, none)
+    }
+}
+
+spec fn are_in_order(choices: [Choice]) -> Bool {
+  every later in 0..choices.size {
+    every earlier in 0..later { choices[earlier].place < choices[later].place }
+  }
+}
+
+// Whether the case at this place made this choice, or found no partner if it's none.
+spec fn was_made(
+  features: [Feature],
+  difference: Difference,
+  past: [Frozen<Case>],
+  place: Int,
+  choice: Choice?,
+) -> Bool {
+  opaque
+
+  0 <= place < past.size
+    and matched(features, difference, past[..place]) is some(before)
+    and matched(features, difference, past[..place + 1]) is some(after)
+    and before.would_take(past[place], choice?.partner)
+    and before.becomes(past[place], choice?.partner, after)
+    and if choice is some(made) {
+      after.would_take(past[place], made.next_best)
+        and difference.pair_of(made.partner, past[place]) == some(made.pair)
+    }
 }

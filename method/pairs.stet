@@ -19,7 +19,7 @@ pub fn Change.position(self, fact: Fact) -> Number? {
   }
 }
 
-fn Difference.position(self, case: Case) -> Number? {
+pub fn Difference.position(self, case: Case) -> Number? {
   @change.position(try case.facts.get(@feature))
 }
 
@@ -107,10 +107,13 @@ spec fn Waiting.is_placed(
   difference: Difference,
   likeness: Likeness,
 ) -> Bool {
+  @is_on_scale(features, difference) and @marks == marks_for(likeness.measures, @case)
+}
+
+spec fn Waiting.is_on_scale(self, features: [Feature], difference: Difference) -> Bool {
   difference.feature < features.size
     and @case.facts.size == features.size
     and difference.change.position(@case.facts[difference.feature]) == @position
-    and @marks == marks_for(likeness.measures, @case)
 }
 
 pub fn Matcher.new(features: [Feature], take difference: Difference) -> Matcher {
@@ -133,6 +136,9 @@ pub fn Matcher.add(edit self, case: Frozen<Case>) -> Frozen<Case>? {
   // The groups never hide a partner: a case is paired if any that's waiting will do.
   claim @pairs.size == (old @pairs).size + Int((old self).has_partner_for(case))
 
+  // It takes the best of those that are waiting, and leaves the others.
+  claim (old self).would_take(case, result) and (old self).becomes(case, result, self)
+
   newcomer = try @placed(case)
   top = top_of(@likeness, @difference.change, newcomer)
   partner = @take_partner(newcomer, top) else {
@@ -148,8 +154,11 @@ pub fn Matcher.add(edit self, case: Frozen<Case>) -> Frozen<Case>? {
 pub fn Matcher.partner_for(self, case: Frozen<Case>) -> Frozen<Case>? {
   require case.facts.size == @features.size
 
+  claim @would_take(case, result)
+
   newcomer = try @placed(case)
-  @best_offer(newcomer, top_of(@likeness, @difference.change, newcomer))?.case
+  found = @best_offer(newcomer, top_of(@likeness, @difference.change, newcomer))?.case
+  found
 }
 
 // It's none if the difference doesn't concern this case.
@@ -160,6 +169,12 @@ inline fn Matcher.placed(self, case: Frozen<Case>) -> Waiting? {
 fn Matcher.keep_waiting(edit self, newcomer: Waiting, top: Shared) {
   proved require newcomer.is_placed(@features, @difference, @likeness)
   proved require top == top_of(@likeness, @difference.change, newcomer)
+
+  claim identical(@features, old @features) and @difference == old @difference
+  claim identical(@pairs, old @pairs)
+  claim every other: Frozen<Case> {
+    @waits(other) == (old self).waits(other) + Int(other == newcomer.case)
+  }
 
   (group, route) = @splits.home(top, newcomer.case)
   edit members = @waiting.get_or_insert(group, [])
@@ -187,11 +202,12 @@ fn Matcher.best_offer(self, newcomer: Waiting, top: Shared) -> Offer? {
   proved require top == top_of(@likeness, @difference.change, newcomer)
 
   claim if result is some(offer) { @is_real(offer, newcomer) }
+  claim @would_take(newcomer.case, result?.case)
 
   // The groups hide no partner, and none that's better than the one that's found.
   claim every _, members in @waiting {
     every each in members {
-      is_no_better(@features, @difference, each, newcomer, result?.rank)
+      is_no_better(@features, @difference, each, newcomer, result?.case)
     }
   }
 
@@ -222,7 +238,7 @@ fn Matcher.best_offer(self, newcomer: Waiting, top: Shared) -> Offer? {
     invariant every seen, members in @waiting {
       if groups[..done].has(seen) {
         every each in members {
-          is_no_better(@features, @difference, each, newcomer, best?.rank)
+          is_no_better(@features, @difference, each, newcomer, best?.case)
         }
       }
     }
@@ -240,6 +256,7 @@ fn Matcher.best_offer(self, newcomer: Waiting, top: Shared) -> Offer? {
 spec fn Matcher.is_real(self, offer: Offer, newcomer: Waiting) -> Bool {
   @waiting.get(offer.group) is some(members)
     and members.get(offer.at) is some(each)
+    and each.case == offer.case
     and rank_of(@features, @difference.feature, each.case, newcomer.case) == offer.rank
 }
 
@@ -254,9 +271,47 @@ spec fn Matcher.has_partner_for(self, case: Frozen<Case>) -> Bool {
 }
 
 // How many times a case is here, in a pair or waiting.
-spec fn Matcher.holds(self, case: Frozen<Case>) -> Int {
-  appearances(@pairs, case)
-    + @waiting.values().sum(members => members.count(each => each.case == case))
+spec fn Matcher.holds(self, case: Frozen<Case>) -> Int { appearances(@pairs, case) + @waits(case) }
+
+// How many times a case is waiting.
+pub spec fn Matcher.waits(self, case: Frozen<Case>) -> Int {
+  claim result >= 0
+
+  @waiting.values().sum(members => members.count(each => each.case == case))
+}
+
+// Whether this is the best of a newcomer's partners that are waiting, or is none if there are none.
+pub spec fn Matcher.would_take(self, newcomer: Frozen<Case>, partner: Frozen<Case>?) -> Bool {
+  opaque
+
+  (if partner is some(taken) {
+    @waits(taken) > 0 and prefers(@features, @difference, newcomer, taken, none)
+  })
+    and every other: Frozen<Case> {
+      if @waits(other) > 0 {
+        not prefers(@features, @difference, newcomer, other, partner)
+      }
+    }
+}
+
+// Whether `after` is this matcher, once a newcomer has taken this partner or begun to wait.
+pub spec fn Matcher.becomes(
+  self,
+  newcomer: Frozen<Case>,
+  partner: Frozen<Case>?,
+  after: Matcher,
+) -> Bool {
+  opaque
+
+  match partner {
+    some(taken) => @difference.pair_of(taken, newcomer) is some(pair)
+      and after.pairs == @pairs + [pair]
+      and every other: Frozen<Case> { after.waits(other) == @waits(other) - Int(other == taken) }
+    none => after.pairs == @pairs and every other: Frozen<Case> {
+      after.waits(other)
+        == @waits(other) + Int(other == newcomer and @difference.position(newcomer) is not none)
+    }
+  }
 }
 
 // The pairs that these cases make, taken in turn.
@@ -345,6 +400,46 @@ pub proof fn pairs_are_of_given_cases(
   }
 }
 
+// No two cases have the same id, so there's only one best partner.
+pub proof fn takes_its_best(
+  features: [Feature],
+  difference: Difference,
+  past: [Frozen<Case>],
+  newcomer: Frozen<Case>,
+  partner: Frozen<Case>?,
+) {
+  require past.all_distinct(case => case.id)
+  claim if matched(features, difference, past + [newcomer]) is some(after) {
+    matched(features, difference, past) is some(before)
+      and if before.would_take(newcomer, partner) { before.becomes(newcomer, partner, after) }
+  }
+
+  if matched(features, difference, past) is some(before) {
+    prove every case: Frozen<Case> {
+      if before.waits(case) > 0 { past.has(case) }
+    } by {
+      cases_are_used_once(features, difference, past, case)
+    }
+
+    prove every other: Frozen<Case>? {
+      if before.would_take(newcomer, partner) and before.would_take(newcomer, other) {
+        other == partner
+      }
+    }
+  }
+}
+
+pub proof fn partners_make_a_pair(
+  features: [Feature],
+  difference: Difference,
+  newcomer: Frozen<Case>,
+  case: Frozen<Case>,
+) {
+  require prefers(features, difference, newcomer, case, none)
+  claim difference.pair_of(case, newcomer) is some(pair)
+    and pair.shows(features, difference.feature, difference.change)
+}
+
 fn started(features: [Feature], difference: Difference) -> Matcher? {
   if difference.feature >= features.size { return none }
   Matcher.new(features, difference)
@@ -401,8 +496,8 @@ fn best_partner(
   newcomer: Waiting,
 ) -> (Size, Rank)? {
   require difference.feature < features.size
-  proved require newcomer.case.facts.size == features.size
-  proved require every other in waiting { other.case.facts.size == features.size }
+  proved require newcomer.is_on_scale(features, difference)
+  proved require every other in waiting { other.is_on_scale(features, difference) }
 
   claim if result is some((at, rank)) {
     at < waiting.size
@@ -411,17 +506,41 @@ fn best_partner(
 
   claim every other in waiting {
     if could_pair(features, difference, other, newcomer) {
-      is_no_better(features, difference, other, newcomer, result?.1)
+      is_no_better(
+        features,
+        difference,
+        other,
+        newcomer,
+        if result is some((at, _)) { waiting[at].case } else { none },
+      )
     }
   }
 
   var best: (Size, Rank)? = none
   for at, other in waiting {
+    invariant if best is some((found, rank)) {
+      found < waiting.size
+        and rank_of(features, difference.feature, waiting[found].case, newcomer.case) == rank
+        and rank_for(features, difference, newcomer.case, waiting[found].case) == rank
+    }
+
+    invariant every seen in waiting[..at] {
+      if could_pair(features, difference, seen, newcomer)
+          and rank_of(features, difference.feature, seen.case, newcomer.case) is some(rank) {
+        best is some((found, best_rank))
+          and not beats(rank, seen.case, best_rank, waiting[found].case)
+      }
+    }
+
     if not could_pair(features, difference, other, newcomer) { continue }
 
     // After a perfect match in the other features, most cases lose without their facts being read.
     if best is some((rival, (0, widest))) {
       gap = (other.position - newcomer.position).abs()
+      prove if rank_of(features, difference.feature, other.case, newcomer.case) is some(rank) {
+        rank.0 >= 0 and rank.1 == -gap
+      }
+
       if not beats((0, -gap), other.case, (0, widest), waiting[rival].case) { continue }
     }
 
@@ -462,18 +581,29 @@ inline fn rank_of(features: [Feature], studied: Size, a: Case, b: Case) -> Rank?
 }
 
 // Whether a newcomer would take a case that's waiting, and not its rival, if it has one.
-pub fn is_preferred(
+pub fn prefers(
   features: [Feature],
   difference: Difference,
-  newcomer: Case,
-  case: Case,
+  newcomer: Frozen<Case>,
+  case: Frozen<Case>,
   rival: Frozen<Case>?,
 ) -> Bool {
-  if difference.position(newcomer) is none { return false }
-  rank = rank_of(features, difference.feature, case, newcomer) else return false
+  rank = rank_for(features, difference, newcomer, case) else return false
   other = rival else return true
-  other_rank = rank_of(features, difference.feature, other, newcomer) else return true
+  other_rank = rank_for(features, difference, newcomer, other) else return true
   beats(rank, case, other_rank, other)
+}
+
+// It's none unless the two make a pair for this difference.
+fn rank_for(
+  features: [Feature],
+  difference: Difference,
+  newcomer: Frozen<Case>,
+  case: Frozen<Case>,
+) -> Rank? {
+  if difference.pair_of(case, newcomer) is none { return none }
+  if case.facts.size != features.size or newcomer.facts.size != features.size { return none }
+  rank_of(features, difference.feature, case, newcomer)
 }
 
 // Whether a case isn't a partner, or else one was found that's at least as good.
@@ -482,11 +612,9 @@ spec fn is_no_better(
   difference: Difference,
   other: Waiting,
   newcomer: Waiting,
-  found: Rank?,
+  found: Frozen<Case>?,
 ) -> Bool {
-  if rank_of(features, difference.feature, other.case, newcomer.case) is some(rank) {
-    found is some(best) and best <= rank
-  }
+  not prefers(features, difference, newcomer.case, other.case, found)
 }
 
 fn differ_only_in(features: [Feature], studied: Size, a: [Fact], b: [Fact]) -> Bool {
@@ -499,6 +627,8 @@ fn differ_only_in(features: [Feature], studied: Size, a: [Fact], b: [Fact]) -> B
 fn mismatch(features: [Feature], studied: Size, a: [Fact], b: [Fact]) -> Int {
   require a.size == features.size, b.size == features.size
   proved require differ_only_in(features, studied, a, b)
+
+  claim result >= 0
 
   var total = 0
   for at, feature in features {

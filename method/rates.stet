@@ -101,6 +101,7 @@ pub fn learn(
     result,
     rates_for(features, past, differences(past, subject, min_pairs), min_pairs),
   )
+  claim can_be_paired(features, past, differences(past, subject, min_pairs))
   claim if past.all_distinct(case => case.id) {
     every rate in result { rate.rests_on(features, past, min_pairs) }
   }
@@ -120,6 +121,7 @@ pub fn learn(
   needed = differences(past, subject, min_pairs)
   for at, difference in needed {
     invariant identical(rates, rates_for(features, past, needed[..at], min_pairs))
+    invariant can_be_paired(features, past, needed[..at])
 
     proof pairs.other_cases_change_nothing(features, difference, past)
     found = pairs_among(features, difference, catalog.bearing_on(difference))
@@ -135,6 +137,9 @@ internal fn rate_from(
   take pairs: List<Pair>,
   min_pairs: Count,
 ) -> Frozen<Rate>? {
+  proved require difference.feature < features.size
+  proved require every pair in pairs { pair.shows(features, difference.feature, difference.change) }
+
   if pairs.size < min_pairs { return none }
   Difference { feature, change } = difference
   span: Steps? = if change is :one_more { span_of(pairs, feature) } else { none }
@@ -180,6 +185,16 @@ internal spec fn rates_for(
       min_pairs,
     )
   )
+}
+
+// Whether a new matcher gets through these cases for each difference. To a proof, it may not, since
+// it could run out of memory.
+internal spec fn can_be_paired(
+  features: [Feature],
+  past: [Frozen<Case>],
+  needed: [Difference],
+) -> Bool {
+  every difference in needed { matched(features, difference, past) is not none }
 }
 
 proof fn rate_rests_on_its_cases(
