@@ -100,9 +100,9 @@ pub fn History.new(features: [Feature], past: [Case], guides: [Guide] = []) -> H
   var order = List.filled_by(past.size, at => at)
   spec given = order
   order.sort_by(at => (past[at].date, past[at].id[..]))
+  prove every at in order { 0 <= at < past.size }
   shared = order.map(at => Frozen.of(past[at]))
-  proof permutation_map(order, given, at => Frozen.of(past[at]))
-  prove given.map(at => Frozen.of(past[at])) == past.map(case => Frozen.of(case))
+  proof cases.reordering_keeps_items(past.map(case => Frozen.of(case)), shared, given, order)
   History { features, cases: shared, guides: by_date(guides) }
 }
 

@@ -45,7 +45,8 @@ pub proof fn the_step_only_changes_the_quote(
       and identical(a.weights, b.weights)
       and identical(a.runners_up, b.runners_up)
       and identical(a.set_aside, b.set_aside)
-      and (a.unrounded, a.low, a.high) == (b.unrounded, b.low, b.high)
+      and (a.unrounded, a.low, a.high, a.common_value)
+        == (b.unrounded, b.low, b.high, b.common_value)
     (none, none) => true
     else => false
   }

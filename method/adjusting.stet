@@ -21,6 +21,10 @@ pub fn Adjustment.is_priced(self) -> Bool { @rate is not none or @guide is not n
 
 // What the line would be worth in a case of this value, which only matters to a percentage.
 fn Adjustment.amount_on(self, value: Value) -> i128 {
+  proved require any own: Value { is_priced_as_listed(self, own) }
+
+  claim result == @terms().worth_on(value)
+
   guide = @guide else return @amount
   if guide.gain is :units(_) { return @amount }
   guide.price(@from, @to, value) else never
@@ -29,6 +33,11 @@ fn Adjustment.amount_on(self, value: Value) -> i128 {
 // How wide a priced difference is, rounded up to a whole percent of its rate's or its guide's span.
 // A change of category has no span, and counts in full.
 fn Adjustment.percent_of_span(self) -> Percent {
+  proved require @is_priced() and any own: Value { is_priced_as_listed(self, own) }
+
+  claim result == @terms().share_of_span()
+  claim @from == @to or result >= 1
+
   span: Int? = if @guide?.scope is some(:number(_, width)) { width } else { @rate?.span }
   (some(widest), :number(from), :number(to)) = (span, @from, @to) else return 100
   (to - from).abs().mul_div(100, widest, :ceiling) else never
@@ -55,12 +64,24 @@ pub type Comparable {
   claim @case.known_value + @adjustments.sum(line => line.amount) == @adjusted_value
   claim @total_adjustment == @adjustments.sum(line => line.amount.abs())
   claim every line in @adjustments { is_priced_as_listed(line, @case.known_value) }
+  claim every line in @adjustments { line.from != line.to }
   claim (@unpriced_gap == 0) == every line in @adjustments { line.is_priced() }
 
 // Fills in the ranking total and the zero gap, which have to wait until every close case is known.
 internal fn Comparable.rank_on(edit self, common_value: Value) {
+  claim @has_table_of(old self) and @is_ranked_on(common_value)
+
+  // Every difference counts against a case in one way or another.
+  claim (@ranking_total == 0 and @unpriced_gap == 0 and @zero_gap == 0) == @adjustments.is_empty()
+
   var total: Value = 0, zero_gap = 0
-  for line in @adjustments {
+  for at, line in @adjustments {
+    invariant total == min(largest, @terms()[..at].sum(each => each.worth_on(common_value).abs()))
+    invariant zero_gap == @terms()[..at].sum(each => each.zero_gap_on(common_value))
+    invariant 0 <= zero_gap <= 100 * at
+    invariant (total == 0 and zero_gap == 0)
+      == every done in @adjustments[..at] { not done.is_priced() }
+
     amount = line.amount_on(common_value)
     total = Int(min(total + amount.abs(), largest))
     if amount == 0 and line.is_priced() { zero_gap += line.percent_of_span() }
@@ -101,6 +122,10 @@ pub fn adjust(
     result.lists_differences(features, subject) and result.uses_only(rates, guides)
   }
 
+  claim if succeeds {
+    result.terms() == terms_up_to(features.size, features, rates, guides, case.facts, subject)
+  }
+
   claim if fails obstacle {
     is_true_of(obstacle, features, rates, guides, case, subject, max_percent)
   }
@@ -118,6 +143,9 @@ pub fn adjust(
     // Nothing else has one.
     invariant adjustments.size
       == range_list(0, at).count(done => case.facts.get(done) != subject.get(done))
+
+    invariant adjustments.map(line => line.terms())
+      == terms_up_to(at, features, rates, guides, case.facts, subject)
 
     if case.facts[at] == subject[at] { continue }
     line = adjustment(feature, index, guides, case.facts[at], subject[at], case.known_value)
@@ -166,6 +194,10 @@ fn adjustment(
 
   claim if succeeds {
     result.is_priced() == (price_of(feature, rates, guides, from, to, known_value) is not none)
+  }
+
+  claim if succeeds {
+    result.terms() == terms_for(feature, rates, guides, from, to)
   }
 
   claim if succeeds { result.is_priced() or feature.are_alike(from, to) }
@@ -254,6 +286,81 @@ pub spec fn is_close(
     worth_at(features, rates, guides, case, subject, at) is not none
   })
     and 100 * total_needed(features, rates, guides, case, subject) <= max_percent * case.known_value
+}
+
+// What a line is for and what prices it, which don't depend on its case's value.
+internal spec data Terms { from: Fact, to: Fact, rate: Frozen<Rate>?, guide: Frozen<Guide>? }
+
+spec fn Adjustment.terms(self) -> Terms {
+  Terms { from: @from, to: @to, rate: @rate, guide: @guide }
+}
+
+internal spec fn Comparable.terms(self) -> [Terms] { @adjustments.map(line => line.terms()) }
+
+spec fn terms_for(
+  feature: Feature,
+  rates: [Frozen<Rate>],
+  guides: InForce,
+  from: Fact,
+  to: Fact,
+) -> Terms {
+  if learned_price(feature.name, rates, from, to) is none {
+    Terms { from, to, rate: none, guide: guides.guide_for(feature.name, from, to) }
+  } else {
+    Terms { from, to, rate: rate_for(feature.name, rates, from, to), guide: none }
+  }
+}
+
+// The terms of the lines for the features before `end`, in any close case that has these facts.
+internal spec fn terms_up_to(
+  end: Int,
+  features: [Feature],
+  rates: [Frozen<Rate>],
+  guides: InForce,
+  facts: [Fact],
+  subject: [Fact],
+) -> [Terms] {
+  if end <= 0 { return [] }
+  earlier = terms_up_to(end - 1, features, rates, guides, facts, subject)
+  (some(feature), some(from), some(to)) =
+    (features.get(end - 1), facts.get(end - 1), subject.get(end - 1)) else return earlier
+  if from == to { earlier } else { earlier + [terms_for(feature, rates, guides, from, to)] }
+}
+
+spec fn Terms.worth_on(self, value: Value) -> Int {
+  match (@rate, @guide) {
+    (some(rate), _) => rate.price(@from, @to) else 0
+    (none, some(guide)) => guide.price(@from, @to, value) else 0
+    (none, none) => 0
+  }
+}
+
+spec fn Terms.zero_gap_on(self, value: Value) -> Int {
+  is_priced = @rate is not none or @guide is not none
+  if is_priced and @worth_on(value) == 0 { @share_of_span() } else { 0 }
+}
+
+spec fn Terms.share_of_span(self) -> Int {
+  match (@from, @to, @rate?.span, @guide?.scope) {
+    (:number(from), :number(to), some(span), _) => (100 * (to - from).abs()).ceil_div(span)
+    (:number(from), :number(to), _, some(:number(_, span))) =>
+      (100 * (to - from).abs()).ceil_div(span)
+    else => 100
+  }
+}
+
+// Whether the ranking total and the zero gap are what the lines give in a case of this value.
+pub spec fn Comparable.is_ranked_on(self, value: Value) -> Bool {
+  @ranking_total == min(largest, @terms().sum(each => each.worth_on(value).abs()))
+    and @zero_gap == @terms().sum(each => each.zero_gap_on(value))
+}
+
+// Whether the two are the same in all but their ranking.
+internal spec fn Comparable.has_table_of(self, other: Comparable) -> Bool {
+  identical(@case, other.case)
+    and identical(@adjustments, other.adjustments)
+    and @total_adjustment == other.total_adjustment
+    and @unpriced_gap == other.unpriced_gap
 }
 
 // Whether an obstacle is a real reason for setting this case aside.
@@ -507,4 +614,28 @@ pub proof fn a_match_needs_nothing(
   claim total_needed(features, rates, guides, case, subject) == 0
   claim gap_left(features, rates, guides, case, subject) == 0
   claim is_close(features, rates, guides, case, subject, max_percent)
+}
+
+pub proof fn the_same_facts_leave_the_same_gap(
+  features: [Feature],
+  rates: [Frozen<Rate>],
+  guides: InForce,
+  a: Frozen<Case>,
+  b: Frozen<Case>,
+  subject: [Fact],
+) {
+  require a.facts == b.facts
+  claim gap_left(features, rates, guides, a, subject)
+    == gap_left(features, rates, guides, b, subject)
+
+  sum_same(
+    range_list(0, features.size),
+    at => gap_at(features, rates, guides, a, subject, at),
+    at => gap_at(features, rates, guides, b, subject, at),
+  )
+}
+
+pub proof fn only_a_match_has_no_lines(each: Comparable, features: [Feature], subject: [Fact]) {
+  require each.lists_differences(features, subject)
+  claim (each.case.facts == subject) == each.adjustments.is_empty()
 }

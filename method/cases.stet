@@ -142,3 +142,21 @@ pub fn Feature.percent_apart(self, a: Fact, b: Fact) -> Int {
   (:number(tolerance), :number(x), :number(y)) = (@kind, a, b) else never
   (x - y).abs().mul_div(100, tolerance, :ceiling) else never
 }
+
+pub proof fn reordering_keeps_items(
+  before: [Frozen<Case>],
+  after: [Frozen<Case>],
+  given: [Int],
+  order: [Int],
+) {
+  require given == range_list(0, before.size), is_permutation(order, given)
+  require after.size == order.size
+    and every at, place in order { before.get(place) == some(after[at]) }
+  claim is_permutation(after, before)
+
+  if before.first() is some(first) {
+    permutation_map(order, given, place => before.get(place) else first)
+    prove identical(order.map(place => before.get(place) else first), after)
+    prove identical(given.map(place => before.get(place) else first), before)
+  }
+}

@@ -6,7 +6,7 @@ import ./adjusting {
 import ./cases { Case, Fact, Feature, Value, all_fit, fits }
 import ./editions { InForce }
 import ./missing { MissingRate }
-import ./ranking { closeness }
+import ./ranking { closeness, is_as_close, is_closest_first, is_common_value, wins_a_tie }
 import ./rate_index { RateIndex }
 import ./rates { Count, Rate }
 import ./report
@@ -50,6 +50,9 @@ pub type Estimate {
   claim every each in @comparables { @low <= each.adjusted_value <= @high }
   claim any each in @comparables { each.adjusted_value == @low }
   claim any each in @comparables { each.adjusted_value == @high }
+  claim is_common_value(@common_value, @close().map(each => each.case))
+  claim every each in @close() { each.is_ranked_on(@common_value) }
+  claim is_closest_first(@close())
   claim every used in @comparables {
     every other in @runners_up { is_as_close(used, other) }
   }
@@ -67,18 +70,6 @@ pub type Estimate {
 
   // Rounding never moves an estimate by a whole step, so a step of 1 rounds nothing.
   claim (@value - @unrounded).abs() < @rounding_step
-
-// Whether a case has a lower ranking total than another, or the same with no more of an unpriced
-// gap.
-spec fn is_as_close(a: Comparable, b: Comparable) -> Bool {
-  a.ranking_total < b.ranking_total
-    or (a.ranking_total == b.ranking_total and a.unpriced_gap <= b.unpriced_gap)
-}
-
-// Whether a case is newer than another, or has the same date and no higher an id.
-spec fn wins_a_tie(a: Case, b: Case) -> Bool {
-  a.date > b.date or (a.date == b.date and a.id <= b.id)
-}
 
 // The close cases, whether or not they were used.
 pub spec fn Estimate.close(self) -> [Comparable] { @comparables + @runners_up }
@@ -221,9 +212,15 @@ pub fn estimate(
   common_value = ranking.common_value_of(close)
   ranking.rank(edit close, common_value)
   spec sorted = close
+  prove is_common_value(common_value, sorted.map(each => each.case))
+  prove every each in sorted { is_adjusted(each, features, rates, guides, subject, percent) }
   prove every case in past {
     not is_close(features, rates, guides, case, subject, percent)
       or any each in sorted { each.case == case }
+  }
+
+  prove every each in sorted { (each.case.facts == subject) == each.adjustments.is_empty() } by {
+    adjusting.only_a_match_has_no_lines(each, features, subject)
   }
 
   runners_up = close.split_off(min(options.max_cases, close.size))
@@ -232,11 +229,19 @@ pub fn estimate(
     every other in runners_up { is_as_close(used, other) }
   }
 
+  prove every used in close {
+    every other in runners_up {
+      if used.case.facts == other.case.facts { wins_a_tie(used.case, other.case) }
+    }
+  } by {
+    adjusting.the_same_facts_leave_the_same_gap(
+      features, rates, guides, used.case, other.case, subject,
+    )
+  }
+
   prove every case in past {
     if case.facts == subject {
-      any each in sorted {
-        each.case == case and each.total_adjustment == 0 and each.unpriced_gap == 0
-      }
+      any each in sorted { each.case == case and each.adjustments.is_empty() }
     }
   } by {
     adjusting.a_match_needs_nothing(features, rates, guides, case, subject, percent)
@@ -305,6 +310,8 @@ pub spec fn is_adjusted(
     and each.unpriced_gap == gap_left(features, rates, guides, each.case, subject)
     and each.lists_differences(features, subject)
     and each.uses_only(rates, guides)
+    and each.terms()
+      == adjusting.terms_up_to(features.size, features, rates, guides, each.case.facts, subject)
 }
 
 // Whether these are just the cases that aren't close, each with a true reason.

@@ -35,6 +35,14 @@ pub fn RateIndex.of(rates: [Frozen<Rate>]) -> RateIndex {
 pub fn RateIndex.rate_for(self, feature: Str, from: Fact, to: Fact) -> read Frozen<Rate>? {
   proved require from != to
 
+  claim result
+    == @rates.first_where(rate => rate.feature == feature and rate.price(from, to) is not none)
+
+  prove every rate in @rates {
+    (topic_of(feature, from, to) == some(topic_for(rate)))
+      == (rate.feature == feature and rate.price(from, to) is not none)
+  }
+
   places = @places
     else return @rates.first_where(rate => rate.feature == feature and rate.is_for(from, to))
   @rates[try places.get(try topic_of(feature, from, to))]

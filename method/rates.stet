@@ -277,9 +277,13 @@ fn median_rate(feature: Str, change: Change, span: Steps?, take pairs: List<Pair
     and is_permutation(result.pairs, old pairs)
 
   // Each gain is read from its cases once, and not in each comparison.
-  var order = List.filled_by(pairs.size, at => (pairs[at].gain(), pairs[at].steps, at))
-  order.sort_with((a, b) => i128(a.0) * b.1 < i128(b.0) * a.1)
-  pairs = order.map(each => pairs[each.2])
+  var with_gains = pairs.map(pair => (pair.gain(), pair))
+  spec unsorted = with_gains
+  prove identical(unsorted.map(each => each.1), pairs)
+  with_gains.sort_with((a, b) => i128(a.0) * b.1.steps < i128(b.0) * a.1.steps)
+  prove every each in with_gains { each.0 == each.1.gain() }
+  proof permutation_map(with_gains, unsorted, each => each.1)
+  pairs = with_gains.map(each => each.1)
   middle = pairs[(pairs.size - 1) / 2..pairs.size / 2 + 1]
   prove 1 <= middle.size <= 2
   gain = middle.sum(pair => pair.gain())
