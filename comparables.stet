@@ -94,16 +94,7 @@ pub fn History.new(features: [Feature], past: [Case], guides: [Guide] = []) -> H
 
   cases.check(features, past)
   check_guides(features, guides)
-
-  // The cases are copied in their final order, since a large history is far quicker to go through
-  // if it's in that order in memory.
-  var order = List.filled_by(past.size, at => at)
-  spec given = order
-  order.sort_by(at => (past[at].date, past[at].id[..]))
-  prove every at in order { 0 <= at < past.size }
-  shared = order.map(at => Frozen.of(past[at]))
-  proof cases.reordering_keeps_items(past.map(case => Frozen.of(case)), shared, given, order)
-  History { features, cases: shared, guides: by_date(guides) }
+  History { features, cases: cases.oldest_first(past), guides: by_date(guides) }
 }
 
 // Estimates the value on a date of something with these facts. Cases and guides dated that day are

@@ -30,6 +30,21 @@ pub type Fact = number(Number) | category(Text)
 // Something whose value is known. It has a fact for each feature, in the features' order.
 pub data Case { id: Text, date: Date, known_value: Value, facts: List<Fact> }
 
+type Borrowed { case: read Case }
+
+// By date, and then by id. The cases are copied after they're sorted, since a large history is far
+// quicker to go through if it's in that order in memory.
+pub fn oldest_first(past: [Case]) -> List<Frozen<Case>> {
+  claim is_oldest_first(result) and is_permutation(result, past.map(case => Frozen.of(case)))
+
+  var order = List.filled_by(past.size, at => Borrowed { case: past[at] })
+  spec given = order
+  prove given.map(each => Frozen<Case>.of(each.case)) == past.map(case => Frozen.of(case))
+  order.sort_by(each => (each.case.date, each.case.id[..]))
+  proof permutation_map(order, given, each => Frozen<Case>.of(each.case))
+  order.map(each => Frozen<Case>.of(each.case))
+}
+
 pub spec fn is_oldest_first(cases: [Frozen<Case>]) -> Bool {
   every later in 0..cases.size {
     every earlier in 0..later { cases[earlier].date <= cases[later].date }
@@ -141,22 +156,4 @@ pub fn Feature.percent_apart(self, a: Fact, b: Fact) -> Int {
   if a == b { return 0 }
   (:number(tolerance), :number(x), :number(y)) = (@kind, a, b) else never
   (x - y).abs().mul_div(100, tolerance, :ceiling) else never
-}
-
-pub proof fn reordering_keeps_items(
-  before: [Frozen<Case>],
-  after: [Frozen<Case>],
-  given: [Int],
-  order: [Int],
-) {
-  require given == range_list(0, before.size), is_permutation(order, given)
-  require after.size == order.size
-    and every at, place in order { before.get(place) == some(after[at]) }
-  claim is_permutation(after, before)
-
-  if before.first() is some(first) {
-    permutation_map(order, given, place => before.get(place) else first)
-    prove identical(order.map(place => before.get(place) else first), after)
-    prove identical(given.map(place => before.get(place) else first), before)
-  }
 }
