@@ -78,7 +78,6 @@ internal fn Comparable.rank_on(edit self, common_value: Value) {
   for at, line in @adjustments {
     invariant total == min(largest, @terms()[..at].sum(each => each.worth_on(common_value).abs()))
     invariant zero_gap == @terms()[..at].sum(each => each.zero_gap_on(common_value))
-    invariant 0 <= zero_gap <= 100 * at
     invariant (total == 0 and zero_gap == 0)
       == every done in @adjustments[..at] { not done.is_priced() }
 
@@ -627,12 +626,6 @@ pub proof fn the_same_facts_leave_the_same_gap(
   require a.facts == b.facts
   claim gap_left(features, rates, guides, a, subject)
     == gap_left(features, rates, guides, b, subject)
-
-  sum_same(
-    range_list(0, features.size),
-    at => gap_at(features, rates, guides, a, subject, at),
-    at => gap_at(features, rates, guides, b, subject, at),
-  )
 }
 
 pub proof fn only_a_match_has_no_lines(each: Comparable, features: [Feature], subject: [Fact]) {

@@ -41,7 +41,6 @@ pub fn oldest_first(past: [Case]) -> List<Frozen<Case>> {
   spec given = order
   prove given.map(each => Frozen<Case>.of(each.case)) == past.map(case => Frozen.of(case))
   order.sort_by(each => (each.case.date, each.case.id[..]))
-  proof permutation_map(order, given, each => Frozen<Case>.of(each.case))
   order.map(each => Frozen<Case>.of(each.case))
 }
 

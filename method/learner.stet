@@ -46,7 +46,6 @@ pub fn Learner.learn_without(
   var rates = List<Frozen<Rate>>()
   wanted = differences(others, @past.cases[left_out].facts, min_pairs)
   for at, difference in wanted {
-    invariant identical(@features, old @features) and identical(@past.cases, old @past.cases)
     invariant if can_be_paired(@features, others, wanted) {
       identical(rates, rates_for(@features, others, wanted[..at], min_pairs))
     }

@@ -26,8 +26,6 @@ pub fn Pairing.of(features: [Feature], difference: Difference, past: [Frozen<Cas
   var matcher = Matcher.new(features, difference), choices = List<Choice>()
   for place, case in past {
     invariant identical(matched(features, difference, past[..place]), some(matcher))
-    invariant matcher.pairs == choices.map(choice => choice.pair)
-    invariant are_in_order(choices) and every choice in choices { choice.place < place }
     invariant every choice in choices { was_made(features, difference, past, choice.place, choice) }
 
     invariant every done in 0..place {

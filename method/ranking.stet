@@ -23,20 +23,8 @@ pub fn rank(edit close: List<Comparable>, common_value: Value) {
   claim every each in close { each.is_ranked_on(common_value) and counts_every_line(each) }
   claim is_closest_first(close)
 
-  for at, edit each in close {
-    invariant close.size == (old close).size
-    invariant every place in 0..close.size { close[place].has_table_of((old close)[place]) }
-    invariant every done in close[..at] {
-      done.is_ranked_on(common_value) and counts_every_line(done)
-    }
-
-    each.rank_on(common_value)
-  }
-
-  spec unsorted = close
-  prove identical(unsorted.map(each => each.case), (old close).map(each => each.case))
+  for edit each in close { each.rank_on(common_value) }
   close.sort_with(comes_before)
-  proof permutation_map(close, unsorted, each => each.case)
 }
 
 inline fn comes_before(a: Comparable, b: Comparable) -> Bool {
@@ -93,7 +81,5 @@ proof fn middle_is_common(values: [Value], close: [Frozen<Case>]) {
 
   middle = (values.size - 1) / 2
   prove values[middle..].count(value => value < values[middle]) == 0
-  prove values.count(value => value < values[middle]) <= middle
   prove values[..middle + 1].count(value => value <= values[middle]) == middle + 1
-  prove values.count(value => value <= values[middle]) >= middle + 1
 }

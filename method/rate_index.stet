@@ -20,13 +20,7 @@ pub fn RateIndex.of(rates: [Frozen<Rate>]) -> RateIndex {
   if rates.size <= short { return RateIndex { rates, places: none } }
 
   var places = Map<Topic, Size>()
-  for at, rate in rates {
-    invariant every topic: Topic {
-      places.get(topic) == rates[..at].find_where(each => topic_for(each) == topic)
-    }
-
-    _ = places.get_or_insert(topic_for(rate), at)
-  }
+  for at, rate in rates { _ = places.get_or_insert(topic_for(rate), at) }
 
   RateIndex { rates, places }
 }

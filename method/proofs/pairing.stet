@@ -46,9 +46,6 @@ proof fn every_choice_shows(pairing: Pairing, features: [Feature], past: [Frozen
   require pairing.is_of(features, past)
   claim every choice in pairing.choices {
     choice.pair.shows(features, pairing.difference.feature, pairing.difference.change)
-  } by {
-    prove was_made(features, pairing.difference, past, choice.place, choice)
-    pairs.partners_make_a_pair(features, pairing.difference, past[choice.place], choice.partner)
   }
 }
 
@@ -82,10 +79,8 @@ proof fn follows_the_history(
   if place > 0 {
     choices_were_made(pairing, features, past, place - 1)
     if next > 0 and pairing.choices[next - 1].place == place - 1 {
-      prove pairing.choice_at(place - 1) == some(pairing.choices[next - 1])
       follows_the_history(pairing, features, past, next - 1, place - 1)
     } else {
-      prove pairing.choice_at(place - 1) is none
       follows_the_history(pairing, features, past, next, place - 1)
     }
   }
@@ -109,8 +104,6 @@ proof fn starts_in_step(
       if choice is some(made) { :extra(made.partner) } else { :missing(past[left_out]) },
       before.pairs,
     )
-
-  prove identical(past[..left_out] + past[left_out + 1..left_out + 1], past[..left_out])
 }
 
 proof fn stays_in_step(
@@ -137,8 +130,6 @@ proof fn stays_in_step(
   }
 
   others = past[..left_out] + past[left_out + 1..place]
-  prove identical(past[..left_out] + past[left_out + 1..place + 1], others + [past[place]])
-  prove others.all_distinct(case => case.id)
   pairs.takes_its_best(features, difference, others, past[place], partner)
   prove if partner is some(taken) { prefers(features, difference, past[place], taken, none) }
   if matched(features, difference, past[..place]) is some(whole)
@@ -183,6 +174,7 @@ proof fn unpaired_case_changes_nothing(
   choice = pairing.choice_at(place)
   choices_were_made(pairing, features, past, place)
   if place == left_out {
+    // The induction starts here.
     starts_in_step(features, difference, past, left_out, choice)
   } else {
     unpaired_case_changes_nothing(pairing, features, past, left_out, place)
