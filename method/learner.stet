@@ -82,7 +82,8 @@ fn Learner.pairs_without(
     @saved[difference] = Pairing.of(@features, difference, @past.cases)
   }
 
-  @saved[difference].without(@features, @past.cases, left_out, others.size + 1)
+  end_of_day = others.size + 1
+  @saved[difference].without(@features, @past.cases, left_out, end_of_day)
 }
 
 // A change between two rare categories has few cases to pair again, and there can be millions of

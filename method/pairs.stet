@@ -19,6 +19,7 @@ pub fn Change.position(self, fact: Fact) -> Number? {
   }
 }
 
+// It's none if the difference doesn't concern this case.
 pub fn Difference.position(self, case: Case) -> Number? {
   @change.position(try case.facts.get(@feature))
 }
@@ -157,11 +158,9 @@ pub fn Matcher.partner_for(self, case: Frozen<Case>) -> Frozen<Case>? {
   claim @would_take(case, result)
 
   newcomer = try @placed(case)
-  found = @best_offer(newcomer, top_of(@likeness, @difference.change, newcomer))?.case
-  found
+  @best_offer(newcomer, top_of(@likeness, @difference.change, newcomer))?.case
 }
 
-// It's none if the difference doesn't concern this case.
 inline fn Matcher.placed(self, case: Frozen<Case>) -> Waiting? {
   Waiting { case, position: try @difference.position(case), marks: @likeness.marks(case) }
 }

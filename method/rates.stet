@@ -134,7 +134,7 @@ pub fn learn(
 internal fn rate_from(
   features: [Feature],
   difference: Difference,
-  take pairs: List<Pair>,
+  pairs: [Pair],
   min_pairs: Count,
 ) -> Frozen<Rate>? {
   proved require difference.feature < features.size
@@ -268,22 +268,15 @@ fn other_categories(past: [Frozen<Case>], feature: Size, own: Str, min_pairs: Co
 
 // The rate of the middle pair, which a few odd pairs can't drag far. Two middle pairs are pooled,
 // which gives a rate between theirs.
-fn median_rate(feature: Str, change: Change, span: Steps?, take pairs: List<Pair>) -> Rate {
-  require not pairs.is_empty()
+fn median_rate(feature: Str, change: Change, span: Steps?, found: [Pair]) -> Rate {
+  require not found.is_empty()
 
   claim result.feature == feature
     and result.change == change
     and result.span == span
-    and is_permutation(result.pairs, old pairs)
+    and is_permutation(result.pairs, found)
 
-  // Each gain is read from its cases once, and not in each comparison.
-  var with_gains = pairs.map(pair => (pair.gain(), pair))
-  spec unsorted = with_gains
-  prove identical(unsorted.map(each => each.1), pairs)
-  with_gains.sort_with((a, b) => i128(a.0) * b.1.steps < i128(b.0) * a.1.steps)
-  prove every each in with_gains { each.0 == each.1.gain() }
-  proof permutation_map(with_gains, unsorted, each => each.1)
-  pairs = with_gains.map(each => each.1)
+  pairs = lowest_first(found)
   middle = pairs[(pairs.size - 1) / 2..pairs.size / 2 + 1]
   prove 1 <= middle.size <= 2
   gain = middle.sum(pair => pair.gain())
@@ -291,10 +284,36 @@ fn median_rate(feature: Str, change: Change, span: Steps?, take pairs: List<Pair
   Rate { feature, change, gain, steps, span, pairs }
 }
 
+// A pair's own rate, and its place in a list. These are quicker to sort than the pairs themselves.
+type Slope { gain: Int, steps: Steps, at: Size }
+
+fn lowest_first(pairs: [Pair]) -> List<Pair> {
+  require not pairs.is_empty()
+
+  claim is_permutation(result, pairs)
+  claim every later in 0..result.size {
+    every earlier in 0..later { not is_lower(result[later], result[earlier]) }
+  }
+
+  var slopes =
+    List.filled_by(pairs.size, at => Slope { gain: pairs[at].gain(), steps: pairs[at].steps, at })
+  spec given = slopes
+  prove identical(given.map(slope => pairs.get(slope.at) else pairs[0]), pairs)
+  slopes.sort_with((a, b) => i128(a.gain) * b.steps < i128(b.gain) * a.steps)
+  prove every slope in slopes {
+    pairs.get(slope.at) is some(pair) and pair.gain() == slope.gain and pair.steps == slope.steps
+  }
+
+  proof permutation_map(slopes, given, slope => pairs.get(slope.at) else pairs[0])
+  ordered = slopes.map(slope => pairs[slope.at])
+  prove identical(slopes.map(slope => pairs.get(slope.at) else pairs[0]), ordered)
+  ordered
+}
+
 // What it's worth to go from one fact to another, to the nearest whole unit. Halves go away from
 // zero, so the way back is worth exactly the opposite. It's none if this rate isn't for that
 // change.
-pub fn Rate.price(self, from: Fact, to: Fact) -> i128? {
+pub inline fn Rate.price(self, from: Fact, to: Fact) -> i128? {
   claim match steps_between(@change, from, to) {
     some(count) => result is some(price) and is_nearest(price, count * @gain, @steps)
     none => result is none
