@@ -1,13 +1,7 @@
 # Notes
 
 ## Open questions about the spec
-- **What should be quoted when the nearest multiple of the step is outside the range?** The ticket
-  asks for the nearest multiple, but rule 6 keeps an estimate inside its range, and the ticket
-  changes neither that rule nor the range. So the estimate is then the nearest multiple that's
-  inside the range: 8,340 (range 8,010 to 9,000) goes to 9,000 with a step of 1,000, and not to
-  8,000. If there's none, it stays unrounded, as when every sale was for 8,649 and the step is 100.
-  The second printed line says which happened. To always get the nearest multiple, either rule 6
-  has to be about the unrounded figure, or the range has to stretch past the adjusted values.
+None.
 
 ## Rules that must always hold
 1. The table adds up: a case's value plus its listed adjustments is exactly its adjusted value.
@@ -47,7 +41,8 @@
 - Adjustments and the unrounded figure go to the nearest whole unit, with halves going away from
   zero. It's that whole figure that's rounded to the step, so a mean of 8,649.67 goes to 8,650, and
   then to 8,700 with a step of 100.
-- The range isn't rounded, so the step doesn't change how often a backtest's ranges held the value.
+- The range isn't rounded or stretched, so the step doesn't change how often a backtest's ranges
+  held the value.
 - In the weights, h is rounded down, and is at least 1.
 - A line that only rounds to 0 adds to the zero gap, just as one whose rate is 0 does.
 - Ids also set the order in which one date's cases are paired, so they can affect a rate. The count of

@@ -209,23 +209,36 @@ any difference up to its span, even between numbers that are outside its pairs' 
 that's priced at 0, or that's within the tolerance and has no price, only breaks ties, and doesn't
 lower a case's weight.
 
-## Speed
-With four features, an estimate takes about 2 ms from 1,000 cases, and half a second from 100,000. A
-backtest takes a third of a second for 1,000 cases, and about a minute for 10,000, or three to four
-times that if they're all on one day. [bench/main.stet](bench/main.stet) times both. A
-thousand guides add about a tenth to a backtest of 1,500 cases, or less.
+## Limits
+- A percentage's way back doesn't undo the way there. With +25.00%, 10,000 goes to 12,500, and 12,500
+  comes back to 9,375.
+- A history that's in order of a feature can learn a poor rate, since only neighbors get paired.
+- Drift in prices can be learned as the rate of a feature that's commoner in newer sales.
+- Mistyped numbers and prices are believed, and sales that are entered twice flatter a backtest.
 
-If all four are measurements with narrow tolerances, an estimate takes a quarter of a second from
+## Speed
+With four features, an estimate takes about a millisecond from 1,000 cases, and a third of a second
+and 100 MB from 100,000. A backtest takes a fifth of a second for 1,000 cases, and half a minute and
+15 MB for 10,000. Twice the cases take four to six times as long. [bench/main.stet](bench/main.stet)
+times both. A thousand guides add about a tenth to a backtest of 1,500 cases, or less.
+
+A backtest's memory grows no faster than its history. Two kinds of 10,000 cases cost more than most.
+- **They're all on one day.** Each trial then has twice the cases to go through, so it takes from half
+  a minute to two minutes.
+- **A feature has nearly a hundred categories, of about the same size.** The pairs for every change
+  are kept, which takes about 75 MB for each such feature whose cases pair off easily.
+
+If all four features are measurements with narrow tolerances, an estimate takes a quarter of a second from
 30,000 cases, and a second from 100,000. Twice the cases take two to three times as long.
 
-Some kinds of large history are slower. In the first two, the time grows with nearly the square of
-the number of cases.
+Some kinds of large history make an estimate slower, though none of these takes over 150 MB. In the
+first two, the time grows with nearly the square of the number of cases.
 - **Many cases are alike in every feature.** They can't pair with each other, so each is tried
   against all the rest. If 30,000 cases are all within the tolerance of each other in four numbers,
-  an estimate takes 6 s, and 100,000 take a minute.
+  an estimate takes 2 s, and 100,000 take 20 s.
 - **There are many numbers, and their tolerances are wide.** No few of them tell the cases apart, and
   yet few cases are alike in all of them. With 40 numbers that each range over three tolerances, an
-  estimate from 10,000 cases takes 20 s. If they range over 100, one from 60,000 takes 7 s.
+  estimate from 10,000 cases takes 10 s. If they range over 100, one from 60,000 takes 3 s.
 - **There are thousands of categories.** The cases of the subject's are paired again for each of the
   others. If 9,000 of 100,000 cases have it, and there are 2,000 others, an estimate takes about 4 s.
 
@@ -250,18 +263,20 @@ A case is "known" if it's dated on or before the estimate. Finding every pair is
   the middle one gives the rate. If there are two in the middle, their gains and steps are added. A
   number's `span` is the highest number in those pairs, less the lowest.
 - **The choice.** It declines exactly when fewer than `min_cases` known cases are close. Otherwise it
-  uses as many close ones as `max_cases` allows. It never passes one over for another that needs
-  more adjustment, or that needs the same and has a larger unpriced gap. So an exact match is never
-  passed over for a case with an unpriced difference. A known case is set aside exactly when it
-  isn't close, and the reason given is true.
+  uses as many close ones as `max_cases` allows. A known case is set aside exactly when it isn't
+  close, and the reason given is true.
+- **The order.** The common value, and each close case's ranking total and two gaps, are as
+  [the method](#the-method) says. The cases used and then the runners-up are in its order, down to the
+  id. An exact match is never passed over for a case that differs from the subject. If one of two
+  close cases with the same facts is used, it's the newer, or the lower id, whatever their prices.
 - **The figures.** The weights follow the formula above, and the unrounded figure is the weighted
   mean, to the nearest whole unit. The range runs from the lowest adjusted value of the cases used to
   the highest. The unrounded figure and the estimate are both inside it, and aren't negative.
 - **The rounding.** Of the multiples of your step that are inside the range, the estimate is the
   nearest to the unrounded figure, and the higher of two that tie. If there are none, it's the
   unrounded figure itself. Rounding always moves it by less than a step. The step has no effect on
-  whether there's an estimate, or on its lists of cases, their lines, the weights, the range or the
-  unrounded figure.
+  whether there's an estimate, or on its lists of cases, their lines, the common value, the weights,
+  the range or the unrounded figure.
 - **The backtest.** Each case up to the backtest's date has one trial. Its result is what you'd get by
   estimating that case on its own date, from a history without it. Later cases and guides play no
   part.
@@ -277,8 +292,8 @@ The proofs say that the pairs which were found are sound, and not that none was 
 are compared with a separate plain version, on generated histories whose numbers go up to 10^18:
 - that it finds every pair and rate that pairing oldest first gives
 - which partner a case is paired with
-- the order of the lists, how ties are broken after the unpriced gap, and which reason is given if
-  there are several
+- the order of the cases that are set aside, and which reason is given if there are several
+- the count of cases that are left out by id
 - the rates that a refusal lists as missing, their counts and their order
 - that cases and guides with the same date are always put in the same order, however they're given.
   The proved rules about later cases and guides, and about trials, rely on that.
@@ -287,8 +302,10 @@ are compared with a separate plain version, on generated histories whose numbers
 Examples test whether facts fit their features, which guides are refused, which `Invalid` is given, a
 backtest's counts and misses, and all printed text. Accuracy is tested on a made-up market whose true
 prices are known. [bench/shapes.stet](bench/shapes.stet) checks that shared dates, exact numbers,
-and many or lopsided categories don't make it ten times as slow, but only for one market with two
-numbers and two categories. With categories alone, a shared date can slow a backtest far more.
+and many or lopsided categories don't make it ten times as slow, in one market with two numbers and
+two categories. [bench/backtests.stet](bench/backtests.stet) checks, in 18 shapes of history, that a
+backtest of four times the cases takes no more than 30 times as long, or 10 KB for each case.
+[bench/large.stet](bench/large.stet) runs three awkward ones of 10,000 cases.
 [bench/growth.stet](bench/growth.stet) checks that eight times as many measured cases take no more
 than 24 times as long, and [bench/guides.stet](bench/guides.stet) that a thousand guides don't
 double a backtest's time.
