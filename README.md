@@ -193,7 +193,7 @@ A guide's units are a `Number`, its `BasisPoints` are within ±10,000, and its `
      their ids, `left_out_by_id()` counts them, and the text has a line such as
      `Left out by id: 35 cases as close as the last one used`. Raise `max_cases` to use them too.
 
-   Runners-up are in the same order. These figures only decide the order, and not the lines or weights.
+   Runners-up are in the same order. These figures decide only the order, not the lines or weights.
 5. **Weigh.** A case's weight is 100 × h / (h + its total adjustment), rounded up, where h is a
    twentieth of the chosen cases' mean value. The unrounded figure is their weighted mean, to the
    nearest whole unit.
@@ -228,8 +228,8 @@ A backtest's memory grows no faster than its history. Two kinds of 10,000 cases 
 - **A feature has nearly a hundred categories, of about the same size.** The pairs for every change
   are kept, which takes about 75 MB for each such feature whose cases pair off easily.
 
-If all four features are measurements with narrow tolerances, an estimate takes a quarter of a second from
-30,000 cases, and a second from 100,000. Twice the cases take two to three times as long.
+If all four features are measurements with narrow tolerances, an estimate takes a quarter of a second
+from 30,000 cases, and a second from 100,000. Twice the cases take two to three times as long.
 
 Some kinds of large history make an estimate slower, though none of these takes over 150 MB. In the
 first two, the time grows with nearly the square of the number of cases.
