@@ -97,8 +97,8 @@ A, 2026-03-01           9,000
   wider than that rate's span. It then prices all of it, if that's within the guide's own span. If it
   isn't, the case is set aside, even if the difference is within the tolerance.
 - You can give several editions. For each thing priced, only the latest that's dated on or before the
-  estimate is in force. A backtest's trial goes by its own date, so a guide that's dated today does
-  nothing for the trials before it.
+  estimate is in force. If it's too narrow, an older one isn't tried. A backtest's trial goes by its
+  own date, so a guide that's dated today does nothing for the trials before it.
 - A line's `guide` is the one that priced it. It's none if the line has a learned `rate`.
 
 ### Drifting prices
@@ -210,6 +210,8 @@ that's priced at 0, or that's within the tolerance and has no price, only breaks
 lower a case's weight.
 
 ## Limits
+- It's meant for estimates from up to 100,000 cases, and backtests of up to 10,000.
+- A trial is an estimate on its case's own date, so a backtest declines the earliest cases.
 - A percentage's way back doesn't undo the way there. With +25.00%, 10,000 goes to 12,500, and 12,500
   comes back to 9,375.
 - A history that's in order of a feature can learn a poor rate, since only neighbors get paired.
