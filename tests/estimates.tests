@@ -1,16 +1,14 @@
 import comparables { Case, Declined, Estimate, History, Options }
-import ./samples { day, exact_sales, machine, machine_features, sale }
+import ./samples { day, exact_sales, ids, machine, machine_features, sale }
 
 fn estimate(past: [Case], on: Int = 30, options: Options = Options {}) -> Estimate {
   History.new(machine_features(), past).estimate(machine(1200, "closed"), day(on), options)
 }
 
-fn ids(found: Estimate) -> List<Text> { found.comparables.map(each => each.case.id) }
-
 test "cases that follow one rule give that rule's value" {
   found = estimate(exact_sales())
   expect (found.low, found.value, found.high) == (8600, 8600, 8600)
-  expect ids(found) == ["d", "f", "c", "b", "h"]
+  expect ids(found.comparables) == ["d", "f", "c", "b", "h"]
   expect found.comparables.map(each => Int(each.total_adjustment)) == [400, 600, 1400, 1400, 1600]
   expect found.runners_up.map(each => each.case.id) == ["e"]
   expect found.set_aside.map(each => (each.case.id, each.obstacle))
@@ -63,7 +61,7 @@ test "a refusal names the first feature that has no rate, for each case" {
 test "a case whose adjustments cancel isn't taken for a close one" {
   // This needs +1,000 and -1,000.
   found = estimate(exact_sales() + [sale("cancels", 9, 8600, 700, "open")])
-  expect not ids(found).has("cancels")
+  expect not ids(found.comparables).has("cancels")
   expect found.runners_up.map(each => each.case.id) == ["e", "cancels"]
 }
 
@@ -73,7 +71,7 @@ test "closer cases weigh more" {
   })
 
   // The mean value is 8,700, so a weight halves at 435.
-  expect ids(found) == ["twin", "d", "f"]
+  expect ids(found.comparables) == ["twin", "d", "f"]
   expect found.weights == [100, 53, 43]
 
   // (100 * 9,100 + 96 * 8,600) / 196 is 8,855.1.
@@ -84,12 +82,12 @@ test "of cases that tie, the newer is taken, and then the lower id" {
   twins = [("old", 1), ("z", 2), ("y", 2), ("new", 3)].map(
     ((id, on)) => sale(id, on, 900, 1200, "closed")
   )
-  expect ids(estimate(twins, options: Options { max_cases: 3 })) == ["new", "y", "z"]
+  expect ids(estimate(twins, options: Options { max_cases: 3 }).comparables) == ["new", "y", "z"]
 }
 
 test "a case dated that day is used, and one dated the next day isn't" {
   past = exact_sales() + [sale("twin", 9, 9100, 1200, "closed")]
-  expect ids(estimate(past, on: 9)).has("twin")
+  expect ids(estimate(past, on: 9).comparables).has("twin")
   expect estimate(past, on: 8) == estimate(exact_sales(), on: 8)
 }
 
@@ -99,7 +97,9 @@ test "a later case doesn't supply the pair that a rate lacks" {
 }
 
 test "it declines with one close case too few, and says why" {
-  expect ids(estimate(exact_sales(), options: Options { min_cases: 6, max_cases: 7 })).size == 6
+  expect ids(
+    estimate(exact_sales(), options: Options { min_cases: 6, max_cases: 7 }).comparables
+  ).size == 6
 
   var said = ""
   _ = estimate(exact_sales(), options: Options { min_cases: 7, max_cases: 7 }) catch e {

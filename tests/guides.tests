@@ -4,8 +4,8 @@ import comparables {
 }
 import time { Date }
 import ./samples {
-  april_first, blue_book, dealer, hours_history, machine, machine_features, march, new_year,
-  refusal, short_history, short_sales,
+  april_first, blue_book, dealer, flat_sales, hours_history, machine, machine_features, march,
+  new_year, refusal, short_history, short_sales,
 }
 import ./worlds { largest, most_steps }
 
@@ -53,9 +53,8 @@ test "a new edition may be written the other way round" {
 }
 
 test "a learned rate comes first, and a guide prices the whole of a difference beyond its span" {
-  hours = [("A", 500), ("B", 1500), ("C", 700), ("D", 1300), ("E", 900), ("F", 1100)]
   guide = Guide { ..blue_book, scope: :number(1000, 1500) }
-  history = hours_history(100, hours.map(((id, number)) => (id, 9000, number)), [guide])
+  history = hours_history(100, flat_sales, [guide])
   near = history.estimate([:number(1000)], april_first)
   expect near.value == 9000
   expect (near.comparables + near.runners_up).all(each => each.adjustments[0].guide is none)
@@ -107,9 +106,8 @@ test "a refusal lacks a rate for a difference that's within the tolerance and be
 }
 
 test "a guide that's too narrow sets nothing aside that a learned rate prices" {
-  hours = [("A", 500), ("B", 1500), ("C", 700), ("D", 1300), ("E", 900), ("F", 1100)]
   guide = Guide { ..blue_book, scope: :number(1000, 1) }
-  history = hours_history(100, hours.map(((id, number)) => (id, 9000, number)), [guide])
+  history = hours_history(100, flat_sales, [guide])
   expect history.estimate([:number(1050)], april_first).set_aside.is_empty()
 }
 

@@ -1,15 +1,13 @@
 // Which of the close cases are chosen, and in what order.
 import comparables { Case, Declined, Estimate, Fact, Feature, Guide, History, Options }
-import ./samples { april_first, blue_book, day, dealer, ids, machine, machine_features, new_year }
+import time { Date }
+import ./samples {
+  april_first, blue_book, day, dealer, ids, machine, machine_features, new_year, sold,
+}
 import ./worlds { Scale, World, guided_world, largest, most_steps }
 
-// Sales that are each given as (id, value, facts), from 2025-01-01 on.
-fn sold(sales: [(Text, Int, List<Fact>)], days_apart: Int = 1) -> List<Case> {
-  List.filled_by(sales.size, at => {
-    (id, known_value, facts) = sales[at]
-    Case { id, date: day(days_apart * at - 365), known_value, facts }
-  })
-}
+// The longer histories start here, so that they end before the estimate.
+const last_year = Date { year: 2025, month: 1, day: 1 }
 
 // Only neighbors are paired, and most of those have the same round price, so the rate is 0.
 fn in_order_of_hours(days_apart: Int) -> History {
@@ -18,7 +16,7 @@ fn in_order_of_hours(days_apart: Int) -> History {
     (i.zero_pad(3), (20_000 - 50 * i + 250) / 500 * 500, facts)
   })
 
-  History.new([Feature.number("hours")], sold(sales, days_apart))
+  History.new([Feature.number("hours")], sold(sales, days_apart, last_year))
 }
 
 test "an exact match comes before newer cases whose differences are priced at 0" {
@@ -65,7 +63,10 @@ test "differences that a guide prices at 0 go by their width, and come before un
 
 fn open_cabs() -> List<Case> {
   facts: List<Fact> = [:category("open")]
-  sold(List.filled_by(41, i => (i.zero_pad(2), 8000 + 100 * (17 * i % 41), facts)))
+  sold(
+    List.filled_by(41, i => (i.zero_pad(2), 8000 + 100 * (17 * i % 41), facts)),
+    first: last_year,
+  )
 }
 
 test "a percentage guide doesn't choose the cheapest of sales that are alike" {
@@ -121,7 +122,8 @@ test "a case that's worth nothing isn't the closest, however large its percentag
 // They all match the subject, and are numbered in order of price.
 fn numbered_by_price(count: Size, options: Options = Options {}, days_apart: Int = 0) -> Estimate {
   facts = machine(500, "open")
-  past = sold(List.filled_by(count, i => (i.zero_pad(2), 9000 + 100 * i, facts)), days_apart)
+  sales = List.filled_by(count, i => (i.zero_pad(2), 9000 + 100 * i, facts))
+  past = sold(sales, days_apart, last_year)
   History.new(machine_features(), past).estimate(facts, april_first, options)
 }
 

@@ -1,8 +1,8 @@
 // An estimate is quoted as a multiple of the rounding step.
-import comparables { Case, Declined, Estimate, Feature, Figures, History, Options, RoundingStep }
+import comparables { Case, Declined, Estimate, Figures, History, Options, RoundingStep }
 import ./samples {
-  april_first, blue_book, dealer, machine, machine_features, march, refusal, short_history,
-  short_sales,
+  april_first, blue_book, dealer, hours_history, machine, machine_features, march, refusal,
+  short_history, short_sales,
 }
 import ./worlds { largest, most_steps }
 
@@ -13,14 +13,7 @@ fn short_estimate(rounding_step: RoundingStep, cab: Str = "closed") -> Estimate 
 
 // These sales all match the subject, so the unrounded figure is their plain mean.
 fn estimate_from(values: [Int], rounding_step: RoundingStep) -> Estimate {
-  past = List.filled_by(values.size, at => Case {
-    id: ["X", "Y", "Z"][at],
-    date: march(1 + at),
-    known_value: values[at],
-    facts: [:number(10)],
-  })
-
-  history = History.new([Feature.number("size")], past)
+  history = hours_history(0, List.filled_by(values.size, at => ("{at}", values[at], 10)))
   history.estimate([:number(10)], april_first, Options { rounding_step })
 }
 

@@ -34,25 +34,54 @@ pub const april_first = Date { year: 2026, month: 4, day: 1 }
 
 pub const new_year = Date { year: 2026, month: 1, day: 1 }
 
+const march_first = Date { year: 2026, month: 3, day: 1 }
+
 pub fn march(day_of_month: Int) -> Date { Date { year: 2026, month: 3, day: day_of_month } }
 
-// Sales with just their hours, each given as (id, value, hours), a day apart from March 1st.
-pub fn hours_history(tolerance: Int, sales: [(Text, Int, Int)], guides: [Guide] = []) -> History {
-  past = List.filled_by(sales.size, at => {
-    (id, known_value, hours) = sales[at]
-    Case { id, date: march(1 + at), known_value, facts: [:number(hours)] }
+// Sales that are each given as (id, value, facts), a day apart from March 1st unless it's told
+// otherwise.
+pub fn sold(
+  sales: [(Text, Int, List<Fact>)],
+  days_apart: Int = 1,
+  first: Date = march_first,
+) -> List<Case> {
+  List.filled_by(sales.size, at => {
+    (id, known_value, facts) = sales[at]
+    date = first.plus_days(days_apart * at) else panic("that's not a date")
+    Case { id, date, known_value, facts }
   })
+}
 
+// Sales with just their hours, each given as (id, value, hours).
+pub fn hours_history(
+  tolerance: Int,
+  sales: [(Text, Int, Int)],
+  guides: [Guide] = [],
+  days_apart: Int = 1,
+) -> History {
+  past = sold(sales.map(((id, value, hours)) => (id, value, hours_only(hours))), days_apart)
   History.new([Feature.number("hours", tolerance)], past, guides)
 }
 
+pub fn hours_only(hours: Number) -> List<Fact> { [:number(hours)] }
+
+// With a tolerance of 100, their rate is 0, from three pairs, with a span of 1,000.
+pub const flat_sales: List<(Text, Int, Int)> = [
+  ("A", 9000, 500),
+  ("B", 9000, 1500),
+  ("C", 9000, 700),
+  ("D", 9000, 1300),
+  ("E", 9000, 900),
+  ("F", 9000, 1100),
+]
+
 // These are too few to learn any rate from.
 pub fn short_sales() -> List<Case> {
-  [
-    Case { id: "A", date: march(1), known_value: 9000, facts: machine(1000, "open") },
-    Case { id: "B", date: march(2), known_value: 10_000, facts: machine(1500, "closed") },
-    Case { id: "C", date: march(3), known_value: 8000, facts: machine(2000, "open") },
-  ]
+  sold([
+    ("A", 9000, machine(1000, "open")),
+    ("B", 10_000, machine(1500, "closed")),
+    ("C", 8000, machine(2000, "open")),
+  ])
 }
 
 pub fn short_history(guides: [Guide]) -> History {

@@ -1,20 +1,10 @@
 // A number's rate only prices differences as wide as its pairs span.
 import comparables { Case, Feature, History, Obstacle }
-import ./samples { april_first, hours_history, refusal }
+import ./samples { april_first, flat_sales, hours_history, refusal }
 import ./worlds { largest }
 
-// Its rate is 0, from three pairs, with a span of 1,000.
-const flat: List<(Text, Int, Int)> = [
-  ("A", 9000, 500),
-  ("B", 9000, 1500),
-  ("C", 9000, 700),
-  ("D", 9000, 1300),
-  ("E", 9000, 900),
-  ("F", 9000, 1100),
-]
-
 test "it declines a subject that's far outside a rate's evidence" {
-  why = refusal(hours_history(100, flat), [:number(1_000_000)])
+  why = refusal(hours_history(100, flat_sales), [:number(1_000_000)])
   expect why.set_aside.map(each => each.obstacle) == List.filled(6, :beyond_span("hours"))
   expect "{why}"
     == "too few close cases: 0 of the 3 needed (0 too far, 0 with a difference that has no rate, "
@@ -22,7 +12,7 @@ test "it declines a subject that's far outside a rate's evidence" {
 }
 
 test "a rate prices a difference as wide as its span, and not one unit wider" {
-  history = hours_history(100, flat)
+  history = hours_history(100, flat_sales)
   found = history.estimate([:number(2100)], april_first)
   expect found.value == 9000
   expect found.comparables.map(each => each.case.id) == ["B", "D", "F"]
@@ -34,7 +24,7 @@ test "a rate prices a difference as wide as its span, and not one unit wider" {
 }
 
 test "a case that's in no pair doesn't widen the span, in an estimate or in a trial" {
-  history = hours_history(100, flat + [("G", 3000, 50_000)])
+  history = hours_history(100, flat_sales + [("G", 3000, 50_000)])
   found = history.estimate([:number(1000)], april_first)
   expect (found.low, found.value, found.high) == (9000, 9000, 9000)
   expect found.comparables.map(each => each.case.id) == ["F", "E", "D", "C", "B"]
@@ -48,7 +38,7 @@ test "a case that's in no pair doesn't widen the span, in an estimate or in a tr
 }
 
 test "the span is as wide downward as upward" {
-  history = hours_history(100, flat)
+  history = hours_history(100, flat_sales)
   found = history.estimate([:number(-100)], april_first)
   expect found.comparables.map(each => each.case.id) == ["A", "C", "E"]
   expect refusal(history, [:number(-101)]).close == 2
@@ -56,7 +46,7 @@ test "the span is as wide downward as upward" {
 
 test "the first feature that rules a case out gives its reason" {
   (hours, cab) = (Feature.number("hours", tolerance: 100), Feature.category("cab"))
-  past = hours_history(100, flat).cases
+  past = hours_history(100, flat_sales).cases
   hours_first = History.new([hours, cab], past.map(case => Case {
     ..case.value,
     facts: [case.facts[0], :category("open")],
