@@ -58,13 +58,6 @@ test "a refusal names the first feature that has no rate, for each case" {
   panic("it should decline")
 }
 
-test "a case whose adjustments cancel isn't taken for a close one" {
-  // This needs +1,000 and -1,000.
-  found = estimate(exact_sales() + [sale("cancels", 9, 8600, 700, "open")])
-  expect not ids(found.comparables).has("cancels")
-  expect found.runners_up.map(each => each.case.id) == ["e", "cancels"]
-}
-
 test "closer cases weigh more" {
   found = estimate(exact_sales() + [sale("twin", 9, 9100, 1200, "closed")], options: Options {
     max_cases: 3,
@@ -76,13 +69,6 @@ test "closer cases weigh more" {
 
   // (100 * 9,100 + 96 * 8,600) / 196 is 8,855.1.
   expect (found.low, found.value, found.high) == (8600, 8855, 9100)
-}
-
-test "of cases that tie, the newer is taken, and then the lower id" {
-  twins = [("old", 1), ("z", 2), ("y", 2), ("new", 3)].map(
-    ((id, on)) => sale(id, on, 900, 1200, "closed")
-  )
-  expect ids(estimate(twins, options: Options { max_cases: 3 }).comparables) == ["new", "y", "z"]
 }
 
 test "a case dated that day is used, and one dated the next day isn't" {

@@ -577,20 +577,3 @@ test "the step changes nothing but the figure that's quoted" (seed: u64, scale: 
   if edit answer is :estimated(found) { found.figures.value = found.unrounded }
   expect answer == real_estimate(guided_world(seed, scale), day(4))
 }
-
-test "close cases with the same facts are listed newest first, and then by id" {
-  var twins = 0
-  scale = each(Scale.all)
-  for seed in 0..300 {
-    world = guided_world(u64(seed), scale)
-    history = History.new(world.features, world.past, world.guides)
-    found = history.estimate(world.subject, day(4), world.options) catch Declined(_) { continue }
-    listed = (found.comparables + found.runners_up).map(each => each.case)
-    for _, alike in listed.group_by(case => copy case.facts) {
-      expect alike.map(case => (-case.date.day_number(), copy case.id)).is_sorted()
-      if alike.size > 1 and alike[0].facts != world.subject { twins += 1 }
-    }
-  }
-
-  expect twins >= 30
-}

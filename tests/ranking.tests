@@ -1,64 +1,25 @@
-// Which of the close cases are chosen, and in what order.
-import comparables { Case, Declined, Estimate, Fact, Feature, Guide, History, Options }
+// Which of the close cases are chosen, and in what order: by the ranking total, the unpriced gap,
+// the zero gap, the date and then the id. The tests are in that order too.
+import comparables { Case, Declined, Estimate, Fact, Feature, Figures, Guide, History, Options }
 import time { Date }
 import ./samples {
-  april_first, blue_book, day, dealer, ids, machine, machine_features, new_year, sold,
+  april_first, blue_book, day, dealer, exact_sales, hours_history, ids, machine, machine_features,
+  new_year, sale, sold,
 }
 import ./worlds { Scale, World, guided_world, largest, most_steps }
 
 // The longer histories start here, so that they end before the estimate.
 const last_year = Date { year: 2025, month: 1, day: 1 }
 
-// Only neighbors are paired, and most of those have the same round price, so the rate is 0.
-fn in_order_of_hours(days_apart: Int) -> History {
-  sales = List.filled_by(200, i => {
-    facts: List<Fact> = [:number(25 * i)]
-    (i.zero_pad(3), (20_000 - 50 * i + 250) / 500 * 500, facts)
-  })
-
-  History.new([Feature.number("hours")], sold(sales, days_apart, last_year))
+fn estimate(past: [Case], options: Options = Options {}) -> Estimate {
+  History.new(machine_features(), past).estimate(machine(1200, "closed"), day(30), options)
 }
 
-test "an exact match comes before newer cases whose differences are priced at 0" {
-  found = in_order_of_hours(days_apart: 1).estimate([:number(500)], april_first)
-  expect (found.low, found.value, found.high) == (19_000, 19_000, 19_000)
-  expect ids(found.comparables) == ["020", "021", "019", "023", "022"]
-  expect found.comparables.map(each => Int(each.zero_gap)) == [0, 1, 1, 2, 2]
-  rate = found.comparables[1].adjustments[0].rate else panic("it has a rate")
-  expect rate.gain == 0 and rate.span == 4975
-}
-
-test "an exact match comes before lower ids whose differences are priced at 0" {
-  found = in_order_of_hours(days_apart: 0).estimate([:number(4500)], april_first)
-  expect found.value == 11_000
-  expect ids(found.comparables) == ["180", "179", "181", "177", "178"]
-  expect found.left_out_by_id() == 2
-}
-
-fn used(hours: Int, cab: Str, age: Int) -> List<Fact> {
-  [:number(hours), :category(cab), :number(age)]
-}
-
-test "differences that a guide prices at 0 go by their width, and come before unpriced ones" {
-  features = [Feature.number("hours"), Feature.category("cab"), Feature.number("age", 10)]
-  past = sold([
-    ("P", 9000, used(500, "open", 5)),
-    ("Q", 9000, used(501, "open", 5)),
-    ("R", 9000, used(510, "open", 5)),
-    ("S", 9000, used(511, "open", 5)),
-    ("T", 9000, used(500, "closed", 5)),
-    ("U", 9000, used(500, "open", 6)),
-  ])
-
-  history = History.new(features, past, [
-    Guide.number("hours", :units(0), per: 1, span: 1000, source: "Book", date: new_year),
-    Guide.category("cab", :units(0), "open", "closed", source: "Book", date: new_year),
-  ])
-
-  found = history.estimate(used(500, "open", 5), april_first)
-  expect ids(found.comparables) == ["P", "R", "Q", "S", "T"]
-  expect found.comparables.map(each => Int(each.zero_gap)) == [0, 1, 1, 2, 100]
-  expect found.runners_up.map(each => (each.case.id, Int(each.unpriced_gap))) == [("U", 10)]
+test "a case whose adjustments cancel isn't taken for a close one" {
+  // This needs +1,000 and -1,000.
+  found = estimate(exact_sales() + [sale("cancels", 9, 8600, 700, "open")])
+  expect not ids(found.comparables).has("cancels")
+  expect ids(found.runners_up) == ["e", "cancels"]
 }
 
 fn open_cabs() -> List<Case> {
@@ -117,6 +78,134 @@ test "a case that's worth nothing isn't the closest, however large its percentag
   expect ids(found.comparables) == ["W", "Y", "X"]
   expect found.runners_up.map(each => (each.case.id, Int(each.total_adjustment))) == [("Z", 0)]
   expect found.runners_up[0].ranking_total == largest
+}
+
+// No two differ by more than a tolerance of 1,000, so there's no rate.
+const one_match: List<(Text, Int, Int)> = [
+  ("A", 9000, 500),
+  ("B", 7800, 1100),
+  ("C", 7800, 1100),
+  ("D", 7800, 1100),
+  ("E", 7800, 1100),
+  ("F", 7800, 1100),
+]
+
+test "an exact match comes before newer cases with an unpriced difference" {
+  found = hours_history(1000, one_match).estimate([:number(500)], april_first)
+  expect (found.low, found.value, found.high) == (7800, 8040, 9000)
+  expect ids(found.comparables) == ["A", "F", "E", "D", "C"]
+  expect found.weights == [100, 100, 100, 100, 100]
+  expect ids(found.runners_up) == ["B"]
+}
+
+test "a trial takes the exact match too" {
+  trials = hours_history(1000, one_match + [("G", 9000, 500)]).backtest(april_first).trials
+  expect trials[6].outcome == :estimated(Figures { value: 8040, low: 7800, high: 9000 })
+}
+
+test "an unpriced gap is rounded up to a whole percent of its tolerance" {
+  sales: List<(Text, Int, Int)> = [
+    ("P", 9000, 500),
+    ("Q", 9000, 501),
+    ("R", 9000, 510),
+    ("S", 9000, 511),
+  ]
+  found = hours_history(1000, sales).estimate([:number(500)], april_first)
+  expect ids(found.comparables) == ["P", "R", "Q", "S"]
+  expect found.comparables.map(each => Int(each.unpriced_gap)) == [0, 1, 1, 2]
+}
+
+test "the gaps in several features are added, and they order the runners-up too" {
+  rows = [("both", 40, 4), ("older", 0, 7), ("busier", 90, 0), ("near", 10, 1)]
+  past = rows.map(((id, hours, age)) => Case {
+    id,
+    date: day(1),
+    known_value: 9000,
+    facts: [:number(hours), :number(age)],
+  })
+
+  history = History.new([Feature.number("hours", 100), Feature.number("age", 10)], past)
+  options = Options { min_cases: 1, max_cases: 1 }
+  found = history.estimate([:number(0), :number(0)], april_first, options)
+  expect ids(found.comparables) == ["near"]
+  expect found.runners_up.map(each => (each.case.id, Int(each.unpriced_gap)))
+    == [("older", 70), ("both", 80), ("busier", 90)]
+}
+
+// Only neighbors are paired, and most of those have the same round price, so the rate is 0.
+fn in_order_of_hours(days_apart: Int) -> History {
+  sales = List.filled_by(200, i => {
+    facts: List<Fact> = [:number(25 * i)]
+    (i.zero_pad(3), (20_000 - 50 * i + 250) / 500 * 500, facts)
+  })
+
+  History.new([Feature.number("hours")], sold(sales, days_apart, last_year))
+}
+
+test "an exact match comes before newer cases whose differences are priced at 0" {
+  found = in_order_of_hours(days_apart: 1).estimate([:number(500)], april_first)
+  expect (found.low, found.value, found.high) == (19_000, 19_000, 19_000)
+  expect ids(found.comparables) == ["020", "021", "019", "023", "022"]
+  expect found.comparables.map(each => Int(each.zero_gap)) == [0, 1, 1, 2, 2]
+  rate = found.comparables[1].adjustments[0].rate else panic("it has a rate")
+  expect rate.gain == 0 and rate.span == 4975
+}
+
+test "an exact match comes before lower ids whose differences are priced at 0" {
+  found = in_order_of_hours(days_apart: 0).estimate([:number(4500)], april_first)
+  expect found.value == 11_000
+  expect ids(found.comparables) == ["180", "179", "181", "177", "178"]
+  expect found.left_out_by_id() == 2
+}
+
+fn used(hours: Int, cab: Str, age: Int) -> List<Fact> {
+  [:number(hours), :category(cab), :number(age)]
+}
+
+test "differences that a guide prices at 0 go by their width, and come before unpriced ones" {
+  features = [Feature.number("hours"), Feature.category("cab"), Feature.number("age", 10)]
+  past = sold([
+    ("P", 9000, used(500, "open", 5)),
+    ("Q", 9000, used(501, "open", 5)),
+    ("R", 9000, used(510, "open", 5)),
+    ("S", 9000, used(511, "open", 5)),
+    ("T", 9000, used(500, "closed", 5)),
+    ("U", 9000, used(500, "open", 6)),
+  ])
+
+  history = History.new(features, past, [
+    Guide.number("hours", :units(0), per: 1, span: 1000, source: "Book", date: new_year),
+    Guide.category("cab", :units(0), "open", "closed", source: "Book", date: new_year),
+  ])
+
+  found = history.estimate(used(500, "open", 5), april_first)
+  expect ids(found.comparables) == ["P", "R", "Q", "S", "T"]
+  expect found.comparables.map(each => Int(each.zero_gap)) == [0, 1, 1, 2, 100]
+  expect found.runners_up.map(each => (each.case.id, Int(each.unpriced_gap))) == [("U", 10)]
+}
+
+test "of cases that tie, the newer is taken, and then the lower id" {
+  twins = [("old", 1), ("z", 2), ("y", 2), ("new", 3)].map(
+    ((id, on)) => sale(id, on, 900, 1200, "closed")
+  )
+  expect ids(estimate(twins, Options { max_cases: 3 }).comparables) == ["new", "y", "z"]
+}
+
+test "close cases with the same facts are listed newest first, and then by id" {
+  var twins = 0
+  scale = each(Scale.all)
+  for seed in 0..300 {
+    world = guided_world(u64(seed), scale)
+    history = History.new(world.features, world.past, world.guides)
+    found = history.estimate(world.subject, day(4), world.options) catch Declined(_) { continue }
+    listed = (found.comparables + found.runners_up).map(each => each.case)
+    for _, alike in listed.group_by(case => copy case.facts) {
+      expect alike.map(case => (-case.date.day_number(), copy case.id)).is_sorted()
+      if alike.size > 1 and alike[0].facts != world.subject { twins += 1 }
+    }
+  }
+
+  expect twins >= 30
 }
 
 // They all match the subject, and are numbered in order of price.
