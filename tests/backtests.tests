@@ -1,6 +1,7 @@
 import comparables { Backtest, Case, Declined, Figures, History, Options, Trial }
 import random
 import ./samples { day, exact_sales, machine_features, sale }
+import ./worlds { market }
 
 fn backtest(past: [Case], on: Int = 30, options: Options = Options {}) -> Backtest {
   History.new(machine_features(), past).backtest(day(on), options)
@@ -56,6 +57,31 @@ test "a backtest with no estimates reports no misses" {
   expect "{backtest(exact_sales(), on: 1)}" == "Left out 1 case in turn: 0 estimated, 1 declined."
 }
 
+// Checks that each of these trials is what its case gets from a history that never had it.
+fn expect_estimates_without(history: History, trials: [Trial], options: Options) {
+  for trial in trials {
+    Trial { case, outcome } = trial
+    others = history.cases.filter(other => other.id != case.id).map(other => other.value)
+    rest = History.new(history.features, others)
+    found = rest.estimate(case.facts, case.date, options) catch Declined(_) {
+      expect outcome == :declined
+      continue
+    }
+
+    expect outcome == :estimated(Figures { value: found.value, low: found.low, high: found.high })
+  }
+}
+
+fn every_seventh(trials: [Trial]) -> List<Trial> { trials.chunks(7).map(chunk => chunk[0]) }
+
+test "a trial is an estimate without its case, in a market with several numbers" {
+  var rng = random.new(1)
+  history = market(edit rng, 400)
+  trials = every_seventh(history.backtest(day(400)).trials[100..400])
+  expect trials.all(trial => trial.outcome is :estimated(_))
+  expect_estimates_without(history, trials, Options {})
+}
+
 test "a trial is an estimate without its case, for common sellers and for rare ones" {
   set_time_limit(120s)
   days = each(1, 20)
@@ -68,15 +94,10 @@ test "a trial is an estimate without its case, for common sellers and for rare o
   }
 
   options = Options { max_cases: 400, min_pairs: 2 }
-  trials = backtest(past, options: options).trials
-  for at in 0..trials.size by 7 {
-    Trial { case, outcome } = trials[at]
-    rest = History.new(machine_features(), past.filter(other => other.id != case.id))
-    found = rest.estimate(case.facts, case.date, options) catch Declined(_) {
-      expect outcome == :declined
-      continue
-    }
-
-    expect outcome == :estimated(Figures { value: found.value, low: found.low, high: found.high })
-  }
+  history = History.new(machine_features(), past)
+  expect_estimates_without(
+    history,
+    every_seventh(history.backtest(day(30), options).trials),
+    options,
+  )
 }

@@ -1,34 +1,8 @@
 // Tries the method on a made-up market whose true prices are known.
-import comparables { Case, Fact, Feature, Figures, History }
+import comparables { Fact }
 import random
 import ./samples { day }
-
-const makes: List<(Text, Int)> = [("Alder", 0), ("Birch", 2500), ("Cedar", -1500)]
-
-data Machine { facts: List<Fact>, true_value: Int }
-
-// Hours go with age, as they do in real machines, so that a rate could be blamed on the wrong one.
-fn any_machine(edit rng: random.Rng) -> Machine {
-  age = rng.below(8)
-  hours = 400 * age + rng.below(2500)
-  (make, premium) = makes[rng.below(makes.size)]
-  Machine {
-    facts: [:number(age), :number(hours), :category(make)],
-    true_value: 50_000 - 1500 * age - 3 * hours + premium,
-  }
-}
-
-// Each price is up to 1,000 from the true one.
-fn market(edit rng: random.Rng, count: Size) -> History {
-  var past = List<Case>()
-  for at in 0..count {
-    machine = any_machine(edit rng)
-    known_value = machine.true_value + rng.between(-1000, 1000)
-    past.push(Case { id: "{at}", date: day(at / 2), known_value, facts: machine.facts })
-  }
-
-  History.new([Feature.number("age"), Feature.number("hours", 200), Feature.category("make")], past)
-}
+import ./worlds { any_machine, market }
 
 test "estimates are nearer the truth than a single price is" {
   var rng = random.new(each(1..=3))
@@ -60,18 +34,4 @@ test "the learned rates are within a tenth of the true ones" {
   }
 
   expect found.runners_up.size >= 100
-}
-
-// The generated worlds are too small for a backtest to save its pairs between trials.
-test "a trial in a long backtest is the estimate from the other cases" {
-  var rng = random.new(1)
-  history = market(edit rng, 400)
-  trials = history.backtest(day(400)).trials
-  for at in 100..400 by 7 {
-    left_out = trials[at].case
-    others = history.cases.filter(case => case.id != left_out.id).map(case => case.value)
-    found = History.new(history.features, others).estimate(left_out.facts, left_out.date)
-    expect trials[at].outcome
-      == :estimated(Figures { value: found.value, low: found.low, high: found.high })
-  }
 }

@@ -1,5 +1,5 @@
 // Makes up histories, subjects and options for the generated tests.
-import comparables { Case, Fact, Feature, Gain, Guide, Options, Scope }
+import comparables { Case, Fact, Feature, Gain, Guide, History, Options, Scope }
 import random
 import ./samples { day }
 
@@ -155,6 +155,33 @@ pub fn crowded_world(seed: u64, scale: Scale) -> World {
   }
 
   World { features, subject: past[0].facts, past, options: Options {} }
+}
+
+const makes: List<(Text, Int)> = [("Alder", 0), ("Birch", 2500), ("Cedar", -1500)]
+
+pub data Machine { facts: List<Fact>, true_value: Int }
+
+// Hours go with age, as they do in real machines, so that a rate could be blamed on the wrong one.
+pub fn any_machine(edit rng: random.Rng) -> Machine {
+  age = rng.below(8)
+  hours = 400 * age + rng.below(2500)
+  (make, premium) = makes[rng.below(makes.size)]
+  Machine {
+    facts: [:number(age), :number(hours), :category(make)],
+    true_value: 50_000 - 1500 * age - 3 * hours + premium,
+  }
+}
+
+// A market in used machines, where each price is up to 1,000 from the true one.
+pub fn market(edit rng: random.Rng, count: Size) -> History {
+  var past = List<Case>()
+  for at in 0..count {
+    machine = any_machine(edit rng)
+    known_value = machine.true_value + rng.between(-1000, 1000)
+    past.push(Case { id: "{at}", date: day(at / 2), known_value, facts: machine.facts })
+  }
+
+  History.new([Feature.number("age"), Feature.number("hours", 200), Feature.category("make")], past)
 }
 
 // Numbers and tolerances go up to about three of these.
