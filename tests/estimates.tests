@@ -1,5 +1,7 @@
 import comparables { Case, Declined, Estimate, History, Options }
-import ./samples { day, exact_sales, ids, machine, machine_features, sale }
+import ./samples {
+  april_first, day, exact_sales, hours_history, ids, machine, machine_features, sale,
+}
 
 fn estimate(past: [Case], on: Int = 30, options: Options = Options {}) -> Estimate {
   History.new(machine_features(), past).estimate(machine(1200, "closed"), day(on), options)
@@ -32,6 +34,21 @@ test "each adjustment lists the pairs that its rate came from" {
   expect cab.pairs.map(pair => "{pair.from.id} to {pair.to.id}: {pair.gain()}")
     == ["a to b: 1000", "c to d: 1000", "e to f: 1000", "g to h: 1300"]
   expect row.adjustments.map(line => Int(line.amount)) == [-400, 1000]
+}
+
+test "ids set the order of pairing within a date" {
+  (first, second, third, gain, steps, value) = each(
+    ("A", "B", "C", -100, 100, 8807),
+    ("C", "B", "A", -400, 100, 8823),
+    ("A", "C", "B", -500, 200, 8816),
+  )
+
+  sales: List<(Text, Int, Int)> = [(first, 9000, 0), (second, 8900, 100), (third, 8500, 200)]
+  history = hours_history(0, sales, days_apart: 0)
+  found = history.estimate([:number(100)], april_first, Options { min_pairs: 1 })
+  rate = found.comparables[1].adjustments[0].rate else panic("it has a rate")
+  expect (rate.gain, rate.steps, found.value) == (gain, steps, value)
+  expect found.left_out_by_id() == 0
 }
 
 test "a case with a difference that has no rate is set aside, and the feature is named" {

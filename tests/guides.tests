@@ -1,11 +1,11 @@
 // A guide prices the differences that the past cases can't.
 import comparables {
-  Case, Estimate, Feature, Figures, Gain, Guide, History, MissingRate, Obstacle, Options,
+  Case, Estimate, Fact, Feature, Figures, Gain, Guide, History, MissingRate, Obstacle, Options,
 }
 import time { Date }
 import ./samples {
   april_first, blue_book, dealer, flat_sales, hours_history, machine, machine_features, march,
-  new_year, refusal, short_history, short_sales,
+  new_year, refusal, short_history, short_sales, sold,
 }
 import ./worlds { largest, most_steps }
 
@@ -109,6 +109,17 @@ test "a guide that's too narrow sets nothing aside that a learned rate prices" {
   guide = Guide { ..blue_book, scope: :number(1000, 1) }
   history = hours_history(100, flat_sales, [guide])
   expect history.estimate([:number(1050)], april_first).set_aside.is_empty()
+}
+
+test "a learned price that's too large isn't replaced by a guide's" {
+  sales = [("A", 0, 0), ("B", largest, 1), ("C", 0, 2), ("D", largest, 3)]
+  past = sold(sales.map(((id, value, size)) => (id, value, [Fact.number(size)])))
+  guide = Guide.number("size", :units(1), per: 1, span: 10, source: "Book", date: new_year)
+  history = History.new([Feature.number("size")], past, [guide])
+  found = history.estimate([:number(3)], april_first, Options { min_cases: 1, min_pairs: 1 })
+  expect found.value == largest and amounts(found) == [("D", [])]
+  expect found.set_aside.map(each => (each.case.id, each.obstacle))
+    == [("A", :too_far), ("B", :too_far), ("C", :too_far)]
 }
 
 test "a trial goes by the guides that were in force on its own date" {

@@ -1,5 +1,7 @@
-import comparables { Case, Feature, Flaw, Guide, History }
-import ./samples { blue_book, day, dealer, machine_features, sale, short_history }
+import comparables { Case, Feature, Flaw, Guide, History, Options }
+import ./samples {
+  april_first, blue_book, day, dealer, hours_history, machine_features, sale, short_history,
+}
 
 test "cases are put in order of date, and then of id" {
   history = History.new(machine_features(), [
@@ -62,6 +64,18 @@ test "a history says which guide is invalid, and why" {
   }
 
   panic("it should be invalid")
+}
+
+test "a fault in the cases is reported first, and then the first bad guide" {
+  once: List<(Text, Int, Int)> = [("A", 9000, 1000)]
+  (empty, space) = (Guide { ..blue_book, source: "" }, Guide { ..blue_book, source: " " })
+  for_age = Guide { ..blue_book, feature: "age" }
+  expect hours_history(0, once + once, [empty, for_age]) fails :repeated_id("A")
+  expect hours_history(0, once, [empty, for_age]) fails :guide(0, :empty_source)
+  expect hours_history(0, once, [space, for_age]) fails :guide(1, :unknown_feature)
+
+  history = hours_history(0, once, [space])
+  expect history.estimate([:number(1200)], april_first, Options { min_cases: 1 }).value == 8900
 }
 
 test "guides may share a date or a thing, and the order that they came in is forgotten" {

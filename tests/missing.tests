@@ -1,7 +1,8 @@
 // A refusal lists the rates that it lacked.
-import comparables { Case, Declined, Feature, Guide, History, MissingRate }
+import comparables { Case, Declined, Fact, Feature, Guide, History, MissingRate, Options }
 import ./samples {
-  blue_book, day, dealer, exact_sales, machine, machine_features, refusal, sale, short_history,
+  blue_book, day, dealer, exact_sales, machine, machine_features, march, refusal, sale,
+  short_history, sold,
 }
 
 fn lacks(why: Declined) -> List<Text> {
@@ -65,6 +66,31 @@ test "the order is by count, feature and category, and the text has the first fi
     "age (1 case)",
   ]
   expect "{why}".lines().size == 6 and "{why}".ends_with("make: z to own (1 case)")
+}
+
+fn machine_of(make: Str, hours: Int) -> List<Fact> { [:category(make), :number(hours)] }
+
+test "it lists only what's lacking among many learned rates" {
+  made = List.filled_by(40, i => (i.zero_pad(2), 1000, machine_of("m{i.zero_pad(2)}", 0)))
+  later: List<(Text, Int, List<Fact>)> = [
+    ("own", 9000, machine_of("own", 0)),
+    ("X", 9000, machine_of("other", 50)),
+  ]
+  past = sold(made, days_apart: 0) + sold(later, first: march(2))
+  history = History.new([Feature.category("make"), Feature.number("hours")], past)
+  expect "{refusal(history, machine_of("own", 0), options: Options { min_pairs: 1 })}" == """
+    too few close cases: 1 of the 3 needed (40 too far, 1 with a difference that has no rate)
+      needs a rate for make: other to own (1 case)
+      needs a rate for hours (1 case)
+    """
+}
+
+test "categories are compared as they're spelled" {
+  cabs = [("A", "open"), ("B", "Open"), ("C", "OPEN")]
+  past = sold(cabs.map(((id, cab)) => (id, 9000, [Fact.category(cab)])))
+  why = refusal(History.new([Feature.category("cab")], past), [:category("open")])
+  expect why.close == 1
+  expect lacks(why) == ["cab: OPEN to open (1 case)", "cab: Open to open (1 case)"]
 }
 
 test "a category can't forge a line of a refusal" {

@@ -184,6 +184,23 @@ test "differences that a guide prices at 0 go by their width, and come before un
   expect found.runners_up.map(each => (each.case.id, Int(each.unpriced_gap))) == [("U", 10)]
 }
 
+fn near_a_hundred_hours(first_value: Int) -> Estimate {
+  guide = Guide.number("hours", :basis_points(1), per: 1, span: 10, source: "Book", date: new_year)
+  sales: List<(Text, Int, Int)> = [("A", first_value, 100), ("B", 4500, 101), ("C", 20_000, 99)]
+  hours_history(0, sales, [guide]).estimate([:number(100)], april_first)
+}
+
+test "the zero gap goes by the common value, and not by the line" {
+  (first_value, value, common_value, ranking_total, zero_gap) =
+    each((4000, 9501, 4500, 0, 10), (6000, 10_167, 6000, 1, 0))
+  found = near_a_hundred_hours(first_value)
+  expect (found.value, found.common_value) == (value, common_value)
+  expect ids(found.comparables) == ["A", "C", "B"]
+  expect found.comparables.map(each => Int(each.total_adjustment)) == [0, 2, 0]
+  expect found.comparables.map(each => Int(each.ranking_total)) == [0, ranking_total, ranking_total]
+  expect found.comparables.map(each => Int(each.zero_gap)) == [0, zero_gap, zero_gap]
+}
+
 test "of cases that tie, the newer is taken, and then the lower id" {
   twins = [("old", 1), ("z", 2), ("y", 2), ("new", 3)].map(
     ((id, on)) => sale(id, on, 900, 1200, "closed")
@@ -206,6 +223,22 @@ test "close cases with the same facts are listed newest first, and then by id" {
   }
 
   expect twins >= 30
+}
+
+test "ids are compared as text, and a history may have no features" {
+  past = sold(List.filled_by(6, i => ("{7 + i}", 100 * (7 + i), List<Fact>())), days_apart: 0)
+  history = History.new([], past)
+  found = history.estimate([], april_first)
+  expect (found.low, found.value, found.high) == (700, 960, 1200)
+  expect ids(found.comparables) == ["10", "11", "12", "7", "8"]
+  expect found.left_out_by_id() == 1
+
+  backtest = history.backtest(april_first)
+  expect backtest.trials.map(trial => trial.case.id) == ["10", "11", "12", "7", "8", "9"]
+  expect backtest.trials.filter_map(
+    trial => trial.miss().map(miss => trial.case.known_value + miss)
+  ) == [940, 920, 900, 1000, 980, 960]
+  expect backtest.in_range() == 4
 }
 
 // They all match the subject, and are numbered in order of price.

@@ -1,5 +1,7 @@
 // Cases that several test files use.
-import comparables { Case, Comparable, Declined, Fact, Feature, Guide, History, Number, Value }
+import comparables {
+  Case, Comparable, Declined, Fact, Feature, Guide, History, Number, Options, Value,
+}
 import time { Date }
 
 pub fn day(number: Int) -> Date {
@@ -102,7 +104,12 @@ pub const dealer = Guide.category(
 
 pub fn ids(cases: [Comparable]) -> List<Text> { cases.map(each => each.case.id) }
 
-pub fn refusal(history: History, subject: [Fact], on: Date = april_first) -> Declined {
-  found = history.estimate(subject, on) catch Declined(why) { return why }
+pub fn refusal(
+  history: History,
+  subject: [Fact],
+  on: Date = april_first,
+  options: Options = Options {},
+) -> Declined {
+  found = history.estimate(subject, on, options) catch Declined(why) { return why }
   panic("it should decline, and gave {found.value}")
 }
