@@ -3,10 +3,7 @@
 // itself, so that a slow machine passes.
 import comparables { Case, Fact, Feature, History }
 import random
-import time { Date }
-import ./memory { peak_memory }
-
-const start = Date { year: 2020, month: 1, day: 1 }
+import ./measuring { day, keeps_up, peak_memory, timed }
 
 // Four times the cases take 16 times as long, and would take 64 times if each trial paired them all
 // again.
@@ -57,7 +54,7 @@ fn history_of(shape: Shape, count: Int) -> History {
     seller = any_seller(edit rng, shape.sellers, count)
     past.push(Case {
       id: "lot {id}",
-      date: start.plus_days(rng.below(shape.dates.days)) else panic("too many days"),
+      date: day(rng.below(shape.dates.days)),
       known_value: 80_000 - hours / 10 + seller + rng.between(-1000, 1000),
       facts: [:number(hours), :category("seller {seller}")],
     })
@@ -68,22 +65,16 @@ fn history_of(shape: Shape, count: Int) -> History {
 
 fn time_taken(shape: Shape, count: Int) -> Duration {
   history = history_of(shape, count)
-  today = start.plus_days(shape.dates.days) else panic("too many days")
-  began = Clock.monotonic()
-  _ = history.backtest(today)
-  Clock.monotonic() - began
+  timed(() => history.backtest(day(shape.dates.days))).1
 }
 
-// It gets three tries, since other work on the machine can slow any one of them.
-fn keeps_up(shape: Shape) -> Bool {
-  for _ in 0..3 {
-    (short, long) = (time_taken(shape, few), time_taken(shape, many))
-    Console.print("{shape}: {short.ms()} ms for {few} cases, and {long.ms()} ms for {many}")
-    if long <= short * max_slowdown { return true }
-  }
-
-  Console.print("That's over {max_slowdown} times as long.")
-  false
+fn grows_in_step(shape: Shape) -> Bool {
+  keeps_up(
+    "{shape}, {many} cases against {few}",
+    max_slowdown,
+    () => time_taken(shape, few),
+    () => time_taken(shape, many),
+  )
 }
 
 fn main() -> u8 {
@@ -92,7 +83,7 @@ fn main() -> u8 {
   for dates in Dates.all {
     for hours in Hours.all {
       for sellers in Sellers.all {
-        if not keeps_up(Shape { dates, hours, sellers }) { has_failed = true }
+        if not grows_in_step(Shape { dates, hours, sellers }) { has_failed = true }
       }
     }
   }

@@ -2,9 +2,8 @@
 // measurement with a tolerance. Each shape is timed against itself, so that a slow machine passes.
 import comparables { Case, Declined, Fact, Feature, History, Number }
 import random
-import time { Date }
+import ./measuring { day, keeps_up, timed }
 
-const start = Date { year: 2020, month: 1, day: 1 }
 const tolerance = 20
 
 // Eight times the cases would take 64 times as long if each were compared with all the others. Much
@@ -52,7 +51,7 @@ fn history_of(shape: Shape, count: Int) -> History {
     numbers = measurements(edit rng, shape, id)
     past.push(Case {
       id: "{id}",
-      date: start.plus_days(id / 50) else panic("too many days"),
+      date: day(id / 50),
       known_value: 300_000 + 10 * numbers.sum(number => Int(number)),
       facts: numbers.map(number => Fact.number(number)),
     })
@@ -64,26 +63,22 @@ fn history_of(shape: Shape, count: Int) -> History {
 fn time_taken(shape: Shape, count: Int) -> Duration {
   history = history_of(shape, count)
   newest = history.cases[count - 1]
-  began = Clock.monotonic()
 
   // With few pairs it may decline, but only after it has done the work.
-  _ = history.estimate(newest.facts, newest.date) catch Declined(_) {}
-  Clock.monotonic() - began
+  timed(() => {
+    _ = history.estimate(newest.facts, newest.date) catch Declined(_) {}
+  }).1
 }
 
-// It gets three tries, since other work on the machine can slow any one of them.
-fn keeps_up(shape: Shape) -> Bool {
-  for _ in 0..3 {
-    (short, long) = (time_taken(shape, few), time_taken(shape, many))
-    Console.print("{shape}: {short.ms()} ms for {few} cases, and {long.ms()} ms for {many}")
-    if long <= short * max_slowdown { return true }
-  }
-
-  false
+fn grows_in_step(shape: Shape) -> Bool {
+  keeps_up(
+    "{shape}, {many} cases against {few}",
+    max_slowdown,
+    () => time_taken(shape, few),
+    () => time_taken(shape, many),
+  )
 }
 
 fn main() -> u8 {
-  if Shape.all.all(shape => keeps_up(shape)) { return 0 }
-  Console.print("That's over {max_slowdown} times as long.")
-  1
+  if Shape.all.all(shape => grows_in_step(shape)) { 0 } else { 1 }
 }

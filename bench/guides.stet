@@ -2,9 +2,8 @@
 // with no guides, so that a slow machine passes too.
 import comparables { Case, Feature, Guide, History }
 import random
-import time { Date }
+import ./measuring { day, keeps_up, timed }
 
-const start = Date { year: 2020, month: 1, day: 1 }
 const days = 1000
 const case_count = 1500
 const max_slowdown = 2
@@ -16,8 +15,6 @@ table Shelf | makes: Int {
   changes   | 46
 }
 
-fn day(number: Int) -> Date { start.plus_days(number) else panic("too many days") }
-
 fn guides_on(shelf: Shelf) -> List<Guide> {
   if shelf is :editions {
     return List.filled_by(days, on => Guide.number("hours", :units(-3), 1, 9000, "Daily", day(on)))
@@ -27,7 +24,7 @@ fn guides_on(shelf: Shelf) -> List<Guide> {
   for to in 0..shelf.makes {
     for from in 0..to {
       gain = 80 * (to - from)
-      guides.push(Guide.category("make", :units(gain), "make {from}", "make {to}", "Book", start))
+      guides.push(Guide.category("make", :units(gain), "make {from}", "make {to}", "Book", day(0)))
     }
   }
 
@@ -54,26 +51,14 @@ fn history_of(shelf: Shelf, guides: [Guide]) -> History {
   History.new(features, past, guides)
 }
 
-fn time_taken(history: History) -> Duration {
-  began = Clock.monotonic()
-  _ = history.backtest(day(days))
-  Clock.monotonic() - began
-}
+fn time_taken(history: History) -> Duration { timed(() => history.backtest(day(days))).1 }
 
-// It gets three tries, since other work on the machine can slow any one of them.
-fn keeps_up(shelf: Shelf) -> Bool {
+fn adds_little(shelf: Shelf) -> Bool {
   (plain, guided) = (history_of(shelf, []), history_of(shelf, guides_on(shelf)))
-  for _ in 0..3 {
-    (usual, taken) = (time_taken(plain), time_taken(guided))
-    Console.print("{guided.guides.size} {shelf}: {taken.ms()} ms, and {usual.ms()} ms with none")
-    if taken <= usual * max_slowdown { return true }
-  }
-
-  false
+  name = "{guided.guides.size} {shelf} against none"
+  keeps_up(name, max_slowdown, () => time_taken(plain), () => time_taken(guided))
 }
 
 fn main() -> u8 {
-  if Shelf.all.all(keeps_up) { return 0 }
-  Console.print("That's over {max_slowdown} times as long.")
-  1
+  if Shelf.all.all(adds_little) { 0 } else { 1 }
 }

@@ -1,10 +1,8 @@
 // Runs backtests of 10,000 cases that are awkward to pair, and checks their answers, their time and
 // their memory.
 import comparables { Case, Fact, Feature, History }
-import time { Date }
-import ./memory { peak_memory }
+import ./measuring { day, peak_memory, timed }
 
-const start = Date { year: 2025, month: 1, day: 1 }
 const case_count = 10_000
 const max_memory = 200_000_000
 
@@ -17,13 +15,11 @@ table Market     | estimated: Int | time_limit: Duration {
   small_dealers  | 3815           | 90s
 }
 
-fn day(number: Int) -> Date { start.plus_days(number) else panic("too many days") }
-
 fn with_extras() -> History {
   divisors = [7, 11, 13, 17]
   past = List.filled_by(case_count, i => Case {
     id: "{i}",
-    date: start,
+    date: day(0),
     known_value: 10_000 + 500 * divisors.count(divisor => i % divisor == 0),
     facts: divisors.map(divisor => Fact.category(if i % divisor == 0 { "yes" } else { "no" })),
   })
@@ -53,9 +49,7 @@ fn is_usable(market: Market) -> Bool {
     :small_dealers => with_dealers(2003)
   }
 
-  began = Clock.monotonic()
-  found = history.backtest(day(1000))
-  taken = Clock.monotonic() - began
+  (found, taken) = timed(() => history.backtest(day(1000)))
   Console.print("{market}: {taken.seconds()} s, {peak_memory() / 1_000_000} MB so far. {found}")
   taken <= market.time_limit
     and peak_memory() <= max_memory

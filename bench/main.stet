@@ -2,9 +2,7 @@
 // and how many days they're spread over.
 import comparables { Case, Fact, Feature, History }
 import random
-import time { Date }
-
-const start = Date { year: 2020, month: 1, day: 1 }
+import ./measuring { day, timed }
 
 fn sale(edit rng: random.Rng, id: Int, days: Int) -> Case {
   age = rng.below(10)
@@ -13,7 +11,7 @@ fn sale(edit rng: random.Rng, id: Int, days: Int) -> Case {
   cab = rng.below(2)
   Case {
     id: "lot {id}",
-    date: start.plus_days(rng.below(days)) else panic("too many days"),
+    date: day(rng.below(days)),
     known_value: 60_000
       - 1500 * age
       - 3 * hours
@@ -42,13 +40,12 @@ fn main() -> u8 {
     past,
   )
 
-  today = start.plus_days(days) else panic("too many days")
+  today = day(days)
   subject: List<Fact> = [:number(4), :number(3000), :category("make 2"), :category("cab 1")]
-  began = Clock.monotonic()
-  found = history.estimate(subject, today)
-  estimated = Clock.monotonic()
-  Console.print("Estimated {found.value} in {estimated - began}. The true value is 48600.")
-  Console.print("{history.backtest(today)}")
-  Console.print("The backtest took {Clock.monotonic() - estimated}.")
+  (found, estimate_time) = timed(() => history.estimate(subject, today))
+  Console.print("Estimated {found.value} in {estimate_time}. The true value is 48600.")
+  (backtest, backtest_time) = timed(() => history.backtest(today))
+  Console.print("{backtest}")
+  Console.print("The backtest took {backtest_time}.")
   0
 }

@@ -3,9 +3,8 @@
 // too.
 import comparables { Case, Declined, Fact, Feature, History }
 import random
-import time { Date }
+import ./measuring { day, keeps_up, timed }
 
-const start = Date { year: 2020, month: 1, day: 1 }
 const max_slowdown = 10
 
 // With no tolerance, few cases are alike in their hours, so few find a partner for anything else.
@@ -49,7 +48,7 @@ fn history_of(shape: Shape, count: Int) -> History {
     make = any_make(edit rng, shape.makes, count)
     past.push(Case {
       id: "lot {id}",
-      date: start.plus_days(rng.below(shape.dates.days)) else panic("too many days"),
+      date: day(rng.below(shape.dates.days)),
       known_value: 80_000 - 1500 * age - hours / 10 + make + 2000 * cab + rng.between(-1000, 1000),
       facts: facts(age, hours, make, cab),
     })
@@ -67,26 +66,17 @@ fn history_of(shape: Shape, count: Int) -> History {
 
 fn time_taken(job: Job, shape: Shape) -> Duration {
   history = history_of(shape, job.case_count)
-  today = start.plus_days(shape.dates.days) else panic("too many days")
-  began = Clock.monotonic()
-  match job {
+  today = day(shape.dates.days)
+  timed(() => match job {
     // With many makes it may decline, but only after it has done the work.
     :estimate => _ = history.estimate(facts(4, 75_000, 0, 1), today) catch Declined(_) {}
     :backtest => _ = history.backtest(today)
-  }
-
-  Clock.monotonic() - began
+  }).1
 }
 
-// It gets three tries, since other work on the machine can slow any one of them.
-fn keeps_up(job: Job, shape: Shape) -> Bool {
-  for _ in 0..3 {
-    (usual, taken) = (time_taken(job, ordinary), time_taken(job, shape))
-    Console.print("{job} of {shape}: {taken.ms()} ms, and {usual.ms()} ms for an ordinary one")
-    if taken <= usual * max_slowdown { return true }
-  }
-
-  false
+fn is_near_ordinary(job: Job, shape: Shape) -> Bool {
+  name = "{job} of {shape} against an ordinary one"
+  keeps_up(name, max_slowdown, () => time_taken(job, ordinary), () => time_taken(job, shape))
 }
 
 fn main() -> u8 {
@@ -94,9 +84,7 @@ fn main() -> u8 {
     for hours in Hours.all {
       for dates in Dates.all {
         for makes in Makes.all {
-          if keeps_up(job, Shape { hours, dates, makes }) { continue }
-          Console.print("That's over {max_slowdown} times as long.")
-          return 1
+          if not is_near_ordinary(job, Shape { hours, dates, makes }) { return 1 }
         }
       }
     }
