@@ -2,6 +2,8 @@
 import time { Date }
 import ./guides { Flaw }
 
+part proofs/cases
+
 // This leaves room in an Int for the sum of two differences.
 pub const largest = 1_000_000_000_000_000_000
 
@@ -44,17 +46,6 @@ pub fn oldest_first(past: [Case]) -> List<Frozen<Case>> {
   order.map(each => Frozen<Case>.of(each.case))
 }
 
-pub spec fn is_oldest_first(cases: [Frozen<Case>]) -> Bool {
-  every later in 0..cases.size {
-    every earlier in 0..later { cases[earlier].date <= cases[later].date }
-  }
-}
-
-// The other cases that were known on this one's date.
-pub spec fn known_without(past: [Frozen<Case>], case: Frozen<Case>) -> [Frozen<Case>] {
-  past.filter(other => other.id != case.id and other.date <= case.date)
-}
-
 // A guide is named by its index in the list that was given.
 pub type Invalid =
   | repeated_feature(Text)
@@ -88,10 +79,6 @@ pub fn fits(features: [Feature], facts: [Fact]) -> Bool {
     and facts.size.all_below(at => is_of_kind(facts[at], features[at].kind))
 }
 
-pub spec fn all_fit(features: [Feature], cases: [Frozen<Case>]) -> Bool {
-  every case in cases { fits(features, case.facts) }
-}
-
 pub fn check(features: [Feature], cases: [Case]) fails Invalid {
   claim succeeds == are_valid(features, cases)
 
@@ -119,12 +106,6 @@ pub fn check(features: [Feature], cases: [Case]) fails Invalid {
     if not fits(features, case.facts) { fail :case_facts(case.id) }
     ids.add(case.id)
   }
-}
-
-pub spec fn are_valid(features: [Feature], cases: [Case]) -> Bool {
-  features.all_distinct(feature => feature.name)
-    and cases.all_distinct(case => case.id)
-    and every case in cases { fits(features, case.facts) }
 }
 
 // Whether two facts are the same, or are numbers within the feature's tolerance of each other.

@@ -1,6 +1,8 @@
 // Turns an estimate into a round figure that can be quoted.
 import ./adjusting { AdjustedValue }
 
+part proofs/rounding
+
 pub type RoundingStep = Int where 1 <= it <= 1_000_000_000_000_000
 
 // The multiple of the step that's nearest to a figure, of those that are inside its range. If there
@@ -27,15 +29,4 @@ pub fn nearest_multiple(figure: AdjustedValue, step: RoundingStep) -> Int {
   claim result % step == 0 and -step < 2 * (result - figure) <= step
 
   (figure + step / 2) / step * step
-}
-
-// Whether a quote is the nearest to a figure of the multiples in a range, and the higher of two
-// that tie, or is the figure itself because there are none.
-pub spec fn is_rounded(quote: Int, figure: Int, step: RoundingStep, low: Int, high: Int) -> Bool {
-  (quote % step == 0 or quote == figure) and every other in low..=high {
-    if other % step == 0 {
-      (miss, other_miss) = ((quote - figure).abs(), (other - figure).abs())
-      quote % step == 0 and (miss < other_miss or (miss == other_miss and quote >= other))
-    }
-  }
 }

@@ -3,6 +3,8 @@ import ./adjusting { Comparable }
 import ./cases { Value }
 import ./rates { is_nearest }
 
+part proofs/weighing
+
 // A case that needs no adjustment has the full weight.
 pub const full_weight = 100
 pub type Weight = Int where 1 <= it <= full_weight
@@ -24,17 +26,6 @@ pub fn weights(chosen: [Comparable]) -> List<Weight> {
   mean_value = chosen.sum(each => i128(each.case.known_value)) / chosen.size
   half_point = max(1, Int(mean_value / 20))
   chosen.map(each => weight(each.total_adjustment, half_point))
-}
-
-// Whether each weight is 100 * h / (h + its case's total adjustment), rounded up.
-pub spec fn are_weights_of(weights: [Weight], chosen: [Comparable]) -> Bool {
-  if chosen.is_empty() or weights.size != chosen.size { return false }
-  h = max(1, chosen.sum(each => each.case.known_value) / chosen.size / 20)
-  every at, each in chosen {
-    (weights[at] - 1) * (h + each.total_adjustment)
-      < 100 * h
-      <= weights[at] * (h + each.total_adjustment)
-  }
 }
 
 fn weight(total_adjustment: Value, half_point: Value) -> Weight {
@@ -63,12 +54,4 @@ pub fn weighted_mean(chosen: [Comparable], weights: [Weight]) -> Int {
   }
 
   Int((2 * weighted_sum + total_weight) / (2 * total_weight))
-}
-
-pub spec fn is_mean_of(mean: Int, chosen: [Comparable], weights: [Weight]) -> Bool {
-  is_nearest(mean, sum_up_to(chosen.size, chosen, weights), weights.sum())
-}
-
-spec fn sum_up_to(end: Int, chosen: [Comparable], weights: [Weight]) -> Int {
-  range_list(0, end).sum(at => (chosen.get(at)?.adjusted_value else 0) * (weights.get(at) else 0))
 }
