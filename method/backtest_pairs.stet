@@ -1,4 +1,5 @@
-// Finds the pairs that a history would have without one of its cases, without pairing it all again.
+// Finds the pairs for each of a backtest's trials, which leaves one case out of the history,
+// without pairing it all again.
 //
 // Each case takes the best partner that's waiting. So if one case is left out, the waiting cases
 // are always those of the whole history, but for one that's missing or one that's extra. Whoever
@@ -6,7 +7,7 @@
 import ./cases { Case, Feature, all_fit }
 import ./pairs { Difference, Matcher, Pair, matched, prefers }
 
-part proofs/pairing
+part proofs/backtest_pairs
 
 // How a whole history was paired for one difference. It only holds the pairs, in the order that
 // they were made, and not the cases that went unpaired.
@@ -129,45 +130,4 @@ fn choose_again(
       (case, if choice is some(made) { :extra(made.partner) } else { :missing(newcomer) })
     else => (choice?.partner, odd)
   }
-}
-
-// The rest is only for the proofs.
-
-// Whether these are the choices that were made in this history, and no others were.
-pub spec fn Pairing.is_of(self, features: [Feature], past: [Frozen<Case>]) -> Bool {
-  opaque
-
-  are_in_order(@choices)
-    and (every choice in @choices { was_made(features, @difference, past, choice.place, choice) })
-    and every place in 0..past.size {
-      @choices.any(choice => choice.place == place)
-        or was_made(features, @difference, past, place, none)
-    }
-}
-
-spec fn are_in_order(choices: [Choice]) -> Bool {
-  every later in 0..choices.size {
-    every earlier in 0..later { choices[earlier].place < choices[later].place }
-  }
-}
-
-// Whether the case at this place made this choice, or found no partner if it's none.
-spec fn was_made(
-  features: [Feature],
-  difference: Difference,
-  past: [Frozen<Case>],
-  place: Int,
-  choice: Choice?,
-) -> Bool {
-  opaque
-
-  0 <= place < past.size
-    and matched(features, difference, past[..place]) is some(before)
-    and matched(features, difference, past[..place + 1]) is some(after)
-    and before.would_take(past[place], choice?.partner)
-    and before.becomes(past[place], choice?.partner, after)
-    and if choice is some(made) {
-      after.would_take(past[place], made.next_best)
-        and difference.pair_of(made.partner, past[place]) == some(made.pair)
-    }
 }

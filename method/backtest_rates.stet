@@ -1,9 +1,11 @@
 // Learns the rates for each of a backtest's trials, without pairing the same cases each time.
 import ./cases { Case, Feature, all_fit, known_without }
 import ./catalog { Catalog }
-import ./pairing { Pairing }
+import ./backtest_pairs { Pairing }
 import ./pairs { Difference, Pair, matched, pairs_among }
 import ./rates { Count, Rate, can_be_paired, differences, rate_from, rates_for }
+
+part proofs/backtest_rates
 
 // It keeps the history itself, so that a caller can't swap it for another between calls.
 pub type Learner {
@@ -93,20 +95,4 @@ fn Learner.is_worth_saving(self, difference: Difference) -> Bool {
   :between(from, to) = difference.change else return true
   most = max(@past.count(difference.feature, from), @past.count(difference.feature, to))
   most > @past.cases.size / rarity
-}
-
-// Whether these are the other cases that were known on one's date, and come first in the history.
-pub spec fn Learner.are_others(self, others: [Frozen<Case>], left_out: Int) -> Bool {
-  0 <= left_out <= others.size < @past.cases.size
-    and identical(others, known_without(@past.cases, @past.cases[left_out]))
-    and identical(others, @past.cases[..left_out] + @past.cases[left_out + 1..others.size + 1])
-}
-
-proof fn filters_swap(past: [Frozen<Case>], difference: Difference, case: Frozen<Case>) {
-  claim identical(
-    known_without(past.filter(other => difference.concerns(other)), case),
-    known_without(past, case).filter(other => difference.concerns(other)),
-  )
-
-  if not past.is_empty() { filters_swap(past[..past.size - 1], difference, case) }
 }

@@ -1,5 +1,44 @@
 // Proves that following the odd case gives the pairs that a new matcher would make.
-part of pairing
+part of backtest_pairs
+
+// Whether these are the choices that were made in this history, and no others were.
+pub spec fn Pairing.is_of(self, features: [Feature], past: [Frozen<Case>]) -> Bool {
+  opaque
+
+  are_in_order(@choices)
+    and (every choice in @choices { was_made(features, @difference, past, choice.place, choice) })
+    and every place in 0..past.size {
+      @choices.any(choice => choice.place == place)
+        or was_made(features, @difference, past, place, none)
+    }
+}
+
+spec fn are_in_order(choices: [Choice]) -> Bool {
+  every later in 0..choices.size {
+    every earlier in 0..later { choices[earlier].place < choices[later].place }
+  }
+}
+
+// Whether the case at this place made this choice, or found no partner if it's none.
+spec fn was_made(
+  features: [Feature],
+  difference: Difference,
+  past: [Frozen<Case>],
+  place: Int,
+  choice: Choice?,
+) -> Bool {
+  opaque
+
+  0 <= place < past.size
+    and matched(features, difference, past[..place]) is some(before)
+    and matched(features, difference, past[..place + 1]) is some(after)
+    and before.would_take(past[place], choice?.partner)
+    and before.becomes(past[place], choice?.partner, after)
+    and if choice is some(made) {
+      after.would_take(past[place], made.next_best)
+        and difference.pair_of(made.partner, past[place]) == some(made.pair)
+    }
+}
 
 // Whether the choices before this one are just those that were made before this place.
 spec fn is_next(choices: [Choice], next: Int, place: Int) -> Bool {
