@@ -10,6 +10,7 @@ import time { Date }
 import ./method/adjusting
 import ./method/backtesting
 import ./method/cases
+import ./method/differences
 import ./method/editions { InForce }
 import ./method/estimating
 import ./method/guides {
@@ -36,7 +37,7 @@ pub type Estimate = estimating.Estimate
 pub type Comparable = adjusting.Comparable
 pub type Adjustment = adjusting.Adjustment
 pub type Rate = rates.Rate
-pub type Change = pairs.Change
+pub type Change = differences.Change
 pub type Pair = pairs.Pair
 pub type SetAside = estimating.SetAside
 pub type Obstacle = adjusting.Obstacle

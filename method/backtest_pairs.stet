@@ -5,7 +5,8 @@
 // are always those of the whole history, but for one that's missing or one that's extra. Whoever
 // wanted a missing case takes its next best, which is then the one that's missing, and so on.
 import ./cases { Case, Feature, all_fit }
-import ./pairs { Difference, Matcher, Pair, matched, prefers }
+import ./differences { Difference }
+import ./pairs { Matcher, Pair, matched, pair_of, prefers }
 
 part proofs/backtest_pairs
 
@@ -103,7 +104,7 @@ pub fn Pairing.without(
     odd = still_odd
     taken = partner else continue
     proof pairs.partners_make_a_pair(features, @difference, past[place], taken)
-    found.push(@difference.pair_of(taken, past[place]) else never)
+    found.push(pair_of(@difference, taken, past[place]) else never)
   }
 
   found

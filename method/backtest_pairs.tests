@@ -1,5 +1,6 @@
 import ../tests/worlds { Scale, World, any_world, crowded_world }
-import ./pairs { Change, pairs_among }
+import ./differences { Change }
+import ./pairs { pairs_among }
 
 // Leaves out every `stride`th case in turn, for each feature. Returns how often that made a new
 // pair.

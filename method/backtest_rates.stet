@@ -2,8 +2,9 @@
 import ./cases { Case, Feature, all_fit, known_without }
 import ./catalog { Catalog }
 import ./backtest_pairs { Pairing }
-import ./pairs { Difference, Pair, matched, pairs_among }
-import ./rates { Count, Rate, can_be_paired, differences, rate_from, rates_for }
+import ./differences { Difference }
+import ./pairs { Pair, matched, pairs_among }
+import ./rates { Count, Rate, can_be_paired, differences_for, rate_from, rates_for }
 
 part proofs/backtest_rates
 
@@ -39,14 +40,14 @@ pub fn Learner.learn_without(
 ) -> List<Frozen<Rate>> {
   proved require @are_others(others, left_out)
 
-  spec needed = differences(others, (old @past).cases[left_out].facts, min_pairs)
+  spec needed = differences_for(others, (old @past).cases[left_out].facts, min_pairs)
   claim identical(@features, old @features) and identical(@past.cases, old @past.cases)
   claim if can_be_paired(@features, others, needed) {
     identical(result, rates_for(@features, others, needed, min_pairs))
   }
 
   var rates = List<Frozen<Rate>>()
-  wanted = differences(others, @past.cases[left_out].facts, min_pairs)
+  wanted = differences_for(others, @past.cases[left_out].facts, min_pairs)
   for at, difference in wanted {
     invariant if can_be_paired(@features, others, wanted) {
       identical(rates, rates_for(@features, others, wanted[..at], min_pairs))

@@ -1,10 +1,10 @@
 // Finds the cases that bear on a difference, without going through all the others.
 import ./cases { Case }
-import ./pairs { Difference }
+import ./differences { Difference }
 
 part proofs/catalog
 
-// Cases in the order that they were added, and where to find those that have each category.
+// Cases in the order that they were given, and where to find those that have each category.
 pub type Catalog {
   pub readonly cases: List<Frozen<Case>> = [],
   places: Map<Category, List<Size>> = Map(),
@@ -23,7 +23,7 @@ pub fn Catalog.of(cases: [Frozen<Case>]) -> Catalog {
   catalog
 }
 
-pub fn Catalog.add(edit self, case: Frozen<Case>) {
+fn Catalog.add(edit self, case: Frozen<Case>) {
   claim identical(@cases, old @cases + [case])
 
   for feature, fact in case.facts {

@@ -1,6 +1,7 @@
 // Finds the edition of a guide that's in force.
 import ./cases { Fact }
-import ./guides { Guide, Topic, are_oldest_first, topic_of }
+import ./differences { Topic }
+import ./guides { Guide, are_oldest_first }
 
 part proofs/editions
 
@@ -38,7 +39,10 @@ fn InForce.add(edit self, guide: Frozen<Guide>) { @latest[guide.topic()] = guide
 pub fn InForce.guide_for(self, feature: Str, from: Fact, to: Fact) -> Frozen<Guide>? {
   claim if result is some(guide) { guide.is_about(feature, from, to) }
 
+  // A guide's topic says what it's about.
+  proof topics_find_their_guides(feature, from, to)
+
   // This spares a history with no guides from building a topic for each case.
   if @latest.is_empty() { return none }
-  @latest.get(try topic_of(feature, from, to))
+  @latest.get(try Topic.between(feature, from, to))
 }

@@ -1,6 +1,7 @@
 // Rates that the caller takes from a price guide, for differences that the past cases can't price.
 import time { Date }
 import ./cases { Fact, Feature, Invalid, Number, Value }
+import ./differences { Topic }
 import ./rates { is_nearest }
 
 part proofs/guides
@@ -70,34 +71,8 @@ pub fn Guide.price(self, from: Fact, to: Fact, known_value: Value) -> i128? {
   if top < 0 { -size } else { size }
 }
 
-// The thing that a guide prices: a number, or two categories of a feature. They're in order, so
-// that a change and its way back are the same topic.
-internal data Topic { feature: Text, categories: List<Text> }
-
-Topic is Ordered
-
 internal fn Guide.topic(self) -> Topic {
-  match @scope {
-    :number(_, _) => Topic { feature: @feature, categories: [] }
-    :category(from, to) => change_topic(@feature, from, to)
-  }
-}
-
-// The topic of the guides for going from one fact to another. It's none if they differ in kind.
-internal fn topic_of(feature: Str, from: Fact, to: Fact) -> Topic? {
-  claim every guide: Guide {
-    (result == some(guide.topic())) == guide.is_about(feature, from, to)
-  }
-
-  match (from, to) {
-    (:number(_), :number(_)) => Topic { feature, categories: [] }
-    (:category(start), :category(end)) => change_topic(feature, start, end)
-    else => none
-  }
-}
-
-internal fn change_topic(feature: Str, a: Str, b: Str) -> Topic {
-  Topic { feature, categories: if a <= b { [a, b] } else { [b, a] } }
+  Topic.of(@feature, if @scope is :category(from, to) { :between(from, to) } else { :one_more })
 }
 
 // Oldest first, and then by topic.
@@ -105,7 +80,7 @@ pub fn by_date(guides: [Guide]) -> List<Frozen<Guide>> {
   claim are_oldest_first(result) and is_permutation(result, guides.map(guide => Frozen.of(guide)))
 
   var shared = guides.map(guide => Frozen.of(guide))
-  shared.sort_by(guide => (guide.date, guide.topic()))
+  shared.sort_by(guide => (guide.date, guide.topic().sort_key()))
   shared
 }
 

@@ -1,8 +1,8 @@
 // Says which rates a refusal lacked, so that the caller knows what to look up.
 import ./adjusting { lacks_rate }
 import ./cases { Case, Fact, Feature, all_fit, fits }
+import ./differences { Change }
 import ./editions { InForce }
-import ./pairs { Change }
 import ./rates { Rate }
 
 // A number, or a change to the subject's category, and how many known cases have a difference there

@@ -1,40 +1,14 @@
 // Finds the pairs of past cases that show one difference, and little else.
 import ./cases { Case, Fact, Feature, Number, largest }
+import ./differences { Change, Difference }
 import ./likeness { Likeness, alike_cases_pass, are_near, marks_for, marks_touch }
 import ./splits { Group, Shared, Splits, crowd, near_case_is_found }
 
-// Something that has a price. `feature` is a position in the list of features.
-pub data Difference { feature: Size, change: Change }
-
-// One more unit of a number, or a change from the first category to the second.
-pub type Change = one_more | between(Text, Text)
-
-// Puts both kinds of fact on a scale. Categories that the change isn't about have no place on it.
-pub fn Change.position(self, fact: Fact) -> Number? {
-  match (self, fact) {
-    (:one_more, :number(number)) => number
-    (:between(from, _), :category(name)) if name == from => 0
-    (:between(_, to), :category(name)) if name == to => 1
-    else => none
-  }
-}
-
-// It's none if the difference doesn't concern this case.
-pub fn Difference.position(self, case: Case) -> Number? {
-  @change.position(try case.facts.get(@feature))
-}
-
 // The two cases as a pair, whichever came first. It's none unless they differ in this way.
-pub inline fn Difference.pair_of(self, a: Frozen<Case>, b: Frozen<Case>) -> Pair? {
-  steps = (try @position(b)) - (try @position(a))
+pub inline fn pair_of(difference: Difference, a: Frozen<Case>, b: Frozen<Case>) -> Pair? {
+  steps = (try difference.position(b)) - (try difference.position(a))
   if steps == 0 { return none }
   if steps > 0 { Pair { from: a, to: b, steps } } else { Pair { from: b, to: a, steps: -steps } }
-}
-
-// Whether a case could be in a pair for this difference. For a number, any could.
-pub spec fn Difference.concerns(self, case: Frozen<Case>) -> Bool {
-  :between(from, to) = @change else return true
-  case.facts.get(@feature) is some(:category(name)) and (name == from or name == to)
 }
 
 pub type Steps = Int where 1 <= it <= 2 * largest
@@ -147,7 +121,7 @@ pub fn Matcher.add(edit self, case: Frozen<Case>) -> Frozen<Case>? {
     return none
   }
 
-  @pairs.push(@difference.pair_of(partner.case, case) else never)
+  @pairs.push(pair_of(@difference, partner.case, case) else never)
   partner.case
 }
 
@@ -303,7 +277,7 @@ pub spec fn Matcher.becomes(
   opaque
 
   match partner {
-    some(taken) => @difference.pair_of(taken, newcomer) is some(pair)
+    some(taken) => pair_of(@difference, taken, newcomer) is some(pair)
       and after.pairs == @pairs + [pair]
       and every other: Frozen<Case> { after.waits(other) == @waits(other) - Int(other == taken) }
     none => after.pairs == @pairs and every other: Frozen<Case> {
@@ -435,7 +409,7 @@ pub proof fn partners_make_a_pair(
   case: Frozen<Case>,
 ) {
   require prefers(features, difference, newcomer, case, none)
-  claim difference.pair_of(case, newcomer) is some(pair)
+  claim pair_of(difference, case, newcomer) is some(pair)
     and pair.shows(features, difference.feature, difference.change)
 }
 
@@ -600,7 +574,7 @@ fn rank_for(
   newcomer: Frozen<Case>,
   case: Frozen<Case>,
 ) -> Rank? {
-  if difference.pair_of(case, newcomer) is none { return none }
+  if pair_of(difference, case, newcomer) is none { return none }
   if case.facts.size != features.size or newcomer.facts.size != features.size { return none }
   rank_of(features, difference.feature, case, newcomer)
 }

@@ -1,14 +1,14 @@
 // Finds the learned rate for a difference, without going through one for each of thousands of
 // categories.
 import ./cases { Fact }
-import ./guides { Topic, change_topic, topic_of }
+import ./differences { Topic }
 import ./rates { Rate }
 
 // A short list is quicker to go through than to index, so it has no places.
 pub type RateIndex { pub readonly rates: List<Frozen<Rate>>, places: Map<Topic, Size>? }
   claim if @places is some(places) {
     every topic: Topic {
-      places.get(topic) == @rates.find_where(rate => topic_for(rate) == topic)
+      places.get(topic) == @rates.find_where(rate => rate.topic() == topic)
     }
   }
 
@@ -20,7 +20,7 @@ pub fn RateIndex.of(rates: [Frozen<Rate>]) -> RateIndex {
   if rates.size <= short { return RateIndex { rates, places: none } }
 
   var places = Map<Topic, Size>()
-  for at, rate in rates { _ = places.get_or_insert(topic_for(rate), at) }
+  for at, rate in rates { _ = places.get_or_insert(rate.topic(), at) }
 
   RateIndex { rates, places }
 }
@@ -33,18 +33,11 @@ pub fn RateIndex.rate_for(self, feature: Str, from: Fact, to: Fact) -> read Froz
     == @rates.first_where(rate => rate.feature == feature and rate.price(from, to) is not none)
 
   prove every rate in @rates {
-    (topic_of(feature, from, to) == some(topic_for(rate)))
+    (Topic.between(feature, from, to) == some(rate.topic()))
       == (rate.feature == feature and rate.price(from, to) is not none)
   }
 
   places = @places
     else return @rates.first_where(rate => rate.feature == feature and rate.is_for(from, to))
-  @rates[try places.get(try topic_of(feature, from, to))]
-}
-
-fn topic_for(rate: Rate) -> Topic {
-  match rate.change {
-    :one_more => Topic { feature: rate.feature, categories: [] }
-    :between(from, to) => change_topic(rate.feature, from, to)
-  }
+  @rates[try places.get(try Topic.between(feature, from, to))]
 }

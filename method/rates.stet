@@ -1,7 +1,8 @@
 // Learns what each difference is worth.
 import ./cases { Case, Fact, Feature, Number, all_fit, fits, largest }
 import ./catalog { Catalog }
-import ./pairs { Change, Difference, Pair, Steps, appearances, matched, pairs_among }
+import ./differences { Change, Difference, Topic }
+import ./pairs { Pair, Steps, appearances, matched, pairs_among }
 
 part proofs/rates
 
@@ -41,9 +42,9 @@ pub fn learn(
 
   claim identical(
     result,
-    rates_for(features, past, differences(past, subject, min_pairs), min_pairs),
+    rates_for(features, past, differences_for(past, subject, min_pairs), min_pairs),
   )
-  claim can_be_paired(features, past, differences(past, subject, min_pairs))
+  claim can_be_paired(features, past, differences_for(past, subject, min_pairs))
   claim if past.all_distinct(case => case.id) {
     every rate in result { rate.rests_on(features, past, min_pairs) }
   }
@@ -60,7 +61,7 @@ pub fn learn(
 
   var rates = List<Frozen<Rate>>()
   catalog = Catalog.of(past)
-  needed = differences(past, subject, min_pairs)
+  needed = differences_for(past, subject, min_pairs)
   for at, difference in needed {
     invariant identical(rates, rates_for(features, past, needed[..at], min_pairs))
     invariant can_be_paired(features, past, needed[..at])
@@ -113,7 +114,7 @@ fn number_of(case: Frozen<Case>, feature: Size) -> Number {
 }
 
 // Each number, and each change from a category that enough cases have to the subject's.
-internal fn differences(
+internal fn differences_for(
   past: [Frozen<Case>],
   subject: [Fact],
   min_pairs: Count,
@@ -205,6 +206,8 @@ pub inline fn Rate.price(self, from: Fact, to: Fact) -> i128? {
   distance = (try @change.position(to)) - (try @change.position(from))
   (i128(distance) * @gain).div_round(@steps, :half_up)
 }
+
+internal fn Rate.topic(self) -> Topic { Topic.of(@feature, @change) }
 
 // Whether this rate is for the change from one fact to another.
 internal fn Rate.is_for(self, from: Fact, to: Fact) -> Bool {

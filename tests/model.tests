@@ -5,7 +5,8 @@ import comparables {
 }
 import random
 import time { Date }
-import ../method/pairs { Difference, Matcher }
+import ../method/differences { Difference }
+import ../method/pairs { Matcher }
 import ./samples { day }
 import ./worlds { Scale, World, any_world, crowded_world, guided_world, largest, rounded_world }
 

@@ -36,7 +36,7 @@ spec fn was_made(
     and before.becomes(past[place], choice?.partner, after)
     and if choice is some(made) {
       after.would_take(past[place], made.next_best)
-        and difference.pair_of(made.partner, past[place]) == some(made.pair)
+        and pair_of(difference, made.partner, past[place]) == some(made.pair)
     }
 }
 
@@ -163,7 +163,7 @@ proof fn stays_in_step(
   require choose_again(features, difference, past[place], choice, odd) == (partner, still_odd)
   claim match partner {
     some(taken) => prefers(features, difference, past[place], taken, none)
-      and difference.pair_of(taken, past[place]) is some(pair)
+      and pair_of(difference, taken, past[place]) is some(pair)
       and is_in_step(features, difference, past, left_out, place + 1, still_odd, found + [pair])
     none => is_in_step(features, difference, past, left_out, place + 1, still_odd, found)
   }

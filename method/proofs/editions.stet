@@ -40,6 +40,13 @@ fn with_guide(take in_force: InForce, guide: Frozen<Guide>) -> InForce? {
   in_force
 }
 
+// To look a guide up by its topic finds just those that are about a difference.
+proof fn topics_find_their_guides(feature: Str, from: Fact, to: Fact) {
+  claim every guide: Guide {
+    (Topic.between(feature, from, to) == some(guide.topic())) == guide.is_about(feature, from, to)
+  }
+}
+
 proof fn last_editions_are_kept(guides: [Frozen<Guide>]) {
   claim if are_oldest_first(guides) and after(guides) is some(in_force) {
     every topic: Topic {
