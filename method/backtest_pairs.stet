@@ -6,7 +6,8 @@
 // wanted a missing case takes its next best, which is then the one that's missing, and so on.
 import ./cases { Case, Feature, all_fit }
 import ./differences { Difference }
-import ./pairs { Matcher, Pair, matched, pair_of, prefers }
+import ./pairs { Matcher, Pair, matched, pair_of }
+import ./partners { would_choose }
 
 part proofs/backtest_pairs
 
@@ -103,7 +104,7 @@ pub fn Pairing.without(
     )
     odd = still_odd
     taken = partner else continue
-    proof pairs.partners_make_a_pair(features, @difference, past[place], taken)
+    proof partners.partners_make_a_pair(features, @difference, past[place], taken)
     found.push(pair_of(@difference, taken, past[place]) else never)
   }
 
@@ -127,7 +128,7 @@ fn choose_again(
       made.next_best,
       if made.next_best is some(other) { :missing(other) } else { :extra(newcomer) },
     )
-    :extra(case) if prefers(features, difference, newcomer, case, choice?.partner) =>
+    :extra(case) if would_choose(features, difference, newcomer, case, choice?.partner) =>
       (case, if choice is some(made) { :extra(made.partner) } else { :missing(newcomer) })
     else => (choice?.partner, odd)
   }

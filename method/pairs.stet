@@ -2,6 +2,9 @@
 import ./cases { Case, Fact, Feature, Number, largest }
 import ./differences { Change, Difference }
 import ./likeness { Likeness, alike_cases_pass, are_near, marks_for, marks_touch }
+import ./partners {
+  Fit, differ_only_in, fit_between, fit_if_eligible, is_better_partner, would_choose,
+}
 import ./splits { Group, Shared, Splits, crowd, near_case_is_found }
 
 // The two cases as a pair, whichever came first. It's none unless they differ in this way.
@@ -168,7 +171,7 @@ fn Matcher.take_partner(edit self, newcomer: Waiting, top: Shared) -> Waiting? {
 }
 
 // A partner, and where it's waiting.
-type Offer { case: Frozen<Case>, rank: Rank, group: Group, at: Size }
+type Offer { case: Frozen<Case>, fit: Fit, group: Group, at: Size }
 
 fn Matcher.best_offer(self, newcomer: Waiting, top: Shared) -> Offer? {
   proved require newcomer.is_placed(@features, @difference, @likeness)
@@ -217,10 +220,10 @@ fn Matcher.best_offer(self, newcomer: Waiting, top: Shared) -> Offer? {
     }
 
     members = @waiting.get(group) else continue
-    (at, rank) = best_partner(@features, @difference, members, newcomer) else continue
+    (at, fit) = best_partner(@features, @difference, members, newcomer) else continue
     case = members[at].case
-    if best is some(rival) and not beats(rank, case, rival.rank, rival.case) { continue }
-    best = Offer { case, rank, group, at }
+    if best is some(rival) and not is_better_partner(fit, case, rival.fit, rival.case) { continue }
+    best = Offer { case, fit, group, at }
   }
 
   best
@@ -230,7 +233,7 @@ spec fn Matcher.is_real(self, offer: Offer, newcomer: Waiting) -> Bool {
   @waiting.get(offer.group) is some(members)
     and members.get(offer.at) is some(each)
     and each.case == offer.case
-    and rank_of(@features, @difference.feature, each.case, newcomer.case) == offer.rank
+    and fit_between(@features, @difference.feature, each.case, newcomer.case) == offer.fit
 }
 
 spec fn Matcher.has_partner_for(self, case: Frozen<Case>) -> Bool {
@@ -258,11 +261,11 @@ pub spec fn Matcher.would_take(self, newcomer: Frozen<Case>, partner: Frozen<Cas
   opaque
 
   (if partner is some(taken) {
-    @waits(taken) > 0 and prefers(@features, @difference, newcomer, taken, none)
+    @waits(taken) > 0 and would_choose(@features, @difference, newcomer, taken, none)
   })
     and every other: Frozen<Case> {
       if @waits(other) > 0 {
-        not prefers(@features, @difference, newcomer, other, partner)
+        not would_choose(@features, @difference, newcomer, other, partner)
       }
     }
 }
@@ -402,17 +405,6 @@ pub proof fn takes_its_best(
   }
 }
 
-pub proof fn partners_make_a_pair(
-  features: [Feature],
-  difference: Difference,
-  newcomer: Frozen<Case>,
-  case: Frozen<Case>,
-) {
-  require prefers(features, difference, newcomer, case, none)
-  claim pair_of(difference, case, newcomer) is some(pair)
-    and pair.shows(features, difference.feature, difference.change)
-}
-
 fn started(features: [Feature], difference: Difference) -> Matcher? {
   if difference.feature >= features.size { return none }
   Matcher.new(features, difference)
@@ -461,20 +453,20 @@ proof fn partner_is_not_hidden(
   alike_cases_pass(likeness, features, difference.feature, a.case, b.case)
 }
 
-// The place and the rank of the best partner in one group.
+// The place and the fit of the best partner in one group.
 fn best_partner(
   features: [Feature],
   difference: Difference,
   waiting: [Waiting],
   newcomer: Waiting,
-) -> (Size, Rank)? {
+) -> (Size, Fit)? {
   require difference.feature < features.size
   proved require newcomer.is_on_scale(features, difference)
   proved require every other in waiting { other.is_on_scale(features, difference) }
 
-  claim if result is some((at, rank)) {
+  claim if result is some((at, fit)) {
     at < waiting.size
-      and rank_of(features, difference.feature, waiting[at].case, newcomer.case) == rank
+      and fit_between(features, difference.feature, waiting[at].case, newcomer.case) == fit
   }
 
   claim every other in waiting {
@@ -489,94 +481,44 @@ fn best_partner(
     }
   }
 
-  var best: (Size, Rank)? = none
+  var best: (Size, Fit)? = none
   for at, other in waiting {
-    invariant if best is some((found, rank)) {
+    invariant if best is some((found, fit)) {
       found < waiting.size
-        and rank_of(features, difference.feature, waiting[found].case, newcomer.case) == rank
-        and rank_for(features, difference, newcomer.case, waiting[found].case) == rank
+        and fit_between(features, difference.feature, waiting[found].case, newcomer.case) == fit
+        and fit_if_eligible(features, difference, newcomer.case, waiting[found].case) == fit
     }
 
     invariant every seen in waiting[..at] {
       if could_pair(features, difference, seen, newcomer)
-          and rank_of(features, difference.feature, seen.case, newcomer.case) is some(rank) {
-        best is some((found, best_rank))
-          and not beats(rank, seen.case, best_rank, waiting[found].case)
+          and fit_between(features, difference.feature, seen.case, newcomer.case) is some(fit) {
+        best is some((found, best_fit))
+          and not is_better_partner(fit, seen.case, best_fit, waiting[found].case)
       }
     }
 
     if not could_pair(features, difference, other, newcomer) { continue }
 
     // After a perfect match in the other features, most cases lose without their facts being read.
-    if best is some((rival, (0, widest))) {
-      gap = (other.position - newcomer.position).abs()
-      prove if rank_of(features, difference.feature, other.case, newcomer.case) is some(rank) {
-        rank.0 >= 0 and rank.1 == -gap
+    if best is some((rival, best_fit)) and best_fit.mismatch == 0 {
+      at_best = Fit { mismatch: 0, gap: (other.position - newcomer.position).abs() }
+      prove if fit_between(features, difference.feature, other.case, newcomer.case) is some(fit) {
+        fit.mismatch >= 0 and fit.gap == at_best.gap
       }
 
-      if not beats((0, -gap), other.case, (0, widest), waiting[rival].case) { continue }
+      if not is_better_partner(at_best, other.case, best_fit, waiting[rival].case) { continue }
     }
 
-    rank = rank_of(features, difference.feature, other.case, newcomer.case) else continue
-    if best is some((rival, best_rank))
-        and not beats(rank, other.case, best_rank, waiting[rival].case) {
+    fit = fit_between(features, difference.feature, other.case, newcomer.case) else continue
+    if best is some((rival, best_fit))
+        and not is_better_partner(fit, other.case, best_fit, waiting[rival].case) {
       continue
     }
 
-    best = (at, rank)
+    best = (at, fit)
   }
 
   best
-}
-
-// The best partner has the lowest rank. It's the one that's closest in the other features, and
-// after that the furthest in the studied one, where noise in the values matters least.
-type Rank = (Int, Int)
-
-// Cases come in order of date and then of id, so a tie goes to the one that came first.
-inline fn beats(rank: Rank, case: Case, rival_rank: Rank, rival: Case) -> Bool {
-  if rank != rival_rank { return rank < rival_rank }
-  (case.date, case.id[..]) < (rival.date, rival.id[..])
-}
-
-// It's none unless the two differ in the studied feature, and in no other.
-inline fn rank_of(features: [Feature], studied: Size, a: Case, b: Case) -> Rank? {
-  require studied < features.size, a.facts.size == features.size, b.facts.size == features.size
-
-  if not differ_only_in(features, studied, a.facts, b.facts) { return none }
-  gap = if (a.facts[studied], b.facts[studied]) is (:number(x), :number(y)) {
-    (x - y).abs()
-  } else {
-    1
-  }
-
-  (mismatch(features, studied, a.facts, b.facts), -gap)
-}
-
-// Whether a newcomer would take a case that's waiting, and not its rival, if it has one.
-pub fn prefers(
-  features: [Feature],
-  difference: Difference,
-  newcomer: Frozen<Case>,
-  case: Frozen<Case>,
-  rival: Frozen<Case>?,
-) -> Bool {
-  rank = rank_for(features, difference, newcomer, case) else return false
-  other = rival else return true
-  other_rank = rank_for(features, difference, newcomer, other) else return true
-  beats(rank, case, other_rank, other)
-}
-
-// It's none unless the two make a pair for this difference.
-fn rank_for(
-  features: [Feature],
-  difference: Difference,
-  newcomer: Frozen<Case>,
-  case: Frozen<Case>,
-) -> Rank? {
-  if pair_of(difference, case, newcomer) is none { return none }
-  if case.facts.size != features.size or newcomer.facts.size != features.size { return none }
-  rank_of(features, difference.feature, case, newcomer)
 }
 
 // Whether a case isn't a partner, or else one was found that's at least as good.
@@ -587,29 +529,5 @@ spec fn is_no_better(
   newcomer: Waiting,
   found: Frozen<Case>?,
 ) -> Bool {
-  not prefers(features, difference, newcomer.case, other.case, found)
-}
-
-fn differ_only_in(features: [Feature], studied: Size, a: [Fact], b: [Fact]) -> Bool {
-  require a.size == features.size, b.size == features.size
-
-  features.size.all_below(at => features[at].are_alike(a[at], b[at]) == (at != studied))
-}
-
-// Adds up the small differences in the other numbers, each as a whole percentage of its tolerance.
-fn mismatch(features: [Feature], studied: Size, a: [Fact], b: [Fact]) -> Int {
-  require a.size == features.size, b.size == features.size
-  proved require differ_only_in(features, studied, a, b)
-
-  claim result >= 0
-
-  var total = 0
-  for at, feature in features {
-    // No gap is over 100 percent, so the total can't overflow.
-    invariant 0 <= total <= 100 * at
-
-    if at != studied { total += feature.percent_apart(a[at], b[at]) }
-  }
-
-  total
+  not would_choose(features, difference, newcomer.case, other.case, found)
 }

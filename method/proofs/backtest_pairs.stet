@@ -162,7 +162,7 @@ proof fn stays_in_step(
   require is_in_step(features, difference, past, left_out, place, odd, found)
   require choose_again(features, difference, past[place], choice, odd) == (partner, still_odd)
   claim match partner {
-    some(taken) => prefers(features, difference, past[place], taken, none)
+    some(taken) => would_choose(features, difference, past[place], taken, none)
       and pair_of(difference, taken, past[place]) is some(pair)
       and is_in_step(features, difference, past, left_out, place + 1, still_odd, found + [pair])
     none => is_in_step(features, difference, past, left_out, place + 1, still_odd, found)
@@ -170,7 +170,7 @@ proof fn stays_in_step(
 
   others = past[..left_out] + past[left_out + 1..place]
   pairs.takes_its_best(features, difference, others, past[place], partner)
-  prove if partner is some(taken) { prefers(features, difference, past[place], taken, none) }
+  prove if partner is some(taken) { would_choose(features, difference, past[place], taken, none) }
   if matched(features, difference, past[..place]) is some(whole)
       and matched(features, difference, past[..place + 1]) is some(whole_after)
       and matched(features, difference, others) is some(rest)
