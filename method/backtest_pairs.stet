@@ -6,7 +6,8 @@
 // wanted a missing case takes its next best, which is then the one that's missing, and so on.
 import ./cases { Case, Feature, all_fit }
 import ./differences { Difference }
-import ./pairs { Matcher, Pair, matched, pair_of }
+import ./matcher { Matcher, matched, takes_its_best }
+import ./pairs { Pair, pair_of }
 import ./partners { would_choose }
 
 part proofs/backtest_pairs

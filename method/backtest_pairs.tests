@@ -1,6 +1,6 @@
 import ../tests/worlds { Scale, World, any_world, crowded_world }
 import ./differences { Change }
-import ./pairs { pairs_among }
+import ./matcher { pairs_among }
 
 // Leaves out every `stride`th case in turn, for each feature. Returns how often that made a new
 // pair.

@@ -3,7 +3,8 @@ import ./cases { Case, Feature, all_fit, known_without }
 import ./catalog { Catalog }
 import ./backtest_pairs { Pairing }
 import ./differences { Difference }
-import ./pairs { Pair, matched, pairs_among }
+import ./matcher { matched, other_cases_change_nothing, pairs_among }
+import ./pairs { Pair }
 import ./rates { Count, Rate, can_be_paired, differences_for, rate_from, rates_for }
 
 part proofs/backtest_rates
@@ -77,7 +78,7 @@ fn Learner.pairs_without(
     known =
       @past.bearing_on(difference).filter(other => other.id != case.id and other.date <= case.date)
     proof filters_swap(@past.cases, difference, case)
-    proof pairs.other_cases_change_nothing(@features, difference, others)
+    proof other_cases_change_nothing(@features, difference, others)
     return pairs_among(@features, difference, known)
   }
 

@@ -2,7 +2,10 @@
 import ./cases { Case, Fact, Feature, Number, all_fit, fits, largest }
 import ./catalog { Catalog }
 import ./differences { Change, Difference, Topic }
-import ./pairs { Pair, Steps, appearances, matched, pairs_among }
+import ./matcher {
+  cases_are_used_once, matched, other_cases_change_nothing, pairs_among, pairs_are_of_given_cases,
+}
+import ./pairs { Pair, Steps, appearances }
 
 part proofs/rates
 
@@ -66,7 +69,7 @@ pub fn learn(
     invariant identical(rates, rates_for(features, past, needed[..at], min_pairs))
     invariant can_be_paired(features, past, needed[..at])
 
-    proof pairs.other_cases_change_nothing(features, difference, past)
+    proof other_cases_change_nothing(features, difference, past)
     found = pairs_among(features, difference, catalog.bearing_on(difference))
     if rate_from(features, difference, found, min_pairs) is some(rate) { rates.push(rate) }
   }

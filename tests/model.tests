@@ -6,7 +6,7 @@ import comparables {
 import random
 import time { Date }
 import ../method/differences { Difference }
-import ../method/pairs { Matcher }
+import ../method/matcher { Matcher }
 import ./samples { day }
 import ./worlds { Scale, World, any_world, crowded_world, guided_world, largest, rounded_world }
 

@@ -169,7 +169,7 @@ proof fn stays_in_step(
   }
 
   others = past[..left_out] + past[left_out + 1..place]
-  pairs.takes_its_best(features, difference, others, past[place], partner)
+  takes_its_best(features, difference, others, past[place], partner)
   prove if partner is some(taken) { would_choose(features, difference, past[place], taken, none) }
   if matched(features, difference, past[..place]) is some(whole)
       and matched(features, difference, past[..place + 1]) is some(whole_after)

@@ -105,10 +105,10 @@ proof fn rate_rests_on_its_cases(
     prove is_permutation(rate.pairs, matcher.pairs)
     prove every case in past { past.count_of(case) <= 1 }
     prove every case in past { appearances(rate.pairs, case) <= 1 } by {
-      pairs.cases_are_used_once(features, difference, past, case)
+      cases_are_used_once(features, difference, past, case)
     }
 
-    pairs.pairs_are_of_given_cases(features, difference, past)
+    pairs_are_of_given_cases(features, difference, past)
     prove every pair in rate.pairs { pair.shows(features, difference.feature, difference.change) }
     order_keeps_span(rate.span, matcher.pairs, rate.pairs, difference)
   }
