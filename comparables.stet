@@ -18,6 +18,7 @@ import ./method/guides {
 }
 import ./method/missing { missing_rates }
 import ./method/pairs
+import ./method/pricing { Prices }
 import ./method/rates
 import ./method/rounding
 import ./method/weighing
@@ -35,12 +36,12 @@ pub type Options = estimating.Options
 // What comes out.
 pub type Estimate = estimating.Estimate
 pub type Comparable = adjusting.Comparable
-pub type Adjustment = adjusting.Adjustment
+pub type Adjustment = pricing.Adjustment
 pub type Rate = rates.Rate
 pub type Change = differences.Change
 pub type Pair = pairs.Pair
 pub type SetAside = estimating.SetAside
-pub type Obstacle = adjusting.Obstacle
+pub type Obstacle = pricing.Obstacle
 
 // What a backtest gives.
 pub type Backtest = backtesting.Backtest
@@ -150,27 +151,25 @@ pub fn History.estimate(self, subject: [Fact], on: Date, options: Options = Opti
   // declines if too few are close.
   claim if cases.fits(@features, subject) {
     if rates.learn(@features, dated, subject, options.min_pairs) returns learned
-        and InForce.of(published) returns in_force {
+        and InForce.of(published) returns in_force
+        and Prices.of(learned, in_force) returns prices {
       percent = options.max_adjustment_percent
-      close_count = dated.count(
-        case => adjusting.is_close(@features, learned, in_force, case, subject, percent)
-      )
+      close_count =
+        dated.count(case => adjusting.is_close(@features, prices, case, subject, percent))
       (every rate in learned { rate.rests_on(@features, dated, options.min_pairs) })
         and in_force.has_latest_of(published)
         and (fails Declined) == (close_count < options.min_cases)
         and (if fails Declined(why) {
           why.close == close_count
-            and estimating.lists_the_rest(
-              why.set_aside, @features, dated, learned, in_force, subject, percent,
-            )
+            and estimating.lists_the_rest(why.set_aside, @features, dated, prices, subject, percent)
         })
         and if succeeds {
           result.comparables.size == min(close_count, options.max_cases)
             and estimating.lists_the_rest(
-              result.set_aside, @features, dated, learned, in_force, subject, percent,
+              result.set_aside, @features, dated, prices, subject, percent,
             )
             and every each in result.close() {
-              estimating.is_adjusted(each, @features, learned, in_force, subject, percent)
+              estimating.is_adjusted(each, @features, prices, subject, percent)
             }
         }
     }
@@ -183,30 +182,27 @@ pub fn History.estimate(self, subject: [Fact], on: Date, options: Options = Opti
   prove every rate in learned { rate.rests_on(@features, dated, options.min_pairs) }
   proof published_stay_in_order(@guides, on)
   guides = InForce.of(@guides.filter(guide => guide.date <= on))
+  prices = Prices.of(learned, guides)
   prove guides.has_latest_of(published)
   prove every each: Comparable {
-    if estimating.is_adjusted(
-      each, @features, learned, guides, subject, options.max_adjustment_percent,
-    ) {
+    if estimating.is_adjusted(each, @features, prices, subject, options.max_adjustment_percent) {
       each.cites_latest_of(published)
     }
   } by {
-    adjusting.cited_guides_are_latest(each, learned, guides, published)
+    adjusting.cited_guides_are_latest(each, prices, published)
   }
 
   // Without this step, the claim about each line's pairs takes a long search.
   prove every each: Comparable {
-    if estimating.is_adjusted(
-      each, @features, learned, guides, subject, options.max_adjustment_percent,
-    ) {
+    if estimating.is_adjusted(each, @features, prices, subject, options.max_adjustment_percent) {
       every line in each.adjustments {
         if line.rate is some(rate) { rate.rests_on(@features, dated, options.min_pairs) }
       }
     }
   }
 
-  estimating.estimate(@features, known, learned, guides, subject, options) catch why {
-    fail Declined { ..why, missing: missing_rates(@features, known, learned, guides, subject) }
+  estimating.estimate(@features, known, prices, subject, options) catch why {
+    fail Declined { ..why, missing: missing_rates(@features, known, prices, subject) }
   }
 }
 

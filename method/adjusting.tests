@@ -1,4 +1,5 @@
 import ../tests/samples { machine, machine_features, sale }
+import ./editions { InForce }
 import ./rates { learn }
 
 // Adjusts at -2 an hour, and +1,000 from an open cab to a closed one.
@@ -12,8 +13,7 @@ fn adjusted(case: Case, subject: [Fact], max_percent: Percent = 25) -> Comparabl
   learned = learn(machine_features(), past, subject, 1)
   adjust(
     machine_features(),
-    RateIndex.of(learned),
-    InForce.of([]),
+    Prices.of(learned, InForce.of([])),
     Frozen.of(case),
     subject,
     max_percent,
@@ -51,15 +51,14 @@ test "a difference with no rate rules a case out, unless it's within the toleran
   case = Frozen.of(sale("x", 4, 8000, 1000, "open"))
   expect adjust(
     machine_features(),
-    RateIndex.of([]),
-    InForce.of([]),
+    Prices.of([], InForce.of([])),
     case,
     machine(1101, "open"),
     25,
   ) fails :no_rate("hours")
 
   comparable =
-    adjust(machine_features(), RateIndex.of([]), InForce.of([]), case, machine(1100, "open"), 25)
+    adjust(machine_features(), Prices.of([], InForce.of([])), case, machine(1100, "open"), 25)
   expect lines(comparable) == [("hours", 0)] and comparable.adjustments[0].rate is none
 }
 
@@ -85,8 +84,7 @@ test "an enormous adjustment is too far, and doesn't overflow" {
   case = Frozen.of(sale("x", 5, largest, -largest, "open"))
   expect adjust(
     machine_features(),
-    RateIndex.of(learned),
-    InForce.of([]),
+    Prices.of(learned, InForce.of([])),
     case,
     subject,
     100,

@@ -6,6 +6,7 @@ import ./editions { InForce }
 import ./estimating { Options }
 import ./guides { Guide, are_oldest_first }
 import ./backtest_rates { Learner }
+import ./pricing { Prices }
 import ./rates { Rate }
 
 part proofs/backtesting
@@ -90,7 +91,8 @@ fn outcome(
 ) -> Outcome {
   proved require all_fit(features, others), cases.fits(features, subject)
 
-  found = estimating.estimate(features, others, learned, guides, subject, options) catch _ {
+  prices = Prices.of(learned, guides)
+  found = estimating.estimate(features, others, prices, subject, options) catch _ {
     return :declined
   }
 

@@ -1,14 +1,11 @@
 // Chooses the closest cases and makes the estimate, or declines to.
 import unicode
-import ./adjusting {
-  Comparable, Obstacle, Percent, adjust, gap_left, is_close, is_true_of, total_needed,
-}
+import ./adjusting { Comparable, Percent, adjust, gap_left, is_close, is_true_of, total_needed }
 import ./cases { Case, Fact, Feature, Value, all_fit, fits }
-import ./editions { InForce }
 import ./missing { MissingRate }
+import ./pricing { Obstacle, Prices }
 import ./ranking { closeness, is_as_close, is_closest_first, is_common_value, wins_a_tie }
-import ./rate_index { RateIndex }
-import ./rates { Count, Rate }
+import ./rates { Count }
 import ./report
 import ./rounding { RoundingStep, nearest_multiple, round_within }
 import ./weighing { Weight }
@@ -157,15 +154,14 @@ Declined is Shown {
 pub fn estimate(
   features: [Feature],
   past: [Frozen<Case>],
-  rates: [Frozen<Rate>],
-  guides: InForce,
+  prices: Prices,
   subject: [Fact],
   options: Options,
 ) -> Estimate fails Declined {
   proved require all_fit(features, past), fits(features, subject)
 
   spec percent = options.max_adjustment_percent
-  spec close_count = past.count(case => is_close(features, rates, guides, case, subject, percent))
+  spec close_count = past.count(case => is_close(features, prices, case, subject, percent))
 
   claim fails == (close_count < options.min_cases)
   claim if succeeds {
@@ -177,7 +173,7 @@ pub fn estimate(
   // Only close cases are used, and only from those that were given.
   claim if succeeds {
     every used in result.comparables {
-      past.has(used.case) and is_close(features, rates, guides, used.case, subject, percent)
+      past.has(used.case) and is_close(features, prices, used.case, subject, percent)
     }
   }
 
@@ -190,21 +186,20 @@ pub fn estimate(
   // Each case is in just one of the three lists, and it's the right one.
   claim if succeeds { is_permutation(result.considered(), past) }
   claim if succeeds {
-    every each in result.close() { is_adjusted(each, features, rates, guides, subject, percent) }
+    every each in result.close() { is_adjusted(each, features, prices, subject, percent) }
   }
 
   claim if succeeds {
-    lists_the_rest(result.set_aside, features, past, rates, guides, subject, percent)
+    lists_the_rest(result.set_aside, features, past, prices, subject, percent)
   }
 
   claim if fails why {
     why.close == close_count
       and why.needed == options.min_cases
-      and lists_the_rest(why.set_aside, features, past, rates, guides, subject, percent)
+      and lists_the_rest(why.set_aside, features, past, prices, subject, percent)
   }
 
-  var (close, set_aside) =
-    screen(features, past, rates, guides, subject, options.max_adjustment_percent)
+  var (close, set_aside) = screen(features, past, prices, subject, options.max_adjustment_percent)
   if close.size < options.min_cases {
     fail Declined { close: close.size, needed: options.min_cases, set_aside }
   }
@@ -213,9 +208,9 @@ pub fn estimate(
   ranking.rank(edit close, common_value)
   spec sorted = close
   prove is_common_value(common_value, sorted.map(each => each.case))
-  prove every each in sorted { is_adjusted(each, features, rates, guides, subject, percent) }
+  prove every each in sorted { is_adjusted(each, features, prices, subject, percent) }
   prove every case in past {
-    not is_close(features, rates, guides, case, subject, percent)
+    not is_close(features, prices, case, subject, percent)
       or any each in sorted { each.case == case }
   }
 
@@ -234,9 +229,7 @@ pub fn estimate(
       if used.case.facts == other.case.facts { wins_a_tie(used.case, other.case) }
     }
   } by {
-    adjusting.the_same_facts_leave_the_same_gap(
-      features, rates, guides, used.case, other.case, subject,
-    )
+    adjusting.the_same_facts_leave_the_same_gap(features, prices, used.case, other.case, subject)
   }
 
   prove every case in past {
@@ -244,7 +237,7 @@ pub fn estimate(
       any each in sorted { each.case == case and each.adjustments.is_empty() }
     }
   } by {
-    adjusting.a_match_needs_nothing(features, rates, guides, case, subject, percent)
+    adjusting.a_match_needs_nothing(features, prices, case, subject, percent)
   }
 
   weights = weighing.weights(close)
@@ -270,22 +263,20 @@ pub fn estimate(
 fn screen(
   features: [Feature],
   past: [Frozen<Case>],
-  rates: [Frozen<Rate>],
-  guides: InForce,
+  prices: Prices,
   subject: [Fact],
   percent: Percent,
 ) -> (List<Comparable>, List<SetAside>) {
   proved require all_fit(features, past), fits(features, subject)
 
   claim result.0.map(each => each.case)
-    == past.filter(case => is_close(features, rates, guides, case, subject, percent))
-  claim every each in result.0 { is_adjusted(each, features, rates, guides, subject, percent) }
-  claim lists_the_rest(result.1, features, past, rates, guides, subject, percent)
+    == past.filter(case => is_close(features, prices, case, subject, percent))
+  claim every each in result.0 { is_adjusted(each, features, prices, subject, percent) }
+  claim lists_the_rest(result.1, features, past, prices, subject, percent)
 
   var close = List<Comparable>(), set_aside = List<SetAside>()
-  index = RateIndex.of(rates)
   for case in past {
-    comparable = adjust(features, index, guides, case, subject, percent) catch obstacle {
+    comparable = adjust(features, prices, case, subject, percent) catch obstacle {
       set_aside.push(SetAside { case, obstacle })
       continue
     }
@@ -300,18 +291,17 @@ fn screen(
 pub spec fn is_adjusted(
   each: Comparable,
   features: [Feature],
-  rates: [Frozen<Rate>],
-  guides: InForce,
+  prices: Prices,
   subject: [Fact],
   percent: Int,
 ) -> Bool {
-  is_close(features, rates, guides, each.case, subject, percent)
-    and each.total_adjustment == total_needed(features, rates, guides, each.case, subject)
-    and each.unpriced_gap == gap_left(features, rates, guides, each.case, subject)
+  is_close(features, prices, each.case, subject, percent)
+    and each.total_adjustment == total_needed(features, prices, each.case, subject)
+    and each.unpriced_gap == gap_left(features, prices, each.case, subject)
     and each.lists_differences(features, subject)
-    and each.uses_only(rates, guides)
+    and each.uses_only(prices)
     and each.terms()
-      == adjusting.terms_up_to(features.size, features, rates, guides, each.case.facts, subject)
+      == adjusting.terms_up_to(features.size, features, prices, each.case.facts, subject)
 }
 
 // Whether these are just the cases that aren't close, each with a true reason.
@@ -319,14 +309,13 @@ pub spec fn lists_the_rest(
   set_aside: [SetAside],
   features: [Feature],
   past: [Frozen<Case>],
-  rates: [Frozen<Rate>],
-  guides: InForce,
+  prices: Prices,
   subject: [Fact],
   percent: Int,
 ) -> Bool {
   set_aside.map(each => each.case)
-      == past.filter(case => not is_close(features, rates, guides, case, subject, percent))
+      == past.filter(case => not is_close(features, prices, case, subject, percent))
     and every each in set_aside {
-      is_true_of(each.obstacle, features, rates, guides, each.case, subject, percent)
+      is_true_of(each.obstacle, features, prices, each.case, subject, percent)
     }
 }

@@ -1,9 +1,7 @@
 // Says which rates a refusal lacked, so that the caller knows what to look up.
-import ./adjusting { lacks_rate }
 import ./cases { Case, Fact, Feature, all_fit, fits }
 import ./differences { Change }
-import ./editions { InForce }
-import ./rates { Rate }
+import ./pricing { Prices }
 
 // A number, or a change to the subject's category, and how many known cases have a difference there
 // that has no price, and is outside the tolerance or wider than a guide's span.
@@ -20,8 +18,7 @@ MissingRate is Shown {
 pub fn missing_rates(
   features: [Feature],
   past: [Frozen<Case>],
-  rates: [Frozen<Rate>],
-  guides: InForce,
+  prices: Prices,
   subject: [Fact],
 ) -> List<MissingRate> {
   proved require all_fit(features, past), fits(features, subject)
@@ -31,7 +28,7 @@ pub fn missing_rates(
     // These are by the case's category. A number has just one count, under no name.
     var counts = Map<Text, Int>()
     for case in past {
-      if lacks_rate(feature, rates, guides, case.facts[at], subject[at], case.known_value) {
+      if prices.lacks_rate(feature, case.facts[at], subject[at], case.known_value) {
         counts.increment(if case.facts[at] is :category(name) { name } else { "" })
       }
     }
