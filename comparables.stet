@@ -7,7 +7,7 @@ pub module
 must not panic
 
 import time { Date }
-import ./method/adjusting
+import ./method/adjusting { Adjuster }
 import ./method/backtesting
 import ./method/cases
 import ./method/differences
@@ -153,24 +153,18 @@ pub fn History.estimate(self, subject: [Fact], on: Date, options: Options = Opti
     if rates.learn(@features, dated, subject, options.min_pairs) returns learned
         and InForce.of(published) returns in_force
         and Prices.of(learned, in_force) returns prices {
-      percent = options.max_adjustment_percent
-      close_count =
-        dated.count(case => adjusting.is_close(@features, prices, case, subject, percent))
+      adjuster = Adjuster.new(@features, subject, prices, options.max_adjustment_percent)
+      close_count = dated.count(case => adjuster.is_close(case))
       (every rate in learned { rate.rests_on(@features, dated, options.min_pairs) })
         and in_force.has_latest_of(published)
         and (fails Declined) == (close_count < options.min_cases)
         and (if fails Declined(why) {
-          why.close == close_count
-            and estimating.lists_the_rest(why.set_aside, @features, dated, prices, subject, percent)
+          why.close == close_count and estimating.lists_the_rest(why.set_aside, adjuster, dated)
         })
         and if succeeds {
           result.comparables.size == min(close_count, options.max_cases)
-            and estimating.lists_the_rest(
-              result.set_aside, @features, dated, prices, subject, percent,
-            )
-            and every each in result.close() {
-              estimating.is_adjusted(each, @features, prices, subject, percent)
-            }
+            and estimating.lists_the_rest(result.set_aside, adjuster, dated)
+            and every each in result.close() { adjuster.gives(each) }
         }
     }
   }
@@ -183,26 +177,25 @@ pub fn History.estimate(self, subject: [Fact], on: Date, options: Options = Opti
   proof published_stay_in_order(@guides, on)
   guides = InForce.of(@guides.filter(guide => guide.date <= on))
   prices = Prices.of(learned, guides)
+  adjuster = Adjuster.new(@features, subject, prices, options.max_adjustment_percent)
   prove guides.has_latest_of(published)
   prove every each: Comparable {
-    if estimating.is_adjusted(each, @features, prices, subject, options.max_adjustment_percent) {
-      each.cites_latest_of(published)
-    }
+    if adjuster.gives(each) { each.cites_latest_of(published) }
   } by {
-    adjusting.cited_guides_are_latest(each, prices, published)
+    adjusting.cited_guides_are_latest(each, adjuster.prices, published)
   }
 
   // Without this step, the claim about each line's pairs takes a long search.
   prove every each: Comparable {
-    if estimating.is_adjusted(each, @features, prices, subject, options.max_adjustment_percent) {
+    if adjuster.gives(each) {
       every line in each.adjustments {
         if line.rate is some(rate) { rate.rests_on(@features, dated, options.min_pairs) }
       }
     }
   }
 
-  estimating.estimate(@features, known, prices, subject, options) catch why {
-    fail Declined { ..why, missing: missing_rates(@features, known, prices, subject) }
+  estimating.estimate(adjuster, known, options) catch why {
+    fail Declined { ..why, missing: missing_rates(adjuster, known) }
   }
 }
 

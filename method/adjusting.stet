@@ -1,9 +1,11 @@
 // Adjusts one past case to the subject, and judges whether it's close.
-import ./cases { Case, Fact, Feature, Value, largest }
+import ./cases { Case, Fact, Feature, Value, fits, largest }
 import ./editions { is_latest }
 import ./guides { Guide }
 import ./pricing { Adjustment, Obstacle, Prices, Terms }
 import ./rates { reach_across }
+
+part proofs/adjusting
 
 // What a line would be worth in a case of this value, which only matters to a percentage.
 fn amount_on(line: Adjustment, value: Value) -> i128 {
@@ -79,60 +81,61 @@ internal fn Comparable.rank_on(edit self, common_value: Value) {
 // Over 100, a case could be adjusted to less than nothing.
 pub type Percent = Int where 0 <= it <= 100
 
-pub fn adjust(
+// All that it takes to adjust any case to one subject, and to judge whether it's close.
+pub type Adjuster {
+  pub readonly features: [Feature],
+  pub readonly subject: [Fact],
+  pub readonly prices: Prices,
+  pub readonly max_percent: Percent,
+}
+  claim fits(@features, @subject)
+
+pub fn Adjuster.new(
   features: [Feature],
-  prices: Prices,
-  case: Frozen<Case>,
   subject: [Fact],
+  take prices: Prices,
   max_percent: Percent,
-) -> Comparable fails Obstacle {
-  require case.facts.size == features.size, subject.size == features.size
+) -> Adjuster {
+  proved require fits(features, subject)
 
-  claim succeeds == is_close(features, prices, case, subject, max_percent)
-  claim if succeeds {
-    identical(result.case, case)
-      and result.total_adjustment == total_needed(features, prices, case, subject)
-      and result.unpriced_gap == gap_left(features, prices, case, subject)
-  }
+  // Other claims are written in terms of an adjuster, so they rely on this one.
+  claim identical(result.features, features) and identical(result.subject, subject)
+  claim identical(result.prices, old prices) and result.max_percent == max_percent
 
-  claim if succeeds {
-    result.lists_differences(features, subject) and result.uses_only(prices)
-  }
+  Adjuster { features, subject, prices, max_percent }
+}
 
-  claim if succeeds {
-    result.terms() == terms_up_to(features.size, features, prices, case.facts, subject)
-  }
+pub fn Adjuster.adjust(self, case: Frozen<Case>) -> Comparable fails Obstacle {
+  require case.facts.size == @features.size
 
-  claim if fails obstacle {
-    is_true_of(obstacle, features, prices, case, subject, max_percent)
-  }
+  claim succeeds == @is_close(case)
+  claim if succeeds { identical(result.case, case) and @gives(result) }
+  claim if fails obstacle { @is_true_of(obstacle, case) }
 
   var adjustments = List<Adjustment>(), net: i128 = 0, total: i128 = 0, unpriced_gap = 0
-  for at, feature in features {
-    invariant total == range_list(0, at)
-      .sum(done => (worth_at(features, prices, case, subject, done) else 0).abs())
+  for at, feature in @features {
+    invariant total == range_list(0, at).sum(done => (@worth_at(case, done) else 0).abs())
 
     // Each difference so far has its line.
     invariant every done in 0..at {
-      lists(adjustments, features[done], case.facts[done], subject[done])
+      lists(adjustments, @features[done], case.facts[done], @subject[done])
     }
 
     // Nothing else has one.
     invariant adjustments.size
-      == range_list(0, at).count(done => case.facts.get(done) != subject.get(done))
+      == range_list(0, at).count(done => case.facts.get(done) != @subject.get(done))
 
-    invariant adjustments.map(line => line.terms())
-      == terms_up_to(at, features, prices, case.facts, subject)
+    invariant adjustments.map(line => line.terms()) == @terms_up_to(at, case.facts)
 
-    if case.facts[at] == subject[at] { continue }
-    line = prices.adjustment(feature, case.facts[at], subject[at], case.known_value)
+    if case.facts[at] == @subject[at] { continue }
+    line = @prices.adjustment(feature, case.facts[at], @subject[at], case.known_value)
     net += line.amount
     total += line.amount.abs()
     if not line.is_priced() { unpriced_gap += feature.percent_apart(line.from, line.to) }
     adjustments.push(line)
   }
 
-  if total * 100 > i128(case.known_value) * max_percent { fail :too_far }
+  if total * 100 > i128(case.known_value) * @max_percent { fail :too_far }
   Comparable {
     case,
     adjustments,
@@ -140,38 +143,6 @@ pub fn adjust(
     total_adjustment: Int(total),
     unpriced_gap,
   }
-}
-
-// The claims here and in estimating.stet are written in terms of these definitions.
-
-// Whether each of a case's differences has a price or needs none, and their total is within the
-// limit.
-pub spec fn is_close(
-  features: [Feature],
-  prices: Prices,
-  case: Frozen<Case>,
-  subject: [Fact],
-  max_percent: Int,
-) -> Bool {
-  (every at in 0..features.size { worth_at(features, prices, case, subject, at) is not none })
-    and 100 * total_needed(features, prices, case, subject) <= max_percent * case.known_value
-}
-
-internal spec fn Comparable.terms(self) -> [Terms] { @adjustments.map(line => line.terms()) }
-
-// The terms of the lines for the features before `end`, in any close case that has these facts.
-internal spec fn terms_up_to(
-  end: Int,
-  features: [Feature],
-  prices: Prices,
-  facts: [Fact],
-  subject: [Fact],
-) -> [Terms] {
-  if end <= 0 { return [] }
-  earlier = terms_up_to(end - 1, features, prices, facts, subject)
-  (some(feature), some(from), some(to)) =
-    (features.get(end - 1), facts.get(end - 1), subject.get(end - 1)) else return earlier
-  if from == to { earlier } else { earlier + [prices.terms_for(feature, from, to)] }
 }
 
 spec fn worth_on(terms: Terms, value: Value) -> Int {
@@ -210,45 +181,6 @@ internal spec fn Comparable.has_table_of(self, other: Comparable) -> Bool {
     and @unpriced_gap == other.unpriced_gap
 }
 
-// Whether an obstacle is a real reason for setting this case aside.
-pub spec fn is_true_of(
-  obstacle: Obstacle,
-  features: [Feature],
-  prices: Prices,
-  case: Frozen<Case>,
-  subject: [Fact],
-  max_percent: Int,
-) -> Bool {
-  match obstacle {
-    :no_rate(name) => any at, feature in features {
-      feature.name == name
-        and worth_at(features, prices, case, subject, at) is none
-        and not has_any_rate_at(features, prices, case, subject, at)
-    }
-    :beyond_span(name) => any at, feature in features {
-      feature.name == name
-        and worth_at(features, prices, case, subject, at) is none
-        and has_any_rate_at(features, prices, case, subject, at)
-    }
-    :too_far => 100 * total_needed(features, prices, case, subject) > max_percent * case.known_value
-  }
-}
-
-// Whether there's a line for each difference from the subject, and no more lines than that.
-pub spec fn Comparable.lists_differences(self, features: [Feature], subject: [Fact]) -> Bool {
-  @case.facts.size == features.size
-    and subject.size == features.size
-    and (every at, feature in features {
-      lists(@adjustments, feature, @case.facts[at], subject[at])
-    })
-    and @adjustments.size
-      == range_list(0, features.size).count(at => @case.facts.get(at) != subject.get(at))
-}
-
-internal spec fn Comparable.uses_only(self, prices: Prices) -> Bool {
-  every line in @adjustments { line.comes_from(prices) }
-}
-
 // Whether each guide that's cited is the latest of these for its line's difference, and none of
 // them is about a line that has no price.
 pub spec fn Comparable.cites_latest_of(self, guides: [Frozen<Guide>]) -> Bool {
@@ -274,111 +206,7 @@ pub spec fn Comparable.is_within_evidence(self, features: [Feature]) -> Bool {
   }
 }
 
-pub spec fn total_needed(
-  features: [Feature],
-  prices: Prices,
-  case: Frozen<Case>,
-  subject: [Fact],
-) -> Int {
-  claim every at in 0..features.size {
-    (worth_at(features, prices, case, subject, at) else 0).abs() <= result
-  }
-
-  range_list(0, features.size)
-    .sum(at => (worth_at(features, prices, case, subject, at) else 0).abs())
-}
-
-// A case's unpriced gap: its differences that are within the tolerance and have no price.
-pub spec fn gap_left(
-  features: [Feature],
-  prices: Prices,
-  case: Frozen<Case>,
-  subject: [Fact],
-) -> Int {
-  range_list(0, features.size).sum(at => gap_at(features, prices, case, subject, at))
-}
-
-spec fn gap_at(
-  features: [Feature],
-  prices: Prices,
-  case: Frozen<Case>,
-  subject: [Fact],
-  at: Int,
-) -> Int {
-  (some(feature), some(from), some(to)) =
-    (features.get(at), case.facts.get(at), subject.get(at)) else return 0
-  is_unpriced =
-    feature.are_alike(from, to) and prices.price_of(feature, from, to, case.known_value) is none
-  if is_unpriced { feature.percent_apart(from, to) } else { 0 }
-}
-
-spec fn worth_at(
-  features: [Feature],
-  prices: Prices,
-  case: Frozen<Case>,
-  subject: [Fact],
-  at: Int,
-) -> Int? {
-  from = try case.facts.get(at)
-  to = try subject.get(at)
-  if from == to {
-    0
-  } else {
-    prices.worth(try features.get(at), from, to, case.known_value)
-  }
-}
-
-spec fn has_any_rate_at(
-  features: [Feature],
-  prices: Prices,
-  case: Frozen<Case>,
-  subject: [Fact],
-  at: Int,
-) -> Bool {
-  (features.get(at), case.facts.get(at), subject.get(at)) is (some(feature), some(from), some(to))
-    and prices.has_any_rate(feature, from, to)
-}
-
-// Whether a difference has a line, which has a price unless the two facts are alike.
-spec fn lists(lines: [Adjustment], feature: Feature, from: Fact, to: Fact) -> Bool {
-  from == to or any line in lines {
-    line.feature == feature.name
-      and line.from == from
-      and line.to == to
-      and (line.is_priced() or feature.are_alike(from, to))
-  }
-}
-
 pub proof fn cited_guides_are_latest(each: Comparable, prices: Prices, guides: [Frozen<Guide>]) {
   require prices.guides.has_latest_of(guides)
   claim if each.uses_only(prices) { each.cites_latest_of(guides) }
-}
-
-pub proof fn a_match_needs_nothing(
-  features: [Feature],
-  prices: Prices,
-  case: Frozen<Case>,
-  subject: [Fact],
-  max_percent: Percent,
-) {
-  require case.facts == subject, subject.size == features.size
-  claim total_needed(features, prices, case, subject) == 0
-  claim gap_left(features, prices, case, subject) == 0
-  claim is_close(features, prices, case, subject, max_percent)
-}
-
-pub proof fn the_same_facts_leave_the_same_gap(
-  features: [Feature],
-  prices: Prices,
-  a: Frozen<Case>,
-  b: Frozen<Case>,
-  subject: [Fact],
-) {
-  require a.facts == b.facts
-  claim gap_left(features, prices, a, subject) == gap_left(features, prices, b, subject)
-}
-
-pub proof fn only_a_match_has_no_lines(each: Comparable, features: [Feature], subject: [Fact]) {
-  require each.lists_differences(features, subject)
-  claim (each.case.facts == subject) == each.adjustments.is_empty()
 }

@@ -2,22 +2,22 @@ import ../tests/samples { machine, machine_features, sale }
 import ./editions { InForce }
 import ./rates { learn }
 
+// Adjusts a case at the rates that these sales give.
+fn adjusted_by(past: [Case], case: Case, subject: [Fact], max_percent: Percent) -> Comparable {
+  (features, guides) = (machine_features(), InForce.of([]))
+  learned = learn(features, past.map(each => Frozen.of(each)), subject, 1)
+  Adjuster.new(features, subject, Prices.of(learned, guides), max_percent).adjust(Frozen.of(case))
+}
+
 // Adjusts at -2 an hour, and +1,000 from an open cab to a closed one.
 fn adjusted(case: Case, subject: [Fact], max_percent: Percent = 25) -> Comparable {
   past = [
     sale("a", 1, 9000, 500, "open"),
     sale("b", 2, 10_000, 500, "closed"),
     sale("c", 3, 7000, 1500, "open"),
-  ].map(each => Frozen.of(each))
+  ]
 
-  learned = learn(machine_features(), past, subject, 1)
-  adjust(
-    machine_features(),
-    Prices.of(learned, InForce.of([])),
-    Frozen.of(case),
-    subject,
-    max_percent,
-  )
+  adjusted_by(past, case, subject, max_percent)
 }
 
 fn lines(comparable: Comparable) -> List<(Text, Int)> {
@@ -48,17 +48,10 @@ test "a difference within the tolerance is still priced, if there's a rate" {
 test "a difference with no rate rules a case out, unless it's within the tolerance" {
   expect adjusted(sale("x", 4, 8000, 1000, "canopy"), machine(1000, "open")) fails :no_rate("cab")
 
-  case = Frozen.of(sale("x", 4, 8000, 1000, "open"))
-  expect adjust(
-    machine_features(),
-    Prices.of([], InForce.of([])),
-    case,
-    machine(1101, "open"),
-    25,
-  ) fails :no_rate("hours")
+  case = sale("x", 4, 8000, 1000, "open")
+  expect adjusted_by([], case, machine(1101, "open"), 25) fails :no_rate("hours")
 
-  comparable =
-    adjust(machine_features(), Prices.of([], InForce.of([])), case, machine(1100, "open"), 25)
+  comparable = adjusted_by([], case, machine(1100, "open"), 25)
   expect lines(comparable) == [("hours", 0)] and comparable.adjustments[0].rate is none
 }
 
@@ -77,16 +70,8 @@ test "an enormous adjustment is too far, and doesn't overflow" {
     sale("b", 2, largest, 101 - largest, "open"),
     sale("c", 3, 0, largest - 101, "open"),
     sale("d", 4, largest, largest, "open"),
-  ].map(each => Frozen.of(each))
+  ]
 
-  subject = machine(largest, "open")
-  learned = learn(machine_features(), past, subject, 1)
-  case = Frozen.of(sale("x", 5, largest, -largest, "open"))
-  expect adjust(
-    machine_features(),
-    Prices.of(learned, InForce.of([])),
-    case,
-    subject,
-    100,
-  ) fails :too_far
+  case = sale("x", 5, largest, -largest, "open")
+  expect adjusted_by(past, case, machine(largest, "open"), 100) fails :too_far
 }

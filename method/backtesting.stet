@@ -1,6 +1,6 @@
 // Tests the method by leaving out each past case in turn.
 import time { Date }
-import ./adjusting { AdjustedValue, Percent }
+import ./adjusting { AdjustedValue, Adjuster, Percent }
 import ./cases { Case, Fact, Feature, all_fit, is_oldest_first, known_without }
 import ./editions { InForce }
 import ./estimating { Options }
@@ -92,9 +92,8 @@ fn outcome(
   proved require all_fit(features, others), cases.fits(features, subject)
 
   prices = Prices.of(learned, guides)
-  found = estimating.estimate(features, others, prices, subject, options) catch _ {
-    return :declined
-  }
+  adjuster = Adjuster.new(features, subject, prices, options.max_adjustment_percent)
+  found = estimating.estimate(adjuster, others, options) catch _ { return :declined }
 
   :estimated(Figures { value: found.value, low: found.low, high: found.high })
 }

@@ -1,9 +1,9 @@
 // Chooses the closest cases and makes the estimate, or declines to.
 import unicode
-import ./adjusting { Comparable, Percent, adjust, gap_left, is_close, is_true_of, total_needed }
-import ./cases { Case, Fact, Feature, Value, all_fit, fits }
+import ./adjusting { Adjuster, Comparable, Percent }
+import ./cases { Case, Fact, Value, all_fit }
 import ./missing { MissingRate }
-import ./pricing { Obstacle, Prices }
+import ./pricing { Obstacle }
 import ./ranking { closeness, is_as_close, is_closest_first, is_common_value, wins_a_tie }
 import ./rates { Count }
 import ./report
@@ -149,19 +149,14 @@ Declined is Shown {
   }
 }
 
-// Estimates from all of these cases, at these rates and guides. A refusal's `missing` is left for
+// Estimates from all of these cases, at the adjuster's prices. A refusal's `missing` is left for
 // the caller to fill in, since a backtest has no use for it.
-pub fn estimate(
-  features: [Feature],
-  past: [Frozen<Case>],
-  prices: Prices,
-  subject: [Fact],
-  options: Options,
-) -> Estimate fails Declined {
-  proved require all_fit(features, past), fits(features, subject)
+pub fn estimate(adjuster: Adjuster, past: [Frozen<Case>], options: Options) -> Estimate
+    fails Declined {
+  proved require all_fit(adjuster.features, past)
 
-  spec percent = options.max_adjustment_percent
-  spec close_count = past.count(case => is_close(features, prices, case, subject, percent))
+  spec subject = adjuster.subject
+  spec close_count = past.count(case => adjuster.is_close(case))
 
   claim fails == (close_count < options.min_cases)
   claim if succeeds {
@@ -172,9 +167,7 @@ pub fn estimate(
 
   // Only close cases are used, and only from those that were given.
   claim if succeeds {
-    every used in result.comparables {
-      past.has(used.case) and is_close(features, prices, used.case, subject, percent)
-    }
+    every used in result.comparables { past.has(used.case) and adjuster.is_close(used.case) }
   }
 
   claim if succeeds {
@@ -186,20 +179,18 @@ pub fn estimate(
   // Each case is in just one of the three lists, and it's the right one.
   claim if succeeds { is_permutation(result.considered(), past) }
   claim if succeeds {
-    every each in result.close() { is_adjusted(each, features, prices, subject, percent) }
+    every each in result.close() { adjuster.gives(each) }
   }
 
-  claim if succeeds {
-    lists_the_rest(result.set_aside, features, past, prices, subject, percent)
-  }
+  claim if succeeds { lists_the_rest(result.set_aside, adjuster, past) }
 
   claim if fails why {
     why.close == close_count
       and why.needed == options.min_cases
-      and lists_the_rest(why.set_aside, features, past, prices, subject, percent)
+      and lists_the_rest(why.set_aside, adjuster, past)
   }
 
-  var (close, set_aside) = screen(features, past, prices, subject, options.max_adjustment_percent)
+  var (close, set_aside) = screen(adjuster, past)
   if close.size < options.min_cases {
     fail Declined { close: close.size, needed: options.min_cases, set_aside }
   }
@@ -208,14 +199,13 @@ pub fn estimate(
   ranking.rank(edit close, common_value)
   spec sorted = close
   prove is_common_value(common_value, sorted.map(each => each.case))
-  prove every each in sorted { is_adjusted(each, features, prices, subject, percent) }
+  prove every each in sorted { adjuster.gives(each) }
   prove every case in past {
-    not is_close(features, prices, case, subject, percent)
-      or any each in sorted { each.case == case }
+    not adjuster.is_close(case) or any each in sorted { each.case == case }
   }
 
   prove every each in sorted { (each.case.facts == subject) == each.adjustments.is_empty() } by {
-    adjusting.only_a_match_has_no_lines(each, features, subject)
+    adjusting.only_a_match_has_no_lines(each, adjuster.features, subject)
   }
 
   runners_up = close.split_off(min(options.max_cases, close.size))
@@ -229,7 +219,7 @@ pub fn estimate(
       if used.case.facts == other.case.facts { wins_a_tie(used.case, other.case) }
     }
   } by {
-    adjusting.the_same_facts_leave_the_same_gap(features, prices, used.case, other.case, subject)
+    adjusting.the_same_facts_leave_the_same_gap(adjuster, used.case, other.case)
   }
 
   prove every case in past {
@@ -237,7 +227,7 @@ pub fn estimate(
       any each in sorted { each.case == case and each.adjustments.is_empty() }
     }
   } by {
-    adjusting.a_match_needs_nothing(features, prices, case, subject, percent)
+    adjusting.a_match_needs_nothing(adjuster, case)
   }
 
   weights = weighing.weights(close)
@@ -260,23 +250,16 @@ pub fn estimate(
 }
 
 // Splits the cases into those that are close, with their adjustments, and the rest.
-fn screen(
-  features: [Feature],
-  past: [Frozen<Case>],
-  prices: Prices,
-  subject: [Fact],
-  percent: Percent,
-) -> (List<Comparable>, List<SetAside>) {
-  proved require all_fit(features, past), fits(features, subject)
+fn screen(adjuster: Adjuster, past: [Frozen<Case>]) -> (List<Comparable>, List<SetAside>) {
+  proved require all_fit(adjuster.features, past)
 
-  claim result.0.map(each => each.case)
-    == past.filter(case => is_close(features, prices, case, subject, percent))
-  claim every each in result.0 { is_adjusted(each, features, prices, subject, percent) }
-  claim lists_the_rest(result.1, features, past, prices, subject, percent)
+  claim result.0.map(each => each.case) == past.filter(case => adjuster.is_close(case))
+  claim every each in result.0 { adjuster.gives(each) }
+  claim lists_the_rest(result.1, adjuster, past)
 
   var close = List<Comparable>(), set_aside = List<SetAside>()
   for case in past {
-    comparable = adjust(features, prices, case, subject, percent) catch obstacle {
+    comparable = adjuster.adjust(case) catch obstacle {
       set_aside.push(SetAside { case, obstacle })
       continue
     }
@@ -287,35 +270,12 @@ fn screen(
   (close, set_aside)
 }
 
-// Whether a case is close, and its table has its differences from the subject at these rates.
-pub spec fn is_adjusted(
-  each: Comparable,
-  features: [Feature],
-  prices: Prices,
-  subject: [Fact],
-  percent: Int,
-) -> Bool {
-  is_close(features, prices, each.case, subject, percent)
-    and each.total_adjustment == total_needed(features, prices, each.case, subject)
-    and each.unpriced_gap == gap_left(features, prices, each.case, subject)
-    and each.lists_differences(features, subject)
-    and each.uses_only(prices)
-    and each.terms()
-      == adjusting.terms_up_to(features.size, features, prices, each.case.facts, subject)
-}
-
 // Whether these are just the cases that aren't close, each with a true reason.
 pub spec fn lists_the_rest(
   set_aside: [SetAside],
-  features: [Feature],
+  adjuster: Adjuster,
   past: [Frozen<Case>],
-  prices: Prices,
-  subject: [Fact],
-  percent: Int,
 ) -> Bool {
-  set_aside.map(each => each.case)
-      == past.filter(case => not is_close(features, prices, case, subject, percent))
-    and every each in set_aside {
-      is_true_of(each.obstacle, features, prices, each.case, subject, percent)
-    }
+  set_aside.map(each => each.case) == past.filter(case => not adjuster.is_close(case))
+    and every each in set_aside { adjuster.is_true_of(each.obstacle, each.case) }
 }

@@ -1,7 +1,7 @@
 // Says which rates a refusal lacked, so that the caller knows what to look up.
-import ./cases { Case, Fact, Feature, all_fit, fits }
+import ./adjusting { Adjuster }
+import ./cases { Case, all_fit }
 import ./differences { Change }
-import ./pricing { Prices }
 
 // A number, or a change to the subject's category, and how many known cases have a difference there
 // that has no price, and is outside the tolerance or wider than a guide's span.
@@ -15,30 +15,23 @@ MissingRate is Shown {
 }
 
 // The largest count comes first. Ties go by the features' order, and then by the case's category.
-pub fn missing_rates(
-  features: [Feature],
-  past: [Frozen<Case>],
-  prices: Prices,
-  subject: [Fact],
-) -> List<MissingRate> {
-  proved require all_fit(features, past), fits(features, subject)
+pub fn missing_rates(adjuster: Adjuster, past: [Frozen<Case>]) -> List<MissingRate> {
+  proved require all_fit(adjuster.features, past)
 
   var missing = List<MissingRate>()
-  for at, feature in features {
+  for at, feature in adjuster.features {
+    wanted = adjuster.subject[at]
+
     // These are by the case's category. A number has just one count, under no name.
     var counts = Map<Text, Int>()
     for case in past {
-      if prices.lacks_rate(feature, case.facts[at], subject[at], case.known_value) {
+      if adjuster.prices.lacks_rate(feature, case.facts[at], wanted, case.known_value) {
         counts.increment(if case.facts[at] is :category(name) { name } else { "" })
       }
     }
 
     for count in counts.entry_list().sorted_by(entry => entry.key[..]) {
-      change: Change = if subject[at] is :category(to) {
-        :between(count.key, to)
-      } else {
-        :one_more
-      }
+      change: Change = if wanted is :category(to) { :between(count.key, to) } else { :one_more }
 
       missing.push(MissingRate { feature: feature.name, change, case_count: count.value })
     }
