@@ -19,6 +19,7 @@ import ./method/guides {
 import ./method/missing { missing_rates }
 import ./method/pairs
 import ./method/pricing { Prices }
+import ./method/ranking { is_adjusted }
 import ./method/rates
 import ./method/rounding
 import ./method/weighing
@@ -35,7 +36,7 @@ pub type Options = estimating.Options
 
 // What comes out.
 pub type Estimate = estimating.Estimate
-pub type Comparable = adjusting.Comparable
+pub type Comparable = ranking.Comparable
 pub type Adjustment = pricing.Adjustment
 pub type Rate = rates.Rate
 pub type Change = differences.Change
@@ -164,7 +165,7 @@ pub fn History.estimate(self, subject: [Fact], on: Date, options: Options = Opti
         and if succeeds {
           result.comparables.size == min(close_count, options.max_cases)
             and estimating.lists_the_rest(result.set_aside, adjuster, dated)
-            and every each in result.close() { adjuster.gives(each) }
+            and every each in result.close() { is_adjusted(each, adjuster) }
         }
     }
   }
@@ -180,14 +181,14 @@ pub fn History.estimate(self, subject: [Fact], on: Date, options: Options = Opti
   adjuster = Adjuster.new(@features, subject, prices, options.max_adjustment_percent)
   prove guides.has_latest_of(published)
   prove every each: Comparable {
-    if adjuster.gives(each) { each.cites_latest_of(published) }
+    if is_adjusted(each, adjuster) { each.cites_latest_of(published) }
   } by {
-    adjusting.cited_guides_are_latest(each, adjuster.prices, published)
+    ranking.cited_guides_are_latest(each, adjuster, published)
   }
 
   // Without this step, the claim about each line's pairs takes a long search.
   prove every each: Comparable {
-    if adjuster.gives(each) {
+    if is_adjusted(each, adjuster) {
       every line in each.adjustments {
         if line.rate is some(rate) { rate.rests_on(@features, dated, options.min_pairs) }
       }

@@ -3,14 +3,14 @@ import ./editions { InForce }
 import ./rates { learn }
 
 // Adjusts a case at the rates that these sales give.
-fn adjusted_by(past: [Case], case: Case, subject: [Fact], max_percent: Percent) -> Comparable {
+fn adjusted_by(past: [Case], case: Case, subject: [Fact], max_percent: Percent) -> Adjusted {
   (features, guides) = (machine_features(), InForce.of([]))
   learned = learn(features, past.map(each => Frozen.of(each)), subject, 1)
   Adjuster.new(features, subject, Prices.of(learned, guides), max_percent).adjust(Frozen.of(case))
 }
 
 // Adjusts at -2 an hour, and +1,000 from an open cab to a closed one.
-fn adjusted(case: Case, subject: [Fact], max_percent: Percent = 25) -> Comparable {
+fn adjusted(case: Case, subject: [Fact], max_percent: Percent = 25) -> Adjusted {
   past = [
     sale("a", 1, 9000, 500, "open"),
     sale("b", 2, 10_000, 500, "closed"),
@@ -20,14 +20,14 @@ fn adjusted(case: Case, subject: [Fact], max_percent: Percent = 25) -> Comparabl
   adjusted_by(past, case, subject, max_percent)
 }
 
-fn lines(comparable: Comparable) -> List<(Text, Int)> {
-  comparable.adjustments.map(line => (line.feature, Int(line.amount)))
+fn lines(row: Adjusted) -> List<(Text, Int)> {
+  row.adjustments.map(line => (line.feature, Int(line.amount)))
 }
 
 test "opposite adjustments cancel in the value, but not in the total" {
-  comparable = adjusted(sale("x", 4, 8000, 1000, "open"), machine(1500, "closed"))
-  expect lines(comparable) == [("hours", -1000), ("cab", 1000)]
-  expect (comparable.adjusted_value, comparable.total_adjustment) == (8000, 2000)
+  row = adjusted(sale("x", 4, 8000, 1000, "open"), machine(1500, "closed"))
+  expect lines(row) == [("hours", -1000), ("cab", 1000)]
+  expect (row.adjusted_value, row.total_adjustment) == (8000, 2000)
 }
 
 test "a case is close up to the limit, and not one unit past it" {
@@ -37,8 +37,8 @@ test "a case is close up to the limit, and not one unit past it" {
 }
 
 test "a case that's the same as the subject needs no adjustment, even if it's worth nothing" {
-  comparable = adjusted(sale("x", 4, 0, 1000, "open"), machine(1000, "open"), 0)
-  expect lines(comparable).is_empty() and comparable.adjusted_value == 0
+  row = adjusted(sale("x", 4, 0, 1000, "open"), machine(1000, "open"), 0)
+  expect lines(row).is_empty() and row.adjusted_value == 0
 }
 
 test "a difference within the tolerance is still priced, if there's a rate" {
@@ -51,8 +51,8 @@ test "a difference with no rate rules a case out, unless it's within the toleran
   case = sale("x", 4, 8000, 1000, "open")
   expect adjusted_by([], case, machine(1101, "open"), 25) fails :no_rate("hours")
 
-  comparable = adjusted_by([], case, machine(1100, "open"), 25)
-  expect lines(comparable) == [("hours", 0)] and comparable.adjustments[0].rate is none
+  row = adjusted_by([], case, machine(1100, "open"), 25)
+  expect lines(row) == [("hours", 0)] and row.adjustments[0].rate is none
 }
 
 test "an enormous difference is beyond the span, and doesn't overflow" {

@@ -1,10 +1,12 @@
 // Chooses the closest cases and makes the estimate, or declines to.
 import unicode
-import ./adjusting { Adjuster, Comparable, Percent }
+import ./adjusting { Adjusted, Adjuster, Percent }
 import ./cases { Case, Fact, Value, all_fit }
 import ./missing { MissingRate }
 import ./pricing { Obstacle }
-import ./ranking { closeness, is_as_close, is_closest_first, is_common_value, wins_a_tie }
+import ./ranking {
+  Comparable, closeness, is_adjusted, is_as_close, is_closest_first, is_common_value, wins_a_tie,
+}
 import ./rates { Count }
 import ./report
 import ./rounding { RoundingStep, nearest_multiple, round_within }
@@ -179,7 +181,7 @@ pub fn estimate(adjuster: Adjuster, past: [Frozen<Case>], options: Options) -> E
   // Each case is in just one of the three lists, and it's the right one.
   claim if succeeds { is_permutation(result.considered(), past) }
   claim if succeeds {
-    every each in result.close() { adjuster.gives(each) }
+    every each in result.close() { is_adjusted(each, adjuster) }
   }
 
   claim if succeeds { lists_the_rest(result.set_aside, adjuster, past) }
@@ -190,22 +192,22 @@ pub fn estimate(adjuster: Adjuster, past: [Frozen<Case>], options: Options) -> E
       and lists_the_rest(why.set_aside, adjuster, past)
   }
 
-  var (close, set_aside) = screen(adjuster, past)
-  if close.size < options.min_cases {
-    fail Declined { close: close.size, needed: options.min_cases, set_aside }
+  (adjusted, set_aside) = screen(adjuster, past)
+  if adjusted.size < options.min_cases {
+    fail Declined { close: adjusted.size, needed: options.min_cases, set_aside }
   }
 
-  common_value = ranking.common_value_of(close)
-  ranking.rank(edit close, common_value)
+  common_value = ranking.common_value_of(adjusted)
+  var close = ranking.rank(adjusted, common_value)
   spec sorted = close
   prove is_common_value(common_value, sorted.map(each => each.case))
-  prove every each in sorted { adjuster.gives(each) }
+  prove every each in sorted { is_adjusted(each, adjuster) }
   prove every case in past {
     not adjuster.is_close(case) or any each in sorted { each.case == case }
   }
 
   prove every each in sorted { (each.case.facts == subject) == each.adjustments.is_empty() } by {
-    adjusting.only_a_match_has_no_lines(each, adjuster.features, subject)
+    adjusting.only_a_match_has_no_lines(each.adjusted(), adjuster.features, subject)
   }
 
   runners_up = close.split_off(min(options.max_cases, close.size))
@@ -250,21 +252,21 @@ pub fn estimate(adjuster: Adjuster, past: [Frozen<Case>], options: Options) -> E
 }
 
 // Splits the cases into those that are close, with their adjustments, and the rest.
-fn screen(adjuster: Adjuster, past: [Frozen<Case>]) -> (List<Comparable>, List<SetAside>) {
+fn screen(adjuster: Adjuster, past: [Frozen<Case>]) -> (List<Adjusted>, List<SetAside>) {
   proved require all_fit(adjuster.features, past)
 
   claim result.0.map(each => each.case) == past.filter(case => adjuster.is_close(case))
-  claim every each in result.0 { adjuster.gives(each) }
+  claim every each in result.0 { each.is_sound() and adjuster.gives(each) }
   claim lists_the_rest(result.1, adjuster, past)
 
-  var close = List<Comparable>(), set_aside = List<SetAside>()
+  var close = List<Adjusted>(), set_aside = List<SetAside>()
   for case in past {
-    comparable = adjuster.adjust(case) catch obstacle {
+    adjusted = adjuster.adjust(case) catch obstacle {
       set_aside.push(SetAside { case, obstacle })
       continue
     }
 
-    close.push(comparable)
+    close.push(adjusted)
   }
 
   (close, set_aside)

@@ -1,9 +1,9 @@
 // Prices one difference between a case and the subject, by a learned rate or by a guide.
 import ./cases { Fact, Feature, Number, Value, largest }
-import ./editions { InForce }
+import ./editions { InForce, is_latest }
 import ./guides { Guide }
 import ./rate_index { RateIndex }
-import ./rates { Rate }
+import ./rates { Rate, reach_across }
 
 part proofs/pricing
 

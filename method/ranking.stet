@@ -1,9 +1,34 @@
-// Puts the close cases in order, closest first.
-import ./adjusting { Comparable }
-import ./cases { Case, Value }
+// Works out each close case's ranking figures, and puts the cases in order, closest first.
+import ./adjusting { Adjusted, AdjustedValue, Adjuster, Percent }
+import ./cases { Case, Fact, Feature, Value, largest }
+import ./guides { Guide }
+import ./pricing { Adjustment, Terms }
+
+part proofs/ranking
+
+// A past case, with an adjustment for each way in which it differs from the subject.
+pub type Comparable {
+  pub readonly case: Frozen<Case>,
+  pub readonly adjustments: List<Adjustment>,
+  pub readonly adjusted_value: AdjustedValue,
+  // How far the case is from the subject. Opposite adjustments don't cancel here.
+  pub readonly total_adjustment: Value,
+  // The differences that have no price, each as a whole percent of its tolerance, added up.
+  pub readonly unpriced_gap: Int where it >= 0,
+  // The total adjustment with each percentage worked out on the estimate's common value, so that a
+  // low price can't make a case look close. It stops at the largest value.
+  pub readonly ranking_total: Value,
+  // The priced differences that add 0 to that, each as a whole percent of its span, added up.
+  pub readonly zero_gap: Int where it >= 0,
+}
+  claim @case.known_value + @adjustments.sum(line => line.amount) == @adjusted_value
+  claim @total_adjustment == @adjustments.sum(line => line.amount.abs())
+  claim every line in @adjustments { line.is_priced_as_listed(@case.known_value) }
+  claim every line in @adjustments { line.from != line.to }
+  claim (@unpriced_gap == 0) == every line in @adjustments { line.is_priced() }
 
 // The middle one of the cases' own values, or the lower of the two in the middle.
-pub fn common_value_of(close: [Comparable]) -> Value {
+pub fn common_value_of(close: [Adjusted]) -> Value {
   require not close.is_empty()
 
   claim is_common_value(result, close.map(each => each.case))
@@ -14,17 +39,82 @@ pub fn common_value_of(close: [Comparable]) -> Value {
   values[(values.size - 1) / 2]
 }
 
-pub fn rank(edit close: List<Comparable>, common_value: Value) {
-  claim is_permutation(close.map(each => each.case), (old close).map(each => each.case))
-  claim every each in close {
-    any before in old close { each.has_table_of(before) }
+pub fn rank(take close: List<Adjusted>, common_value: Value) -> List<Comparable> {
+  proved require every each in close { each.is_sound() }
+
+  claim is_permutation(result.map(each => each.case), (old close).map(each => each.case))
+  claim every each in result { (old close).has(each.adjusted()) }
+  claim every each in result { each.is_ranked_on(common_value) and counts_every_line(each) }
+  claim is_closest_first(result)
+
+  var ranked = List<Comparable>()
+  ranked.reserve(close.size)
+  for at, each in take close {
+    invariant ranked.map(done => done.adjusted()) == (old close)[..at]
+
+    ranked.push(ranked_on(each, common_value))
   }
 
-  claim every each in close { each.is_ranked_on(common_value) and counts_every_line(each) }
-  claim is_closest_first(close)
+  ranked.sort_with(comes_before)
+  ranked
+}
 
-  for edit each in close { each.rank_on(common_value) }
-  close.sort_with(comes_before)
+fn ranked_on(take each: Adjusted, common_value: Value) -> Comparable {
+  proved require each.is_sound()
+
+  claim result.adjusted() == old each and result.is_ranked_on(common_value)
+
+  // Every difference counts against a case in one way or another.
+  claim counts_every_line(result)
+
+  spec terms = each.terms()
+  var ranking_total: Value = 0, zero_gap = 0
+  for at, line in each.adjustments {
+    invariant ranking_total
+      == min(largest, terms[..at].sum(done => worth_on(done, common_value).abs()))
+    invariant zero_gap == terms[..at].sum(done => zero_gap_on(done, common_value))
+    invariant (ranking_total == 0 and zero_gap == 0)
+      == every done in each.adjustments[..at] { not done.is_priced() }
+
+    amount = amount_on(line, common_value)
+    ranking_total = Int(min(ranking_total + amount.abs(), largest))
+    if amount == 0 and line.is_priced() { zero_gap += percent_of_span(line) }
+  }
+
+  Adjusted { case, adjustments, adjusted_value, total_adjustment, unpriced_gap } = take each
+  Comparable {
+    case,
+    adjustments,
+    adjusted_value,
+    total_adjustment,
+    unpriced_gap,
+    ranking_total,
+    zero_gap,
+  }
+}
+
+// What a line would be worth in a case of this value, which only matters to a percentage.
+fn amount_on(line: Adjustment, value: Value) -> i128 {
+  proved require any own: Value { line.is_priced_as_listed(own) }
+
+  claim result == worth_on(line.terms(), value)
+
+  guide = line.guide else return line.amount
+  if guide.gain is :units(_) { return line.amount }
+  guide.price(line.from, line.to, value) else never
+}
+
+// How wide a priced difference is, rounded up to a whole percent of its rate's or its guide's span.
+// A change of category has no span, and counts in full.
+fn percent_of_span(line: Adjustment) -> Percent {
+  proved require line.is_priced() and any own: Value { line.is_priced_as_listed(own) }
+
+  claim result == share_of_span(line.terms())
+  claim line.from == line.to or result >= 1
+
+  span: Int? = if line.guide?.scope is some(:number(_, width)) { width } else { line.rate?.span }
+  (some(widest), :number(from), :number(to)) = (span, line.from, line.to) else return 100
+  (to - from).abs().mul_div(100, widest, :ceiling) else never
 }
 
 inline fn comes_before(a: Comparable, b: Comparable) -> Bool {
@@ -36,50 +126,4 @@ inline fn comes_before(a: Comparable, b: Comparable) -> Bool {
 // All that decides a case's place but its id. The least comes first.
 pub fn closeness(each: Comparable) -> (Int, Int, Int, Int) {
   (each.ranking_total, each.unpriced_gap, each.zero_gap, -each.case.date.day_number())
-}
-
-// The rest is only for the proofs.
-
-// Whether fewer than half of the cases are worth less than this, and at least half no more.
-pub spec fn is_common_value(value: Int, close: [Frozen<Case>]) -> Bool {
-  2 * close.count(case => case.known_value < value)
-    < close.size
-    <= 2 * close.count(case => case.known_value <= value)
-}
-
-pub spec fn is_closest_first(close: [Comparable]) -> Bool {
-  every later in 0..close.size {
-    every earlier in 0..later { is_as_close(close[earlier], close[later]) }
-  }
-}
-
-pub spec fn is_as_close(a: Comparable, b: Comparable) -> Bool {
-  if a.ranking_total != b.ranking_total { return a.ranking_total < b.ranking_total }
-  if a.unpriced_gap != b.unpriced_gap { return a.unpriced_gap < b.unpriced_gap }
-  if a.zero_gap != b.zero_gap { return a.zero_gap < b.zero_gap }
-  wins_a_tie(a.case, b.case)
-}
-
-// Whether a case is newer than another, or has the same date and no higher an id.
-pub spec fn wins_a_tie(a: Case, b: Case) -> Bool {
-  a.date > b.date or (a.date == b.date and a.id <= b.id)
-}
-
-// Whether a case has nothing against it just when it has no lines.
-pub spec fn counts_every_line(each: Comparable) -> Bool {
-  (each.ranking_total == 0 and each.unpriced_gap == 0 and each.zero_gap == 0)
-    == each.adjustments.is_empty()
-}
-
-proof fn middle_is_common(values: [Value], close: [Frozen<Case>]) {
-  require not values.is_empty(), is_permutation(values, close.map(case => case.known_value))
-  require every later in 0..values.size {
-    every earlier in 0..later { values[earlier] <= values[later] }
-  }
-
-  claim is_common_value(values[(values.size - 1) / 2], close)
-
-  middle = (values.size - 1) / 2
-  prove values[middle..].count(value => value < values[middle]) == 0
-  prove values[..middle + 1].count(value => value <= values[middle]) == middle + 1
 }

@@ -1,9 +1,9 @@
 // Writes an estimate out for a person to check.
 import unicode
-import ./adjusting { Comparable }
 import ./cases { Fact }
 import ./guides { BasisPoints, Gain, Guide }
 import ./pricing { Adjustment }
+import ./ranking { Comparable }
 import ./rates { Rate }
 import ./weighing { Weight }
 

@@ -1,6 +1,6 @@
 // Combines the chosen cases into one value.
-import ./adjusting { Comparable }
 import ./cases { Value }
+import ./ranking { Comparable }
 import ./rates { is_nearest }
 
 part proofs/weighing

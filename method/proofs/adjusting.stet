@@ -9,7 +9,7 @@ pub spec fn Adjuster.is_close(self, case: Frozen<Case>) -> Bool {
 }
 
 // Whether a case is close, and its table has its differences from the subject at these prices.
-pub spec fn Adjuster.gives(self, each: Comparable) -> Bool {
+pub spec fn Adjuster.gives(self, each: Adjusted) -> Bool {
   @is_close(each.case)
     and each.total_adjustment == @total_needed(each.case)
     and each.unpriced_gap == @gap_left(each.case)
@@ -74,10 +74,19 @@ spec fn Adjuster.terms_up_to(self, end: Int, facts: [Fact]) -> [Terms] {
   if from == to { earlier } else { earlier + [@prices.terms_for(feature, from, to)] }
 }
 
-internal spec fn Comparable.terms(self) -> [Terms] { @adjustments.map(line => line.terms()) }
+// Whether a table agrees with itself, as a `Comparable` has to.
+pub spec fn Adjusted.is_sound(self) -> Bool {
+  @case.known_value + @adjustments.sum(line => line.amount) == @adjusted_value
+    and @total_adjustment == @adjustments.sum(line => line.amount.abs())
+    and (every line in @adjustments { line.is_priced_as_listed(@case.known_value) })
+    and (every line in @adjustments { line.from != line.to })
+    and (@unpriced_gap == 0) == every line in @adjustments { line.is_priced() }
+}
+
+internal spec fn Adjusted.terms(self) -> [Terms] { @adjustments.map(line => line.terms()) }
 
 // Whether there's a line for each difference from the subject, and no more lines than that.
-pub spec fn Comparable.lists_differences(self, features: [Feature], subject: [Fact]) -> Bool {
+pub spec fn Adjusted.lists_differences(self, features: [Feature], subject: [Fact]) -> Bool {
   @case.facts.size == features.size
     and subject.size == features.size
     and (every at, feature in features {
@@ -97,7 +106,7 @@ spec fn lists(lines: [Adjustment], feature: Feature, from: Fact, to: Fact) -> Bo
   }
 }
 
-internal spec fn Comparable.uses_only(self, prices: Prices) -> Bool {
+internal spec fn Adjusted.uses_only(self, prices: Prices) -> Bool {
   every line in @adjustments { line.comes_from(prices) }
 }
 
@@ -116,7 +125,7 @@ pub proof fn the_same_facts_leave_the_same_gap(
   claim adjuster.gap_left(a) == adjuster.gap_left(b)
 }
 
-pub proof fn only_a_match_has_no_lines(each: Comparable, features: [Feature], subject: [Fact]) {
+pub proof fn only_a_match_has_no_lines(each: Adjusted, features: [Feature], subject: [Fact]) {
   require each.lists_differences(features, subject)
   claim (each.case.facts == subject) == each.adjustments.is_empty()
 }

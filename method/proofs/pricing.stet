@@ -90,3 +90,22 @@ internal spec fn Adjustment.comes_from(self, prices: Prices) -> Bool {
       in_force == some(guide) and prices.learned_price(@feature, @from, @to) is none
     }
 }
+
+// Whether the guide that a line cites is the latest of these for its difference. If it has no
+// price, none of them can be about it.
+internal spec fn Adjustment.cites_latest_of(self, guides: [Frozen<Guide>]) -> Bool {
+  if @guide is some(guide) {
+    is_latest(guide, guides, @feature, @from, @to)
+  } else if @rate is none {
+    every guide in guides { not guide.is_about(@feature, @from, @to) }
+  }
+}
+
+// Whether a line is for no wider a difference than the pairs that it lists span.
+internal spec fn Adjustment.is_within_evidence(self, features: [Feature]) -> Bool {
+  if (@rate, @from, @to) is (some(rate), :number(from), :number(to)) {
+    any at, feature in features {
+      feature.name == @feature and reach_across(rate.pairs, at, (to - from).abs())
+    }
+  }
+}
