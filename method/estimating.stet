@@ -1,5 +1,4 @@
 // Chooses the closest cases and makes the estimate, or declines to.
-import unicode
 import ./adjusting { Adjusted, Adjuster, Percent }
 import ./cases { Case, Fact, Value, all_fit }
 import ./missing { MissingRate }
@@ -9,7 +8,7 @@ import ./ranking {
 }
 import ./rates { Count }
 import ./report
-import ./rounding { RoundingStep, nearest_multiple, round_within }
+import ./rounding { RoundingStep, round_within }
 import ./weighing { Weight }
 
 pub data Options {
@@ -92,31 +91,8 @@ pub fn Estimate.left_out_by_id(self) -> Size {
   @runners_up.count(other => closeness(other) == last)
 }
 
-// The estimate, its range, how it was rounded, whether ids chose its cases, and the table of every
-// adjustment.
 Estimate is Shown {
-  fn text(self) -> Text {
-    var heading =
-      "Estimate: {@value.with_commas()} (range {@low.with_commas()} to {@high.with_commas()})"
-    if @rounding_step > 1 { heading.add("\n{@describe_rounding()}") }
-    tied = @left_out_by_id()
-    if tied > 0 {
-      heading.add("\nLeft out by id: {tied.with_noun("case")} as close as the last one used")
-    }
-
-    "{heading}\n\n{report.adjustment_table(@comparables, @weights).trim_end()}"
-  }
-}
-
-fn Estimate.describe_rounding(self) -> Text {
-  step = @rounding_step.with_commas()
-  if @value % @rounding_step != 0 {
-    return "Not rounded, since no multiple of {step} is inside the range"
-  }
-
-  is_plain = @value == nearest_multiple(@unrounded, @rounding_step)
-  limit = if is_plain { "" } else { " inside the range" }
-  "Rounded from {@unrounded.with_commas()} to the nearest {step}{limit}"
+  fn text(self) -> Text { report.describe_estimate(self) }
 }
 
 pub data SetAside { case: Frozen<Case>, obstacle: Obstacle }
@@ -130,25 +106,8 @@ pub data Declined {
   missing: List<MissingRate> = [],
 }
 
-const max_missing_shown = 5
-
 Declined is Shown {
-  fn text(self) -> Text {
-    too_far = @set_aside.count(each => each.obstacle is :too_far)
-    no_rate = @set_aside.count(each => each.obstacle is :no_rate(_))
-    beyond_span = @set_aside.count(each => each.obstacle is :beyond_span(_))
-    var reasons = "{too_far} too far, {no_rate} with a difference that has no rate"
-    if beyond_span > 0 {
-      reasons.add(", {beyond_span} with a difference wider than its rate's span")
-    }
-
-    // `format_table` keeps a line break in a name from forging a line of its own.
-    var rows: List<List<Text>> = [
-      ["too few close cases: {@close} of the {@needed} needed ({reasons})"],
-    ]
-    for rate in @missing.first_items(max_missing_shown) { rows.push(["  {rate}"]) }
-    unicode.format_table(rows, []).trim_end()
-  }
+  fn text(self) -> Text { report.describe_refusal(self) }
 }
 
 // Estimates from all of these cases, at the adjuster's prices. A refusal's `missing` is left for
@@ -238,7 +197,7 @@ pub fn estimate(adjuster: Adjuster, past: [Frozen<Case>], options: Options) -> E
   high = values.max() else never
   unrounded = weighing.weighted_mean(close, weights)
   Estimate {
-    value: round_within(unrounded, options.rounding_step, low, high),
+    value: round_within(unrounded, options.rounding_step, low, high).value,
     rounding_step: options.rounding_step,
     unrounded,
     low,

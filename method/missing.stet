@@ -2,16 +2,14 @@
 import ./adjusting { Adjuster }
 import ./cases { Case, all_fit }
 import ./differences { Change }
+import ./report
 
 // A number, or a change to the subject's category, and how many known cases have a difference there
 // that has no price, and is outside the tolerance or wider than a guide's span.
 pub data MissingRate { feature: Text, change: Change, case_count: Int }
 
 MissingRate is Shown {
-  fn text(self) -> Text {
-    change = if @change is :between(from, to) { ": {from} to {to}" } else { "" }
-    "needs a rate for {@feature}{change} ({@case_count.with_noun("case")})"
-  }
+  fn text(self) -> Text { report.describe_missing(self) }
 }
 
 // The largest count comes first. Ties go by the features' order, and then by the case's category.

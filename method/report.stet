@@ -1,15 +1,66 @@
-// Writes an estimate out for a person to check.
+// Writes an estimate or a refusal out for a person to check.
 import unicode
 import ./cases { Fact }
+import ./estimating { Declined, Estimate }
 import ./guides { BasisPoints, Gain, Guide }
+import ./missing { MissingRate }
 import ./pricing { Adjustment }
 import ./ranking { Comparable }
 import ./rates { Rate }
+import ./rounding { round_within }
 import ./weighing { Weight }
+
+const max_missing_shown = 5
+
+// The estimate, its range, how it was rounded, whether ids chose its cases, and the table of every
+// adjustment.
+pub fn describe_estimate(found: Estimate) -> Text {
+  range = "{found.low.with_commas()} to {found.high.with_commas()}"
+  var heading = "Estimate: {found.value.with_commas()} (range {range})"
+  if found.rounding_step > 1 { heading.add("\n{describe_rounding(found)}") }
+  tied = found.left_out_by_id()
+  if tied > 0 {
+    heading.add("\nLeft out by id: {tied.with_noun("case")} as close as the last one used")
+  }
+
+  "{heading}\n\n{adjustment_table(found.comparables, found.weights).trim_end()}"
+}
+
+fn describe_rounding(found: Estimate) -> Text {
+  (unrounded, step) = (found.unrounded.with_commas(), found.rounding_step.with_commas())
+  match round_within(found.unrounded, found.rounding_step, found.low, found.high).way {
+    :nearest => "Rounded from {unrounded} to the nearest {step}"
+    :nearest_inside => "Rounded from {unrounded} to the nearest {step} inside the range"
+    :not_rounded => "Not rounded, since no multiple of {step} is inside the range"
+  }
+}
+
+// How many cases were close, why the others weren't, and the rates that most of them lacked.
+pub fn describe_refusal(why: Declined) -> Text {
+  too_far = why.set_aside.count(each => each.obstacle is :too_far)
+  no_rate = why.set_aside.count(each => each.obstacle is :no_rate(_))
+  beyond_span = why.set_aside.count(each => each.obstacle is :beyond_span(_))
+  var reasons = "{too_far} too far, {no_rate} with a difference that has no rate"
+  if beyond_span > 0 {
+    reasons.add(", {beyond_span} with a difference wider than its rate's span")
+  }
+
+  // `format_table` keeps a line break in a name from forging a line of its own.
+  var rows: List<List<Text>> = [
+    ["too few close cases: {why.close} of the {why.needed} needed ({reasons})"],
+  ]
+  for rate in why.missing.first_items(max_missing_shown) { rows.push(["  {rate}"]) }
+  unicode.format_table(rows, []).trim_end()
+}
+
+pub fn describe_missing(rate: MissingRate) -> Text {
+  change = if rate.change is :between(from, to) { ": {from} to {to}" } else { "" }
+  "needs a rate for {rate.feature}{change} ({rate.case_count.with_noun("case")})"
+}
 
 // Returns a table with a line for each adjustment. `format_table` keeps a line break in an id, a
 // category or a source from forging a line of its own.
-pub fn adjustment_table(comparables: [Comparable], weights: [Weight]) -> Text {
+fn adjustment_table(comparables: [Comparable], weights: [Weight]) -> Text {
   require weights.size == comparables.size
 
   var rows = List<List<Text>>()
