@@ -10,13 +10,13 @@ import time { Date }
 import ./method/adjusting { Adjuster }
 import ./method/backtesting
 import ./method/cases
+import ./method/declining
 import ./method/differences
 import ./method/editions { InForce }
 import ./method/estimating
 import ./method/guides {
   are_oldest_first, are_valid_guides, by_date, check_guides, published_stay_in_order,
 }
-import ./method/missing { missing_rates }
 import ./method/pairs
 import ./method/pricing { Prices }
 import ./method/ranking { is_adjusted }
@@ -51,8 +51,8 @@ pub type Outcome = backtesting.Outcome
 pub type Figures = backtesting.Figures
 
 // The failures.
-pub type Declined = estimating.Declined
-pub type MissingRate = missing.MissingRate
+pub type Declined = declining.Declined
+pub type MissingRate = declining.MissingRate
 pub type Invalid = cases.Invalid
 pub type Flaw = guides.Flaw
 
@@ -196,7 +196,7 @@ pub fn History.estimate(self, subject: [Fact], on: Date, options: Options = Opti
   }
 
   estimating.estimate(adjuster, known, options) catch why {
-    fail Declined { ..why, missing: missing_rates(adjuster, known) }
+    fail declining.refusal(why, adjuster, known)
   }
 }
 

@@ -1,7 +1,6 @@
 // Chooses the closest cases and makes the estimate, or declines to.
 import ./adjusting { Adjusted, Adjuster, Percent }
 import ./cases { Case, Fact, Value, all_fit }
-import ./missing { MissingRate }
 import ./pricing { Obstacle }
 import ./ranking {
   Comparable, closeness, is_adjusted, is_as_close, is_closest_first, is_common_value, wins_a_tie,
@@ -97,23 +96,13 @@ Estimate is Shown {
 
 pub data SetAside { case: Frozen<Case>, obstacle: Obstacle }
 
-// There were too few close cases. `set_aside` says what was wrong with each of the others, and
-// `missing` lists the rates that they lacked, with the one that most cases need first.
-pub data Declined {
-  close: Size,
-  needed: Count,
-  set_aside: List<SetAside>,
-  missing: List<MissingRate> = [],
-}
+// There were too few close cases. This is all that a backtest needs, so it's spared the search for
+// missing rates that a `Declined` takes.
+pub data TooFewClose { close: Size, needed: Count, set_aside: List<SetAside> }
 
-Declined is Shown {
-  fn text(self) -> Text { report.describe_refusal(self) }
-}
-
-// Estimates from all of these cases, at the adjuster's prices. A refusal's `missing` is left for
-// the caller to fill in, since a backtest has no use for it.
+// Estimates from all of these cases, at the adjuster's prices.
 pub fn estimate(adjuster: Adjuster, past: [Frozen<Case>], options: Options) -> Estimate
-    fails Declined {
+    fails TooFewClose {
   proved require all_fit(adjuster.features, past)
 
   spec subject = adjuster.subject
@@ -153,7 +142,7 @@ pub fn estimate(adjuster: Adjuster, past: [Frozen<Case>], options: Options) -> E
 
   (adjusted, set_aside) = screen(adjuster, past)
   if adjusted.size < options.min_cases {
-    fail Declined { close: adjusted.size, needed: options.min_cases, set_aside }
+    fail TooFewClose { close: adjusted.size, needed: options.min_cases, set_aside }
   }
 
   common_value = ranking.common_value_of(adjusted)

@@ -1,9 +1,9 @@
 // Writes an estimate or a refusal out for a person to check.
 import unicode
 import ./cases { Fact }
-import ./estimating { Declined, Estimate }
+import ./declining { Declined, MissingRate }
+import ./estimating { Estimate }
 import ./guides { BasisPoints, Gain, Guide }
-import ./missing { MissingRate }
 import ./pricing { Adjustment }
 import ./ranking { Comparable }
 import ./rates { Rate }

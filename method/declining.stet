@@ -1,8 +1,23 @@
-// Says which rates a refusal lacked, so that the caller knows what to look up.
+// Explains a refusal, and says which rates it lacked, so that the caller knows what to look up.
 import ./adjusting { Adjuster }
 import ./cases { Case, all_fit }
 import ./differences { Change }
+import ./estimating { SetAside, TooFewClose }
+import ./rates { Count }
 import ./report
+
+// There were too few close cases. `set_aside` says what was wrong with each of the others, and
+// `missing` lists the rates that they lacked, with the one that most cases need first.
+pub data Declined {
+  close: Size,
+  needed: Count,
+  set_aside: List<SetAside>,
+  missing: List<MissingRate> = [],
+}
+
+Declined is Shown {
+  fn text(self) -> Text { report.describe_refusal(self) }
+}
 
 // A number, or a change to the subject's category, and how many known cases have a difference there
 // that has no price, and is outside the tolerance or wider than a guide's span.
@@ -12,8 +27,15 @@ MissingRate is Shown {
   fn text(self) -> Text { report.describe_missing(self) }
 }
 
+pub fn refusal(take why: TooFewClose, adjuster: Adjuster, past: [Frozen<Case>]) -> Declined {
+  proved require all_fit(adjuster.features, past)
+
+  TooFewClose { close, needed, set_aside } = take why
+  Declined { close, needed, set_aside, missing: missing_rates(adjuster, past) }
+}
+
 // The largest count comes first. Ties go by the features' order, and then by the case's category.
-pub fn missing_rates(adjuster: Adjuster, past: [Frozen<Case>]) -> List<MissingRate> {
+fn missing_rates(adjuster: Adjuster, past: [Frozen<Case>]) -> List<MissingRate> {
   proved require all_fit(adjuster.features, past)
 
   var missing = List<MissingRate>()
