@@ -3,12 +3,15 @@ import ./adjusting { Adjusted, Adjuster, Percent }
 import ./cases { Case, Fact, Value, all_fit }
 import ./pricing { Obstacle }
 import ./ranking {
-  Comparable, closeness, is_adjusted, is_as_close, is_closest_first, is_common_value, wins_a_tie,
+  Comparable, closeness, counts_every_line, is_adjusted, is_as_close, is_closest_first,
+  is_common_value, wins_a_tie,
 }
 import ./rates { Count }
 import ./report
 import ./rounding { RoundingStep, round_within }
 import ./weighing { Weight }
+
+part proofs/estimating
 
 pub data Options {
   // With fewer close cases than this, there's no estimate.
@@ -50,9 +53,6 @@ pub type Estimate {
   claim is_common_value(@common_value, @close().map(each => each.case))
   claim every each in @close() { each.is_ranked_on(@common_value) }
   claim is_closest_first(@close())
-  claim every used in @comparables {
-    every other in @runners_up { is_as_close(used, other) }
-  }
 
   // Of two close cases with the same facts, price never decides which is chosen.
   claim every used in @comparables {
@@ -67,22 +67,6 @@ pub type Estimate {
 
   // Rounding never moves an estimate by a whole step, so a step of 1 rounds nothing.
   claim (@value - @unrounded).abs() < @rounding_step
-
-// The close cases, whether or not they were used.
-pub spec fn Estimate.close(self) -> [Comparable] { @comparables + @runners_up }
-
-// The cases in all three lists.
-pub spec fn Estimate.considered(self) -> [Frozen<Case>] {
-  @close().map(each => each.case) + @set_aside.map(each => each.case)
-}
-
-pub spec fn Estimate.uses(self, case: Frozen<Case>) -> Bool {
-  any used in @comparables { used.case == case }
-}
-
-pub spec fn Estimate.uses_only_matches(self, subject: [Fact]) -> Bool {
-  every used in @comparables { used.case.facts == subject }
-}
 
 // How many runners-up tie with the last case that was used in everything but their ids.
 pub fn Estimate.left_out_by_id(self) -> Size {
@@ -146,45 +130,39 @@ pub fn estimate(adjuster: Adjuster, past: [Frozen<Case>], options: Options) -> E
   }
 
   common_value = ranking.common_value_of(adjusted)
-  var close = ranking.rank(adjusted, common_value)
-  spec sorted = close
-  prove is_common_value(common_value, sorted.map(each => each.case))
-  prove every each in sorted { is_adjusted(each, adjuster) }
-  prove every case in past {
-    not adjuster.is_close(case) or any each in sorted { each.case == case }
-  }
+  close = ranking.rank(adjusted, common_value)
+  proof the_order_does_no_harm(
+    adjuster,
+    past,
+    close,
+    common_value,
+    min(options.max_cases, close.size),
+  )
+  Estimate.from_ranked(close, common_value, set_aside, options)
+}
 
-  prove every each in sorted { (each.case.facts == subject) == each.adjustments.is_empty() } by {
-    adjusting.only_a_match_has_no_lines(each.adjusted(), adjuster.features, subject)
-  }
+// Uses the first of these cases, and keeps the others as runners-up.
+fn Estimate.from_ranked(
+  take close: List<Comparable>,
+  common_value: Value,
+  take set_aside: List<SetAside>,
+  options: Options,
+) -> Estimate {
+  proved require not close.is_empty(), is_closest_first(close), ignores_price(close)
+  proved require is_common_value(common_value, close.map(each => each.case))
+  proved require every each in close { each.is_ranked_on(common_value) }
 
-  runners_up = close.split_off(min(options.max_cases, close.size))
-  prove identical(close + runners_up, sorted)
-  prove every used in close {
-    every other in runners_up { is_as_close(used, other) }
-  }
+  claim identical(result.close(), old close) and identical(result.set_aside, old set_aside)
+  claim identical(result.comparables, (old close)[..min(options.max_cases, (old close).size)])
+  claim result.rounding_step == options.rounding_step
 
-  prove every used in close {
-    every other in runners_up {
-      if used.case.facts == other.case.facts { wins_a_tie(used.case, other.case) }
-    }
-  } by {
-    adjusting.the_same_facts_leave_the_same_gap(adjuster, used.case, other.case)
-  }
-
-  prove every case in past {
-    if case.facts == subject {
-      any each in sorted { each.case == case and each.adjustments.is_empty() }
-    }
-  } by {
-    adjusting.a_match_needs_nothing(adjuster, case)
-  }
-
-  weights = weighing.weights(close)
-  values = close.map(each => Int(each.adjusted_value))
+  var comparables = close
+  runners_up = comparables.split_off(min(options.max_cases, comparables.size))
+  weights = weighing.weights(comparables)
+  values = comparables.map(each => Int(each.adjusted_value))
   low = values.min() else never
   high = values.max() else never
-  unrounded = weighing.weighted_mean(close, weights)
+  unrounded = weighing.weighted_mean(comparables, weights)
   Estimate {
     value: round_within(unrounded, options.rounding_step, low, high).value,
     rounding_step: options.rounding_step,
@@ -192,7 +170,7 @@ pub fn estimate(adjuster: Adjuster, past: [Frozen<Case>], options: Options) -> E
     low,
     high,
     common_value,
-    comparables: close,
+    comparables,
     weights,
     runners_up,
     set_aside,
@@ -218,14 +196,4 @@ fn screen(adjuster: Adjuster, past: [Frozen<Case>]) -> (List<Adjusted>, List<Set
   }
 
   (close, set_aside)
-}
-
-// Whether these are just the cases that aren't close, each with a true reason.
-pub spec fn lists_the_rest(
-  set_aside: [SetAside],
-  adjuster: Adjuster,
-  past: [Frozen<Case>],
-) -> Bool {
-  set_aside.map(each => each.case) == past.filter(case => not adjuster.is_close(case))
-    and every each in set_aside { adjuster.is_true_of(each.obstacle, each.case) }
 }
