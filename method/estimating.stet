@@ -3,8 +3,8 @@ import ./adjusting { Adjusted, Adjuster, Percent }
 import ./cases { Case, Fact, Value, all_fit }
 import ./pricing { Obstacle }
 import ./ranking {
-  Comparable, closeness, counts_every_line, is_adjusted, is_as_close, is_closest_first,
-  is_common_value, wins_a_tie,
+  Comparable, counts_every_line, is_adjusted, is_as_close, is_closest_first, is_common_value,
+  ties_but_for_id, wins_a_tie,
 }
 import ./rates { Count }
 import ./report
@@ -70,8 +70,8 @@ pub type Estimate {
 
 // How many runners-up tie with the last case that was used in everything but their ids.
 pub fn Estimate.left_out_by_id(self) -> Size {
-  last = closeness(@comparables.last() else never)
-  @runners_up.count(other => closeness(other) == last)
+  last = @comparables.last() else never
+  @runners_up.count(other => ties_but_for_id(other, last))
 }
 
 Estimate is Shown {

@@ -120,10 +120,16 @@ fn percent_of_span(line: Adjustment) -> Percent {
 inline fn comes_before(a: Comparable, b: Comparable) -> Bool {
   // This settles most comparisons, without reading the cases.
   if a.ranking_total != b.ranking_total { return a.ranking_total < b.ranking_total }
-  (closeness(a), a.case.id[..]) < (closeness(b), b.case.id[..])
+  if ties_but_for_id(a, b) { return a.case.id < b.case.id }
+
+  // The dates are swapped, since the newer case comes first.
+  (a.unpriced_gap, a.zero_gap, b.case.date) < (b.unpriced_gap, b.zero_gap, a.case.date)
 }
 
-// All that decides a case's place but its id. The least comes first.
-pub fn closeness(each: Comparable) -> (Int, Int, Int, Int) {
-  (each.ranking_total, each.unpriced_gap, each.zero_gap, -each.case.date.day_number())
+// Whether only their ids can put these two in order.
+pub inline fn ties_but_for_id(a: Comparable, b: Comparable) -> Bool {
+  a.ranking_total == b.ranking_total
+    and a.unpriced_gap == b.unpriced_gap
+    and a.zero_gap == b.zero_gap
+    and a.case.date == b.case.date
 }
