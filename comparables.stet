@@ -174,27 +174,11 @@ pub fn History.estimate(self, subject: [Fact], on: Date, options: Options = Opti
 
   known = @known_on(on)
   learned = rates.learn(@features, known, subject, options.min_pairs)
-  prove every rate in learned { rate.rests_on(@features, dated, options.min_pairs) }
-  proof published_stay_in_order(@guides, on)
   guides = InForce.of(@guides.filter(guide => guide.date <= on))
   prices = Prices.of(learned, guides)
   adjuster = Adjuster.new(@features, subject, prices, options.max_adjustment_percent)
-  prove guides.has_latest_of(published)
-  prove every each: Comparable {
-    if is_adjusted(each, adjuster) { each.cites_latest_of(published) }
-  } by {
-    ranking.cited_guides_are_latest(each, adjuster, published)
-  }
-
-  // Without this step, the claim about each line's pairs takes a long search.
-  prove every each: Comparable {
-    if is_adjusted(each, adjuster) {
-      every line in each.adjustments {
-        if line.rate is some(rate) { rate.rests_on(@features, dated, options.min_pairs) }
-      }
-    }
-  }
-
+  proof published_stay_in_order(@guides, on)
+  proof ranking.lines_have_their_evidence(adjuster, dated, published, options.min_pairs)
   estimating.estimate(adjuster, known, options) catch why {
     fail declining.refusal(why, adjuster, known)
   }

@@ -58,6 +58,13 @@ pub fn Adjuster.adjust(self, case: Frozen<Case>) -> Adjusted fails Obstacle {
   for at, feature in @features {
     invariant total == range_list(0, at).sum(done => (@worth_at(case, done) else 0).abs())
 
+    invariant net == adjustments.sum(line => line.amount)
+    invariant total == adjustments.sum(line => line.amount.abs())
+    invariant (unpriced_gap == 0) == every line in adjustments { line.is_priced() }
+    invariant every line in adjustments {
+      line.from != line.to and line.is_priced_as_listed(case.known_value)
+    }
+
     // Each difference so far has its line.
     invariant every done in 0..at {
       lists(adjustments, @features[done], case.facts[done], @subject[done])

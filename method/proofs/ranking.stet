@@ -91,13 +91,29 @@ pub spec fn Comparable.is_within_evidence(self, features: [Feature]) -> Bool {
   every line in @adjustments { line.is_within_evidence(features) }
 }
 
-pub proof fn cited_guides_are_latest(
-  each: Comparable,
+// What's true of an adjuster's rates and guides is true of those that its lines cite.
+pub proof fn lines_have_their_evidence(
   adjuster: Adjuster,
+  known: [Frozen<Case>],
   guides: [Frozen<Guide>],
+  min_pairs: Int,
 ) {
   require adjuster.prices.guides.has_latest_of(guides)
-  claim if each.adjusted().uses_only(adjuster.prices) { each.cites_latest_of(guides) }
+  require every rate in adjuster.prices.learned.rates {
+    rate.rests_on(adjuster.features, known, min_pairs)
+  }
+
+  claim every each: Comparable {
+    if each.adjusted().uses_only(adjuster.prices) { each.cites_latest_of(guides) }
+  }
+
+  claim every each: Comparable {
+    if is_adjusted(each, adjuster) {
+      every line in each.adjustments {
+        if line.rate is some(rate) { rate.rests_on(adjuster.features, known, min_pairs) }
+      }
+    }
+  }
 }
 
 proof fn middle_is_common(values: [Value], close: [Frozen<Case>]) {
