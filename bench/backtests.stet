@@ -1,7 +1,7 @@
 // Checks that a backtest's time grows with the square of its cases, and its memory in step with
 // them, however they're dated and however they fall into categories. Each shape is timed against
 // itself, so that a slow machine passes.
-import comparables { Case, Fact, Feature, History }
+import comparables { Case, Feature, History }
 import random
 import ./measuring { day, keeps_up, peak_memory, timed }
 

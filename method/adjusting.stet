@@ -7,8 +7,8 @@ part proofs/adjusting
 // A case's adjustments can at most double its value.
 pub type AdjustedValue = Int where 0 <= it <= 2 * largest
 
-// A close case and its table. ranking.stet makes it a `Comparable`, whose fields of these names say
-// what each is, once every close case is known.
+// A close case and its table. It has no ranking figures, since those have to wait until every close
+// case is known. ranking.stet then makes it a `Comparable`, where these fields are described.
 pub data Adjusted {
   case: Frozen<Case>,
   adjustments: List<Adjustment>,
@@ -58,6 +58,7 @@ pub fn Adjuster.adjust(self, case: Frozen<Case>) -> Adjusted fails Obstacle {
   for at, feature in @features {
     invariant total == range_list(0, at).sum(done => (@worth_at(case, done) else 0).abs())
 
+    // The table so far agrees with itself.
     invariant net == adjustments.sum(line => line.amount)
     invariant total == adjustments.sum(line => line.amount.abs())
     invariant (unpriced_gap == 0) == every line in adjustments { line.is_priced() }

@@ -191,7 +191,6 @@ fn lowest_first(pairs: [Pair]) -> List<Pair> {
     pairs.get(slope.at) is some(pair) and pair.gain() == slope.gain and pair.steps == slope.steps
   }
 
-  proof permutation_map(slopes, given, slope => pairs.get(slope.at) else pairs[0])
   ordered = slopes.map(slope => pairs[slope.at])
   prove identical(slopes.map(slope => pairs.get(slope.at) else pairs[0]), ordered)
   ordered

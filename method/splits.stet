@@ -57,8 +57,6 @@ pub fn Splits.near(self, top: Shared, case: Case) -> List<Group> {
 
   var found: List<Group> = [:top(top)], done = 0
   for level in 0..@by_group.size {
-    invariant done <= found.size and found.has(:top(top))
-
     // The groups that are done have had their near parts added.
     invariant every group in found[..done] { @has_near_parts(found, group, case) }
 

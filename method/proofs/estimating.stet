@@ -72,12 +72,14 @@ proof fn the_order_does_no_harm(
     adjusting.the_same_facts_leave_the_same_gap(adjuster, a.case, b.case)
   }
 
+  // Only an exact match has no lines, so only it has nothing against it.
   prove every each in close {
     (each.case.facts == adjuster.subject) == each.adjustments.is_empty()
   } by {
     adjusting.only_a_match_has_no_lines(each.adjusted(), adjuster.features, adjuster.subject)
   }
 
+  // Every exact match is close, so it's in the list.
   prove every case in past {
     if case.facts == adjuster.subject {
       any each in close { each.case == case and each.adjustments.is_empty() }
