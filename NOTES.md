@@ -13,11 +13,11 @@ None.
 4. With too few close cases I'm told so, and get no number. With enough, I get one.
 5. Every difference from my subject is listed, and is only priced within the span of a rate or a
    guide that its line cites. A rate lists its pairs, which differ in little else. There are enough
-   of them, no case is in two, and the rate is the middle one's. A difference that's too wide for its
-   guide is never left in my table unpriced, and no case is set aside for its width untruly.
+   of them, no case is in two, and the rate is the middle one's. A difference that's too wide for
+   its guide is never left in my table unpriced, and no case is set aside for its width untruly.
 6. My estimate is inside its range, is never negative, and can be checked by hand: the table gives
-   the unrounded figure and the range, and the step gives the rest. Rounding never changes the table,
-   or whether I get an estimate.
+   the unrounded figure and the range, and the step gives the rest. Rounding never changes the
+   table, or whether I get an estimate.
 7. A case that's left out to test the method has no part in its own estimate.
 8. Each case that's known on my date is accounted for once: used, a runner-up, or set aside for a
    true reason.
@@ -26,8 +26,8 @@ None.
 
 ## Other rules that a user would notice
 - The order in which cases or guides are given has no effect. Cases are taken by date, and then by
-  id as text, so 10 comes before 7. Ids therefore set the order in which one date's cases are paired,
-  and can affect a rate. The count of cases that are left out by id doesn't cover that.
+  id as text, so 10 comes before 7. Ids therefore set the order in which one date's cases are
+  paired, and can affect a rate. The count of cases that are left out by id doesn't cover that.
 - Each case, oldest first, is paired with the unpaired earlier case that's closest in the other
   features. Each of those gaps is rounded up to a whole percent of its tolerance, and they're added.
   So with a tolerance of 1,000, gaps of 1 and 10 tie, and 0 beats both. Ties go to the widest gap in

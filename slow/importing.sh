@@ -17,3 +17,14 @@ sed 's|^import comparables |import local/comparables |' "$package/demo/main.stet
 cp "$package/demo/sales.csv" src/
 stet prove --thorough
 stet run src/main.stet | grep -F 'Estimate: 25,500 (range 24,582 to 25,871)'
+
+# Prints README.md's first block in this language.
+first_block() {
+  awk -v fence='```'"$1" 'inside && /^```/ { exit } inside; $0 == fence { inside = 1 }' \
+    "$package/README.md"
+}
+
+# README.md's first example has to print just what it shows.
+first_block stet > src/main.stet
+stet run src/main.stet > printed.txt
+first_block text | diff - printed.txt
